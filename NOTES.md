@@ -1,0 +1,23 @@
+# Notes
+
+## Open questions
+The spec is a brief, so each of these was decided here, and the owner may want another answer.
+
+- **Does a station ever take two pieces from one conveyor?** It's taken to use one piece from each
+  conveyor that feeds it, and to put one on each that it feeds. Count a pair of doors as one piece.
+- **What if counts arrive out of order?** Stations report on their own connections, so a piece can
+  be reported leaving a conveyor before it's reported entering. Refusing that count would lose real
+  pieces, so it's accepted, and the conveyor's count is below zero (or over its capacity) until the
+  other station reports. Forecasts take such a conveyor as empty (or full).
+- **Does a station hear of every stop that could reach it?** It has one warning, about the stop that
+  will halt it first. When that stop ends, a warning about the next one takes its place.
+- **Whose stations are a subscriber's own?** The ones that it asks for. There's no sign-in.
+
+## Rules that must always hold
+1. A conveyor's count is the pieces that entered it minus those that left. No piece is counted
+   twice, even if its report is sent twice.
+2. A station that joins two supplies is starved as soon as either runs out.
+3. If a stop will halt my station, I'm warned, with the minutes left and the stop responsible.
+4. I hear only about my own stations.
+5. If I was warned, I hear when the warning no longer applies, even if I was away when it ended.
+6. A report that the broker confirmed isn't lost in a crash or a power cut.
