@@ -1,0 +1,5 @@
+// Why a request was rejected. The client gets "ERR" and the case's name, and nothing has changed.
+pub type Rejection =
+  | unknown     // There's no such command.
+  | args        // An argument is missing, left over, malformed or out of range.
+  | no_station  // The plant has no station of that name.
