@@ -3,11 +3,16 @@ import ./plant { Plant }
 import ./protocol { Query, Report }
 import ./state { State }
 
+// Brings the saved state into line with the plant's file, which may have changed since the last
+// run.
+pub fn start(edit state: State, plant: Plant) { state.add_new_conveyors(plant) }
+
 // Edits a draft of the State, which is discarded if the report is rejected.
 pub fn apply(edit state: State, plant: Plant, report: Report) {
   match report {
     :stop(station, reason) => state.stop(plant.stations[station].name, reason)
     :restart(station) => state.restart(plant.stations[station].name)
+    :count(station, total) => state.count_to(plant, station, total)
   }
 }
 
@@ -16,7 +21,12 @@ pub fn answer(state: State, plant: Plant, query: Query) -> Text {
   match query {
     :station(station) => {
       name = plant.stations[station].name
-      if state.stops.has(name) { "OK stopped" } else { "OK running" }
+      status = if state.stops.has(name) { "stopped" } else { "running" }
+      "OK {status} {state.counter(name)}"
+    }
+    :conveyor(conveyor) => {
+      tally = state.tally(plant.conveyors[conveyor])
+      "OK {tally.count()} {tally.entered} {tally.left}"
     }
   }
 }

@@ -9,7 +9,9 @@ import system
 import tasks
 import server/config
 import server/listener
+import server/rules
 import server/saved_state
+import ./commands
 import ./plant { Layout, LayoutError, Plant }
 import ./state { database }
 import ./talk
@@ -30,6 +32,7 @@ fn main() {
   }
 
   with saved_state.Store = database.open_in(options.data.path()) {
+    database.change(rules.no_caller(), (state, _) => commands.start(edit state, plant))
     database.upkeep().run(() => serve(options.listen, plant))
   }
 }

@@ -1,18 +1,14 @@
 // These tests run the real main on a simulated network, disk and clock.
+import tasks
 import server/scenarios { checkpoint, power_loss, send_sigterm, start, wait, write_bytes }
 
 with scenarios
 
-const fridges = """
-  \{
-    "stations": [
-      \{"name": "cabinets", "cycle_seconds": 60},
-      \{"name": "doors", "cycle_seconds": 60},
-      \{"name": "join", "cycle_seconds": 60},
-      \{"name": "pack", "cycle_seconds": 60}
-    ]
-  }
-  """
+// Every station takes a minute for each piece, and every conveyor has room for 20.
+//
+//     cabinets --10--> join --5--> pack
+//     doors ------4-----^
+const fridges: Str = embed "../examples/fridges.json"
 
 const arguments: List<Str> = [
   "--listen", "127.0.0.1:8090", "--plant", "plant.json", "--data", "data",
@@ -32,18 +28,71 @@ fn send(connection: Str, request: Str) -> Text {
 test "a station stops and restarts, and saying either twice does no harm" {
   with_server(() => {
     expect send("doors", "STOP doors\nSTOP doors foam gun jammed") == "OK\nOK"
-    expect send("office", "STATION doors\nSTATION join") == "OK stopped\nOK running"
+    expect send("office", "STATION doors\nSTATION join") == "OK stopped 0\nOK running 0"
     expect send("doors", "RESTART doors\nRESTART doors") == "OK\nOK"
-    expect send("office", "STATION doors") == "OK running"
+    expect send("office", "STATION doors") == "OK running 0"
   })
 }
 
 test "confirmed reports survive a power cut" {
   with_server(() => {
-    expect send("before", "STOP doors") == "OK"
+    expect send("before", "COUNT doors 3\nSTOP doors") == "OK\nOK"
     power_loss()
     start([])
-    expect send("after", "STATION doors") == "OK stopped"
+    expect send("after", "STATION doors\nCONVEYOR door-belt") == "OK stopped 3\nOK 7 7 0"
+  })
+}
+
+test "a piece comes off each conveyor before its station, and goes onto each one after it" {
+  with_server(() => {
+    expect send("join", "COUNT join 1\nCOUNT join 3") == "OK\nOK"
+    expect send("office", "CONVEYOR cabinet-belt") == "OK 7 10 3"
+    expect send("office", "CONVEYOR door-belt") == "OK 1 4 3"
+    expect send("office", "CONVEYOR fridge-belt") == "OK 8 8 0"
+  })
+}
+
+test "a count that's repeated or out of date moves nothing" {
+  with_server(() => {
+    expect send("doors", "COUNT doors 2\nCOUNT doors 2\nCOUNT doors 1") == "OK\nOK\nERR backwards"
+    expect send("office", "STATION doors\nCONVEYOR door-belt") == "OK running 2\nOK 6 6 0"
+  })
+}
+
+test "pieces can be reported leaving a conveyor before they're reported entering it" {
+  with_server(() => {
+    expect send("join", "COUNT join 6\nCONVEYOR door-belt") == "OK\nOK -2 4 6"
+    expect send("doors", "COUNT doors 6\nCONVEYOR door-belt") == "OK\nOK 4 10 6"
+  })
+}
+
+test "a count that one conveyor can't record changes nothing" {
+  with_server(() => {
+    expect send("join", "COUNT join 1000000000000000000") == "ERR range"
+    expect send("office", "STATION join\nCONVEYOR door-belt") == "OK running 0\nOK 4 4 0"
+  })
+}
+
+test "when stations report at once, and one of them twice, each piece is counted once" {
+  with_server(() => {
+    requests = ["COUNT doors 5", "COUNT join 2", "COUNT doors 5"]
+    replies = simulate(only: [], () => tasks.map_index(3, i => send("client-{i}", requests[i])))
+    expect replies == ["OK", "OK", "OK"]
+    expect send("office", "CONVEYOR door-belt") == "OK 7 9 2"
+  })
+}
+
+test "whatever fails, a count is saved whole or not at all, and it's safe to send again" {
+  with_server(() => {
+    reply = simulate(() => send("join", "COUNT join 3"))
+
+    questions = "STATION join\nCONVEYOR door-belt\nCONVEYOR fridge-belt"
+    counted = "OK running 3\nOK 1 4 3\nOK 8 8 0"
+    answers = send("office", questions)
+    expect answers == counted or (answers == "OK running 0\nOK 4 4 0\nOK 5 5 0" and reply != "OK")
+
+    expect send("join-again", "COUNT join 3") == "OK"
+    expect send("office", questions) == counted
   })
 }
 
@@ -56,8 +105,13 @@ test "a bad request is rejected, and the connection goes on" {
       expect send("a", request) == "ERR args"
     }
 
+    for total in ["", "-1", "1.5", "1000000000000000001", "99999999999999999999"] {
+      expect send("a", "COUNT doors {total}") == "ERR args"
+    }
+
+    expect send("a", "CONVEYOR doors") == "ERR no_conveyor"
     expect send("a", "STOP doors {"x".repeat(201)}") == "ERR args"
-    expect send("a", "STATION doors\r") == "OK running"
+    expect send("a", "STATION doors\r") == "OK running 0"
   })
 }
 
@@ -66,7 +120,7 @@ test "a line that isn't a command closes the connection, and the lines after it 
     reply = write_bytes("stranger", "HELLO\nSTOP doors\n", 1s)
     expect reply.bytes() == "ERR unknown\n" and reply.is_closed()
     expect send("a", "x".repeat(5_000)) == "ERR too_long"
-    expect send("b", "STATION doors") == "OK running"
+    expect send("b", "STATION doors") == "OK running 0"
   })
 }
 

@@ -1,7 +1,8 @@
 // The plant's layout, which is read from a file at startup and never changes while the broker runs.
 import json { Json }
 
-pub const max_stations = 1_000
+const max_stations = 1_000
+const max_conveyors = 2_000
 
 // A name is one word of the protocol.
 pub type Name = Text where is_name(it), "must be 1 to 64 letters, digits, '-' or '_'"
@@ -12,40 +13,76 @@ fn is_name(text: Str) -> Bool {
 
 type Seconds = Decimal(3)
 pub type CycleSeconds = Seconds where 0 < it <= 86_400
+pub type Load = Int where 0 <= it <= 1_000_000  // A number of pieces on one conveyor.
+pub type Capacity = Load where it >= 1
 
 // ## The file
 
 pub data StationEntry is Json { name: Name, cycle_seconds: CycleSeconds }
-pub data Layout is Json { stations: List<StationEntry> }
 
-pub type LayoutError = too_many_stations | repeated_station(Name)
+pub data ConveyorEntry is Json {
+  name: Name,
+  from: Name,
+  to: Name,
+  capacity: Capacity,
+  starts_with: Load = 0,  // What's on it when the broker first hears of it.
+}
+
+pub data Layout is Json { stations: List<StationEntry>, conveyors: List<ConveyorEntry> = [] }
+
+pub type LayoutError =
+  | too_many_stations
+  | too_many_conveyors
+  | repeated_station(Name)
+  | repeated_conveyor(Name)
+  | unknown_station(Name)
+  | same_ends(Name)
+  | overfull(Name)
 
 pub LayoutError is Shown {
   fn text(self) -> LogLine {
     match self {
       :too_many_stations => "the plant has more than {max_stations} stations"
+      :too_many_conveyors => "the plant has more than {max_conveyors} conveyors"
       :repeated_station(name) => "two stations are named {name}"
+      :repeated_conveyor(name) => "two conveyors are named {name}"
+      :unknown_station(name) => "a conveyor names the station {name}, which isn't listed"
+      :same_ends(name) => "the conveyor {name} leads from a station to itself"
+      :overfull(name) => "the conveyor {name} starts with more than its capacity"
     }
   }
 }
 
 // ## The plant
 
-// A station's position in `Plant.stations`.
+// Positions in `Plant.stations` and `Plant.conveyors`.
 pub type StationId = Size
+pub type ConveyorId = Size
 
 pub data Station { name: Name, cycle_ms: Size }
 
+pub data Conveyor {
+  name: Name,
+  from: StationId,
+  to: StationId,
+  capacity: Capacity,
+  starts_with: Load,
+}
+
 pub type Plant {
   pub readonly stations: List<Station> = [],
+  pub readonly conveyors: List<Conveyor> = [],
   station_ids: Map<Text, StationId> = Map(),
+  conveyor_ids: Map<Text, ConveyorId> = Map(),
 }
 
 pub fn Plant.new(layout: Layout) -> Plant fails LayoutError {
   if layout.stations.size > max_stations { fail LayoutError.too_many_stations }
+  if layout.conveyors.size > max_conveyors { fail LayoutError.too_many_conveyors }
 
   var plant = Plant {}
   for entry in layout.stations { plant.add_station(entry) }
+  for entry in layout.conveyors { plant.add_conveyor(entry) }
   plant
 }
 
@@ -55,4 +92,18 @@ fn Plant.add_station(edit self, entry: StationEntry) {
   @stations.push(Station { name: entry.name, cycle_ms: entry.cycle_seconds.units })
 }
 
+fn Plant.add_conveyor(edit self, entry: ConveyorEntry) {
+  ConveyorEntry { name, capacity, starts_with, .. } = entry
+  from = @find_station(entry.from) else fail LayoutError.unknown_station(entry.from)
+  to = @find_station(entry.to) else fail LayoutError.unknown_station(entry.to)
+  if @conveyor_ids.has(name) { fail LayoutError.repeated_conveyor(name) }
+  if from == to { fail LayoutError.same_ends(name) }
+  if starts_with > capacity { fail LayoutError.overfull(name) }
+
+  @conveyor_ids[name] = @conveyors.size
+  @conveyors.push(Conveyor { name, from, to, capacity, starts_with })
+}
+
 pub fn Plant.find_station(self, name: Str) -> StationId? { @station_ids.get(name) }
+
+pub fn Plant.find_conveyor(self, name: Str) -> ConveyorId? { @conveyor_ids.get(name) }

@@ -19,3 +19,24 @@ test "a plant can't have too many stations" {
   stations = List.filled_by(1_001, i => StationEntry { name: "s{i}", cycle_seconds: 60 })
   expect Plant(Layout { stations }) fails LayoutError.too_many_stations
 }
+
+const belt = ConveyorEntry { name: "belt", from: "a", to: "b", capacity: 5 }
+
+fn with_conveyors(conveyors: List<ConveyorEntry>) -> Plant {
+  stations: List<StationEntry> = [
+    StationEntry { name: "a", cycle_seconds: 60 },
+    StationEntry { name: "b", cycle_seconds: 60 },
+  ]
+  Plant(Layout { stations, conveyors })
+}
+
+test "a conveyor joins two of the plant's stations, and holds no more than its capacity" {
+  expect with_conveyors([ConveyorEntry { ..belt, starts_with: 5 }]).conveyors
+    == [Conveyor { name: "belt", from: 0, to: 1, capacity: 5, starts_with: 5 }]
+  expect with_conveyors([ConveyorEntry { ..belt, starts_with: 6 }]) fails :overfull("belt")
+  expect with_conveyors([ConveyorEntry { ..belt, from: "c" }]) fails :unknown_station("c")
+  expect with_conveyors([ConveyorEntry { ..belt, to: "c" }]) fails :unknown_station("c")
+  expect with_conveyors([ConveyorEntry { ..belt, to: "a" }]) fails :same_ends("belt")
+  expect with_conveyors([belt, belt]) fails :repeated_conveyor("belt")
+  expect with_conveyors(List.filled(2_001, belt)) fails :too_many_conveyors
+}

@@ -1,12 +1,12 @@
 // Turns a line into a request. README.md describes the protocol.
-import ./plant { Plant, StationId }
+import ./plant { ConveyorId, Plant, StationId }
 import ./rejection { Rejection }
-import ./state { Reason }
+import ./state { Reason, Total }
 
 // News from the plant's floor, which changes the state.
-pub type Report = stop(StationId, Reason) | restart(StationId)
+pub type Report = stop(StationId, Reason) | restart(StationId) | count(StationId, Total)
 
-pub type Query = station(StationId)
+pub type Query = station(StationId) | conveyor(ConveyorId)
 
 pub type Request = report(Report) | query(Query)
 
@@ -21,6 +21,11 @@ pub fn parse(plant: Plant, line: [u8]) -> Request fails Rejection {
       :report(:stop(station(plant, name), reason))
     }
     "RESTART" => :report(:restart(station(plant, only_argument(words))))
+    "COUNT" => {
+      (name, total) = name_and_number(words)
+      :report(:count(station(plant, name), total))
+    }
+    "CONVEYOR" => :query(:conveyor(conveyor(plant, only_argument(words))))
     "STATION" => :query(:station(station(plant, only_argument(words))))
     else => fail Rejection.unknown
   }
@@ -31,6 +36,16 @@ fn only_argument(words: [Str]) -> Str {
   argument
 }
 
+fn name_and_number(words: [Str]) -> (Str, Total) {
+  [_, name, digits] = words else fail Rejection.args
+  number = digits.parse_digits(10) else fail Rejection.args
+  (name, Total.of(number) else fail Rejection.args)
+}
+
 fn station(plant: Plant, name: Str) -> StationId {
   plant.find_station(name) else fail Rejection.no_station
+}
+
+fn conveyor(plant: Plant, name: Str) -> ConveyorId {
+  plant.find_conveyor(name) else fail Rejection.no_conveyor
 }

@@ -1,7 +1,8 @@
 // What the broker saves. Rows are kept by name, so that they outlast a change to the plant's file.
 import server/saved_state
 import server/store
-import ./plant { Name }
+import ./plant { Conveyor, Name, Plant, StationId }
+import ./rejection { Rejection }
 
 // Why a station stopped, in its own words. Subscribers see it, so it can't hold a line break or a
 // terminal's control code.
@@ -10,7 +11,18 @@ pub type Reason = Text where it.size <= 200 and not it.chars.any(c => c.is_unsaf
 // Of the stops that haven't ended, an older one has a lower number.
 pub data Stop { number: Int, reason: Reason }
 
-pub type State { pub readonly stops: store.Table<Name, Stop> = store.Table() }
+pub type Total = Int where 0 <= it <= 1_000_000_000_000_000_000
+
+// The pieces that have entered and left one conveyor. Its count isn't stored, so it can't disagree.
+pub data Tally { entered: Total, left: Total }
+
+pub fn Tally.count(self) -> Int { @entered - @left }
+
+pub type State {
+  pub readonly stops: store.Table<Name, Stop> = store.Table(),
+  counters: store.Table<Name, Total> = store.Table(),  // The last total that each station reported.
+  tallies: store.Table<Name, Tally> = store.Table(),
+}
 
 pub State is store.Tables
 
@@ -30,3 +42,42 @@ pub fn State.stop(edit self, station: Name, reason: Reason) {
 }
 
 pub fn State.restart(edit self, station: Name) { @stops.remove(station) }
+
+// ## Counts
+
+// Gives each conveyor that's new in the plant's file the pieces that it starts with.
+pub fn State.add_new_conveyors(edit self, plant: Plant) {
+  for conveyor in plant.conveyors {
+    if not @tallies.has(conveyor.name) {
+      @tallies.insert(conveyor.name, Tally { entered: conveyor.starts_with, left: 0 })
+    }
+  }
+}
+
+pub fn State.tally(self, conveyor: Conveyor) -> Tally {
+  @tallies.get(conveyor.name) else panic("every conveyor gets a tally at startup")
+}
+
+// A station's counter starts at 0.
+pub fn State.counter(self, station: Name) -> Total { @counters.get(station) else 0 }
+
+// Records that a station's counter has reached `total`. Each new piece came off every conveyor that
+// feeds the station, and went onto every conveyor that it feeds.
+pub fn State.count_to(edit self, plant: Plant, station: StationId, total: Total) {
+  name = plant.stations[station].name
+  pieces = total - @counter(name)
+  if pieces < 0 { fail Rejection.backwards }
+
+  @counters.put(name, total)
+  for conveyor in plant.conveyors {
+    if conveyor.from == station { @move_pieces(conveyor, entering: pieces) }
+    if conveyor.to == station { @move_pieces(conveyor, leaving: pieces) }
+  }
+}
+
+fn State.move_pieces(edit self, conveyor: Conveyor, entering: Total = 0, leaving: Total = 0) {
+  tally = @tally(conveyor)
+  entered = Total.of(tally.entered + entering) else fail Rejection.range
+  left = Total.of(tally.left + leaving) else fail Rejection.range
+  @tallies.put(conveyor.name, Tally { entered, left })
+}
