@@ -13,6 +13,8 @@ pub fn apply(edit state: State, plant: Plant, report: Report) {
     :stop(station, reason) => state.stop(plant.stations[station].name, reason)
     :restart(station) => state.restart(plant.stations[station].name)
     :count(station, total) => state.count_to(plant, station, total)
+    :reset(station, total) => state.reset_counter(plant.stations[station].name, total)
+    :recount(conveyor, found) => state.recount(plant.conveyors[conveyor], found)
   }
 }
 

@@ -66,6 +66,22 @@ test "pieces can be reported leaving a conveyor before they're reported entering
   })
 }
 
+test "a station's counter can be reset, which moves no pieces" {
+  with_server(() => {
+    expect send("doors", "RESET doors 9000\nCOUNT doors 9002") == "OK\nOK"
+    expect send("doors", "RESET doors 0\nCOUNT doors 1") == "OK\nOK"
+    expect send("office", "STATION doors\nCONVEYOR door-belt") == "OK running 1\nOK 7 7 0"
+  })
+}
+
+test "a recount records the pieces that were put on or taken off by hand" {
+  with_server(() => {
+    expect send("worker", "RECOUNT door-belt 1\nCONVEYOR door-belt") == "OK\nOK 1 4 3"
+    expect send("worker", "RECOUNT door-belt 20\nCONVEYOR door-belt") == "OK\nOK 20 23 3"
+    expect send("worker", "RECOUNT door-belt 21\nCONVEYOR door-belt") == "ERR args\nOK 20 23 3"
+  })
+}
+
 test "a count that one conveyor can't record changes nothing" {
   with_server(() => {
     expect send("join", "COUNT join 1000000000000000000") == "ERR range"

@@ -1,10 +1,15 @@
 // Turns a line into a request. README.md describes the protocol.
-import ./plant { ConveyorId, Plant, StationId }
+import ./plant { ConveyorId, Load, Plant, StationId }
 import ./rejection { Rejection }
 import ./state { Reason, Total }
 
 // News from the plant's floor, which changes the state.
-pub type Report = stop(StationId, Reason) | restart(StationId) | count(StationId, Total)
+pub type Report =
+  | stop(StationId, Reason)
+  | restart(StationId)
+  | count(StationId, Total)
+  | reset(StationId, Total)
+  | recount(ConveyorId, Load)
 
 pub type Query = station(StationId) | conveyor(ConveyorId)
 
@@ -24,6 +29,16 @@ pub fn parse(plant: Plant, line: [u8]) -> Request fails Rejection {
     "COUNT" => {
       (name, total) = name_and_number(words)
       :report(:count(station(plant, name), total))
+    }
+    "RESET" => {
+      (name, total) = name_and_number(words)
+      :report(:reset(station(plant, name), total))
+    }
+    "RECOUNT" => {
+      (name, found) = name_and_number(words)
+      id = conveyor(plant, name)
+      if found > plant.conveyors[id].capacity { fail Rejection.args }
+      :report(:recount(id, found))
     }
     "CONVEYOR" => :query(:conveyor(conveyor(plant, only_argument(words))))
     "STATION" => :query(:station(station(plant, only_argument(words))))

@@ -1,7 +1,7 @@
 // What the broker saves. Rows are kept by name, so that they outlast a change to the plant's file.
 import server/saved_state
 import server/store
-import ./plant { Conveyor, Name, Plant, StationId }
+import ./plant { Conveyor, Load, Name, Plant, StationId }
 import ./rejection { Rejection }
 
 // Why a station stopped, in its own words. Subscribers see it, so it can't hold a line break or a
@@ -75,7 +75,21 @@ pub fn State.count_to(edit self, plant: Plant, station: StationId, total: Total)
   }
 }
 
-fn State.move_pieces(edit self, conveyor: Conveyor, entering: Total = 0, leaving: Total = 0) {
+// Records that a station's counter was set to `total`, as at a change of shift. No pieces move.
+pub fn State.reset_counter(edit self, station: Name, total: Total) { @counters.put(station, total) }
+
+// Records what someone found on a conveyor. Extra pieces were put on by hand, so they have entered,
+// and missing ones were taken off, so they have left.
+pub fn State.recount(edit self, conveyor: Conveyor, found: Load) {
+  extra = found - @tally(conveyor).count()
+  if extra >= 0 {
+    @move_pieces(conveyor, entering: extra)
+  } else {
+    @move_pieces(conveyor, leaving: -extra)
+  }
+}
+
+fn State.move_pieces(edit self, conveyor: Conveyor, entering: Int = 0, leaving: Int = 0) {
   tally = @tally(conveyor)
   entered = Total.of(tally.entered + entering) else fail Rejection.range
   left = Total.of(tally.left + leaving) else fail Rejection.range
