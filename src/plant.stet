@@ -11,7 +11,7 @@ fn is_name(text: Str) -> Bool {
   1 <= text.size <= 64 and text.bytes.all(c => c is 'a'..='z' | 'A'..='Z' | '0'..='9' | '-' | '_')
 }
 
-type Seconds = Decimal(3)
+pub type Seconds = Decimal(3)
 pub type CycleSeconds = Seconds where 0 < it <= 86_400
 pub type Load = Int where 0 <= it <= 1_000_000  // A number of pieces on one conveyor.
 pub type Capacity = Load where it >= 1

@@ -1,0 +1,72 @@
+// Works out which stop will halt each station, and when.
+//
+// Pieces are taken to flow evenly, with every station working as fast as its cycle time and its
+// conveyors allow. The time that a piece spends riding a conveyor is left out.
+import ./plant { ConveyorId, Load, Plant, StationId }
+import ./slack { Lead, Link, Trouble }
+
+// What lies ahead for one station if nothing restarts. After `pieces` more, which take `time_ms`,
+// the stop at `cause` leaves it starved or blocked at `conveyor`.
+pub data Outlook {
+  cause: StationId,
+  trouble: Trouble,
+  conveyor: ConveyorId,
+  pieces: Int,
+  time_ms: Int,
+}
+
+// Returns each station's outlook. It has none if no stop can reach it, or if it's stopped itself.
+// `loads` has the pieces on each conveyor, and `stopped` has the oldest stop first.
+pub fn forecast(plant: Plant, loads: [Load], stopped: [StationId]) -> List<Outlook?> {
+  links = slack.links_by_station(plant, loads)
+  var leads = List<Lead?>.filled(plant.stations.size, none)
+  var causes = List<StationId?>.filled(plant.stations.size, none)
+
+  // A later stop takes the blame only where it halts a station sooner. So if a starved station
+  // reports that it has stopped, the blame stays with the stop that starved it.
+  for stop in stopped {
+    for station in slack.hold_back(edit leads, links, stop) { causes[station] = stop }
+  }
+
+  times = times_to_halt(plant, links, leads)
+  List.filled_by(plant.stations.size, station => {
+    if stopped.has(station) { return none }
+    lead = try leads[station]
+    link = lead.held_by else panic("only a stopped station isn't held by a link")
+    cause = causes[station] else panic("a lead comes from a stop")
+    Outlook {
+      cause,
+      trouble: link.trouble,
+      conveyor: link.conveyor,
+      pieces: lead.pieces,
+      time_ms: times[station],
+    }
+  })
+}
+
+// Returns how long each station takes to make its last piece, given its lead over the stops.
+//
+// A station that has 10 pieces left, but can only get 4 ahead of some other station, has to wait
+// for that one to make 6. Its time is the longest of all such waits, counting the one for itself.
+// Taking the slowest stations first means that a faster one only matters where it shortens a lead.
+fn times_to_halt(plant: Plant, links: [List<Link>], over_stops: [Lead?]) -> List<Int> {
+  var times = List.filled(plant.stations.size, 0), leads = copy over_stops
+  for pacer in slowest_first(plant) {
+    if over_stops[pacer] is none { continue }
+    for station in slack.hold_back(edit leads, links, pacer) {
+      awaited = pieces_of(over_stops[station]) - pieces_of(leads[station])
+      times[station] = max(times[station], awaited * plant.stations[pacer].cycle_ms)
+    }
+  }
+
+  times
+}
+
+fn slowest_first(plant: Plant) -> List<StationId> {
+  ids = List<StationId>.filled_by(plant.stations.size, id => id)
+  ids.sorted_by(id => -plant.stations[id].cycle_ms)
+}
+
+fn pieces_of(lead: Lead?) -> Int {
+  lead?.pieces else panic("a stop reaches every station that's tied to one that it reaches")
+}

@@ -1,0 +1,86 @@
+import ./plant { ConveyorEntry, Layout, StationEntry }
+
+// A conveyor, with the pieces that are on it.
+data Belt { from: StationId, to: StationId, load: Load, capacity: Load = 20 }
+
+fn forecast_for(cycle_seconds: [Int], belts: [Belt], stopped: [StationId]) -> List<Outlook?> {
+  stations = List.filled_by(cycle_seconds.size, i => StationEntry {
+    name: "s{i}",
+    cycle_seconds: plant.CycleSeconds.units(1_000 * cycle_seconds[i]),
+  })
+
+  conveyors = List.filled_by(belts.size, i => ConveyorEntry {
+    name: "c{i}",
+    from: "s{belts[i].from}",
+    to: "s{belts[i].to}",
+    capacity: belts[i].capacity,
+  })
+
+  forecast(Plant(Layout { stations, conveyors }), belts.map(belt => belt.load), stopped)
+}
+
+fn describe(outlook: Outlook?) -> Text {
+  Outlook { cause, trouble, conveyor, time_ms, .. } = outlook else return "none"
+  "{trouble.name} at {conveyor} by {cause} in {time_ms / 1_000}s"
+}
+
+// Stations in one line, each of which feeds the next.
+fn line(cycle_seconds: [Int], loads: [Load], stopped: [StationId]) -> List<Text> {
+  belts = List.filled_by(loads.size, i => Belt { from: i, to: i + 1, load: loads[i] })
+  forecast_for(cycle_seconds, belts, stopped).map(describe)
+}
+
+// Station 2 joins the cabinets from station 0 to the doors from station 1.
+fn joining(cabinets: Load, doors: Load, stopped: [StationId]) -> List<Text> {
+  belts = [Belt { from: 0, to: 2, load: cabinets }, Belt { from: 1, to: 2, load: doors }]
+  forecast_for([10, 10, 10], belts, stopped).map(describe)
+}
+
+expect line([10, 10], [5], []) == ["none", "none"]
+expect line([], [], []) == []
+
+test "a stop empties the conveyors after it and fills those before it" {
+  expect line([10, 10, 10, 10, 10], [15, 18, 3, 4], [2]) == [
+    "blocked at 0 by 2 in 70s",
+    "blocked at 1 by 2 in 20s",
+    "none",
+    "starved at 2 by 2 in 30s",
+    "starved at 3 by 2 in 70s",
+  ]
+}
+
+test "a fast station lasts as long as the slow one that feeds it" {
+  expect line([10, 60, 10], [5, 2], [0])[2] == "starved at 1 by 0 in 300s"
+}
+
+test "a fast station lasts longer if a slow one after it holds it back" {
+  // It has 10 pieces to make, and room for 2, so it waits for the slow one to take 8.
+  expect line([10, 10, 60], [10, 18], [0])[1] == "starved at 0 by 0 in 480s"
+}
+
+test "a joining station is starved as soon as either supply runs out" {
+  expect joining(9, 4, [0])[2] == "starved at 0 by 0 in 90s"
+  expect joining(9, 4, [0, 1])[2] == "starved at 1 by 1 in 40s"
+  expect joining(3, 4, [1, 0])[2] == "starved at 0 by 0 in 30s"
+  expect joining(9, 0, [1])[2] == "starved at 1 by 1 in 0s"
+}
+
+test "a stop in the doors backs up the cabinets" {
+  expect joining(9, 4, [1])[0] == "blocked at 0 by 1 in 150s"
+}
+
+test "between two stops, a station is halted by the one that reaches it first" {
+  expect line([10, 10, 10], [5, 17], [0, 2])[1] == "blocked at 1 by 2 in 30s"
+  expect line([10, 10, 10], [2, 17], [0, 2])[1] == "starved at 0 by 0 in 20s"
+}
+
+test "in a tie, the older stop is responsible" {
+  expect joining(4, 4, [1, 0])[2] == "starved at 1 by 1 in 40s"
+  expect line([10, 10, 10], [0, 3], [0, 1]) == ["none", "none", "starved at 1 by 0 in 30s"]
+}
+
+test "a stop doesn't reach a separate line" {
+  belts = [Belt { from: 0, to: 1, load: 1 }, Belt { from: 2, to: 3, load: 1 }]
+  expect forecast_for([10, 10, 10, 10], belts, [0]).map(describe)
+    == ["none", "starved at 0 by 0 in 10s", "none", "none"]
+}
