@@ -5,10 +5,14 @@ import ./state { State }
 
 // Brings the saved state into line with the plant's file, which may have changed since the last
 // run.
-pub fn start(edit state: State, plant: Plant) { state.add_new_conveyors(plant) }
+pub fn start(edit state: State, plant: Plant, now: Moment) {
+  state.add_new_conveyors(plant)
+  state.forget_removed_stations(plant)
+  state.revise_warnings(plant, :counts, now)
+}
 
 // Edits a draft of the State, which is discarded if the report is rejected.
-pub fn apply(edit state: State, plant: Plant, report: Report) {
+pub fn apply(edit state: State, plant: Plant, report: Report, now: Moment) {
   match report {
     :stop(station, reason) => state.stop(plant.stations[station].name, reason)
     :restart(station) => state.restart(plant.stations[station].name)
@@ -16,6 +20,12 @@ pub fn apply(edit state: State, plant: Plant, report: Report) {
     :reset(station, total) => state.reset_counter(plant.stations[station].name, total)
     :recount(conveyor, found) => state.recount(plant.conveyors[conveyor], found)
   }
+
+  state.revise_warnings(
+    plant,
+    if report is :stop(..) | :restart(_) { :stops } else { :counts },
+    now,
+  )
 }
 
 // Returns the reply.

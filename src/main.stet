@@ -32,7 +32,7 @@ fn main() {
   }
 
   with saved_state.Store = database.open_in(options.data.path()) {
-    database.change(rules.no_caller(), (state, _) => commands.start(edit state, plant))
+    database.change(rules.no_caller(), (state, tx) => commands.start(edit state, plant, tx.now))
     database.upkeep().run(() => serve(options.listen, plant))
   }
 }

@@ -1,8 +1,10 @@
 // What the broker saves. Rows are kept by name, so that they outlast a change to the plant's file.
 import server/saved_state
 import server/store
+import ./forecast
 import ./plant { Conveyor, Load, Name, Plant, StationId }
 import ./rejection { Rejection }
+import ./warnings { Forecast, News, Threat, Warning }
 
 // Why a station stopped, in its own words. Subscribers see it, so it can't hold a line break or a
 // terminal's control code.
@@ -22,7 +24,10 @@ pub type State {
   pub readonly stops: store.Table<Name, Stop> = store.Table(),
   counters: store.Table<Name, Total> = store.Table(),  // The last total that each station reported.
   tallies: store.Table<Name, Tally> = store.Table(),
+  pub readonly warnings: store.Table<Name, Warning> = store.Table(),
 }
+
+pub fn State.new() -> State { State {} }
 
 pub State is store.Tables
 
@@ -94,4 +99,52 @@ fn State.move_pieces(edit self, conveyor: Conveyor, entering: Int = 0, leaving: 
   entered = Total.of(tally.entered + entering) else fail Rejection.range
   left = Total.of(tally.left + leaving) else fail Rejection.range
   @tallies.put(conveyor.name, Tally { entered, left })
+}
+
+// ## Warnings
+
+// Brings every station's warning up to date. It only writes the rows that change, since a write
+// wakes the station's subscribers.
+pub fn State.revise_warnings(edit self, plant: Plant, news: News, now: Moment) {
+  for id, found in @forecasts(plant) {
+    name = plant.stations[id].name
+    saved = @warnings.get(name)
+    latest = found else {
+      if saved is not none { @warnings.remove(name) }
+      continue
+    }
+
+    has_ended = saved is some(warning) and not @stops.has(warning.threat.stop)
+    revised = warnings.revise(if has_ended { none } else { saved }, latest, news, now)
+    if saved != revised { @warnings.put(name, revised) }
+  }
+}
+
+fn State.forecasts(self, plant: Plant) -> List<Forecast?> {
+  // A count is out of range while the station at one end is behind with its reports.
+  loads =
+    plant.conveyors.map(conveyor => Load(@tally(conveyor).count().clamp(0, conveyor.capacity)))
+  oldest_first = @stops.all().to_list().sorted_by(((_, stop)) => stop.number)
+  stopped = oldest_first.filter_map(((name, _)) => plant.find_station(name))
+
+  forecast.forecast(plant, loads, stopped).map(found => {
+    outlook = try found
+    stop = plant.stations[outlook.cause].name
+    conveyor = plant.conveyors[outlook.conveyor].name
+    Forecast {
+      threat: Threat { stop, trouble: outlook.trouble, conveyor },
+      time_ms: outlook.time_ms,
+    }
+  })
+}
+
+// Forgets the stops and warnings of stations that are no longer in the plant's file, since nobody
+// could end them. Counts are kept, so that starting with the wrong file doesn't lose them.
+pub fn State.forget_removed_stations(edit self, plant: Plant) {
+  for name in @stops.all().keys() + @warnings.all().keys() {
+    if plant.find_station(name) is none {
+      @stops.remove(name)
+      @warnings.remove(name)
+    }
+  }
 }

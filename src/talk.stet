@@ -46,7 +46,10 @@ fn respond(plant: Plant, line: [u8]) -> Text {
   match protocol.parse(plant, line) {
     :query(query) => commands.answer(database.state(), plant, query)
     :report(report) => {
-      database.change(rules.no_caller(), (state, _) => commands.apply(edit state, plant, report))
+      database.change(
+        rules.no_caller(),
+        (state, tx) => commands.apply(edit state, plant, report, tx.now),
+      )
       "OK"
     }
   }

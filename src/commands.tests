@@ -1,0 +1,114 @@
+// These tests follow the warnings through a series of reports, with no network and no disk.
+import json
+import ./plant { Layout, Name }
+
+const fridges: Str = embed "../examples/fridges.json"
+
+data Broker { plant: Plant, state: State, now: Moment }
+
+fn plant_from(text: Str) -> Plant { Plant(json.decode<Layout>(text)) }
+
+fn new_broker() -> Broker {
+  var broker = Broker { plant: plant_from(fridges), state: State(), now: Moment.epoch() + 24h }
+  start(edit broker.state, broker.plant, broker.now)
+  broker
+}
+
+fn Broker.start_again_with(edit self, layout: Str) {
+  @plant = plant_from(layout)
+  start(edit @state, @plant, @now)
+}
+
+fn Broker.report(edit self, line: Str) {
+  :report(report) = protocol.parse(@plant, line) else panic("that's not a report")
+  apply(edit @state, @plant, report, @now)
+}
+
+fn Broker.warning(self, station: Name) -> Text {
+  warning = @state.warnings.get(station) else return "none"
+  "{warning.threat.trouble.name} by {warning.threat.stop} in {warning.minutes_left(@now)}"
+}
+
+test "a stop warns the other stations until it ends" {
+  var broker = new_broker()
+  broker.report("STOP doors")
+  expect broker.warning("doors") == "none"
+  expect broker.warning("join") == "starved by doors in 4"
+  expect broker.warning("pack") == "starved by doors in 9"
+  expect broker.warning("cabinets") == "blocked by doors in 14"
+
+  broker.report("RESTART doors")
+  expect broker.state.warnings.size() == 0
+}
+
+test "a warning counts down by the clock, and stays at 0" {
+  (elapsed, minutes) = each((1ms, 4), (59_999ms, 4), (1m, 3), (239s, 1), (4m, 0), (8h, 0), (-1h, 4))
+  var broker = new_broker()
+  broker.report("STOP doors")
+  broker.now += elapsed
+  expect broker.warning("join") == "starved by doors in {minutes}"
+}
+
+test "a count corrects the countdown, whether the station is ahead of it or behind" {
+  (total, minutes) = each((1, 3), (3, 1), (4, 0), (9, 0))
+  var broker = new_broker()
+  broker.report("STOP doors")
+  broker.now += 2m
+  broker.report("COUNT join {total}")
+  expect broker.warning("join") == "starved by doors in {minutes}"
+}
+
+test "a report that leaves a station's forecast alone doesn't restart its countdown" {
+  var broker = new_broker()
+  broker.report("STOP doors")
+  broker.now += 3m
+  broker.report(each("STOP doors", "COUNT join 0", "COUNT pack 3", "RESET join 7", "STOP pack"))
+  expect broker.warning("join") == "starved by doors in 1"
+}
+
+test "a second stop never gives a station more time" {
+  var broker = new_broker()
+  broker.report("STOP cabinets")
+  broker.now += 8m
+
+  // By the counts there are fewer doors than cabinets, but the cabinets have been going down.
+  for line in ["STOP doors", "COUNT pack 1", "RESTART doors"] {
+    broker.report(line)
+    expect broker.warning("join") == "starved by cabinets in 2"
+  }
+}
+
+test "when the nearer of two stops ends, the other takes its place" {
+  var broker = new_broker()
+  for line in ["STOP cabinets", "STOP doors", "COUNT join 4"] { broker.report(line) }
+  broker.now += 1h
+  expect broker.warning("join") == "starved by doors in 0"
+
+  broker.report("RESTART doors")
+  expect broker.warning("join") == "starved by cabinets in 6"
+}
+
+test "a stopped station has no warning, and gets one again when it restarts" {
+  var broker = new_broker()
+  for line in ["STOP doors", "STOP join"] { broker.report(line) }
+  expect broker.warning("join") == "none"
+
+  broker.report("RESTART join")
+  expect broker.warning("join") == "starved by doors in 4"
+}
+
+test "a conveyor that's over its capacity is taken as full" {
+  var broker = new_broker()
+  for line in ["COUNT cabinets 50", "STOP join"] { broker.report(line) }
+  expect broker.warning("cabinets") == "blocked by join in 0"
+}
+
+test "the warnings follow a change to the plant's file, and the counts outlast it" {
+  var broker = new_broker()
+  for line in ["COUNT join 1", "STOP doors"] { broker.report(line) }
+  broker.start_again_with(fridges.replace("60", "120"))
+  expect broker.warning("join") == "starved by doors in 6"
+
+  broker.start_again_with(fridges.replace(`"doors"`, `"new-doors"`))
+  expect broker.state.warnings.size() == 0 and broker.state.stops.size() == 0
+}

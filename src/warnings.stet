@@ -1,0 +1,38 @@
+// A forecast says how long a station would last on the counts as they stand. A warning fixes that
+// to the clock, so that it goes on counting down while no counts arrive.
+import ./plant { Name }
+import ./slack { Trouble }
+
+const minute_ms = 60_000
+
+// The stop at the station `stop` will leave another one starved or blocked at `conveyor`.
+pub data Threat { stop: Name, trouble: Trouble, conveyor: Name }
+
+pub data Forecast { threat: Threat, time_ms: Int }
+
+// `due_ms` is since 1970, and isn't a Moment because it may be further off than one can hold.
+// `latest` is the station's latest forecast, which this warning may be older than.
+pub data Warning { threat: Threat, due_ms: Int, latest: Forecast }
+
+// What a new forecast follows from.
+pub type News = stops | counts
+
+// Returns the warning that follows from a new forecast. `standing` is the station's warning so far,
+// unless the stop that it blames has ended.
+//
+// A forecast doesn't know of the pieces that were made since the last count, so starting the
+// countdown again would hand back time that's been used. Only counts that change the forecast can
+// put a standing warning off.
+pub fn revise(standing: Warning?, forecast: Forecast, news: News, now: Moment) -> Warning {
+  fresh = Warning { threat: forecast.threat, due_ms: now.ms() + forecast.time_ms, latest: forecast }
+  warning = standing else return fresh
+  is_outdated = news is :counts and forecast != warning.latest
+  if is_outdated or fresh.due_ms < warning.due_ms { return fresh }
+  Warning { ..warning, latest: forecast }
+}
+
+// The forecast is the upper limit, so that setting the clock back can't add time without end.
+fn Warning.ms_left(self, now: Moment) -> Int { max(min(@due_ms - now.ms(), @latest.time_ms), 0) }
+
+// Rounds up, so that 0 means that the time has come.
+pub fn Warning.minutes_left(self, now: Moment) -> Int { @ms_left(now).ceil_div(minute_ms) }
