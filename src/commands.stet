@@ -31,6 +31,7 @@ pub fn apply(edit state: State, plant: Plant, report: Report, now: Moment) {
 // Returns the reply.
 pub fn answer(state: State, plant: Plant, query: Query) -> Text {
   match query {
+    :ping => "OK"
     :station(station) => {
       name = plant.stations[station].name
       status = if state.stops.has(name) { "stopped" } else { "running" }

@@ -1,6 +1,8 @@
 // These tests run the real main on a simulated network, disk and clock.
 import tasks
-import server/scenarios { checkpoint, power_loss, send_sigterm, start, wait, write_bytes }
+import server/scenarios {
+  checkpoint, close, power_loss, send_sigterm, set_disk_fault, start, wait, write_bytes,
+}
 
 with scenarios
 
@@ -21,6 +23,11 @@ fn with_server(scenario: fn()) {
 // Sends a request on the named connection, which stays open, and returns the lines that arrive.
 fn send(connection: Str, request: Str) -> Text {
   write_bytes(connection, "{request}\n", 10s).bytes().utf8_lossy().trim_end()
+}
+
+// Returns the lines that have arrived unasked.
+fn receive(connection: Str) -> Text {
+  write_bytes(connection, "", 1s).bytes().utf8_lossy().trim_end()
 }
 
 // ## Reports
@@ -112,12 +119,112 @@ test "whatever fails, a count is saved whole or not at all, and it's safe to sen
   })
 }
 
+// ## Notices
+
+test "subscribers hear about their own stations, and no others" {
+  with_server(() => {
+    expect send("ann", "WATCH join pack") == "OK\nCLEAR join\nCLEAR pack"
+    expect send("bob", "WATCH cabinets") == "OK\nCLEAR cabinets"
+    expect send("cy", "WATCH doors") == "OK\nCLEAR doors"
+
+    expect send("doors", "STOP doors foam gun jammed") == "OK"
+    expect receive("ann") == """
+      WARN join starved 4 door-belt doors foam gun jammed
+      WARN pack starved 9 fridge-belt doors foam gun jammed
+      """
+    expect receive("bob") == "WARN cabinets blocked 14 cabinet-belt doors foam gun jammed"
+    expect receive("cy") == ""
+
+    expect send("doors", "RESTART doors") == "OK"
+    expect receive("ann") == "CLEAR join\nCLEAR pack"
+    expect receive("bob") == "CLEAR cabinets"
+    expect receive("cy") == ""
+  })
+}
+
+test "a warning is sent again when its minutes, its reason or its stop changes, and only then" {
+  with_server(() => {
+    expect send("floor", "STOP doors") == "OK"
+    expect send("ann", "WATCH join") == "OK\nWARN join starved 4 door-belt doors"
+    for (report, notice) in [
+      ("COUNT join 1", "WARN join starved 3 door-belt doors"),
+      ("COUNT pack 1", ""),
+      ("STOP doors no foam", "WARN join starved 3 door-belt doors no foam"),
+      ("STOP cabinets", ""),
+      ("RESTART doors", "WARN join starved 9 cabinet-belt cabinets"),
+      ("STOP join", "CLEAR join"),
+    ] {
+      expect send("floor", report) == "OK"
+      expect receive("ann") == notice
+    }
+  })
+}
+
+test "a subscriber that was away when its warning ended hears so when it's back" {
+  with_server(() => {
+    expect send("doors", "STOP doors") == "OK"
+    expect send("ann", "WATCH join") == "OK\nWARN join starved 4 door-belt doors"
+    close("ann")
+    expect send("doors", "RESTART doors") == "OK"
+    expect send("ann", "WATCH join") == "OK\nCLEAR join"
+  })
+}
+
+test "a WATCH that names an unknown station watches none of them" {
+  with_server(() => {
+    expect send("ann", "WATCH join paint\nSTOP doors\nPING") == "ERR no_station\nOK\nOK"
+  })
+}
+
+test "a stop that can't be saved warns nobody" {
+  with_server(() => {
+    expect send("ann", "WATCH join") == "OK\nCLEAR join"
+    set_disk_fault(:full)
+    expect send("doors", "STOP doors") == "ERR down"
+    expect receive("ann") == ""
+
+    set_disk_fault(:ok)
+    expect send("doors-again", "STOP doors") == "OK"
+    expect receive("ann") == "WARN join starved 4 door-belt doors"
+  })
+}
+
+test "when stops, restarts and subscribers race, everyone ends up with the latest news" {
+  with_server(() => {
+    expect send("floor", "STOP doors") == "OK"
+    requests = ["RESTART doors", "WATCH join", "STOP cabinets", "WATCH join"]
+    heard = simulate(only: [], () => tasks.map_index(4, i => send("client-{i}", requests[i])))
+    for i in [1, 3] {
+      lines = "{heard[i]}\n{receive("client-{i}")}"
+      expect lines.trim_end().ends_with("WARN join starved 10 cabinet-belt cabinets")
+    }
+  })
+}
+
+test "whatever fails, a warning ends exactly when its stop does" {
+  with_server(() => {
+    expect send("doors", "STOP doors") == "OK"
+    reply = simulate(() => send("doors", "RESTART doors"))
+
+    heard = send("ann", "STATION doors\nWATCH join")
+    is_warned = heard.starts_with("OK stopped 0\nOK\nWARN join starved ")
+    expect heard == "OK running 0\nOK\nCLEAR join" or (is_warned and reply != "OK")
+  })
+}
+
 // ## Connections
 
 test "a bad request is rejected, and the connection goes on" {
   with_server(() => {
     expect send("a", "STOP paint") == "ERR no_station"
-    for request in ["STOP", "RESTART", "RESTART doors now", "STOP doors \u{1b}[2J"] {
+    for request in [
+      "STOP",
+      "RESTART",
+      "RESTART doors now",
+      "WATCH",
+      "PING x",
+      "STOP doors \u{1b}[2J",
+    ] {
       expect send("a", request) == "ERR args"
     }
 

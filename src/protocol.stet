@@ -1,7 +1,8 @@
-// Turns a line into a request. README.md describes the protocol.
-import ./plant { ConveyorId, Load, Plant, StationId }
+// Turns a line into a request, and a notice into a line. README.md describes the protocol.
+import ./plant { ConveyorId, Load, Name, Plant, StationId }
 import ./rejection { Rejection }
 import ./state { Reason, Total }
+import ./subscription { Notice }
 
 // News from the plant's floor, which changes the state.
 pub type Report =
@@ -11,9 +12,9 @@ pub type Report =
   | reset(StationId, Total)
   | recount(ConveyorId, Load)
 
-pub type Query = station(StationId) | conveyor(ConveyorId)
+pub type Query = ping | station(StationId) | conveyor(ConveyorId)
 
-pub type Request = report(Report) | query(Query)
+pub type Request = report(Report) | query(Query) | watch(List<StationId>)
 
 pub fn parse(plant: Plant, line: [u8]) -> Request fails Rejection {
   text = line.utf8() else fail Rejection.unknown
@@ -42,6 +43,11 @@ pub fn parse(plant: Plant, line: [u8]) -> Request fails Rejection {
     }
     "CONVEYOR" => :query(:conveyor(conveyor(plant, only_argument(words))))
     "STATION" => :query(:station(station(plant, only_argument(words))))
+    "PING" => if words.size == 1 { :query(:ping) } else { fail Rejection.args }
+    "WATCH" => {
+      if words.size == 1 { fail Rejection.args }
+      :watch(words[1..].map(name => station(plant, name)))
+    }
     else => fail Rejection.unknown
   }
 }
@@ -63,4 +69,14 @@ fn station(plant: Plant, name: Str) -> StationId {
 
 fn conveyor(plant: Plant, name: Str) -> ConveyorId {
   plant.find_conveyor(name) else fail Rejection.no_conveyor
+}
+
+pub fn notice_line(name: Name, notice: Notice) -> Text {
+  match notice {
+    :clear => "CLEAR {name}\n"
+    :warn(threat, minutes, reason) => {
+      line = "WARN {name} {threat.trouble.name} {minutes} {threat.conveyor} {threat.stop}"
+      if reason.is_empty() { "{line}\n" } else { "{line} {reason}\n" }
+    }
+  }
 }

@@ -1,5 +1,5 @@
-// Handles one connection. A report gets its reply only once it's on disk, and a query sees only
-// what's on disk.
+// Handles one connection. A report gets its reply only once it's on disk, and queries and notices
+// show only what's on disk.
 import error
 import net
 import server/listener
@@ -9,6 +9,7 @@ import ./plant { Plant }
 import ./protocol
 import ./rejection { Rejection }
 import ./state { database }
+import ./subscription { Subscription }
 
 const max_line_size = 4_096
 
@@ -19,10 +20,12 @@ pub const options: listener.Options = listener.Options {
 }
 
 pub fn handle_connection(edit connection: listener.Connection, plant: Plant) {
+  var subscription = Subscription()
   loop {
+    send_news(edit connection, edit subscription)
     connection.mark_idle()  // A shutdown doesn't wait for a connection that is between requests.
-    line = connection.read_line(max_line_size)
-    reply = respond(plant, line) catch e {
+    line = wait_for_line(edit connection, subscription) else continue
+    reply = respond(plant, edit subscription, line) catch e {
       match e {
         // The client may be speaking another protocol, so its later lines mustn't run as commands.
         Rejection(:unknown) => return connection.send("ERR unknown\n")
@@ -42,8 +45,31 @@ pub fn handle_connection(edit connection: listener.Connection, plant: Plant) {
   }
 }
 
-fn respond(plant: Plant, line: [u8]) -> Text {
+fn send_news(edit connection: listener.Connection, edit subscription: Subscription) {
+  news = subscription.take_news(database.state(), Clock.now())
+  if news.is_empty() { return }
+  connection.send(news.map((station, notice) => protocol.notice_line(station, notice)).join(""))
+}
+
+// Returns none if there may be news to send first.
+fn wait_for_line(edit connection: listener.Connection, subscription: Subscription) -> List<u8>? {
+  if subscription.is_empty() { return connection.read_line(max_line_size) }
+
+  now = Clock.now()
+  news = database.watch(state => subscription.has_news(state, now)) catch e {
+    Log.line("can't watch for news: {e}")
+    fail listener.EndReason.aborted
+  }
+
+  connection.read_line_or(max_line_size, news.key, () => news.is_due())
+}
+
+fn respond(plant: Plant, edit subscription: Subscription, line: [u8]) -> Text {
   match protocol.parse(plant, line) {
+    :watch(stations) => {
+      for station in stations { subscription.watch(plant.stations[station].name) }
+      "OK"
+    }
     :query(query) => commands.answer(database.state(), plant, query)
     :report(report) => {
       database.change(

@@ -1,0 +1,40 @@
+// What one subscriber has been told about each of its stations. It's sent whatever differs from the
+// saved state, so there's no queue to overflow, and one that reads slowly skips to the latest news.
+import ./plant { Name }
+import ./state { Reason, State }
+import ./warnings { Threat }
+
+pub type Notice = clear | warn(threat: Threat, minutes: Int, reason: Reason)
+
+// A station's notice is none until the subscriber has been sent one.
+pub type Subscription { told: Map<Name, Notice?> = Map() }
+
+pub fn Subscription.new() -> Subscription { Subscription {} }
+
+pub fn Subscription.is_empty(self) -> Bool { @told.is_empty() }
+
+// The next news will include this station, even if all is clear. That's how a subscriber that was
+// warned on an earlier connection hears that the warning has ended.
+pub fn Subscription.watch(edit self, station: Name) { @told[station] = none }
+
+pub fn Subscription.has_news(self, state: State, now: Moment) -> Bool {
+  @told.any((station, told) => told != current_notice(state, station, now))
+}
+
+// Returns the notices to send, and takes them as sent.
+pub fn Subscription.take_news(edit self, state: State, now: Moment) -> Map<Name, Notice> {
+  var news = Map<Name, Notice>()
+  for station, told in @told {
+    notice = current_notice(state, station, now)
+    if told != notice { news[station] = notice }
+  }
+
+  for station, notice in news { @told[station] = notice }
+  news
+}
+
+fn current_notice(state: State, station: Name, now: Moment) -> Notice {
+  warning = state.warnings.get(station) else return :clear
+  stop = state.stops.get(warning.threat.stop) else panic("a warning doesn't outlast its stop")
+  :warn(warning.threat, warning.minutes_left(now), stop.reason)
+}
