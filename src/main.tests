@@ -160,6 +160,52 @@ test "a warning is sent again when its minutes, its reason or its stop changes, 
   })
 }
 
+test "the minutes count down to 0 without any reports" {
+  with_server(() => {
+    expect send("ann", "WATCH join") == "OK\nCLEAR join"
+    expect send("doors", "STOP doors") == "OK"
+    wait(58s)
+    expect receive("ann") == "WARN join starved 4 door-belt doors"
+
+    wait(2s)
+    for minutes in [3, 2, 1, 0] {
+      expect receive("ann") == "WARN join starved {minutes} door-belt doors"
+      wait(1m)
+    }
+
+    wait(8h)
+    expect receive("ann") == ""
+    expect send("doors", "RESTART doors") == "OK"
+    expect receive("ann") == "CLEAR join"
+  })
+}
+
+test "a countdown carries on through a power cut" {
+  with_server(() => {
+    expect send("doors", "STOP doors") == "OK"
+    wait(1m)
+    power_loss()
+    wait(1m)
+    start([])
+    expect send("ann", "WATCH join") == "OK\nWARN join starved 2 door-belt doors"
+  })
+}
+
+test "half of a request doesn't hold up a subscriber's notices" {
+  with_server(() => {
+    expect send("doors", "STOP doors") == "OK"
+    expect send("ann", "WATCH join") == "OK\nWARN join starved 4 door-belt doors"
+    wait(30s)
+    _ = write_bytes("ann", "PI", 1s)
+    wait(30s)
+    expect receive("ann") == "WARN join starved 3 door-belt doors"
+    expect send("doors", "RESTART doors") == "OK"
+    expect receive("ann") == "CLEAR join"
+    expect send("ann", "NG\nPING") == "OK\nOK"
+    expect write_bytes("ann", "x".repeat(5_000), 1s).bytes() == "ERR too_long\n"
+  })
+}
+
 test "a subscriber that was away when its warning ended hears so when it's back" {
   with_server(() => {
     expect send("doors", "STOP doors") == "OK"
@@ -250,7 +296,9 @@ test "a line that isn't a command closes the connection, and the lines after it 
 test "a quiet client stays connected, and a shutdown doesn't wait for it" {
   with_server(() => {
     expect send("doors", "STOP doors") == "OK"
+    expect send("ann", "WATCH doors") == "OK\nCLEAR doors"
     wait(8h)
+    expect send("ann", "PING") == "OK"
     expect send("doors", "RESTART doors") == "OK"
 
     since = checkpoint()

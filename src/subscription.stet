@@ -21,6 +21,12 @@ pub fn Subscription.has_news(self, state: State, now: Moment) -> Bool {
   @told.any((station, told) => told != current_notice(state, station, now))
 }
 
+// How long until the clock alone makes news.
+pub fn Subscription.until_next_minute(self, state: State, now: Moment) -> Duration {
+  waits = @told.filter_map((station, _) => state.warnings.get(station)?.until_next_minute(now))
+  waits.min() else forever
+}
+
 // Returns the notices to send, and takes them as sent.
 pub fn Subscription.take_news(edit self, state: State, now: Moment) -> Map<Name, Notice> {
   var news = Map<Name, Notice>()

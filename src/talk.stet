@@ -61,7 +61,11 @@ fn wait_for_line(edit connection: listener.Connection, subscription: Subscriptio
     fail listener.EndReason.aborted
   }
 
-  connection.read_line_or(max_line_size, news.key, () => news.is_due())
+  // `read_line_or` has no timeout, and `read_line` would hold up notices behind half of a line.
+  timeout = subscription.until_next_minute(database.state(), now)
+  woken_by = connection.wait_for_more_input_or(news.key, timeout, () => news.is_due())
+  can_read = connection.buffered().has('\n') or connection.buffered_size() > max_line_size + 1
+  if woken_by is :input and can_read { connection.read_line(max_line_size) } else { none }
 }
 
 fn respond(plant: Plant, edit subscription: Subscription, line: [u8]) -> Text {

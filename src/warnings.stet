@@ -36,3 +36,9 @@ fn Warning.ms_left(self, now: Moment) -> Int { max(min(@due_ms - now.ms(), @late
 
 // Rounds up, so that 0 means that the time has come.
 pub fn Warning.minutes_left(self, now: Moment) -> Int { @ms_left(now).ceil_div(minute_ms) }
+
+// How long until `minutes_left` next goes down.
+pub fn Warning.until_next_minute(self, now: Moment) -> Duration {
+  left = @ms_left(now)
+  if left == 0 { forever } else { Duration.from_ms((left - 1) % minute_ms + 1) }
+}
