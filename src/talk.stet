@@ -17,6 +17,7 @@ pub const options: listener.Options = listener.Options {
   read_timeout: 60s,
   shutdown_timeout: 4s,
   files_per_connection: 0,
+  memory_per_connection: 512 << 10,  // One that watches all of the largest plant takes 300 KB.
 }
 
 pub fn handle_connection(edit connection: listener.Connection, plant: Plant) {
