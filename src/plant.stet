@@ -75,6 +75,8 @@ pub type Plant {
   station_ids: Map<Text, StationId> = Map(),
   conveyor_ids: Map<Text, ConveyorId> = Map(),
 }
+  // No two conveyors share a name, so none shares another's count.
+  claim every id, conveyor in @conveyors { @conveyor_ids.get(conveyor.name) == id }
 
 pub fn Plant.new(layout: Layout) -> Plant fails LayoutError {
   if layout.stations.size > max_stations { fail LayoutError.too_many_stations }

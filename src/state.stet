@@ -69,15 +69,43 @@ pub fn State.counter(self, station: Name) -> Total { @counters.get(station) else
 // Records that a station's counter has reached `total`. Each new piece came off every conveyor that
 // feeds the station, and went onto every conveyor that it feeds.
 pub fn State.count_to(edit self, plant: Plant, station: StationId, total: Total) {
+  spec new_pieces = total - old @counter(plant.stations[station].name)
+
+  // The new pieces enter and leave this station's conveyors, and no other count changes.
+  claim if succeeds {
+    every conveyor in plant.conveyors { @has_counted(old self, conveyor, station, new_pieces) }
+  }
+
+  // The same report has no new pieces the next time.
+  claim if succeeds { @counter(plant.stations[station].name) == total }
+  claim if new_pieces < 0 { fails }
+
   name = plant.stations[station].name
   pieces = total - @counter(name)
   if pieces < 0 { fail Rejection.backwards }
 
   @counters.put(name, total)
-  for conveyor in plant.conveyors {
+  for done, conveyor in plant.conveyors {
+    invariant every id, each in plant.conveyors {
+      @has_counted(old self, each, station, if id < done { pieces } else { 0 })
+    }
+
     if conveyor.from == station { @move_pieces(conveyor, entering: pieces) }
     if conveyor.to == station { @move_pieces(conveyor, leaving: pieces) }
   }
+}
+
+spec fn State.has_counted(
+  self,
+  before: State,
+  conveyor: Conveyor,
+  station: StationId,
+  pieces: Int,
+) -> Bool {
+  was = before.tallies.row(conveyor.name) else return true
+  tally = @tallies.row(conveyor.name) else return false
+  tally.entered == was.entered + (if conveyor.from == station { pieces } else { 0 })
+    and tally.left == was.left + (if conveyor.to == station { pieces } else { 0 })
 }
 
 // Records that a station's counter was set to `total`, as at a change of shift. No pieces move.
@@ -86,6 +114,9 @@ pub fn State.reset_counter(edit self, station: Name, total: Total) { @counters.p
 // Records what someone found on a conveyor. Extra pieces were put on by hand, so they have entered,
 // and missing ones were taken off, so they have left.
 pub fn State.recount(edit self, conveyor: Conveyor, found: Load) {
+  claim if succeeds { @tally(conveyor).count() == found }
+  claim @tallies.differs_only_at(old @tallies, conveyor.name)
+
   extra = found - @tally(conveyor).count()
   if extra >= 0 {
     @move_pieces(conveyor, entering: extra)

@@ -29,13 +29,45 @@ pub fn Subscription.until_next_minute(self, state: State, now: Moment) -> Durati
 
 // Returns the notices to send, and takes them as sent.
 pub fn Subscription.take_news(edit self, state: State, now: Moment) -> Map<Name, Notice> {
+  // A subscriber hears only the current notices, and only for the stations that it watches.
+  claim every station, notice in result {
+    (old @told).has(station) and notice == current_notice(state, station, now)
+  }
+
+  // It hears of every change, and goes on watching the same stations.
+  claim every station, told in old @told {
+    result.has(station) == (told != current_notice(state, station, now))
+      and @told.get(station) == some(some(current_notice(state, station, now)))
+  }
+
+  claim every station, _ in @told { (old @told).has(station) }
+
+  // Nobody is left believing a warning that has ended.
+  claim every station, told in old @told {
+    if told is some(:warn(..)) and not state.warnings.has(station) {
+      result.get(station) == some(:clear)
+    }
+  }
+
   var news = Map<Name, Notice>()
   for station, told in @told {
+    invariant every each, was in @told {
+      news.has(each) == (not _rest.has(each) and was != current_notice(state, each, now))
+    }
+
     notice = current_notice(state, station, now)
     if told != notice { news[station] = notice }
   }
 
-  for station, notice in news { @told[station] = notice }
+  for station, notice in news {
+    invariant every each, was in old @told {
+      @told.get(each)
+        == some(if news.has(each) and not _rest.has(each) { news.get(each) } else { was })
+    }
+
+    @told[station] = notice
+  }
+
   news
 }
 

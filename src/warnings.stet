@@ -24,6 +24,11 @@ pub type News = stops | counts
 // countdown again would hand back time that's been used. Only counts that change the forecast can
 // put a standing warning off.
 pub fn revise(standing: Warning?, forecast: Forecast, news: News, now: Moment) -> Warning {
+  // A warning never allows more time than its forecast does, or more because of a stop or a
+  // restart.
+  claim result.due_ms <= now.ms() + forecast.time_ms
+  claim if standing is some(before) and news is :stops { result.due_ms <= before.due_ms }
+
   fresh = Warning { threat: forecast.threat, due_ms: now.ms() + forecast.time_ms, latest: forecast }
   warning = standing else return fresh
   is_outdated = news is :counts and forecast != warning.latest
