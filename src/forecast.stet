@@ -18,13 +18,47 @@ pub data Outlook {
 // Returns each station's outlook. It has none if no stop can reach it, or if it's stopped itself.
 // `loads` has the pieces on each conveyor, and `stopped` has the oldest stop first.
 pub fn forecast(plant: Plant, loads: [Load], stopped: [StationId]) -> List<Outlook?> {
+  require loads.size == plant.conveyors.size
+  claim result.size == plant.stations.size
+
+  // No station is expected to use more parts than any one of its supplies can give it, or to make
+  // more than there's room for. So a stop's warnings reach every station that's tied to it.
+  claim every id, conveyor in plant.conveyors {
+    if pieces_left(result, stopped, conveyor.from) is some(fed) {
+      pieces_left(result, stopped, conveyor.to) is some(used) and used <= loads[id] + fed
+    }
+  }
+
+  claim every id, conveyor in plant.conveyors {
+    if pieces_left(result, stopped, conveyor.to) is some(used) {
+      pieces_left(result, stopped, conveyor.from) is some(fed)
+        and loads[id] + fed - used <= conveyor.capacity
+    }
+  }
+
+  // An outlook blames a station that's stopped, and names a conveyor that ends up empty or full.
+  claim every station, found in result {
+    if found is some(outlook) { stopped.has(outlook.cause) and not stopped.has(station) }
+  }
+
+  claim every station, found in result {
+    if found is some(outlook) { runs_out(result, stopped, plant, loads, station, outlook) }
+  }
+
   links = slack.links_by_station(plant, loads)
   var leads = List<Lead?>.filled(plant.stations.size, none)
   var causes = List<StationId?>.filled(plant.stations.size, none)
 
   // A later stop takes the blame only where it halts a station sooner. So if a starved station
   // reports that it has stopped, the blame stays with the stop that starved it.
-  for stop in stopped {
+  for done, stop in stopped {
+    invariant leads.size == plant.stations.size and causes.size == plant.stations.size
+    invariant slack.is_settled(leads, links) and slack.is_explained(leads, links)
+    invariant every i in 0..done { slack.pieces_at(leads, stopped[i]) == 0 }
+    invariant every found in causes {
+      if found is some(cause) { stopped.has(cause) }
+    }
+
     for station in slack.hold_back(edit leads, links, stop) { causes[station] = stop }
   }
 
@@ -50,6 +84,8 @@ pub fn forecast(plant: Plant, loads: [Load], stopped: [StationId]) -> List<Outlo
 // for that one to make 6. Its time is the longest of all such waits, counting the one for itself.
 // Taking the slowest stations first means that a faster one only matters where it shortens a lead.
 fn times_to_halt(plant: Plant, links: [List<Link>], over_stops: [Lead?]) -> List<Int> {
+  proved require slack.is_by_station(links)
+
   var times = List.filled(plant.stations.size, 0), leads = copy over_stops
   for pacer in slowest_first(plant) {
     if over_stops[pacer] is none { continue }
@@ -69,4 +105,30 @@ fn slowest_first(plant: Plant) -> List<StationId> {
 
 fn pieces_of(lead: Lead?) -> Int {
   lead?.pieces else panic("a stop reaches every station that's tied to one that it reaches")
+}
+
+// ## For proofs
+
+// How many more pieces a station will make, or none if there's no end to them.
+spec fn pieces_left(outlooks: [Outlook?], stopped: [StationId], station: StationId) -> Int? {
+  if stopped.has(station) { return 0 }
+  if station < outlooks.size and outlooks[station] is some(outlook) { outlook.pieces } else { none }
+}
+
+spec fn runs_out(
+  outlooks: [Outlook?],
+  stopped: [StationId],
+  plant: Plant,
+  loads: [Load],
+  station: Int,
+  outlook: Outlook,
+) -> Bool {
+  conveyor = plant.conveyors.get(outlook.conveyor) else return false
+  load = loads.get(outlook.conveyor) else return false
+  fed = pieces_left(outlooks, stopped, conveyor.from) else return false
+  used = pieces_left(outlooks, stopped, conveyor.to) else return false
+  match outlook.trouble {
+    :starved => conveyor.to == station and load + fed - used == 0
+    :blocked => conveyor.from == station and load + fed - used == conveyor.capacity
+  }
 }
