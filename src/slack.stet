@@ -27,12 +27,6 @@ pub fn links_by_station(plant: Plant, loads: [Load]) -> List<List<Link>> {
 
   var links = List.filled(plant.stations.size, List<Link>())
   for id, conveyor in plant.conveyors {
-    invariant links.size == plant.stations.size
-    invariant every done in 0..id { has_links(links, plant.conveyors[done], loads[done]) }
-    invariant every station, own in links {
-      every link in own { link.from == station and is_real(link, plant, loads) }
-    }
-
     Conveyor { from, to, capacity, .. } = conveyor
     load = loads[id]
     links[from].push(Link { from, to, slack: load, conveyor: id, trouble: :starved })
@@ -93,17 +87,12 @@ pub fn hold_back(
   // The stations from `next` on have yet to pass their change on to their neighbors.
   var changed: List<StationId> = [source], next = 0
   while next < changed.size {
-    invariant leads.size == old leads.size and pieces_at(leads, source) == 0
-    invariant has_only_shortened(leads, old leads)
-    invariant if is_explained(old leads, links) { is_explained(leads, links) }
+    // Only the links from those stations can still shorten a lead.
     invariant if is_settled(old leads, links) { is_settled_except(leads, links, changed[next..]) }
 
     station = changed[next]
     lead = leads[station]?.pieces else panic("a station that changed has a lead")
     for done, link in links[station] {
-      invariant leads.size == old leads.size and pieces_at(leads, source) == 0
-      invariant has_only_shortened(leads, old leads)
-      invariant next < changed.size and changed[next] == station
       invariant pieces_at(leads, station) == lead
       invariant if is_explained(old leads, links) { is_explained(leads, links) }
       invariant if is_settled(old leads, links) { is_settled_except(leads, links, changed[next..]) }
