@@ -284,6 +284,13 @@ test "a bad request is rejected, and the connection goes on" {
   })
 }
 
+test "a stop is accepted even if its reason isn't UTF-8" {
+  with_server(() => {
+    expect write_bytes("doors", concat(["STOP doors T", [u8(0xfc)], "r\n"]), 1s).bytes() == "OK\n"
+    expect send("ann", "WATCH join") == "OK\nWARN join starved 4 door-belt doors T\u{fffd}r"
+  })
+}
+
 test "a line that isn't a command closes the connection, and the lines after it aren't run" {
   with_server(() => {
     reply = write_bytes("stranger", "HELLO\nSTOP doors\n", 1s)

@@ -17,7 +17,7 @@ pub type Query = ping | station(StationId) | conveyor(ConveyorId)
 pub type Request = report(Report) | query(Query) | watch(List<StationId>)
 
 pub fn parse(plant: Plant, line: [u8]) -> Request fails Rejection {
-  text = line.utf8() else fail Rejection.unknown
+  text = line.utf8_lossy()  // A stop still counts if its reason is in another encoding.
   words = text.words().list()
   command = words.first() else fail Rejection.unknown
   match command {
