@@ -1,6 +1,7 @@
 // These tests follow the warnings through a series of reports, with no network and no disk.
 import json
 import ./plant { Layout, Name }
+import ./subscription { Notice, Subscription }
 
 const fridges: Str = embed "../examples/fridges.json"
 
@@ -111,4 +112,103 @@ test "the warnings follow a change to the plant's file, and the counts outlast i
 
   broker.start_again_with(fridges.replace(`"doors"`, `"new-doors"`))
   expect broker.state.warnings.size() == 0 and broker.state.stops.size() == 0
+}
+
+// ## Whole shifts
+
+type Station = cabinets | doors | join | pack
+type Few = Int where 0 <= it <= 12
+
+table Belt | label: Str     | from: Station | to: Station | starts_with: Int {
+  cabinet  | "cabinet-belt" | :cabinets     | :join       | 10
+  door     | "door-belt"    | :doors        | :join       | 4
+  fridge   | "fridge-belt"  | :join         | :pack       | 5
+}
+
+type Event =
+  | stop(Station)
+  | restart(Station)
+  | make(Station, Few)
+  | reset(Station)
+  | recount(Belt, Few)
+  | pass_time(minutes: Few)
+  | broker_restarts
+  | subscriber_reads
+
+// What really happened, by position in Station and Belt.
+data Floor { counters: List<Int>, counts: List<Int>, stopped: List<Name> }
+
+// Returns the report that the event causes, if any.
+fn Floor.undergo(edit self, event: Event) -> Text? {
+  match event {
+    :stop(station) => {
+      @stopped.push_unique(station.name)
+      "STOP {station.name}"
+    }
+    :restart(station) => {
+      @stopped.retain(name => name != station.name)
+      "RESTART {station.name}"
+    }
+    :make(station, pieces) => {
+      @counters[Int(station)] += pieces
+      for belt in Belt.all {
+        if belt.from == station { @counts[Int(belt)] += pieces }
+        if belt.to == station { @counts[Int(belt)] -= pieces }
+      }
+
+      "COUNT {station.name} {@counters[Int(station)]}"
+    }
+    :reset(station) => {
+      @counters[Int(station)] = 0
+      "RESET {station.name} 0"
+    }
+    :recount(belt, found) => {
+      @counts[Int(belt)] = found
+      "RECOUNT {belt.label} {found}"
+    }
+    :pass_time(_) | :broker_restarts | :subscriber_reads => none
+  }
+}
+
+test "through any shift, the counts are right and a subscriber is left with no stale warning" (
+  events: List<Event>,
+) {
+  var broker = new_broker()
+  var floor = Floor {
+    counters: [0, 0, 0, 0],
+    counts: Belt.all.map(belt => belt.starts_with),
+    stopped: [],
+  }
+
+  var subscriber = Subscription(), screen = Map<Name, Notice>()
+  own: List<Name> = ["cabinets", "join"]
+  for station in own { subscriber.watch(station) }
+
+  for event in events + [Event.subscriber_reads] {
+    if floor.undergo(event) is some(line) {
+      for _ in 0..2 { broker.report(line) }  // as if the first reply were lost
+    }
+
+    if event is :pass_time(minutes) { broker.now += 1m * minutes }
+    if event is :broker_restarts { broker.start_again_with(fridges) }
+    for belt in Belt.all {
+      expect broker.state.tally(broker.plant.conveyors[Int(belt)]).count()
+        == floor.counts[Int(belt)]
+    }
+
+    if event is not :subscriber_reads { continue }
+    for station, notice in subscriber.take_news(broker.state, broker.now) {
+      screen[station] = notice
+    }
+
+    expect screen.keys() == own
+    for station, notice in screen {
+      // Every station of this plant is tied to all the others.
+      is_threatened = not floor.stopped.is_empty() and not floor.stopped.has(station)
+      match notice {
+        :clear => expect not is_threatened
+        :warn(threat, ..) => expect is_threatened and floor.stopped.has(threat.stop)
+      }
+    }
+  }
 }

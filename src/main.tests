@@ -235,6 +235,23 @@ test "a stop that can't be saved warns nobody" {
   })
 }
 
+test "a subscriber that stops reading holds up nobody, and catches up later" {
+  with_server(() => {
+    expect send("slow", "WATCH cabinets join pack").starts_with("OK")
+    expect send("ann", "WATCH join") == "OK\nCLEAR join"
+
+    // This is twice as much news as the slow one's connection can hold.
+    for i in 0..200 {
+      reason = "{i} {"x".repeat(190)}"
+      expect send("doors", "STOP doors {reason}") == "OK"
+      expect receive("ann").ends_with(reason)
+    }
+
+    expect send("doors", "RESTART doors") == "OK"
+    expect receive("slow").ends_with("CLEAR cabinets\nCLEAR join\nCLEAR pack")
+  })
+}
+
 test "when stops, restarts and subscribers race, everyone ends up with the latest news" {
   with_server(() => {
     expect send("floor", "STOP doors") == "OK"
