@@ -11,6 +11,8 @@ The spec is a brief, so each of these was decided here, and the owner may want a
   other station reports. Forecasts take such a conveyor as empty (or full).
 - **Does a station hear of every stop that could reach it?** It has one warning, about the stop that
   will halt it first. When that stop ends, a warning about the next one takes its place.
+- **Should minutes be rounded down, to be safe?** They're rounded up, so that 0 means that it has
+  happened. "1" can be only a few seconds.
 - **Whose stations are a subscriber's own?** The ones that it asks for. There's no sign-in.
 
 ## Rules that must always hold
@@ -21,3 +23,17 @@ The spec is a brief, so each of these was decided here, and the owner may want a
 4. I hear only about my own stations.
 5. If I was warned, I hear when the warning no longer applies, even if I was away when it ended.
 6. A report that the broker confirmed isn't lost in a crash or a power cut.
+
+## Other rules
+- A forecast has every running station work as fast as its cycle time and its conveyors allow, and
+  leaves out the time that a piece spends riding a conveyor.
+- A forecast starts from the counts that have been reported, so it can be late by as long as a
+  station goes between reports. Stations should report every piece.
+- A warning counts down by the clock. It starts again when counts change the station's forecast, or
+  when the stop that it blames ends. Another stop can only bring it forward.
+- If two stops would halt a station after the same number of pieces, the older one is blamed.
+- A second `STOP` only changes the reason. A `COUNT` doesn't restart a stopped station.
+- A subscriber that reads slowly skips to the latest notices, and may miss a warning that has ended.
+- A new connection has a minute to send a valid request, and after that may be quiet for ever.
+- Counts are kept by name, even for what's been taken out of the plant's file. A removed station's
+  stop is forgotten.

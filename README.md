@@ -1,4 +1,106 @@
 # Assembly line stop notices
 
-A broker that tells each assembly station how soon a stop elsewhere will leave it without parts, or
-without room for finished ones. So far, it records stops, restarts and counts.
+A broker that tells each assembly station how soon a stop elsewhere will leave it without parts
+(*starved*) or without room for finished ones (*blocked*). Stations report stops, restarts and piece
+counts over TCP. Subscribers hear about their own stations, with the minutes left and the stop
+responsible. Reports are saved on disk before they're confirmed.
+
+## Running it
+
+    stet build
+    tmp/main --listen 127.0.0.1:7000 --plant examples/fridges.json --data data
+
+Connect with any program that sends lines, such as `nc 127.0.0.1 7000`. Here one connection is both
+the subscriber and the stations, and `>` marks what it sends.
+
+    > WATCH join cabinets
+    OK
+    CLEAR join
+    CLEAR cabinets
+    > STOP doors foam gun jammed
+    OK
+    WARN join starved 4 door-belt doors foam gun jammed
+    WARN cabinets blocked 14 cabinet-belt doors foam gun jammed
+    > COUNT join 1
+    OK
+    WARN join starved 3 door-belt doors foam gun jammed
+    > CONVEYOR door-belt
+    OK 3 4 1
+    > RESTART doors
+    OK
+    CLEAR join
+    CLEAR cabinets
+
+There's no sign-in, so listen only on a network whose machines may all report for any station.
+
+## The plant's file
+
+[examples/fridges.json](examples/fridges.json) shows the format. A plant can have 1,000 stations and
+2,000 conveyors, and its lines can join, split and loop. Restart the broker after you edit the file.
+
+- A **station** has a `name` and `cycle_seconds`, from 0.001 to 86400. For each piece that it makes,
+  it takes one from every conveyor that feeds it, and puts one on every conveyor that it feeds.
+- A **conveyor** has a `name`, the stations that it runs `from` and `to`, and a `capacity` of up to a
+  million. `starts_with` (0 by default) is its count when the broker first hears of it.
+- A name is 1 to 64 ASCII letters, digits, `-` or `_`.
+
+## The protocol
+
+A request is a line of up to 4,096 bytes, and gets one reply, which begins with `OK` or `ERR`. If the
+reply to your last request was lost, it's safe to send that request again.
+
+| Request | Meaning |
+|-|-|
+| `STOP station [reason]` | The station has stopped. The reason is up to 200 bytes of printable text. |
+| `RESTART station` | It's running again. |
+| `COUNT station total` | Its piece counter has reached `total`. Counters start at 0. |
+| `RESET station total` | Its counter was set to `total`, and no pieces moved. Send this first if a counter doesn't start at 0. |
+| `RECOUNT conveyor pieces` | Someone counted the conveyor by hand. The difference is recorded as pieces that entered or left. |
+| `WATCH station…` | Send me notices about these stations, until this connection ends. |
+| `STATION station` | The reply is `OK running total` or `OK stopped total`. |
+| `CONVEYOR conveyor` | The reply is `OK count entered left`. |
+| `PING` | The reply is `OK`. |
+
+Notices come between the replies. Each one **replaces the last notice about that station.** `WATCH`
+always sends one for each station, so a subscriber that reconnects learns what ended while it was away.
+
+| Notice | Meaning |
+|-|-|
+| `WARN station starved minutes conveyor stop [reason]` | The stop at the station `stop` will leave `conveyor` empty. |
+| `WARN station blocked minutes conveyor stop [reason]` | It will leave `conveyor` full. |
+| `CLEAR station` | No stop elsewhere threatens the station, or it's stopped itself. |
+
+Minutes are rounded up, so 0 means now. A warning is sent again whenever it changes, as it does each
+minute until it reaches 0.
+
+| Error | Meaning |
+|-|-|
+| `ERR args` | An argument is missing, left over, malformed or out of range. |
+| `ERR no_station`, `ERR no_conveyor` | The plant has none of that name. |
+| `ERR backwards` | The total is lower than the station's last one. If its counter was set back, send `RESET`. |
+| `ERR range` | More than 10^18 pieces would have entered or left a conveyor. |
+| `ERR down` | The report may not have been saved. The connection closes, so reconnect and send it again. |
+| `ERR unknown`, `ERR too_long`, `ERR full` | The line isn't a command or is too long, or the broker has too many clients. The connection closes. |
+
+## What's proved
+
+- **Counts.** A conveyor's count is worked out as the pieces that entered minus those that left. An
+  accepted `COUNT` adds exactly its new pieces to the conveyors before and after its station, and
+  changes no other count. A repeated one has no new pieces, and a lower total is refused.
+- **Pieces left.** A forecast never has a station use more parts than any one of its supplies can
+  give, or make more than there's room for. So a station that joins doors to cabinets lasts no longer
+  than either. The conveyor that a forecast names ends up exactly empty or full, and the station that
+  it blames is stopped.
+- **Countdowns.** A warning is never due later than its forecast says, and revising it for a stop or
+  a restart never puts it off, as long as the stop that it blames goes on.
+- **Notices.** The news that's picked for a subscriber is about the stations that it watches and no
+  others, and covers each one whose notice has changed. That includes `CLEAR` for a warning that ended.
+
+## What's only tested
+
+- Turning pieces into minutes, and which of several stops gets the blame. Both are compared with a
+  model that runs small random plants second by second.
+- Everything between the proved parts: reading the plant's file and the requests, feeding the saved
+  counts to the forecast, saving its warnings, and waking and writing to subscribers.
+- That confirmed reports survive crashes, power cuts and disk faults, and that clients can act at once.
+- The largest plant, with 200 subscribers, on the built program.
