@@ -30,6 +30,11 @@ fn Broker.warning(self, station: Name) -> Text {
   "{warning.threat.trouble.name} by {warning.threat.stop} in {warning.minutes_left(@now)}"
 }
 
+fn Broker.ask(self, line: Str) -> Text {
+  :query(query) = protocol.parse(@plant, line) else panic("that's not a query")
+  answer(@state, @plant, query)
+}
+
 test "a stop warns the other stations until it ends" {
   var broker = new_broker()
   broker.report("STOP doors")
@@ -57,6 +62,15 @@ test "a count corrects the countdown, whether the station is ahead of it or behi
   broker.now += 2m
   broker.report("COUNT join {total}")
   expect broker.warning("join") == "starved by doors in {minutes}"
+}
+
+test "a recount corrects the countdown, whether it finds more pieces or fewer" {
+  found = each(0, 1, 9)
+  var broker = new_broker()
+  broker.report("STOP doors")
+  broker.now += 2m
+  broker.report("RECOUNT door-belt {found}")
+  expect broker.warning("join") == "starved by doors in {found}"
 }
 
 test "a report that leaves a station's forecast alone doesn't restart its countdown" {
@@ -89,6 +103,26 @@ test "when the nearer of two stops ends, the other takes its place" {
   expect broker.warning("join") == "starved by cabinets in 6"
 }
 
+test "a starved station that reports a stop doesn't take the blame from the stop that starved it" {
+  var broker = new_broker()
+  for line in ["STOP doors", "COUNT join 4", "STOP join", "COUNT pack 1"] { broker.report(line) }
+  expect broker.warning("pack") == "starved by doors in 8"
+}
+
+test "in a tie, a stop keeps its age through a new reason, but not through a restart" {
+  (first, second) = each(("cabinets", "doors"), ("doors", "cabinets"))
+  var broker = new_broker()
+  broker.report("RECOUNT cabinet-belt 4")
+  for line in ["STOP {first}", "STOP {second}", "STOP {first} no steel", "COUNT join 1"] {
+    broker.report(line)
+  }
+
+  expect broker.warning("join") == "starved by {first} in 3"
+
+  for line in ["RESTART {first}", "STOP {first}", "COUNT join 2"] { broker.report(line) }
+  expect broker.warning("join") == "starved by {second} in 2"
+}
+
 test "a stopped station has no warning, and gets one again when it restarts" {
   var broker = new_broker()
   for line in ["STOP doors", "STOP join"] { broker.report(line) }
@@ -112,6 +146,17 @@ test "the warnings follow a change to the plant's file, and the counts outlast i
 
   broker.start_again_with(fridges.replace(`"doors"`, `"new-doors"`))
   expect broker.state.warnings.size() == 0 and broker.state.stops.size() == 0
+}
+
+test "a station and a conveyor that come back into the plant's file still have their counts" {
+  var broker = new_broker()
+  for line in ["COUNT doors 3", each("STOP doors", "STOP join")] { broker.report(line) }
+  broker.start_again_with(fridges.replace("door", "lid"))
+  broker.start_again_with(fridges)
+  expect broker.ask("STATION doors") == "OK running 3"
+
+  broker.report("COUNT doors 4")
+  expect broker.ask("CONVEYOR door-belt") == "OK 8 8 0"
 }
 
 // ## Whole shifts

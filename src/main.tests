@@ -216,6 +216,15 @@ test "a subscriber that was away when its warning ended hears so when it's back"
   })
 }
 
+test "a later WATCH sends a notice for each station that it names, and keeps the others" {
+  with_server(() => {
+    expect send("ann", "WATCH join pack") == "OK\nCLEAR join\nCLEAR pack"
+    expect send("ann", "WATCH join") == "OK\nCLEAR join"
+    expect send("ann", "STOP join") == "OK\nWARN pack starved 5 fridge-belt join"
+    expect send("ann", "WATCH pack") == "OK\nWARN pack starved 5 fridge-belt join"
+  })
+}
+
 test "a WATCH that names an unknown station watches none of them" {
   with_server(() => {
     expect send("ann", "WATCH join paint\nSTOP doors\nPING") == "ERR no_station\nOK\nOK"
@@ -314,6 +323,13 @@ test "a line that isn't a command closes the connection, and the lines after it 
     expect reply.bytes() == "ERR unknown\n" and reply.is_closed()
     expect send("a", "x".repeat(5_000)) == "ERR too_long"
     expect send("b", "STATION doors") == "OK running 0"
+  })
+}
+
+test "a new connection that says nothing is closed after a minute" {
+  with_server(() => {
+    expect not write_bytes("silent", "", 59s).is_closed()
+    expect write_bytes("silent", "", 2s).is_closed()
   })
 }
 
