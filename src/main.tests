@@ -333,6 +333,28 @@ test "a new connection that says nothing is closed after a minute" {
   })
 }
 
+test "neither bad requests nor a trickle of bytes give a new connection more than its minute" {
+  input = each("STOP\n", "WATCH paint\n", "x")
+  with_server(() => {
+    for _ in 0..2 {
+      expect not write_bytes("stranger", input, 100ms).is_closed()
+      wait(29s)
+    }
+
+    expect not write_bytes("stranger", input, 100ms).is_closed()
+    expect write_bytes("stranger", "", 3s).is_closed()
+  })
+}
+
+test "one valid request keeps a connection open, even if it's a count that's refused" {
+  with_server(() => {
+    expect send("before", "COUNT doors 2") == "OK"
+    expect send("doors", "STOP\nCOUNT doors 1\nSTOP") == "ERR args\nERR backwards\nERR args"
+    wait(8h)
+    expect send("doors", "PING") == "OK"
+  })
+}
+
 test "a quiet client stays connected, and a shutdown doesn't wait for it" {
   with_server(() => {
     expect send("doors", "STOP doors") == "OK"

@@ -2,16 +2,18 @@
 // show only what's on disk.
 import error
 import net
+import tasks
 import server/listener
 import server/rules
 import ./commands
 import ./plant { Plant }
-import ./protocol
+import ./protocol { Request }
 import ./rejection { Rejection }
 import ./state { database }
 import ./subscription { Subscription }
 
 const max_line_size = 4_096
+const first_request_timeout = 60s
 
 pub const options: listener.Options = listener.Options {
   read_timeout: 60s,
@@ -22,11 +24,22 @@ pub const options: listener.Options = listener.Options {
 
 pub fn handle_connection(edit connection: listener.Connection, plant: Plant) {
   var subscription = Subscription()
+
+  // After a valid request there's no deadline, since a station can be quiet for a whole shift. TCP
+  // keepalive drops a client that has died.
+  var deadline: MonotonicTime? = Clock.monotonic() + first_request_timeout
+  connection.idle_timeout = forever
   loop {
     send_news(edit connection, edit subscription)
     connection.mark_idle()  // A shutdown doesn't wait for a connection that is between requests.
-    line = wait_for_line(edit connection, subscription) else continue
-    reply = respond(plant, edit subscription, line) catch e {
+    time_left = deadline.map(end => end - Clock.monotonic()) else forever
+    line =
+      tasks.limit_waits(time_left, () => wait_for_line(edit connection, subscription)) else continue
+    reply = {
+      request = protocol.parse(plant, line)
+      deadline = none
+      respond(plant, edit subscription, request)
+    } catch e {
       match e {
         // The client may be speaking another protocol, so its later lines mustn't run as commands.
         Rejection(:unknown) => return connection.send("ERR unknown\n")
@@ -40,9 +53,6 @@ pub fn handle_connection(edit connection: listener.Connection, plant: Plant) {
     }
 
     connection.send("{reply}\n")
-
-    // A station can be quiet for a whole shift. TCP keepalive drops a client that has died.
-    connection.idle_timeout = forever
   }
 }
 
@@ -69,8 +79,8 @@ fn wait_for_line(edit connection: listener.Connection, subscription: Subscriptio
   if woken_by is :input and can_read { connection.read_line(max_line_size) } else { none }
 }
 
-fn respond(plant: Plant, edit subscription: Subscription, line: [u8]) -> Text {
-  match protocol.parse(plant, line) {
+fn respond(plant: Plant, edit subscription: Subscription, request: Request) -> Text {
+  match request {
     :watch(stations) => {
       for station in stations { subscription.watch(plant.stations[station].name) }
       "OK"
