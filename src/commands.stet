@@ -8,6 +8,7 @@ import ./state { State }
 pub fn start(edit state: State, plant: Plant, now: Moment) {
   state.add_new_conveyors(plant)
   state.forget_removed_stations(plant)
+  state.forget_impossible_warnings(plant)
   state.revise_warnings(plant, :counts, now)
 }
 

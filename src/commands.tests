@@ -148,6 +148,33 @@ test "the warnings follow a change to the plant's file, and the counts outlast i
   expect broker.state.warnings.size() == 0 and broker.state.stops.size() == 0
 }
 
+// The cabinets have been stopped for so long that they keep the blame, though by the counts the
+// doors run out first. So a change to the cabinets' conveyor leaves the forecasts as they are.
+fn blaming_the_older_stop() -> Broker {
+  var broker = new_broker()
+  broker.report("STOP cabinets")
+  broker.now += 8m
+  broker.report("STOP doors")
+  broker
+}
+
+test "a warning ends if the plant's file no longer has its conveyor, or ties it to its stop" {
+  var renamed = blaming_the_older_stop()
+  renamed.start_again_with(fridges.replace("cabinet-belt", "new-belt"))
+  expect renamed.warning("join") == "starved by doors in 4"
+  expect renamed.warning("pack") == "starved by cabinets in 7"
+
+  var cut_off = blaming_the_older_stop()
+  lines = fridges.lines().filter(line => not line.contains("cabinet-belt"))
+  cut_off.start_again_with(lines.join("\n"))
+  expect cut_off.warning("join") == "starved by doors in 4"
+  expect cut_off.warning("pack") == "starved by doors in 9"
+
+  var reversed = blaming_the_older_stop()
+  reversed.start_again_with(fridges.replace(`"cabinets", "to": "join"`, `"join", "to": "cabinets"`))
+  expect reversed.warning("join") == "starved by doors in 4"
+}
+
 test "a station and a conveyor that come back into the plant's file still have their counts" {
   var broker = new_broker()
   for line in ["COUNT doors 3", each("STOP doors", "STOP join")] { broker.report(line) }

@@ -179,3 +179,15 @@ pub fn State.forget_removed_stations(edit self, plant: Plant) {
     }
   }
 }
+
+// Forgets the warnings that a change to the plant's conveyors has ruled out. A new forecast
+// wouldn't always replace one, since a warning can be about another threat than the latest forecast
+// is.
+pub fn State.forget_impossible_warnings(edit self, plant: Plant) {
+  lines = plant.line_numbers()
+  for id, station in plant.stations {
+    warning = @warnings.get(station.name) else continue
+    is_tied = plant.find_station(warning.threat.stop) is some(stop) and lines[stop] == lines[id]
+    if not (is_tied and warning.threat.is_at(plant, id)) { @warnings.remove(station.name) }
+  }
+}

@@ -1,12 +1,21 @@
 // A forecast says how long a station would last on the counts as they stand. A warning fixes that
 // to the clock, so that it goes on counting down while no counts arrive.
-import ./plant { Name }
+import ./plant { Name, Plant, StationId }
 import ./slack { Trouble }
 
 const minute_ms = 60_000
 
 // The stop at the station `stop` will leave another one starved or blocked at `conveyor`.
 pub data Threat { stop: Name, trouble: Trouble, conveyor: Name }
+
+// A station can only be starved at a conveyor that feeds it, and blocked at one that it feeds.
+pub fn Threat.is_at(self, plant: Plant, station: StationId) -> Bool {
+  id = plant.find_conveyor(@conveyor) else return false
+  match @trouble {
+    :starved => plant.conveyors[id].to == station
+    :blocked => plant.conveyors[id].from == station
+  }
+}
 
 pub data Forecast { threat: Threat, time_ms: Int }
 
