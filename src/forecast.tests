@@ -1,7 +1,5 @@
+import ./model { Belt, SmallBelt, SmallCycle, SmallId }
 import ./plant { ConveyorEntry, Layout, StationEntry }
-
-// A conveyor, with the pieces that are on it.
-data Belt { from: StationId, to: StationId, load: Load, capacity: Load = 20 }
 
 fn forecast_for(cycle_seconds: [Int], belts: [Belt], stopped: [StationId]) -> List<Outlook?> {
   stations = List.filled_by(cycle_seconds.size, i => StationEntry {
@@ -85,98 +83,27 @@ test "a stop doesn't reach a separate line" {
     == ["none", "starved at 0 by 0 in 10s", "none", "none"]
 }
 
-// ## A model
-// It runs a small plant a second at a time, moving twelfths of a piece, and sees what happens.
-
-const model_stations = 6
-const twelfths = 12
-
-type ModelStation = Int where 0 <= it < model_stations
-type ModelCycle = Int where it is 1 | 2 | 3 | 4 | 6  // Each makes whole twelfths in a second.
-type FewPieces = Int where 0 <= it <= 4
-
-data ModelBelt { from: ModelStation, to: ModelStation, load: FewPieces, room: FewPieces }
-  where from != to and load + room > 0
-
-// `made` and `loads` are in twelfths. `busy_until` is when each station last did any work.
-data Run { made: List<Int>, busy_until: List<Int>, loads: List<Int> }
-
-// Long enough for the slowest station to use up the longest chain of conveyors, and to spare.
-const run_seconds = 6 * 4 * model_stations
-
-fn run_plant(cycles: [Int], belts: [Belt], stopped: [StationId]) -> Run {
-  var run = Run {
-    made: List.filled(model_stations, 0),
-    busy_until: List.filled(model_stations, 0),
-    loads: belts.map(belt => belt.load * twelfths),
-  }
-
-  for second in 1..=run_seconds {
-    work = work_in_a_second(cycles, belts, stopped, run.loads)
-    for i, belt in belts { run.loads[i] += work[belt.from] - work[belt.to] }
-    for station, amount in work {
-      run.made[station] += amount
-      if amount > 0 { run.busy_until[station] = second }
-    }
-  }
-
-  run
-}
-
-// Every station starts at full speed, and is slowed until no conveyor runs short or overflows.
-fn work_in_a_second(cycles: [Int], belts: [Belt], stopped: [StationId], loads: [Int]) -> List<Int> {
-  var work = List.filled_by(cycles.size, i => if stopped.has(i) { 0 } else { twelfths / cycles[i] })
-  loop {
-    before = work.sum()
-    for i, belt in belts {
-      work[belt.to] = min(work[belt.to], work[belt.from] + loads[i])
-      work[belt.from] = min(work[belt.from], work[belt.to] + belt.capacity * twelfths - loads[i])
-    }
-
-    if work.sum() == before { return work }
-  }
-}
-
 test "forecasts agree with running the plant" (
-  model_cycles: [ModelCycle; 6],
-  model_belts: List<ModelBelt>,
-  first_stop: ModelStation,
-  later_stops: [ModelStation?; 2],
+  small_cycles: [SmallCycle; 6],
+  small_belts: List<SmallBelt>,
+  first_stop: SmallId,
+  later_stops: [SmallId?; 2],
 ) {
-  cycles = model_cycles.map(cycle => Int(cycle))
-  belts = model_belts.map(belt => Belt {
-    from: belt.from,
-    to: belt.to,
-    load: belt.load,
-    capacity: belt.load + belt.room,
-  })
-
+  cycles = small_cycles.map(cycle => Int(cycle))
+  belts = small_belts.map(small => small.belt())
   var stopped: List<StationId> = [first_stop]
   for stop in later_stops {
     if stop is some(station) { stopped.push_unique(station) }
   }
 
-  run = run_plant(cycles, belts, stopped)
-  alone = stopped.map(stop => run_plant(cycles, belts, [stop]))
+  halts = model.halts(cycles, belts, stopped)
   for station, found in forecast_for(cycles, belts, stopped) {
-    will_halt = not stopped.has(station) and run.busy_until[station] < run_seconds
-    expect (found is not none) == will_halt
+    expect (found is none) == (halts[station] is none)
     outlook = found else continue
-    expect outlook.pieces * twelfths == run.made[station]
-    expect outlook.time_ms == run.busy_until[station] * 1_000
-
-    // The stop responsible is the oldest that would halt it after as few pieces by itself.
-    oldest = alone.find_where(other => {
-      other.made[station] == run.made[station] and other.busy_until[station] < run_seconds
-    })
-
-    expect stopped.find(outlook.cause) == oldest
-
-    belt = belts[outlook.conveyor]
-    load = run.loads[outlook.conveyor]
-    match outlook.trouble {
-      :starved => expect belt.to == station and load == 0
-      :blocked => expect belt.from == station and load == belt.capacity * twelfths
-    }
+    halt = halts[station] else continue
+    expect outlook.pieces == halt.pieces
+    expect outlook.time_ms == halt.ticks * 1_000
+    expect outlook.cause == halt.cause
+    expect halt.troubles.has((outlook.trouble, outlook.conveyor))
   }
 }
