@@ -1,7 +1,9 @@
 // These tests follow the warnings through a series of reports, with no network and no disk.
 import json
-import ./plant { Layout, Name }
-import ./subscription { Notice, Subscription }
+import ./model { Belt, SmallBelt, SmallCycle }
+import ./plant { Layout, Name, StationId }
+import ./shifts { Event, Floor, station_name }
+import ./subscription { Subscription }
 
 const fridges: Str = embed "../examples/fridges.json"
 
@@ -9,8 +11,8 @@ data Broker { plant: Plant, state: State, now: Moment }
 
 fn plant_from(text: Str) -> Plant { Plant(json.decode<Layout>(text)) }
 
-fn new_broker() -> Broker {
-  var broker = Broker { plant: plant_from(fridges), state: State(), now: Moment.epoch() + 24h }
+fn new_broker(layout: Str = fridges) -> Broker {
+  var broker = Broker { plant: plant_from(layout), state: State(), now: Moment.epoch() + 24h }
   start(edit broker.state, broker.plant, broker.now)
   broker
 }
@@ -188,99 +190,79 @@ test "a station and a conveyor that come back into the plant's file still have t
 
 // ## Whole shifts
 
-type Station = cabinets | doors | join | pack
-type Few = Int where 0 <= it <= 12
-
-table Belt | label: Str     | from: Station | to: Station | starts_with: Int {
-  cabinet  | "cabinet-belt" | :cabinets     | :join       | 10
-  door     | "door-belt"    | :doors        | :join       | 4
-  fridge   | "fridge-belt"  | :join         | :pack       | 5
-}
-
-type Event =
-  | stop(Station)
-  | restart(Station)
-  | make(Station, Few)
-  | reset(Station)
-  | recount(Belt, Few)
-  | pass_time(minutes: Few)
-  | broker_restarts
-  | subscriber_reads
-
-// What really happened, by position in Station and Belt.
-data Floor { counters: List<Int>, counts: List<Int>, stopped: List<Name> }
-
-// Returns the report that the event causes, if any.
-fn Floor.undergo(edit self, event: Event) -> Text? {
-  match event {
-    :stop(station) => {
-      @stopped.push_unique(station.name)
-      "STOP {station.name}"
-    }
-    :restart(station) => {
-      @stopped.retain(name => name != station.name)
-      "RESTART {station.name}"
-    }
-    :make(station, pieces) => {
-      @counters[Int(station)] += pieces
-      for belt in Belt.all {
-        if belt.from == station { @counts[Int(belt)] += pieces }
-        if belt.to == station { @counts[Int(belt)] -= pieces }
-      }
-
-      "COUNT {station.name} {@counters[Int(station)]}"
-    }
-    :reset(station) => {
-      @counters[Int(station)] = 0
-      "RESET {station.name} 0"
-    }
-    :recount(belt, found) => {
-      @counts[Int(belt)] = found
-      "RECOUNT {belt.label} {found}"
-    }
-    :pass_time(_) | :broker_restarts | :subscriber_reads => none
-  }
-}
-
-test "through any shift, the counts are right and a subscriber is left with no stale warning" (
-  events: List<Event>,
-) {
-  var broker = new_broker()
-  var floor = Floor {
-    counters: [0, 0, 0, 0],
-    counts: Belt.all.map(belt => belt.starts_with),
-    stopped: [],
-  }
-
-  var subscriber = Subscription(), screen = Map<Name, Notice>()
-  own: List<Name> = ["cabinets", "join"]
-  for station in own { subscriber.watch(station) }
-
-  for event in events + [Event.subscriber_reads] {
+// A tick is 25 seconds, so that minutes have to be rounded.
+fn check_shift(cycles: [Int], belts: [Belt], events: [Event], reads_every: Int) {
+  var floor = Floor(25, cycles, belts), broker = new_broker(floor.plant_file())
+  var attentive = Screen(List.filled_by(cycles.size, i => i)), slow = Screen([0, 2])
+  for step, event in events {
     if floor.undergo(event) is some(line) {
       for _ in 0..2 { broker.report(line) }  // as if the first reply were lost
     }
 
-    if event is :pass_time(minutes) { broker.now += 1m * minutes }
-    if event is :broker_restarts { broker.start_again_with(fridges) }
-    for belt in Belt.all {
-      expect broker.state.tally(broker.plant.conveyors[Int(belt)]).count()
-        == floor.counts[Int(belt)]
+    if event is :pass_time(ticks) { broker.now += 1s * floor.tick_seconds * ticks }
+    if event is :broker_restarts | :conveyor_is_removed(_) {
+      broker.start_again_with(floor.plant_file())
     }
 
-    if event is not :subscriber_reads { continue }
-    for station, notice in subscriber.take_news(broker.state, broker.now) {
-      screen[station] = notice
-    }
+    floor.look_ahead(event, station => {
+      broker.state.warnings.get(station_name(station))?.latest.threat.conveyor
+    })
 
-    expect screen.keys() == own
-    for station, notice in screen {
-      // Every station of this plant is tied to all the others.
-      is_threatened = not floor.stopped.is_empty() and not floor.stopped.has(station)
-      match notice {
-        :clear => expect not is_threatened
-        :warn(threat, ..) => expect is_threatened and floor.stopped.has(threat.stop)
-      }
-    }
+    for (query, reply) in floor.queries() { expect broker.ask(query) == reply }
+    attentive.read_and_check(broker, floor)
+    if step % reads_every == 0 { slow.read_and_check(broker, floor) }
   }
+
+  slow.read_and_check(broker, floor)
+}
+
+// A subscriber, with the last line that it was sent about each station.
+data Screen { own: List<StationId>, subscription: Subscription, lines: Map<Name, Text> = Map() }
+
+fn Screen.new(own: [StationId]) -> Screen {
+  var subscription = Subscription()
+  for station in own { subscription.watch(station_name(station)) }
+  Screen { own, subscription }
+}
+
+fn Screen.read_and_check(edit self, broker: Broker, floor: Floor) {
+  was_woken = @subscription.has_news(broker.state, broker.now)
+  news = @subscription.take_news(broker.state, broker.now)
+  expect was_woken == not news.is_empty()
+  for station, notice in news {
+    line = protocol.notice_line(station, notice)
+    expect @lines.get(station) != line
+    @lines[station] = line
+  }
+
+  expect @lines.values() == @own.map(station => floor.notice(station))
+}
+
+type ReadsEvery = Int where 2 <= it <= 12
+
+test "through any shift in the fridge plant, the counts and the notices are the model's" (
+  events: List<Event>,
+  reads_every: ReadsEvery,
+) {
+  belts = [
+    Belt { from: 0, to: 2, load: 10 },
+    Belt { from: 1, to: 2, load: 4 },
+    Belt { from: 2, to: 3, load: 5 },
+  ]
+  check_shift([2, 2, 2, 2], belts, events, reads_every)
+}
+
+test "through a long shift in any small plant, the counts and the notices are the model's" (
+  cycles: [SmallCycle; 6],
+  belts: [SmallBelt; 7],
+  seed: Int,
+  reads_every: ReadsEvery,
+) {
+  events = shifts.random_events(seed, 80)
+  check_shift(
+    cycles.map(cycle => Int(cycle)),
+    belts.map(small => small.belt()),
+    events,
+    reads_every,
+  )
 }
