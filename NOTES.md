@@ -35,5 +35,7 @@ The spec is a brief, so each of these was decided here, and the owner may want a
 - A second `STOP` only changes the reason. A `COUNT` doesn't restart a stopped station.
 - A subscriber that reads slowly skips to the latest notices, and may miss a warning that has ended.
 - A new connection has a minute to send a valid request, and after that may be quiet for ever.
+- A client is dropped if it pauses for a minute in the middle of a line, or reads nothing for a
+  minute while its lines are backed up.
 - Counts are kept by name, even for what's been taken out of the plant's file. A removed station's
   stop is forgotten, and so is a warning whose conveyor or stop no longer connects to its station.

@@ -1,8 +1,10 @@
 // These tests run the real main on a simulated network, disk and clock.
 import tasks
 import server/scenarios {
-  checkpoint, close, power_loss, send_sigterm, set_disk_fault, start, wait, write_bytes,
+  checkpoint, close, kill, power_loss, send_sigterm, set_disk_fault, start, wait, write_bytes,
 }
+import ./model { Belt, SmallCycle }
+import ./shifts { Floor }
 
 with scenarios
 
@@ -96,6 +98,14 @@ test "a count that one conveyor can't record changes nothing" {
   })
 }
 
+test "a report that can't be saved closes the connection, so that no later one overtakes it" {
+  with_server(() => {
+    set_disk_fault(:full)
+    reply = write_bytes("doors", "RESET doors 9000\nPING\n", 10s)
+    expect reply.bytes() == "ERR down\n" and reply.is_closed()
+  })
+}
+
 test "when stations report at once, and one of them twice, each piece is counted once" {
   with_server(() => {
     requests = ["COUNT doors 5", "COUNT join 2", "COUNT doors 5"]
@@ -180,6 +190,24 @@ test "the minutes count down to 0 without any reports" {
   })
 }
 
+test "two countdowns that are out of step are each sent on time" {
+  with_server(() => {
+    expect send("floor", "STOP doors") == "OK"
+    wait(20s)
+    expect send("floor", "COUNT pack 1") == "OK"
+    expect send("ann", "WATCH pack join").starts_with("OK")
+    for (quiet, notice) in [
+      (37s, "WARN join starved 3 door-belt doors"),
+      (17s, "WARN pack starved 7 fridge-belt doors"),
+    ] {
+      wait(quiet)
+      expect receive("ann") == ""
+      wait(2s)
+      expect receive("ann") == notice
+    }
+  })
+}
+
 test "a countdown carries on through a power cut" {
   with_server(() => {
     expect send("doors", "STOP doors") == "OK"
@@ -261,6 +289,18 @@ test "a subscriber that stops reading holds up nobody, and catches up later" {
   })
 }
 
+test "a subscriber that reads nothing for a minute while its news is backed up is dropped" {
+  with_server(() => {
+    expect send("slow", "WATCH cabinets join pack").starts_with("OK")
+    for i in 0..200 {
+      expect send("doors", "STOP doors {i} {"x".repeat(190)}") == "OK"
+    }
+
+    wait(1m)
+    expect write_bytes("slow", "", 1s).is_closed()
+  })
+}
+
 test "when stops, restarts and subscribers race, everyone ends up with the latest news" {
   with_server(() => {
     expect send("floor", "STOP doors") == "OK"
@@ -282,6 +322,64 @@ test "whatever fails, a warning ends exactly when its stop does" {
     is_warned = heard.starts_with("OK stopped 0\nOK\nWARN join starved ")
     expect heard == "OK running 0\nOK\nCLEAR join" or (is_warned and reply != "OK")
   })
+}
+
+// ## Whole shifts
+
+// The requests take a few seconds in all. A tick is a minute, so those never change a notice.
+test "through a shift with crashes and power cuts, each subscriber hears just what the model says" (
+  cycles: [SmallCycle; 4],
+  seed: Int,
+) {
+  belts = [
+    Belt { from: 0, to: 2, load: 3, capacity: 4 },
+    Belt { from: 1, to: 2, load: 2, capacity: 4 },
+    Belt { from: 2, to: 3, load: 1, capacity: 4 },
+  ]
+  var floor = Floor(60, cycles.map(cycle => Int(cycle)), belts)
+  plant = floor.plant_file()
+  scenarios.run(main, settings: arguments, files: [("plant.json", plant.bytes)], () => {
+    subscribe_all(floor)
+    check_counts(floor)
+    for event in shifts.random_events(seed, 30) {
+      if event is :conveyor_is_removed(_) { continue }
+      var screen = List.filled_by(4, station => floor.notice(station))
+      if floor.undergo(event) is some(report) { expect send("floor", report) == "OK" }
+      floor.look_ahead(event, _ => none)
+      if event is :pass_time(ticks) { wait(1m * ticks) }
+      if event is :broker_restarts {
+        if seed % 2 == 0 { power_loss() } else { kill() }
+        for name in ["floor", "ann", "bob"] { close(name) }
+        start([])
+        subscribe_all(floor)
+      }
+
+      for (name, own) in subscribers {
+        for line in write_bytes(name, "", 200ms).bytes().utf8_lossy().lines() {
+          station = own.first_where(each => line.words().get(1) == "s{each}")
+          screen[station else panic("a notice is about someone else's station")] = "{line}\n"
+        }
+      }
+
+      expect screen == List.filled_by(4, station => floor.notice(station))
+      check_counts(floor)
+    }
+  })
+}
+
+fn check_counts(floor: Floor) {
+  queries = floor.queries()
+  expect send("floor", queries.map(((query, _)) => query).join("\n"))
+    == queries.map(((_, reply)) => reply).join("\n")
+}
+
+const subscribers: List<(Text, List<Size>)> = [("ann", [0, 2]), ("bob", [1, 3])]
+
+fn subscribe_all(floor: Floor) {
+  for (name, own) in subscribers {
+    notices = own.map(station => floor.notice(station)).join("")
+    expect send(name, "WATCH s{own[0]} s{own[1]}") == "OK\n{notices.trim_end()}"
+  }
 }
 
 // ## Connections
@@ -307,6 +405,18 @@ test "a bad request is rejected, and the connection goes on" {
     expect send("a", "CONVEYOR doors") == "ERR no_conveyor"
     expect send("a", "STOP doors {"x".repeat(201)}") == "ERR args"
     expect send("a", "STATION doors\r") == "OK running 0"
+  })
+}
+
+test "the longest line, reason and total are accepted" {
+  is_subscriber = each(false, true)
+  with_server(() => {
+    if is_subscriber { expect send("a", "WATCH doors") == "OK\nCLEAR doors" }
+    expect send("a", "STOP doors {"x".repeat(200)}") == "OK"
+    expect send("a", "RESET doors 1000000000000000000") == "OK"
+    expect write_bytes("a", "{"PING".pad_end(4_096)}\r", 1s).bytes() == ""
+    expect send("a", "") == "OK"
+    expect send("a", "PING".pad_end(4_097)) == "ERR too_long"
   })
 }
 
@@ -352,6 +462,15 @@ test "one valid request keeps a connection open, even if it's a count that's ref
     expect send("doors", "STOP\nCOUNT doors 1\nSTOP") == "ERR args\nERR backwards\nERR args"
     wait(8h)
     expect send("doors", "PING") == "OK"
+  })
+}
+
+test "a client that pauses for a minute in the middle of a line is closed" {
+  first_request = each("PING", "WATCH doors")
+  with_server(() => {
+    expect send("a", first_request).starts_with("OK")
+    expect not write_bytes("a", "PI", 59s).is_closed()
+    expect write_bytes("a", "", 2s).is_closed()
   })
 }
 
