@@ -38,6 +38,17 @@ pub fn revise(standing: Warning?, forecast: Forecast, news: News, now: Moment) -
   claim result.due_ms <= now.ms() + forecast.time_ms
   claim if standing is some(before) and news is :stops { result.due_ms <= before.due_ms }
 
+  // It's never due sooner than it has to be. The countdown goes on if it was already as short as
+  // the forecast's, and no count has changed the forecast. Otherwise it starts again.
+  claim result.latest == forecast
+  claim if standing is some(before)
+      and before.due_ms <= now.ms() + forecast.time_ms
+      and (news is :stops or before.latest == forecast) {
+    result.threat == before.threat and result.due_ms == before.due_ms
+  } else {
+    result.threat == forecast.threat and result.due_ms == now.ms() + forecast.time_ms
+  }
+
   fresh = Warning { threat: forecast.threat, due_ms: now.ms() + forecast.time_ms, latest: forecast }
   warning = standing else return fresh
   is_outdated = news is :counts and forecast != warning.latest
@@ -49,10 +60,25 @@ pub fn revise(standing: Warning?, forecast: Forecast, news: News, now: Moment) -
 fn Warning.ms_left(self, now: Moment) -> Int { max(min(@due_ms - now.ms(), @latest.time_ms), 0) }
 
 // Rounds up, so that 0 means that the time has come.
-pub fn Warning.minutes_left(self, now: Moment) -> Int { @ms_left(now).ceil_div(minute_ms) }
+pub fn Warning.minutes_left(self, now: Moment) -> Int {
+  claim result >= 0
+  claim (result == 0) == (@due_ms <= now.ms() or @latest.time_ms <= 0)
+  claim if result > 0 {
+    (result - 1) * 60_000 < min(@due_ms - now.ms(), @latest.time_ms) <= result * 60_000
+  }
+
+  @ms_left(now).ceil_div(minute_ms)
+}
 
 // How long until `minutes_left` next goes down.
 pub fn Warning.until_next_minute(self, now: Moment) -> Duration {
   left = @ms_left(now)
   if left == 0 { forever } else { Duration.from_ms((left - 1) % minute_ms + 1) }
+}
+
+// A subscriber that sleeps for `until_next_minute` misses no change of the minutes.
+pub proof fn no_minute_is_slept_through(warning: Warning, now: Moment, later: Moment) {
+  require now.ms() >= 0, warning.due_ms >= 0
+  require now.ms() <= later.ms() < now.ms() + warning.until_next_minute(now).ms()
+  claim warning.minutes_left(later) == warning.minutes_left(now)
 }
