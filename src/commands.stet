@@ -6,6 +6,9 @@ import ./state { State }
 // Brings the saved state into line with the plant's file, which may have changed since the last
 // run.
 pub fn start(edit state: State, plant: Plant, now: Moment) {
+  // Whatever the file says, no counter or tally is lost or changed.
+  claim state.has_kept_counts(old state)
+
   state.add_new_conveyors(plant)
   state.forget_removed_stations(plant)
   state.forget_impossible_warnings(plant)

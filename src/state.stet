@@ -52,10 +52,22 @@ pub fn State.restart(edit self, station: Name) { @stops.remove(station) }
 
 // Gives each conveyor that's new in the plant's file the pieces that it starts with.
 pub fn State.add_new_conveyors(edit self, plant: Plant) {
+  claim @has_kept_counts(old self)
+  claim every conveyor in plant.conveyors {
+    (old @tallies).has(conveyor.name)
+      or @tallies.row(conveyor.name) == Tally { entered: conveyor.starts_with, left: 0 }
+  }
+
   for conveyor in plant.conveyors {
     if not @tallies.has(conveyor.name) {
       @tallies.insert(conveyor.name, Tally { entered: conveyor.starts_with, left: 0 })
     }
+  }
+}
+
+pub spec fn State.has_kept_counts(self, before: State) -> Bool {
+  identical(@counters, before.counters) and every name: Name {
+    if before.tallies.row(name) is some(tally) { @tallies.row(name) == tally }
   }
 }
 
@@ -78,7 +90,13 @@ pub fn State.count_to(edit self, plant: Plant, station: StationId, total: Total)
 
   // The same report has no new pieces the next time.
   claim if succeeds { @counter(plant.stations[station].name) == total }
-  claim if new_pieces < 0 { fails }
+  claim @counters.differs_only_at(old @counters, plant.stations[station].name)
+
+  // It's refused only if the total is lower, or a conveyor's tally would go out of range.
+  claim (fails Rejection.backwards) == (new_pieces < 0)
+  claim if new_pieces >= 0 and fails {
+    any conveyor in plant.conveyors { (old self).would_overflow(conveyor, station, new_pieces) }
+  }
 
   name = plant.stations[station].name
   pieces = total - @counter(name)
@@ -108,14 +126,42 @@ spec fn State.has_counted(
     and tally.left == was.left + (if conveyor.to == station { pieces } else { 0 })
 }
 
+spec fn State.would_overflow(self, conveyor: Conveyor, station: StationId, pieces: Int) -> Bool {
+  tally = @tallies.row(conveyor.name) else return false
+  (conveyor.from == station and is_too_many(tally.entered + pieces))
+    or (conveyor.to == station and is_too_many(tally.left + pieces))
+}
+
+spec fn is_too_many(pieces: Int) -> Bool { pieces > 1_000_000_000_000_000_000 }
+
 // Records that a station's counter was set to `total`, as at a change of shift. No pieces move.
-pub fn State.reset_counter(edit self, station: Name, total: Total) { @counters.put(station, total) }
+pub fn State.reset_counter(edit self, station: Name, total: Total) {
+  claim @counter(station) == total and @counters.differs_only_at(old @counters, station)
+  claim identical(@tallies, old @tallies)
+
+  @counters.put(station, total)
+}
 
 // Records what someone found on a conveyor. Extra pieces were put on by hand, so they have entered,
 // and missing ones were taken off, so they have left.
 pub fn State.recount(edit self, conveyor: Conveyor, found: Load) {
   claim if succeeds { @tally(conveyor).count() == found }
   claim @tallies.differs_only_at(old @tallies, conveyor.name)
+    and identical(@counters, old @counters)
+
+  // It records only the difference, and is refused only if that would go out of range.
+  claim if (old @tallies).row(conveyor.name) is some(was) {
+    entered = max(was.entered, was.left + found)
+    left = max(was.left, was.entered - found)
+    if is_too_many(entered) {
+      fails Rejection.range
+    } else {
+      succeeds
+        and @tallies.row(conveyor.name) is some(tally)
+        and tally.entered == entered
+        and tally.left == left
+    }
+  }
 
   extra = found - @tally(conveyor).count()
   if extra >= 0 {
@@ -126,6 +172,18 @@ pub fn State.recount(edit self, conveyor: Conveyor, found: Load) {
 }
 
 fn State.move_pieces(edit self, conveyor: Conveyor, entering: Int = 0, leaving: Int = 0) {
+  proved require entering >= 0 and leaving >= 0
+  claim @tallies.differs_only_at(old @tallies, conveyor.name)
+  claim (old @tallies).row(conveyor.name) is some(was)
+    and if is_too_many(was.entered + entering) or is_too_many(was.left + leaving) {
+      fails Rejection.range
+    } else {
+      succeeds
+        and @tallies.row(conveyor.name) is some(now)
+        and now.entered == was.entered + entering
+        and now.left == was.left + leaving
+    }
+
   tally = @tally(conveyor)
   entered = Total.of(tally.entered + entering) else fail Rejection.range
   left = Total.of(tally.left + leaving) else fail Rejection.range
