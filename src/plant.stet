@@ -78,6 +78,14 @@ pub type Plant {
   // No two conveyors share a name, so none shares another's count.
   claim every id, conveyor in @conveyors { @conveyor_ids.get(conveyor.name) == id }
 
+  // Nor do two stations, and a name leads to the station or the conveyor that has it.
+  claim every id, station in @stations { @station_ids.get(station.name) == id }
+  claim every name, id in @station_ids { id < @stations.size and @stations[id].name == name }
+  claim every name, id in @conveyor_ids { id < @conveyors.size and @conveyors[id].name == name }
+  claim every conveyor in @conveyors {
+    conveyor.from < @stations.size and conveyor.to < @stations.size
+  }
+
 pub fn Plant.new(layout: Layout) -> Plant fails LayoutError {
   if layout.stations.size > max_stations { fail LayoutError.too_many_stations }
   if layout.conveyors.size > max_conveyors { fail LayoutError.too_many_conveyors }

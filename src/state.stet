@@ -32,8 +32,19 @@ pub fn State.new() -> State { State {} }
 pub State is store.Tables
 
 pub State is saved_state.Stored {
-  fn rules(_before: State, _after: State, edit _tx: saved_state.Tx) {}
+  fn rules(before: State, after: State, edit _tx: saved_state.Tx) {
+    proved require if before.blames_only_stops() { after.blames_only_stops() }
+  }
 }
+
+// No warning outlasts its stop.
+pub spec fn State.blames_only_stops(self) -> Bool {
+  every name: Name {
+    if @warnings.row(name) is some(warning) { @stops.row(warning.threat.stop) is not none }
+  }
+}
+
+pub proof fn new_state_blames_only_stops() { claim State {}.blames_only_stops() }
 
 pub const database = saved_state.Database<State>.new()
 
@@ -41,12 +52,23 @@ pub const database = saved_state.Database<State>.new()
 
 // If the station is already stopped, this only changes the reason.
 pub fn State.stop(edit self, station: Name, reason: Reason) {
+  claim @stops.row(station)?.reason == reason and @stops.differs_only_at(old @stops, station)
+
   if @stops.update(station, stop => { stop.reason = reason }) { return }
   newest = @stops.all().map(row => row.value().number).max() else 0
   @stops.insert(station, Stop { number: newest + 1, reason })
 }
 
-pub fn State.restart(edit self, station: Name) { @stops.remove(station) }
+// The stop's warnings end with it.
+pub fn State.restart(edit self, station: Name) {
+  claim not @stops.has(station) and @stops.differs_only_at(old @stops, station)
+  claim if (old self).blames_only_stops() { @blames_only_stops() }
+
+  @stops.remove(station)
+  for name in @warnings.all().keys() {
+    if @warnings.get(name)?.threat.stop == station { @warnings.remove(name) }
+  }
+}
 
 // ## Counts
 
@@ -195,6 +217,8 @@ fn State.move_pieces(edit self, conveyor: Conveyor, entering: Int = 0, leaving: 
 // Brings every station's warning up to date. It only writes the rows that change, since a write
 // wakes the station's subscribers.
 pub fn State.revise_warnings(edit self, plant: Plant, news: News, now: Moment) {
+  claim if (old self).blames_only_stops() { @blames_only_stops() }
+
   for id, found in @forecasts(plant) {
     name = plant.stations[id].name
     saved = @warnings.get(name)
@@ -203,13 +227,17 @@ pub fn State.revise_warnings(edit self, plant: Plant, news: News, now: Moment) {
       continue
     }
 
-    has_ended = saved is some(warning) and not @stops.has(warning.threat.stop)
-    revised = warnings.revise(if has_ended { none } else { saved }, latest, news, now)
+    revised = warnings.revise(saved, latest, news, now)
     if saved != revised { @warnings.put(name, revised) }
   }
 }
 
 fn State.forecasts(self, plant: Plant) -> List<Forecast?> {
+  claim result.size == plant.stations.size
+  claim every found in result {
+    if found is some(latest) { @stops.row(latest.threat.stop) is not none }
+  }
+
   // A count is out of range while the station at one end is behind with its reports.
   loads =
     plant.conveyors.map(conveyor => Load(@tally(conveyor).count().clamp(0, conveyor.capacity)))
@@ -230,11 +258,14 @@ fn State.forecasts(self, plant: Plant) -> List<Forecast?> {
 // Forgets the stops and warnings of stations that are no longer in the plant's file, since nobody
 // could end them. Counts are kept, so that starting with the wrong file doesn't lose them.
 pub fn State.forget_removed_stations(edit self, plant: Plant) {
-  for name in @stops.all().keys() + @warnings.all().keys() {
-    if plant.find_station(name) is none {
-      @stops.remove(name)
-      @warnings.remove(name)
-    }
+  claim if (old self).blames_only_stops() { @blames_only_stops() }
+
+  for name in @stops.all().keys() {
+    if plant.find_station(name) is none { @restart(name) }
+  }
+
+  for name in @warnings.all().keys() {
+    if plant.find_station(name) is none { @warnings.remove(name) }
   }
 }
 
