@@ -45,6 +45,15 @@ pub fn forecast(plant: Plant, loads: [Load], stopped: [StationId]) -> List<Outlo
     if found is some(outlook) { runs_out(result, stopped, plant, loads, station, outlook) }
   }
 
+  // A station's last pieces take no less than its own cycle each, and no more than the slowest one.
+  claim every station, found in result {
+    if found is some(outlook) {
+      outlook.pieces >= 0
+        and outlook.pieces * plant.stations[station].cycle_ms <= outlook.time_ms
+        and outlook.time_ms <= outlook.pieces * slowest_cycle_ms(plant)
+    }
+  }
+
   links = slack.links_by_station(plant, loads)
   var leads = List<Lead?>.filled(plant.stations.size, none)
   var causes = List<StationId?>.filled(plant.stations.size, none)
@@ -84,12 +93,48 @@ pub fn forecast(plant: Plant, loads: [Load], stopped: [StationId]) -> List<Outlo
 // for that one to make 6. Its time is the longest of all such waits, counting the one for itself.
 // Taking the slowest stations first means that a faster one only matters where it shortens a lead.
 fn times_to_halt(plant: Plant, links: [List<Link>], over_stops: [Lead?]) -> List<Int> {
-  proved require slack.is_by_station(links)
+  proved require slack.is_by_station(links) and over_stops.size == plant.stations.size
+  claim result.size == plant.stations.size
+  claim is_not_too_late(result, plant, over_stops)
+  claim every station, found in over_stops {
+    if found is some(lead) {
+      lead.pieces * plant.stations[station].cycle_ms <= result[station]
+    }
+  }
 
   var times = List.filled(plant.stations.size, 0), leads = copy over_stops
-  for pacer in slowest_first(plant) {
+  pacers = slowest_first(plant)
+  for done, pacer in pacers {
+    invariant times.size == plant.stations.size and leads.size == plant.stations.size
+    invariant is_not_too_late(times, plant, over_stops)
+    invariant every i in 0..done {
+      over_stops[pacers[i]] is none or slack.pieces_at(leads, pacers[i]) == 0
+    }
+
+    invariant every each in 0..times.size {
+      if slack.pieces_at(leads, each) == 0 { is_not_too_soon(times, plant, over_stops, each) }
+    }
+
     if over_stops[pacer] is none { continue }
-    for station in slack.hold_back(edit leads, links, pacer) {
+    spec earlier = leads
+    prove every each in 0..times.size {
+      over_stops[each] is none
+        or slack.pieces_at(earlier, each) == 0
+        or plant.stations[each].cycle_ms <= plant.stations[pacer].cycle_ms
+    } by {
+      prove pacers.has(each)
+    }
+
+    held = slack.hold_back(edit leads, links, pacer)
+    for timed, station in held {
+      invariant times.size == plant.stations.size
+      invariant is_not_too_late(times, plant, over_stops)
+      invariant every each in 0..times.size {
+        if slack.pieces_at(leads, each) == 0 and not held[timed..].has(each) {
+          is_not_too_soon(times, plant, over_stops, each)
+        }
+      }
+
       awaited = pieces_of(over_stops[station]) - pieces_of(leads[station])
       times[station] = max(times[station], awaited * plant.stations[pacer].cycle_ms)
     }
@@ -99,6 +144,14 @@ fn times_to_halt(plant: Plant, links: [List<Link>], over_stops: [Lead?]) -> List
 }
 
 fn slowest_first(plant: Plant) -> List<StationId> {
+  claim every id in result { id < plant.stations.size }
+  claim every id in 0..plant.stations.size { result.has(id) }
+  claim every i, slower in result {
+    every j in i..result.size {
+      plant.stations[result[j]].cycle_ms <= plant.stations[slower].cycle_ms
+    }
+  }
+
   ids = List<StationId>.filled_by(plant.stations.size, id => id)
   ids.sorted_by(id => -plant.stations[id].cycle_ms)
 }
@@ -108,6 +161,25 @@ fn pieces_of(lead: Lead?) -> Int {
 }
 
 // ## For proofs
+
+pub spec fn slowest_cycle_ms(plant: Plant) -> Int {
+  claim result >= 0 and every station in plant.stations { station.cycle_ms <= result }
+
+  plant.stations.map(station => station.cycle_ms).max() else 0
+}
+
+spec fn is_not_too_late(times: [Int], plant: Plant, leads: [Lead?]) -> Bool {
+  every station, time in times {
+    if slack.pieces_at(leads, station) is some(pieces) { time <= pieces * slowest_cycle_ms(plant) }
+  }
+}
+
+spec fn is_not_too_soon(times: [Int], plant: Plant, leads: [Lead?], station: Int) -> Bool {
+  pieces = slack.pieces_at(leads, station) else return true
+  times.get(station) is some(time)
+    and plant.stations.get(station) is some(own)
+    and pieces * own.cycle_ms <= time
+}
 
 // How many more pieces a station will make, or none if there's no end to them.
 spec fn pieces_left(outlooks: [Outlook?], stopped: [StationId], station: StationId) -> Int? {

@@ -78,6 +78,10 @@ pub fn hold_back(
   claim leads.size == old leads.size
   claim pieces_at(leads, source) == 0
   claim has_only_shortened(leads, old leads)
+  claim every station in 0..leads.size {
+    result.has(station) or pieces_at(leads, station) == pieces_at(old leads, station)
+  }
+
   claim if is_settled(old leads, links) { is_settled(leads, links) }
   claim if is_explained(old leads, links) { is_explained(leads, links) }
 
