@@ -54,8 +54,14 @@ pub const database = saved_state.Database<State>.new()
 pub fn State.stop(edit self, station: Name, reason: Reason) {
   claim @stops.row(station)?.reason == reason and @stops.differs_only_at(old @stops, station)
 
+  // A stop keeps its age, and a new one is younger than all the others.
+  claim @stops.row(station) is some(stop) and match (old @stops).row(station) {
+    some(was) => stop.number == was.number
+    none => every row in (old @stops).entries() { row.1.number < stop.number }
+  }
+
   if @stops.update(station, stop => { stop.reason = reason }) { return }
-  newest = @stops.all().map(row => row.value().number).max() else 0
+  newest = @stops.all().values().map(stop => stop.number).max() else 0
   @stops.insert(station, Stop { number: newest + 1, reason })
 }
 
@@ -218,8 +224,25 @@ fn State.move_pieces(edit self, conveyor: Conveyor, entering: Int = 0, leaving: 
 // wakes the station's subscribers.
 pub fn State.revise_warnings(edit self, plant: Plant, news: News, now: Moment) {
   claim if (old self).blames_only_stops() { @blames_only_stops() }
+  claim @warns_in_time(plant, now)
+  claim every id, found in (old self).forecasts(plant) {
+    name = plant.stations[id].name
+    @warnings.row(name)
+      == found.map(latest => warnings.revise((old @warnings).row(name), latest, news, now))
+  }
 
-  for id, found in @forecasts(plant) {
+  forecasts = @forecasts(plant)
+  for id, found in forecasts {
+    invariant every i in id..forecasts.size {
+      @warnings.row(plant.stations[i].name) == (old @warnings).row(plant.stations[i].name)
+    }
+
+    invariant every i in 0..id {
+      each = plant.stations[i].name
+      @warnings.row(each)
+        == forecasts[i].map(next => warnings.revise((old @warnings).row(each), next, news, now))
+    }
+
     name = plant.stations[id].name
     saved = @warnings.get(name)
     latest = found else {
@@ -238,13 +261,24 @@ fn State.forecasts(self, plant: Plant) -> List<Forecast?> {
     if found is some(latest) { @stops.row(latest.threat.stop) is not none }
   }
 
+  claim every id, station in plant.stations { not @stops.has(station.name) or result[id] is none }
+  claim every conveyor in plant.conveyors {
+    @tallies.row(conveyor.name) is some(tally)
+      and @is_foreseen(result, plant, conveyor.from, conveyor.to, tally.entered - tally.left)
+      and @is_foreseen(
+        result,
+        plant,
+        conveyor.to,
+        conveyor.from,
+        conveyor.capacity - (tally.entered - tally.left),
+      )
+  }
+
   // A count is out of range while the station at one end is behind with its reports.
   loads =
     plant.conveyors.map(conveyor => Load(@tally(conveyor).count().clamp(0, conveyor.capacity)))
-  oldest_first = @stops.all().to_list().sorted_by(((_, stop)) => stop.number)
-  stopped = oldest_first.filter_map(((name, _)) => plant.find_station(name))
 
-  forecast.forecast(plant, loads, stopped).map(found => {
+  forecast.forecast(plant, loads, @stopped_oldest_first(plant)).map(found => {
     outlook = try found
     stop = plant.stations[outlook.cause].name
     conveyor = plant.conveyors[outlook.conveyor].name
@@ -253,6 +287,28 @@ fn State.forecasts(self, plant: Plant) -> List<Forecast?> {
       time_ms: outlook.time_ms,
     }
   })
+}
+
+fn State.stopped_oldest_first(self, plant: Plant) -> List<StationId> {
+  claim every id in result { id < plant.stations.size }
+  claim every id, station in plant.stations { result.has(id) == @stops.has(station.name) }
+  claim every i, older in result {
+    every j in i..result.size {
+      @stops.row(plant.stations[older].name) is some(first)
+        and @stops.row(plant.stations[result[j]].name) is some(second)
+        and first.number <= second.number
+    }
+  }
+
+  oldest_first = @stops.all().to_list().sorted_by(((_, stop)) => stop.number)
+  prove every row in oldest_first { @stops.row(row.0) == row.1 }
+  prove every station in plant.stations {
+    if @stops.has(station.name) {
+      any row in oldest_first { row.0 == station.name }
+    }
+  }
+
+  oldest_first.filter_map(((name, _)) => plant.find_station(name))
 }
 
 // Forgets the stops and warnings of stations that are no longer in the plant's file, since nobody
@@ -279,4 +335,66 @@ pub fn State.forget_impossible_warnings(edit self, plant: Plant) {
     is_tied = plant.find_station(warning.threat.stop) is some(stop) and lines[stop] == lines[id]
     if not (is_tied and warning.threat.is_at(plant, id)) { @warnings.remove(station.name) }
   }
+}
+
+// ## For proofs
+
+// A stopped station has no warning. Every other one that conveyors tie to a stop does have one, and
+// next to the stop it's due by the time that the parts or the room between them can last.
+pub spec fn State.warns_in_time(self, plant: Plant, now: Moment) -> Bool {
+  (every station in plant.stations {
+    @stops.row(station.name) is none or @warnings.row(station.name) is none
+  })
+    and every conveyor in plant.conveyors {
+      @tallies.row(conveyor.name) is some(tally)
+        and @is_warned(plant, conveyor.from, conveyor.to, tally.entered - tally.left, now)
+        and @is_warned(
+          plant,
+          conveyor.to,
+          conveyor.from,
+          conveyor.capacity - (tally.entered - tally.left),
+          now,
+        )
+    }
+}
+
+// `station` can only get `slack` pieces ahead of its `neighbor`.
+spec fn State.is_warned(
+  self,
+  plant: Plant,
+  neighbor: StationId,
+  station: StationId,
+  slack: Int,
+  now: Moment,
+) -> Bool {
+  other = plant.stations.get(neighbor)?.name else return false
+  name = plant.stations.get(station)?.name else return false
+  if @stops.row(name) is not none { return true }
+  if @stops.row(other) is none {
+    return @warnings.row(other) is none or @warnings.row(name) is not none
+  }
+
+  @warnings.row(name) is some(warning)
+    and warning.due_ms <= now.ms() + max(slack, 0) * forecast.slowest_cycle_ms(plant)
+}
+
+// The same, of forecasts that have yet to be saved.
+spec fn State.is_foreseen(
+  self,
+  forecasts: [Forecast?],
+  plant: Plant,
+  neighbor: StationId,
+  station: StationId,
+  slack: Int,
+) -> Bool {
+  other = plant.stations.get(neighbor)?.name else return false
+  name = plant.stations.get(station)?.name else return false
+  if forecasts.size != plant.stations.size { return false }
+  if @stops.row(name) is not none { return true }
+  if @stops.row(other) is none {
+    return forecasts[neighbor] is none or forecasts[station] is not none
+  }
+
+  forecasts[station] is some(latest)
+    and latest.time_ms <= max(slack, 0) * forecast.slowest_cycle_ms(plant)
 }
