@@ -15,9 +15,18 @@ pub fn Subscription.is_empty(self) -> Bool { @told.is_empty() }
 
 // The next news will include this station, even if all is clear. That's how a subscriber that was
 // warned on an earlier connection hears that the warning has ended.
-pub fn Subscription.watch(edit self, station: Name) { @told[station] = none }
+pub fn Subscription.watch(edit self, station: Name) {
+  claim @told.get(station) is some(none)
+  claim every other: Name {
+    other == station or @told.get(other) == (old @told).get(other)
+  }
+
+  @told[station] = none
+}
 
 pub fn Subscription.has_news(self, state: State, now: Moment) -> Bool {
+  claim result == any station, told in @told { told != current_notice(state, station, now) }
+
   @told.any((station, told) => told != current_notice(state, station, now))
 }
 
@@ -41,6 +50,13 @@ pub fn Subscription.take_news(edit self, state: State, now: Moment) -> Map<Name,
   }
 
   claim every station, _ in @told { (old @told).has(station) }
+
+  // Nobody is left believing that a threatened station is clear.
+  claim every station, told in old @told {
+    if told is not some(:warn(..)) and state.warnings.has(station) {
+      result.get(station) is some(:warn(..))
+    }
+  }
 
   // Nobody is left believing a warning that has ended.
   claim every station, told in old @told {
@@ -72,6 +88,14 @@ pub fn Subscription.take_news(edit self, state: State, now: Moment) -> Map<Name,
 }
 
 fn current_notice(state: State, station: Name, now: Moment) -> Notice {
+  claim match state.warnings.row(station) {
+    none => result is :clear
+    some(saved) => result is :warn(threat, minutes, reason)
+      and threat == saved.threat
+      and minutes == saved.minutes_left(now)
+      and state.stops.row(threat.stop)?.reason == reason
+  }
+
   warning = state.warnings.get(station) else return :clear
   stop = state.stops.get(warning.threat.stop) else panic("a warning doesn't outlast its stop")
   :warn(warning.threat, warning.minutes_left(now), stop.reason)
