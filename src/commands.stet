@@ -9,6 +9,13 @@ pub fn start(edit state: State, plant: Plant, now: Moment) {
   // Whatever the file says, no counter or tally is lost or changed.
   claim state.has_kept_counts(old state)
 
+  // A station that's still in the file stays stopped, or running.
+  claim every station in plant.stations {
+    state.stops.row(station.name) == (old state).stops.row(station.name)
+  }
+
+  claim state.warns_in_time(plant, now)
+
   state.add_new_conveyors(plant)
   state.forget_removed_stations(plant)
   state.forget_impossible_warnings(plant)
@@ -17,6 +24,39 @@ pub fn start(edit state: State, plant: Plant, now: Moment) {
 
 // Edits a draft of the State, which is discarded if the report is rejected.
 pub fn apply(edit state: State, plant: Plant, report: Report, now: Moment) {
+  claim if report is :stop(..) | :restart(_) | :reset(..) { succeeds }
+  claim if succeeds { state.warns_in_time(plant, now) }
+  claim match report {
+    :stop(station, reason) => state.stops.row(plant.stations[station].name)?.reason == reason
+    :restart(station) => not state.stops.has(plant.stations[station].name)
+    :count(..) | :reset(..) | :recount(..) => identical(state.stops, (old state).stops)
+  }
+
+  // Only a count or a recount moves pieces.
+  claim if succeeds {
+    match report {
+      :count(station, total) => every conveyor in plant.conveyors {
+        new_pieces = total - (old state).counter(plant.stations[station].name)
+        state.has_counted(old state, conveyor, station, new_pieces)
+      }
+      :recount(conveyor, found) => state.tally(plant.conveyors[conveyor]).count() == found
+      :stop(..) | :restart(_) | :reset(..) => state.has_same_tallies(old state)
+    }
+  }
+
+  // A stop or a restart doesn't put off a warning whose own stop goes on. Any other report starts
+  // the countdown again if it changes the forecast.
+  claim every station in plant.stations {
+    if (old state).warnings.row(station.name) is some(was)
+        and state.warnings.row(station.name) is some(warning) {
+      if report is :stop(..) | :restart(_) {
+        warning.due_ms <= was.due_ms or not state.stops.has(was.threat.stop)
+      } else {
+        warning.due_ms == now.ms() + warning.latest.time_ms or warning.latest == was.latest
+      }
+    }
+  }
+
   match report {
     :stop(station, reason) => state.stop(plant.stations[station].name, reason)
     :restart(station) => state.restart(plant.stations[station].name)

@@ -68,7 +68,10 @@ pub fn State.stop(edit self, station: Name, reason: Reason) {
 // The stop's warnings end with it.
 pub fn State.restart(edit self, station: Name) {
   claim not @stops.has(station) and @stops.differs_only_at(old @stops, station)
-  claim if (old self).blames_only_stops() { @blames_only_stops() }
+  claim every name: Name {
+    was = (old @warnings).row(name)
+    @warnings.row(name) == if was?.threat.stop == station { none } else { was }
+  }
 
   @stops.remove(station)
   for name in @warnings.all().keys() {
@@ -97,6 +100,10 @@ pub spec fn State.has_kept_counts(self, before: State) -> Bool {
   identical(@counters, before.counters) and every name: Name {
     if before.tallies.row(name) is some(tally) { @tallies.row(name) == tally }
   }
+}
+
+pub spec fn State.has_same_tallies(self, before: State) -> Bool {
+  identical(@tallies, before.tallies)
 }
 
 pub fn State.tally(self, conveyor: Conveyor) -> Tally {
@@ -141,7 +148,7 @@ pub fn State.count_to(edit self, plant: Plant, station: StationId, total: Total)
   }
 }
 
-spec fn State.has_counted(
+pub spec fn State.has_counted(
   self,
   before: State,
   conveyor: Conveyor,
@@ -315,6 +322,9 @@ fn State.stopped_oldest_first(self, plant: Plant) -> List<StationId> {
 // could end them. Counts are kept, so that starting with the wrong file doesn't lose them.
 pub fn State.forget_removed_stations(edit self, plant: Plant) {
   claim if (old self).blames_only_stops() { @blames_only_stops() }
+  claim every station in plant.stations {
+    @stops.row(station.name) == (old @stops).row(station.name)
+  }
 
   for name in @stops.all().keys() {
     if plant.find_station(name) is none { @restart(name) }

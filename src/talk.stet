@@ -5,6 +5,7 @@ import net
 import tasks
 import server/listener
 import server/rules
+import server/saved_state
 import ./commands
 import ./plant { Plant }
 import ./protocol { Request }
@@ -80,6 +81,9 @@ fn wait_for_line(edit connection: listener.Connection, subscription: Subscriptio
 }
 
 fn respond(plant: Plant, edit subscription: Subscription, request: Request) -> Text {
+  // A report isn't confirmed until the store says that it's on disk.
+  claim if succeeds and request is :report(_) { saved_state.Database.change returned _ }
+
   match request {
     :watch(stations) => {
       for station in stations { subscription.watch(plant.stations[station].name) }
