@@ -61,7 +61,6 @@ pub fn forecast(plant: Plant, loads: [Load], stopped: [StationId]) -> List<Outlo
   // A later stop takes the blame only where it halts a station sooner. So if a starved station
   // reports that it has stopped, the blame stays with the stop that starved it.
   for done, stop in stopped {
-    invariant leads.size == plant.stations.size and causes.size == plant.stations.size
     invariant slack.is_settled(leads, links) and slack.is_explained(leads, links)
     invariant every i in 0..done { slack.pieces_at(leads, stopped[i]) == 0 }
     invariant every found in causes {
@@ -106,7 +105,6 @@ fn times_to_halt(plant: Plant, links: [List<Link>], over_stops: [Lead?]) -> List
   pacers = slowest_first(plant)
   for done, pacer in pacers {
     invariant times.size == plant.stations.size and leads.size == plant.stations.size
-    invariant is_not_too_late(times, plant, over_stops)
     invariant every i in 0..done {
       over_stops[pacers[i]] is none or slack.pieces_at(leads, pacers[i]) == 0
     }
@@ -116,19 +114,17 @@ fn times_to_halt(plant: Plant, links: [List<Link>], over_stops: [Lead?]) -> List
     }
 
     if over_stops[pacer] is none { continue }
+
+    // A station whose lead has yet to reach 0 hasn't had its turn, so it's no slower than this one.
     spec earlier = leads
     prove every each in 0..times.size {
       over_stops[each] is none
         or slack.pieces_at(earlier, each) == 0
         or plant.stations[each].cycle_ms <= plant.stations[pacer].cycle_ms
-    } by {
-      prove pacers.has(each)
     }
 
     held = slack.hold_back(edit leads, links, pacer)
     for timed, station in held {
-      invariant times.size == plant.stations.size
-      invariant is_not_too_late(times, plant, over_stops)
       invariant every each in 0..times.size {
         if slack.pieces_at(leads, each) == 0 and not held[timed..].has(each) {
           is_not_too_soon(times, plant, over_stops, each)

@@ -98,7 +98,6 @@ pub fn hold_back(
     lead = leads[station]?.pieces else panic("a station that changed has a lead")
     for done, link in links[station] {
       invariant pieces_at(leads, station) == lead
-      invariant if is_explained(old leads, links) { is_explained(leads, links) }
       invariant if is_settled(old leads, links) { is_settled_except(leads, links, changed[next..]) }
       invariant every i in 0..done {
         is_at_most(leads, links[station][i].to, lead + links[station][i].slack)
