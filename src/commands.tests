@@ -160,6 +160,16 @@ fn blaming_the_older_stop() -> Broker {
   broker
 }
 
+// This is one of the open questions in NOTES.md.
+test "refilling the older stop's conveyor ends its warning only when the forecast next changes" {
+  var broker = blaming_the_older_stop()
+  broker.report("RECOUNT cabinet-belt 20")
+  expect broker.warning("join") == "starved by cabinets in 2"
+
+  broker.report("COUNT join 1")
+  expect broker.warning("join") == "starved by doors in 3"
+}
+
 test "a warning ends if the plant's file no longer has its conveyor, or ties it to its stop" {
   var renamed = blaming_the_older_stop()
   renamed.start_again_with(fridges.replace("cabinet-belt", "new-belt"))
@@ -175,6 +185,26 @@ test "a warning ends if the plant's file no longer has its conveyor, or ties it 
   var reversed = blaming_the_older_stop()
   reversed.start_again_with(fridges.replace(`"cabinets", "to": "join"`, `"join", "to": "cabinets"`))
   expect reversed.warning("join") == "starved by doors in 4"
+}
+
+test "a warning of being blocked ends if its conveyor now runs the other way" {
+  var broker = new_broker()
+  broker.report("STOP pack")
+  broker.now += 13m
+  broker.report("STOP doors")
+  expect broker.warning("join") == "blocked by pack in 2"
+
+  broker.start_again_with(fridges.replace(`"join", "to": "pack"`, `"pack", "to": "join"`))
+  expect broker.warning("join") == "starved by doors in 4"
+}
+
+test "a station that comes back into the plant's file gets a new countdown" {
+  var broker = new_broker()
+  broker.report("STOP doors")
+  broker.start_again_with(fridges.replace("pack", "wrap"))
+  broker.now += 1h
+  broker.start_again_with(fridges)
+  expect broker.warning("pack") == "starved by doors in 9"
 }
 
 test "a station and a conveyor that come back into the plant's file still have their counts" {

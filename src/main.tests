@@ -391,6 +391,7 @@ test "a bad request is rejected, and the connection goes on" {
       "STOP",
       "RESTART",
       "RESTART doors now",
+      "COUNT doors 1 2",
       "WATCH",
       "PING x",
       "STOP doors \u{1b}[2J",
@@ -428,8 +429,9 @@ test "a stop is accepted even if its reason isn't UTF-8" {
 }
 
 test "a line that isn't a command closes the connection, and the lines after it aren't run" {
+  line = each("HELLO", "")
   with_server(() => {
-    reply = write_bytes("stranger", "HELLO\nSTOP doors\n", 1s)
+    reply = write_bytes("stranger", "{line}\nSTOP doors\n", 1s)
     expect reply.bytes() == "ERR unknown\n" and reply.is_closed()
     expect send("a", "x".repeat(5_000)) == "ERR too_long"
     expect send("b", "STATION doors") == "OK running 0"

@@ -9,6 +9,10 @@ expect with_station("door-foam", "42.5").stations
 
 expect with_station("doors", each("0", "-1", "86400.001")) fails json.Error { .. }
 expect with_station(each("", "two words", "é"), "60") fails json.Error { .. }
+expect with_station("x".repeat(65), "60") fails json.Error { .. }
+expect with_station("azAZ09-_".repeat(8), each("0.001", "86400")).stations.size == 1
+
+expect Capacity.of(each(0, 1_000_001)) is none
 
 test "two stations can't share a name" {
   entry = StationEntry { name: "doors", cycle_seconds: 60 }
