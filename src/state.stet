@@ -326,7 +326,17 @@ pub fn State.forget_removed_stations(edit self, plant: Plant) {
     @stops.row(station.name) == (old @stops).row(station.name)
   }
 
-  for name in @stops.all().keys() {
+  claim every name: Name {
+    if plant.find_station(name) is none { @stops.row(name) is none and @warnings.row(name) is none }
+  }
+
+  stopped = @stops.all().keys()
+  for done, name in stopped {
+    invariant every each: Name { @stops.row(each) is none or stopped.has(each) }
+    invariant every i in 0..done {
+      plant.find_station(stopped[i]) is not none or @stops.row(stopped[i]) is none
+    }
+
     if plant.find_station(name) is none { @restart(name) }
   }
 
