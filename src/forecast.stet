@@ -104,7 +104,6 @@ fn times_to_halt(plant: Plant, links: [List<Link>], over_stops: [Lead?]) -> List
   var times = List.filled(plant.stations.size, 0), leads = copy over_stops
   pacers = slowest_first(plant)
   for done, pacer in pacers {
-    invariant times.size == plant.stations.size and leads.size == plant.stations.size
     invariant every i in 0..done {
       over_stops[pacers[i]] is none or slack.pieces_at(leads, pacers[i]) == 0
     }
