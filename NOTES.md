@@ -11,6 +11,14 @@ The spec is a brief, so each of these was decided here, and the owner may want a
   other station reports. Forecasts take such a conveyor as empty (or full).
 - **Does a station hear of every stop that could reach it?** It has one warning, about the stop that
   will halt it first. When that stop ends, a warning about the next one takes its place.
+- **Should refilling a conveyor end a warning at once when there are two stops?** An older stop keeps
+  the blame while its countdown is the shorter one, even if the counts point to a newer stop.
+  Refilling the older one's conveyor doesn't change that forecast, so the warning stands, too early,
+  until a count does change it, as the station's next piece does. Ending it at once would hand back
+  time that may have been used.
+- **Should a `RECOUNT` be safe to send twice?** It says what's on the conveyor now, so a repeat can't
+  be told from a new one, and cancels any pieces that were reported in between. Rule 1 holds of a
+  repeated `COUNT`, but for a `RECOUNT` the request would need an id.
 - **Should minutes be rounded down, to be safe?** They're rounded up, so that 0 means that it has
   happened. "1" can be only a few seconds.
 - **Whose stations are a subscriber's own?** The ones that it asks for. There's no sign-in.

@@ -47,7 +47,8 @@ There's no sign-in, so listen only on a network whose machines may all report fo
 ## The protocol
 
 A request is a line of up to 4,096 bytes, and gets one reply, which begins with `OK` or `ERR`. If the
-reply to your last request was lost, it's safe to send that request again.
+reply to your last request was lost, it's safe to send that request again. The exception is
+`RECOUNT`, which would cancel any pieces that moved in between, so count the conveyor again first.
 
 | Request | Meaning |
 |-|-|
@@ -84,23 +85,48 @@ minute until it reaches 0.
 
 ## What's proved
 
+The proofs are about calls that return, and take the store's word for how its tables work.
+
 - **Counts.** A conveyor's count is worked out as the pieces that entered minus those that left. An
-  accepted `COUNT` adds exactly its new pieces to the conveyors before and after its station, and
-  changes no other count. A repeated one has no new pieces, and a lower total is refused.
+  accepted `COUNT` adds exactly its new pieces to the conveyors before and after its station, and to
+  no other in the plant. A repeated one has no new pieces. A `RECOUNT` records just the difference.
+  The code that records these two refuses only a lower total, or a tally that would pass 10^18.
+  `STOP`, `RESTART` and `RESET` move no pieces.
+- **Starting up.** Whatever the plant's file says, no counter or tally is lost or changed, and a
+  station that's still in the file stays stopped or running.
 - **Pieces left.** A forecast never has a station use more parts than any one of its supplies can
   give, or make more than there's room for. So a station that joins doors to cabinets lasts no longer
   than either. The conveyor that a forecast names ends up exactly empty or full, and the station that
   it blames is stopped.
-- **Countdowns.** A warning is never due later than its forecast says, and revising it for a stop or
-  a restart never puts it off, as long as the stop that it blames goes on.
+- **Time left.** A forecast allows at least the station's own cycle for each of those pieces, and at
+  most the plant's slowest cycle. That fixes the time only where the two are equal.
+- **Who is warned.** After each accepted report and at startup, every running station that conveyors
+  tie to a stop has a warning, and no stopped one does. For a stop's neighbor, it's due by the time
+  that the parts or the room between them would last at the slowest cycle, so at once if there's none.
+- **No warning outlasts its stop.** Every change to the saved state keeps that true.
+- **Countdowns.** A revised warning is due exactly when its forecast says, unless its countdown was
+  already as short and no count has changed the forecast, when that goes on. A stop or a restart
+  never puts it off, as long as the stop that it blames goes on. Minutes are rounded up.
 - **Notices.** The news that's picked for a subscriber is about the stations that it watches and no
-  others, and covers each one whose notice has changed. That includes `CLEAR` for a warning that ended.
+  others, and covers each one whose notice has changed, or that it has just asked to watch. A station
+  with a saved warning gets a `WARN` with that warning's stop, conveyor and minutes, and the stop's
+  reason. Any other gets `CLEAR`.
+- **Confirming.** The reply `OK` to a report is made only after the store has accepted a change.
 
 ## What's only tested
 
-- Turning pieces into minutes, and which of several stops gets the blame. Both are compared with a
-  model that runs small random plants second by second.
-- Everything between the proved parts: reading the plant's file and the requests, feeding the saved
-  counts to the forecast, saving its warnings, and waking and writing to subscribers.
+- The exact time where cycles differ, which of several stops gets the blame, and that a stop warns
+  nobody on a separate line. These are compared with a model that runs small random plants a tick at
+  a time (src/model.tests).
+- That a forecast is given just the saved counts, and is saved with the right names and time, beyond
+  the limits above. Random shifts on random plants compare every notice and count with a model of
+  the broker (src/shifts.tests). One plant's shifts also run through the server, with crashes.
+- That a warning ends when an edit to the plant's conveyors rules it out.
+- Reading the plant's file and the requests, waking and writing to subscribers, and a connection's
+  time limits.
 - That confirmed reports survive crashes, power cuts and disk faults, and that clients can act at once.
 - The largest plant, with 200 subscribers, on the built program.
+
+Indexes, overflow, and that each conveyor has a tally are checked at run time. If such a check fails
+in a report, nothing is saved. Nothing tests `ERR full`, the data's file modes, or exit codes 1, 3
+and 4.
