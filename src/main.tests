@@ -428,6 +428,18 @@ test "a stop is accepted even if its reason isn't UTF-8" {
   })
 }
 
+test "a stop is accepted however its reason of up to 200 bytes decodes" {
+  reason = each(
+    concat(["x".repeat(199), [u8(0xc3)]]),  // UTF-8 that was cut off at the limit
+    List.filled(67, u8(0xe0)),  // a sentence's worth of Cyrillic letters in Windows-1251
+    concat([[u8(0x82), 0xc2, 0x82, 0xdc, 0x82, 0xe8]]),  // "jam" in Shift JIS
+  )
+  with_server(() => {
+    expect write_bytes("doors", concat(["STOP doors ", reason, "\n"]), 1s).bytes() == "OK\n"
+    expect send("ann", "WATCH join").starts_with("OK\nWARN join starved 4 door-belt doors ")
+  })
+}
+
 test "a line that isn't a command closes the connection, and the lines after it aren't run" {
   line = each("HELLO", "")
   with_server(() => {
