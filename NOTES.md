@@ -41,6 +41,8 @@ The spec is a brief, so each of these was decided here, and the owner may want a
   when the stop that it blames ends. Another stop can only bring it forward.
 - If two stops would halt a station after the same number of pieces, the older one is blamed.
 - A second `STOP` only changes the reason. A `COUNT` doesn't restart a stopped station.
+- A reason that isn't UTF-8 is accepted. Subscribers see U+FFFD for what can't be read, and only the
+  first 200 bytes of the result.
 - A subscriber that reads slowly skips to the latest notices, and may miss a warning that has ended.
 - A new connection has a minute to send a valid request, and after that may be quiet for ever.
 - A client is dropped if it pauses for a minute in the middle of a line, or reads nothing for a

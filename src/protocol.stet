@@ -1,7 +1,7 @@
 // Turns a line into a request, and a notice into a line. README.md describes the protocol.
 import ./plant { ConveyorId, Load, Name, Plant, StationId }
 import ./rejection { Rejection }
-import ./state { Reason, Total }
+import ./state { Reason, Total, max_reason_size }
 import ./subscription { Notice }
 
 // News from the plant's floor, which changes the state.
@@ -17,13 +17,13 @@ pub type Query = ping | station(StationId) | conveyor(ConveyorId)
 pub type Request = report(Report) | query(Query) | watch(List<StationId>)
 
 pub fn parse(plant: Plant, line: [u8]) -> Request fails Rejection {
-  text = line.utf8_lossy()  // A stop still counts if its reason is in another encoding.
+  text = line.utf8_lossy()
   words = text.words().list()
   command = words.first() else fail Rejection.unknown
   match command {
     "STOP" => {
       [_, name, ..] = words else fail Rejection.args
-      reason = Reason.of(words[2..].join(" ")) else fail Rejection.args
+      reason = read_reason(line.words().list()[2..].join(" ")) else fail Rejection.args
       :report(:stop(station(plant, name), reason))
     }
     "RESTART" => :report(:restart(station(plant, only_argument(words))))
@@ -50,6 +50,20 @@ pub fn parse(plant: Plant, line: [u8]) -> Request fails Rejection {
     }
     else => fail Rejection.unknown
   }
+}
+
+// A stop still counts if its reason isn't UTF-8. The limits then apply to the bytes that were sent,
+// since decoding can make those longer, or turn them into controls that nobody meant.
+fn read_reason(sent: [u8]) -> Reason? {
+  if sent.utf8() is some(text) { return Reason.of(text) }
+  if sent.size > max_reason_size or sent.any(byte => byte is 0..=0x1f | 0x7f) { return none }
+
+  var shown = ""
+  for c in sent.utf8_lossy().chars {
+    shown.push_char(if c.is_unsafe_to_print() { '\u{fffd}' } else { c })
+  }
+
+  Reason(shown.first_bytes(max_reason_size))
 }
 
 fn only_argument(words: [Str]) -> Str {

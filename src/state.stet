@@ -6,9 +6,12 @@ import ./plant { Conveyor, Load, Name, Plant, StationId }
 import ./rejection { Rejection }
 import ./warnings { Forecast, News, Threat, Warning }
 
+pub const max_reason_size = 200
+
 // Why a station stopped, in its own words. Subscribers see it, so it can't hold a line break or a
 // terminal's control code.
-pub type Reason = Text where it.size <= 200 and not it.chars.any(c => c.is_unsafe_to_print())
+pub type Reason = Text
+  where it.size <= max_reason_size and not it.chars.any(c => c.is_unsafe_to_print())
 
 // Of the stops that haven't ended, an older one has a lower number.
 pub data Stop { number: Int, reason: Reason }
