@@ -83,6 +83,31 @@ test "a report that leaves a station's forecast alone doesn't restart its countd
   expect broker.warning("join") == "starved by doors in 1"
 }
 
+// The join takes 10 minutes a piece. If the doors stop, pack is starved when the join has used the
+// last 4, and has time to spare for whatever is on its own conveyor.
+fn behind_a_slow_join() -> Broker {
+  slow_join = `"join", "cycle_seconds": 600`
+  var broker = new_broker(fridges.replace(`"join", "cycle_seconds": 60`, slow_join))
+  broker.report("STOP doors")
+  expect broker.warning("pack") == "starved by doors in 40"
+  broker
+}
+
+test "a count leaves a fast station time for its own pieces, though a slow one sets its pace" {
+  (report, minutes) = each(("RECOUNT fridge-belt 20", 24), ("COUNT pack 1", 8))
+  var broker = behind_a_slow_join()
+  broker.now += each(39m, 1h)
+  broker.report(report)
+  expect broker.warning("pack") == "starved by doors in {minutes}"
+}
+
+test "a fast station's count doesn't hand back the time that a slow one has used" {
+  var broker = behind_a_slow_join()
+  broker.now += 9m
+  broker.report(each("RECOUNT fridge-belt 20", "COUNT pack 1"))
+  expect broker.warning("pack") == "starved by doors in 31"
+}
+
 test "a second stop never gives a station more time" {
   var broker = new_broker()
   broker.report("STOP cabinets")
