@@ -245,20 +245,21 @@ test "a station and a conveyor that come back into the plant's file still have t
 
 // ## Whole shifts
 
+fn Broker.follow(edit self, edit floor: Floor, event: Event) {
+  if floor.undergo(event) is some(line) {
+    for _ in 0..2 { @report(line) }  // as if the first reply were lost
+  }
+
+  if event is :pass_time(ticks) { @now += 1s * floor.tick_seconds * ticks }
+  if event is :broker_restarts | :conveyor_is_removed(_) { @start_again_with(floor.plant_file()) }
+}
+
 // A tick is 25 seconds, so that minutes have to be rounded.
 fn check_shift(cycles: [Int], belts: [Belt], events: [Event], reads_every: Int) {
   var floor = Floor(25, cycles, belts), broker = new_broker(floor.plant_file())
   var attentive = Screen(List.filled_by(cycles.size, i => i)), slow = Screen([0, 2])
   for step, event in events {
-    if floor.undergo(event) is some(line) {
-      for _ in 0..2 { broker.report(line) }  // as if the first reply were lost
-    }
-
-    if event is :pass_time(ticks) { broker.now += 1s * floor.tick_seconds * ticks }
-    if event is :broker_restarts | :conveyor_is_removed(_) {
-      broker.start_again_with(floor.plant_file())
-    }
-
+    broker.follow(edit floor, event)
     floor.look_ahead(event, station => {
       broker.state.warnings.get(station_name(station))?.latest.threat.conveyor
     })
@@ -320,4 +321,34 @@ test "through a long shift in any small plant, the counts and the notices are th
     events,
     reads_every,
   )
+}
+
+// ## False alarms
+//
+// These compare the warnings with what the counts say, and know nothing of the countdown's rules.
+
+fn small_floor(cycles: [SmallCycle], belts: [SmallBelt]) -> Floor {
+  Floor(25, cycles.map(cycle => Int(cycle)), belts.map(small => small.belt()))
+}
+
+test "whenever the counts change how many pieces a station has left, it's given time to make them" (
+  cycles: [SmallCycle; 6],
+  belts: [SmallBelt; 7],
+  seed: Int,
+) {
+  var floor = small_floor(cycles, belts), broker = new_broker(floor.plant_file())
+  for event in shifts.random_events(seed, 80) {
+    broker.now += 1m  // so that countdowns run down between the reports
+    before = floor.halts(floor.stopped())
+    broker.follow(edit floor, event)
+    if event is :stop(..) | :restart(_) { continue }
+
+    for station, found in floor.halts(floor.stopped()) {
+      halt = found else continue
+      if before[station]?.pieces == halt.pieces { continue }
+      warning = broker.state.warnings.get(station_name(station)) else panic("it wasn't warned")
+      seconds_left = max(warning.due_ms - broker.now.ms(), 0) / 1_000
+      expect seconds_left >= floor.work_seconds(station, halt.pieces)
+    }
+  }
 }

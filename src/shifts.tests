@@ -1,7 +1,7 @@
 // A model of a whole shift: what happens on the plant's floor, and what the broker should then say.
 // It's written from NOTES.md and README.md, and must share no code with the broker.
 import random
-import ./model { Belt, SmallId }
+import ./model { Belt, Halt, SmallId }
 import ./plant { Name, StationId }
 
 // A number that's beyond the plant's stations or conveyors wraps around.
@@ -138,18 +138,34 @@ fn Floor.recount(edit self, id: Size, pieces: Int) -> Text {
   "RECOUNT {conveyor.name} {found}"
 }
 
+// ## What the counts say
+
+fn Floor.belts(self) -> List<Belt> {
+  @conveyors.map(conveyor => Belt {
+    ..conveyor.belt,
+    load: (conveyor.entered - conveyor.left).clamp(0, conveyor.belt.capacity),
+  })
+}
+
+pub fn Floor.stopped(self) -> List<StationId> { @stops.map(stop => stop.station) }
+
+// How each station would come to a halt, if just these were stopped.
+pub fn Floor.halts(self, stopped: [StationId]) -> List<Halt?> {
+  model.halts(@cycles, @belts(), stopped)
+}
+
+// How long a station takes to make these pieces if it never has to wait.
+pub fn Floor.work_seconds(self, station: StationId, pieces: Int) -> Int {
+  pieces * @cycles[station] * @tick_seconds
+}
+
 // ## What the broker should say
 
 // Brings the countdowns up to date after an event. If a stop leaves two conveyors in a station's
 // way at once, either may be named, and `preferred` chooses.
 pub fn Floor.look_ahead(edit self, event: Event, preferred: fn(StationId) -> Name?) {
-  belts = @conveyors.map(conveyor => Belt {
-    ..conveyor.belt,
-    load: (conveyor.entered - conveyor.left).clamp(0, conveyor.belt.capacity),
-  })
-
-  stopped = @stops.map(stop => stop.station)
-  for station, found in model.halts(@cycles, belts, stopped) {
+  stopped = @stopped()
+  for station, found in @halts(stopped) {
     before = @countdowns[station].take()
     halt = found else continue
     chosen = halt.troubles.find_where(((_, id)) => preferred(station) == @conveyors[id].name)
@@ -170,7 +186,7 @@ pub fn Floor.look_ahead(edit self, event: Event, preferred: fn(StationId) -> Nam
     if event is not :stop(..) | :restart(_) and latest != running.latest { continue }
     if event is :conveyor_is_removed(_) {
       if @conveyors.all(each => each.name != running.announced.conveyor) { continue }
-      if model.halts(@cycles, belts, [cause])[station] is none { continue }
+      if @halts([cause])[station] is none { continue }
     }
 
     @countdowns[station] = Countdown { ..running, latest }
