@@ -37,8 +37,11 @@ The spec is a brief, so each of these was decided here, and the owner may want a
   leaves out the time that a piece spends riding a conveyor.
 - A forecast starts from the counts that have been reported, so it can be late by as long as a
   station goes between reports. Stations should report every piece.
-- A warning counts down by the clock. It starts again when counts change the station's forecast, or
-  when the stop that it blames ends. Another stop can only bring it forward.
+- A warning counts down by the clock. It starts again when counts change the time, the stop or the
+  conveyor of the station's forecast, or when the stop that it blames ends. Another stop can only
+  bring it forward.
+- Where a slower station sets the time, counts may change only how many pieces a station has left.
+  Its warning is then put off just as far as it takes to make them at its own pace.
 - If two stops would halt a station after the same number of pieces, the older one is blamed.
 - A second `STOP` only changes the reason. A `COUNT` doesn't restart a stopped station.
 - A reason that isn't UTF-8 is accepted. Subscribers see U+FFFD for what can't be read, and only the

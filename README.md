@@ -104,9 +104,10 @@ The proofs are about calls that return, and take the store's word for how its ta
   tie to a stop has a warning, and no stopped one does. For a stop's neighbor, it's due by the time
   that the parts or the room between them would last at the slowest cycle, so at once if there's none.
 - **No warning outlasts its stop.** Every change to the saved state keeps that true.
-- **Countdowns.** A revised warning is due exactly when its forecast says, unless its countdown was
-  already as short and no count has changed the forecast, when that goes on. A stop or a restart
-  never puts it off, as long as the stop that it blames goes on. Minutes are rounded up.
+- **Countdowns.** A warning is never due later than its forecast says. A count that changes the
+  forecast's time, stop or conveyor starts the countdown again, and one that changes only the pieces
+  left allows time to make them. A stop or a restart never puts a warning off, as long as the stop
+  that it blames goes on. Minutes are rounded up.
 - **Notices.** The news that's picked for a subscriber is about the stations that it watches and no
   others, and covers each one whose notice has changed, or that it has just asked to watch. A station
   with a saved warning gets a `WARN` with that warning's stop, conveyor and minutes, and the stop's

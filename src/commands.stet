@@ -45,14 +45,18 @@ pub fn apply(edit state: State, plant: Plant, report: Report, now: Moment) {
   }
 
   // A stop or a restart doesn't put off a warning whose own stop goes on. Any other report starts
-  // the countdown again if it changes the forecast.
+  // the countdown again if it changes the forecast's threat or time, and leaves time for the
+  // station's last pieces if it changes those.
   claim every station in plant.stations {
     if (old state).warnings.row(station.name) is some(was)
         and state.warnings.row(station.name) is some(warning) {
       if report is :stop(..) | :restart(_) {
         warning.due_ms <= was.due_ms or not state.stops.has(was.threat.stop)
+      } else if warning.latest.threat != was.latest.threat
+          or warning.latest.time_ms != was.latest.time_ms {
+        warning.due_ms == now.ms() + warning.latest.time_ms
       } else {
-        warning.due_ms == now.ms() + warning.latest.time_ms or warning.latest == was.latest
+        warning.due_ms >= now.ms() + warning.latest.work_ms or warning.latest == was.latest
       }
     }
   }

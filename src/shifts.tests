@@ -40,7 +40,7 @@ pub fn random_events(seed: Int, count: Size) -> List<Event> {
 data Conveyor { name: Text, belt: Belt, entered: Int, left: Int = 0 }
 data Stop { station: StationId, fault: Fault }
 data Prospect { cause: StationId, trouble: Text, conveyor: Text, seconds: Int }
-data Countdown { announced: Prospect, due: Int, latest: Prospect }
+data Countdown { announced: Prospect, due: Int, latest: Prospect, pieces: Int }
 
 pub type Floor {
   pub readonly tick_seconds: Int,
@@ -178,18 +178,24 @@ pub fn Floor.look_ahead(edit self, event: Event, preferred: fn(StationId) -> Nam
     }
 
     due = @seconds + latest.seconds
-    @countdowns[station] = Countdown { announced: latest, due, latest }
+    @countdowns[station] = Countdown { announced: latest, due, latest, pieces: halt.pieces }
 
     running = before else continue
     cause = running.announced.cause
     if not stopped.has(cause) or due < running.due { continue }
-    if event is not :stop(..) | :restart(_) and latest != running.latest { continue }
+    is_count = event is not :stop(..) | :restart(_)
+    if is_count and latest != running.latest { continue }
     if event is :conveyor_is_removed(_) {
       if @conveyors.all(each => each.name != running.announced.conveyor) { continue }
       if @halts([cause])[station] is none { continue }
     }
 
-    @countdowns[station] = Countdown { ..running, latest }
+    var goes_on = Countdown { ..running, latest, pieces: halt.pieces }
+    if is_count and halt.pieces != running.pieces {
+      goes_on.due = max(running.due, @seconds + @work_seconds(station, halt.pieces))
+    }
+
+    @countdowns[station] = goes_on
   }
 }
 

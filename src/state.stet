@@ -268,7 +268,9 @@ pub fn State.revise_warnings(edit self, plant: Plant, news: News, now: Moment) {
 fn State.forecasts(self, plant: Plant) -> List<Forecast?> {
   claim result.size == plant.stations.size
   claim every found in result {
-    if found is some(latest) { @stops.row(latest.threat.stop) is not none }
+    if found is some(latest) {
+      @stops.row(latest.threat.stop) is not none and latest.work_ms <= latest.time_ms
+    }
   }
 
   claim every id, station in plant.stations { not @stops.has(station.name) or result[id] is none }
@@ -288,13 +290,15 @@ fn State.forecasts(self, plant: Plant) -> List<Forecast?> {
   loads =
     plant.conveyors.map(conveyor => Load(@tally(conveyor).count().clamp(0, conveyor.capacity)))
 
-  forecast.forecast(plant, loads, @stopped_oldest_first(plant)).map(found => {
-    outlook = try found
+  outlooks = forecast.forecast(plant, loads, @stopped_oldest_first(plant))
+  List.filled_by(outlooks.size, station => {
+    outlook = try outlooks[station]
     stop = plant.stations[outlook.cause].name
     conveyor = plant.conveyors[outlook.conveyor].name
     Forecast {
       threat: Threat { stop, trouble: outlook.trouble, conveyor },
       time_ms: outlook.time_ms,
+      work_ms: outlook.pieces * plant.stations[station].cycle_ms,
     }
   })
 }

@@ -17,7 +17,8 @@ pub fn Threat.is_at(self, plant: Plant, station: StationId) -> Bool {
   }
 }
 
-pub data Forecast { threat: Threat, time_ms: Int }
+// `work_ms` is how long the station's last pieces would take if it never waited for a slower one.
+pub data Forecast { threat: Threat, time_ms: Int, work_ms: Int = 0 }
 
 // `due_ms` is since 1970, and isn't a Moment because it may be further off than one can hold.
 // `latest` is the station's latest forecast, which this warning may be older than.
@@ -33,27 +34,47 @@ pub type News = stops | counts
 // countdown again would hand back time that's been used. Only counts that change the forecast can
 // put a standing warning off.
 pub fn revise(standing: Warning?, forecast: Forecast, news: News, now: Moment) -> Warning {
+  proved require forecast.work_ms <= forecast.time_ms
+
   // A warning never allows more time than its forecast does, or more because of a stop or a
   // restart.
   claim result.due_ms <= now.ms() + forecast.time_ms
   claim if standing is some(before) and news is :stops { result.due_ms <= before.due_ms }
 
-  // It's never due sooner than it has to be. The countdown goes on if it was already as short as
-  // the forecast's, and no count has changed the forecast. Otherwise it starts again.
+  // Counts that change a station's forecast leave it time to make its last pieces.
+  claim if news is :counts and standing?.latest != forecast {
+    result.due_ms >= now.ms() + forecast.work_ms
+  }
+
+  // The countdown goes on if it was already as short as the forecast's, and no count has changed
+  // the forecast's threat or time. Otherwise it starts again.
   claim result.latest == forecast
   claim if standing is some(before)
       and before.due_ms <= now.ms() + forecast.time_ms
-      and (news is :stops or before.latest == forecast) {
-    result.threat == before.threat and result.due_ms == before.due_ms
+      and (news is :stops
+        or (before.latest.threat == forecast.threat
+          and before.latest.time_ms == forecast.time_ms)) {
+    result.threat == before.threat
+      and if news is :stops or before.latest == forecast {
+        result.due_ms == before.due_ms
+      } else {
+        result.due_ms == max(before.due_ms, now.ms() + forecast.work_ms)
+      }
   } else {
     result.threat == forecast.threat and result.due_ms == now.ms() + forecast.time_ms
   }
 
   fresh = Warning { threat: forecast.threat, due_ms: now.ms() + forecast.time_ms, latest: forecast }
   warning = standing else return fresh
-  is_outdated = news is :counts and forecast != warning.latest
-  if is_outdated or fresh.due_ms < warning.due_ms { return fresh }
-  Warning { ..warning, latest: forecast }
+  if fresh.due_ms < warning.due_ms { return fresh }
+  if news is :stops or forecast == warning.latest { return Warning { ..warning, latest: forecast } }
+  if forecast.threat != warning.latest.threat or forecast.time_ms != warning.latest.time_ms {
+    return fresh
+  }
+
+  // Only its own pieces have changed. The slower station that sets its time hasn't reported, so the
+  // countdown goes on, as far as those pieces allow.
+  Warning { ..warning, due_ms: max(warning.due_ms, now.ms() + forecast.work_ms), latest: forecast }
 }
 
 // The forecast is the upper limit, so that setting the clock back can't add time without end.
