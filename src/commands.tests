@@ -185,14 +185,45 @@ fn blaming_the_older_stop() -> Broker {
   broker
 }
 
-// This is one of the open questions in NOTES.md.
-test "refilling the older stop's conveyor ends its warning only when the forecast next changes" {
+test "refilling the older stop's conveyor ends its warning" {
   var broker = blaming_the_older_stop()
-  broker.report("RECOUNT cabinet-belt 20")
-  expect broker.warning("join") == "starved by cabinets in 2"
+  broker.report(each("RECOUNT cabinet-belt 20", "COUNT cabinets 10"))
+  expect broker.warning("join") == "starved by doors in 4"
+  expect broker.warning("pack") == "starved by doors in 9"
 
   broker.report("COUNT join 1")
   expect broker.warning("join") == "starved by doors in 3"
+}
+
+test "the older stop's warning doesn't outlast a refill once it's the only stop again" {
+  var broker = blaming_the_older_stop()
+  for line in ["RECOUNT cabinet-belt 20", "RESTART doors"] { broker.report(line) }
+  broker.now += 2m
+  expect broker.warning("join") == "starved by cabinets in 18"
+}
+
+test "the older stop's warning ends if the plant's file gives its conveyor more room" {
+  var broker = new_broker()
+  broker.report("STOP pack")
+  broker.now += 13m
+  broker.report("STOP doors")
+  broker.start_again_with(fridges)
+  expect broker.warning("join") == "blocked by pack in 2"
+
+  broker.start_again_with(fridges.replace(`"pack", "capacity": 20`, `"pack", "capacity": 90`))
+  expect broker.warning("join") == "starved by doors in 4"
+}
+
+test "the older stop's warning doesn't name a refilled conveyor, though the one beside it is low" {
+  twin = `{"name": "twin", "from": "cabinets", "to": "join", "capacity": 20, "starts_with": 10},`
+  var broker = new_broker(fridges.replace(`"conveyors": [`, `"conveyors": [` + twin))
+  broker.report("STOP cabinets")
+  broker.now += 8m
+  broker.report("STOP doors")
+  expect broker.state.warnings.get("join")?.threat.conveyor == "twin"
+
+  broker.report("RECOUNT twin 20")
+  expect broker.warning("join") == "starved by doors in 4"
 }
 
 test "a warning ends if the plant's file no longer has its conveyor, or ties it to its stop" {
