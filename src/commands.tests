@@ -1,9 +1,11 @@
 // These tests follow the warnings through a series of reports, with no network and no disk.
 import json
-import ./model { Belt, SmallBelt, SmallCycle }
+import random
+import ./model { Belt, SmallBelt, SmallCycle, SmallId }
 import ./plant { Layout, Name, StationId }
 import ./shifts { Event, Floor, station_name }
 import ./subscription { Subscription }
+import ./warnings { Threat, Warning }
 
 const fridges: Str = embed "../examples/fridges.json"
 
@@ -362,6 +364,8 @@ fn small_floor(cycles: [SmallCycle], belts: [SmallBelt]) -> Floor {
   Floor(25, cycles.map(cycle => Int(cycle)), belts.map(small => small.belt()))
 }
 
+fn Broker.seconds_left(self, warning: Warning) -> Int { max(warning.due_ms - @now.ms(), 0) / 1_000 }
+
 test "whenever the counts change how many pieces a station has left, it's given time to make them" (
   cycles: [SmallCycle; 6],
   belts: [SmallBelt; 7],
@@ -378,8 +382,41 @@ test "whenever the counts change how many pieces a station has left, it's given 
       halt = found else continue
       if before[station]?.pieces == halt.pieces { continue }
       warning = broker.state.warnings.get(station_name(station)) else panic("it wasn't warned")
-      seconds_left = max(warning.due_ms - broker.now.ms(), 0) / 1_000
-      expect seconds_left >= floor.work_seconds(station, halt.pieces)
+      expect broker.seconds_left(warning) >= floor.work_seconds(station, halt.pieces)
+    }
+  }
+}
+
+test "a warning's own stop would use up its conveyor, and no sooner than the last count allows" (
+  cycles: [SmallCycle; 6],
+  belts: [SmallBelt; 7],
+  seed: Int,
+) {
+  var floor = small_floor(cycles, belts), broker = new_broker(floor.plant_file())
+
+  // Each stop has counted down for a while before the next, so the older ones keep some blame.
+  var rng = random.new(seed)
+  for _ in 0..3 {
+    broker.follow(edit floor, :stop(SmallId(rng.below(6)), :jammed))
+    broker.now += 10m
+  }
+
+  var by_stop = List.filled_by(6, stop => floor.halts([stop]))
+  for event in shifts.random_events(seed, 20) {
+    broker.now += 1m
+    broker.follow(edit floor, event)
+    before = replace(edit by_stop, List.filled_by(6, stop => floor.halts([stop])))
+    for station in 0..6 {
+      warning = broker.state.warnings.get(station_name(station)) else continue
+      Threat { stop, trouble, conveyor } = warning.threat
+      cause = broker.plant.find_station(stop) else panic("it blames a station")
+      halt = by_stop[cause][station] else panic("its stop can't reach the station")
+      expect halt.troubles
+        .map(((kind, id)) => (kind, floor.conveyor_name(id)))
+        .has((trouble, conveyor))
+
+      if before[cause][station]?.pieces == halt.pieces { continue }
+      expect broker.seconds_left(warning) >= floor.work_seconds(station, halt.pieces)
     }
   }
 }

@@ -154,6 +154,8 @@ pub fn Floor.halts(self, stopped: [StationId]) -> List<Halt?> {
   model.halts(@cycles, @belts(), stopped)
 }
 
+pub fn Floor.conveyor_name(self, id: Size) -> Text { @conveyors[id].name }
+
 // How long a station takes to make these pieces if it never has to wait.
 pub fn Floor.work_seconds(self, station: StationId, pieces: Int) -> Int {
   pieces * @cycles[station] * @tick_seconds
