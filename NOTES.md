@@ -11,11 +11,6 @@ The spec is a brief, so each of these was decided here, and the owner may want a
   other station reports. Forecasts take such a conveyor as empty (or full).
 - **Does a station hear of every stop that could reach it?** It has one warning, about the stop that
   will halt it first. When that stop ends, a warning about the next one takes its place.
-- **Should refilling a conveyor end a warning at once when there are two stops?** An older stop keeps
-  the blame while its countdown is the shorter one, even if the counts point to a newer stop.
-  Refilling the older one's conveyor doesn't change that forecast, so the warning stands, too early,
-  until a count does change it, as the station's next piece does. Ending it at once would hand back
-  time that may have been used.
 - **Should a `RECOUNT` be safe to send twice?** It says what's on the conveyor now, so a repeat can't
   be told from a new one, and cancels any pieces that were reported in between. Rule 1 holds of a
   repeated `COUNT`, but for a `RECOUNT` the request would need an id.
@@ -43,6 +38,9 @@ The spec is a brief, so each of these was decided here, and the owner may want a
 - Where a slower station sets the time, counts may change only how many pieces a station has left.
   Its warning is then put off just as far as it takes to make them at its own pace.
 - If two stops would halt a station after the same number of pieces, the older one is blamed.
+- An older stop also keeps the blame while its countdown is the shorter one, even if the counts point
+  to a newer stop. That ends as soon as a count or an edit to the plant's file changes how many
+  pieces the older stop leaves the station, or its conveyor would no longer run out.
 - A second `STOP` only changes the reason. A `COUNT` doesn't restart a stopped station.
 - A reason that isn't UTF-8 is accepted. Subscribers see U+FFFD for what can't be read, and only the
   first 200 bytes of the result.

@@ -122,7 +122,8 @@ The proofs are about calls that return, and take the store's word for how its ta
 - That a forecast is given just the saved counts, and is saved with the right names and time, beyond
   the limits above. Random shifts on random plants compare every notice and count with a model of
   the broker (src/shifts.tests). One plant's shifts also run through the server, with crashes.
-- That a warning ends when an edit to the plant's conveyors rules it out.
+- That with several stops, a warning ends when a refill or an edit to the plant's file rules it out.
+  On random plants, each warning is checked against what its own stop would do.
 - Reading the plant's file and the requests, waking and writing to subscribers, and a connection's
   time limits.
 - That confirmed reports survive crashes, power cuts and disk faults, and that clients can act at once.

@@ -18,7 +18,7 @@ pub fn start(edit state: State, plant: Plant, now: Moment) {
 
   state.add_new_conveyors(plant)
   state.forget_removed_stations(plant)
-  state.forget_impossible_warnings(plant)
+  state.forget_outdated_warnings(plant)
   state.revise_warnings(plant, :counts, now)
 }
 
@@ -61,6 +61,18 @@ pub fn apply(edit state: State, plant: Plant, report: Report, now: Moment) {
     }
   }
 
+  // A count that leaves a station's forecast alone doesn't put off a warning of that same threat.
+  claim if report is :count(..) | :reset(..) | :recount(..) {
+    every station in plant.stations {
+      if (old state).warnings.row(station.name) is some(was)
+          and state.warnings.row(station.name) is some(warning)
+          and warning.latest == was.latest
+          and was.threat == was.latest.threat {
+        warning.due_ms <= was.due_ms
+      }
+    }
+  }
+
   match report {
     :stop(station, reason) => state.stop(plant.stations[station].name, reason)
     :restart(station) => state.restart(plant.stations[station].name)
@@ -69,11 +81,12 @@ pub fn apply(edit state: State, plant: Plant, report: Report, now: Moment) {
     :recount(conveyor, found) => state.recount(plant.conveyors[conveyor], found)
   }
 
-  state.revise_warnings(
-    plant,
-    if report is :stop(..) | :restart(_) { :stops } else { :counts },
-    now,
-  )
+  if report is :stop(..) | :restart(_) {
+    state.revise_warnings(plant, :stops, now)
+  } else {
+    state.forget_outdated_warnings(plant)
+    state.revise_warnings(plant, :counts, now)
+  }
 }
 
 // Returns the reply.

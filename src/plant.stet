@@ -117,16 +117,3 @@ fn Plant.add_conveyor(edit self, entry: ConveyorEntry) {
 pub fn Plant.find_station(self, name: Str) -> StationId? { @station_ids.get(name) }
 
 pub fn Plant.find_conveyor(self, name: Str) -> ConveyorId? { @conveyor_ids.get(name) }
-
-// Returns a number for each station, which is the same for those that conveyors tie together.
-pub fn Plant.line_numbers(self) -> List<Size> {
-  var lines = List<Size>.filled_by(@stations.size, station => station)
-  for conveyor in @conveyors {
-    (kept, merged) = (lines[conveyor.from], lines[conveyor.to])
-    for edit line in lines {
-      if line == merged { line = kept }
-    }
-  }
-
-  lines
-}

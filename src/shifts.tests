@@ -40,7 +40,9 @@ pub fn random_events(seed: Int, count: Size) -> List<Event> {
 data Conveyor { name: Text, belt: Belt, entered: Int, left: Int = 0 }
 data Stop { station: StationId, fault: Fault }
 data Prospect { cause: StationId, trouble: Text, conveyor: Text, seconds: Int }
-data Countdown { announced: Prospect, due: Int, latest: Prospect, pieces: Int }
+
+// `pieces` are those of the latest prospect, and `own_pieces` those that the announced stop leaves.
+data Countdown { announced: Prospect, due: Int, latest: Prospect, pieces: Int, own_pieces: Int }
 
 pub type Floor {
   pub readonly tick_seconds: Int,
@@ -180,21 +182,26 @@ pub fn Floor.look_ahead(edit self, event: Event, preferred: fn(StationId) -> Nam
     }
 
     due = @seconds + latest.seconds
-    @countdowns[station] = Countdown { announced: latest, due, latest, pieces: halt.pieces }
+    pieces = halt.pieces
+    @countdowns[station] = Countdown { announced: latest, due, latest, pieces, own_pieces: pieces }
 
     running = before else continue
     cause = running.announced.cause
     if not stopped.has(cause) or due < running.due { continue }
     is_count = event is not :stop(..) | :restart(_)
     if is_count and latest != running.latest { continue }
-    if event is :conveyor_is_removed(_) {
-      if @conveyors.all(each => each.name != running.announced.conveyor) { continue }
-      if @halts([cause])[station] is none { continue }
+
+    var goes_on = Countdown { ..running, latest, pieces }
+    if cause == latest.cause and running.announced.conveyor == latest.conveyor {
+      goes_on.own_pieces = pieces
+    } else if event is :make(..) | :recount(..) | :conveyor_is_removed(_) {
+      own = @halts([cause])[station] else continue
+      is_named = own.troubles.any(((_, id)) => @conveyors[id].name == running.announced.conveyor)
+      if not is_named or own.pieces != running.own_pieces { continue }
     }
 
-    var goes_on = Countdown { ..running, latest, pieces: halt.pieces }
-    if is_count and halt.pieces != running.pieces {
-      goes_on.due = max(running.due, @seconds + @work_seconds(station, halt.pieces))
+    if is_count and pieces != running.pieces {
+      goes_on.due = max(running.due, @seconds + @work_seconds(station, pieces))
     }
 
     @countdowns[station] = goes_on

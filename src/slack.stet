@@ -115,6 +115,15 @@ pub fn hold_back(
   changed
 }
 
+// Returns each station's lead when `source` is the only one.
+pub fn leads_over(links: [List<Link>], source: StationId) -> List<Lead?> {
+  proved require is_by_station(links)
+
+  var leads = List<Lead?>.filled(links.size, none)
+  _ = hold_back(edit leads, links, source)
+  leads
+}
+
 fn is_within(lead: Lead?, pieces: Int) -> Bool { lead is some(known) and known.pieces <= pieces }
 
 // ## For proofs

@@ -4,6 +4,7 @@ import server/store
 import ./forecast
 import ./plant { Conveyor, Load, Name, Plant, StationId }
 import ./rejection { Rejection }
+import ./slack
 import ./warnings { Forecast, News, Threat, Warning }
 
 pub const max_reason_size = 200
@@ -286,11 +287,7 @@ fn State.forecasts(self, plant: Plant) -> List<Forecast?> {
       )
   }
 
-  // A count is out of range while the station at one end is behind with its reports.
-  loads =
-    plant.conveyors.map(conveyor => Load(@tally(conveyor).count().clamp(0, conveyor.capacity)))
-
-  outlooks = forecast.forecast(plant, loads, @stopped_oldest_first(plant))
+  outlooks = forecast.forecast(plant, @loads(plant), @stopped_oldest_first(plant))
   List.filled_by(outlooks.size, station => {
     outlook = try outlooks[station]
     stop = plant.stations[outlook.cause].name
@@ -301,6 +298,11 @@ fn State.forecasts(self, plant: Plant) -> List<Forecast?> {
       work_ms: outlook.pieces * plant.stations[station].cycle_ms,
     }
   })
+}
+
+// A count is out of range while the station at one end is behind with its reports.
+fn State.loads(self, plant: Plant) -> List<Load> {
+  plant.conveyors.map(conveyor => Load(@tally(conveyor).count().clamp(0, conveyor.capacity)))
 }
 
 fn State.stopped_oldest_first(self, plant: Plant) -> List<StationId> {
@@ -352,15 +354,36 @@ pub fn State.forget_removed_stations(edit self, plant: Plant) {
   }
 }
 
-// Forgets the warnings that a change to the plant's conveyors has ruled out. A new forecast
-// wouldn't always replace one, since a warning can be about another threat than the latest forecast
-// is.
-pub fn State.forget_impossible_warnings(edit self, plant: Plant) {
-  lines = plant.line_numbers()
+// A warning can go on blaming an older stop than the latest forecast does, and then the forecast
+// doesn't show what the counts or the plant's file have done to it. This forgets each such warning
+// whose own stop no longer leaves the station the same pieces, at the same conveyor.
+pub fn State.forget_outdated_warnings(edit self, plant: Plant) {
+  claim every name: Name {
+    was = (old @warnings).row(name)
+    @warnings.row(name) == was
+      or (@warnings.row(name) is none and was?.threat != was?.latest.threat)
+  }
+
+  var by_stop = Map<Name, List<(StationId, Warning)>>()
   for id, station in plant.stations {
-    warning = @warnings.get(station.name) else continue
-    is_tied = plant.find_station(warning.threat.stop) is some(stop) and lines[stop] == lines[id]
-    if not (is_tied and warning.threat.is_at(plant, id)) { @warnings.remove(station.name) }
+    invariant every _, warned in by_stop { @has_older_threats(plant, warned) }
+
+    if @warnings.get(station.name) is some(warning) and warning.threat != warning.latest.threat {
+      by_stop.get_or_insert(warning.threat.stop, []).push((id, warning))
+    }
+  }
+
+  if by_stop.is_empty() { return }
+  loads = @loads(plant)
+  links = slack.links_by_station(plant, loads)
+  for name, warned in by_stop {
+    stop = plant.find_station(name) else panic("a removed station's warnings end with its stop")
+    leads = slack.leads_over(links, stop)
+    for (id, warning) in warned {
+      station = plant.stations[id]
+      pieces = warning.threat.pieces_left(plant, loads, leads, id)
+      if pieces.map(n => n * station.cycle_ms) != warning.work_ms { @warnings.remove(station.name) }
+    }
   }
 }
 
@@ -383,6 +406,14 @@ pub spec fn State.warns_in_time(self, plant: Plant, now: Moment) -> Bool {
           now,
         )
     }
+}
+
+spec fn State.has_older_threats(self, plant: Plant, warned: [(StationId, Warning)]) -> Bool {
+  every (id, warning) in warned {
+    plant.stations.get(id) is some(station)
+      and @warnings.row(station.name) == warning
+      and warning.threat != warning.latest.threat
+  }
 }
 
 // `station` can only get `slack` pieces ahead of its `neighbor`.

@@ -1,19 +1,30 @@
 // A forecast says how long a station would last on the counts as they stand. A warning fixes that
 // to the clock, so that it goes on counting down while no counts arrive.
-import ./plant { Name, Plant, StationId }
-import ./slack { Trouble }
+import ./plant { Conveyor, Load, Name, Plant, StationId }
+import ./slack { Lead, Trouble }
 
 const minute_ms = 60_000
 
 // The stop at the station `stop` will leave another one starved or blocked at `conveyor`.
 pub data Threat { stop: Name, trouble: Trouble, conveyor: Name }
 
-// A station can only be starved at a conveyor that feeds it, and blocked at one that it feeds.
-pub fn Threat.is_at(self, plant: Plant, station: StationId) -> Bool {
-  id = plant.find_conveyor(@conveyor) else return false
+// Returns how many more pieces the station can make, or none if the stop wouldn't leave it in this
+// trouble at this conveyor. `leads` are over the threat's stop alone.
+pub fn Threat.pieces_left(
+  self,
+  plant: Plant,
+  loads: [Load],
+  leads: [Lead?],
+  station: StationId,
+) -> Int? {
+  id = try plant.find_conveyor(@conveyor)
+  Conveyor { from, to, capacity, .. } = plant.conveyors[id]
+  fed = try leads[from]?.pieces
+  used = try leads[to]?.pieces
   match @trouble {
-    :starved => plant.conveyors[id].to == station
-    :blocked => plant.conveyors[id].from == station
+    :starved if to == station and loads[id] + fed - used == 0 => used
+    :blocked if from == station and loads[id] + fed - used == capacity => fed
+    :starved | :blocked => none
   }
 }
 
@@ -21,8 +32,9 @@ pub fn Threat.is_at(self, plant: Plant, station: StationId) -> Bool {
 pub data Forecast { threat: Threat, time_ms: Int, work_ms: Int = 0 }
 
 // `due_ms` is since 1970, and isn't a Moment because it may be further off than one can hold.
-// `latest` is the station's latest forecast, which this warning may be older than.
-pub data Warning { threat: Threat, due_ms: Int, latest: Forecast }
+// `latest` is the station's latest forecast, which this warning may be older than. So it can
+// be about another threat, and `work_ms` is the figure for the warning's own.
+pub data Warning { threat: Threat, due_ms: Int, latest: Forecast, work_ms: Int = 0 }
 
 // What a new forecast follows from.
 pub type News = stops | counts
@@ -64,17 +76,20 @@ pub fn revise(standing: Warning?, forecast: Forecast, news: News, now: Moment) -
     result.threat == forecast.threat and result.due_ms == now.ms() + forecast.time_ms
   }
 
-  fresh = Warning { threat: forecast.threat, due_ms: now.ms() + forecast.time_ms, latest: forecast }
+  Forecast { threat, time_ms, work_ms } = forecast
+  fresh = Warning { threat, due_ms: now.ms() + time_ms, latest: forecast, work_ms }
   warning = standing else return fresh
   if fresh.due_ms < warning.due_ms { return fresh }
-  if news is :stops or forecast == warning.latest { return Warning { ..warning, latest: forecast } }
-  if forecast.threat != warning.latest.threat or forecast.time_ms != warning.latest.time_ms {
-    return fresh
-  }
+
+  var revised = Warning { ..warning, latest: forecast }
+  if threat == warning.threat { revised.work_ms = work_ms }
+  if news is :stops or forecast == warning.latest { return revised }
+  if threat != warning.latest.threat or time_ms != warning.latest.time_ms { return fresh }
 
   // Only its own pieces have changed. The slower station that sets its time hasn't reported, so the
   // countdown goes on, as far as those pieces allow.
-  Warning { ..warning, due_ms: max(warning.due_ms, now.ms() + forecast.work_ms), latest: forecast }
+  revised.due_ms = max(warning.due_ms, now.ms() + work_ms)
+  revised
 }
 
 // The forecast is the upper limit, so that setting the clock back can't add time without end.
