@@ -256,6 +256,19 @@ test "a warning of being blocked ends if its conveyor now runs the other way" {
   expect broker.warning("join") == "starved by doors in 4"
 }
 
+test "a warning ends if its conveyor now serves another station" {
+  var starved = blaming_the_older_stop()
+  starved.start_again_with(fridges.replace(`"cabinets", "to": "join"`, `"cabinets", "to": "pack"`))
+  expect starved.warning("join") == "starved by doors in 4"
+
+  var blocked = new_broker()
+  blocked.report("STOP pack")
+  blocked.now += 13m
+  blocked.report("STOP doors")
+  blocked.start_again_with(fridges.replace(`"from": "join"`, `"from": "cabinets"`))
+  expect blocked.warning("join") == "starved by doors in 4"
+}
+
 test "a station that comes back into the plant's file gets a new countdown" {
   var broker = new_broker()
   broker.report("STOP doors")
