@@ -8,12 +8,26 @@ The spec is a brief, so each of these was decided here, and the owner may want a
 - **What if counts arrive out of order?** Stations report on their own connections, so a piece can
   be reported leaving a conveyor before it's reported entering. Refusing that count would lose real
   pieces, so it's accepted, and the conveyor's count is below zero (or over its capacity) until the
-  other station reports. Forecasts take such a conveyor as empty (or full).
+  other station reports. Forecasts take such a conveyor as empty (or full), so until then a warning
+  can be late by the pieces that are missing. Counting those against the station would be right for
+  a late report, but too early if the count has drifted.
 - **Does a station hear of every stop that could reach it?** It has one warning, about the stop that
   will halt it first. When that stop ends, a warning about the next one takes its place.
 - **Should a `RECOUNT` be safe to send twice?** It says what's on the conveyor now, so a repeat can't
   be told from a new one, and cancels any pieces that were reported in between. Rule 1 holds of a
   repeated `COUNT`, but for a `RECOUNT` the request would need an id.
+- **What if a `RECOUNT` finds pieces that a station has yet to report?** They're taken as put on by
+  hand, and the station's next `COUNT` adds them again, which breaks rule 1. Avoiding that would need
+  the request to give both stations' counters.
+- **Should a `RECOUNT` that agrees with the count start a countdown again?** It changes nothing, so a
+  station that has stood idle without a `STOP` stays at 0 minutes until its next piece. The broker
+  could instead take it to mean that no time has been used.
+- **Should a bad reason cost a stop its warnings?** A `STOP` whose reason is too long or has a control
+  code is refused, so nobody is warned. It could instead be accepted with the reason cut or cleaned.
+- **Should a start with the wrong plant file be harmless?** It forgets the stop of each station that
+  the file leaves out, so back on the right file that station is running, and its warnings are gone.
+  A conveyor that's left out misses the pieces counted meanwhile. Keeping the stop would bring back an
+  old one whenever a station is removed on purpose and later returns.
 - **Should minutes be rounded down, to be safe?** They're rounded up, so that 0 means that it has
   happened. "1" can be only a few seconds.
 - **Whose stations are a subscriber's own?** The ones that it asks for. There's no sign-in.
@@ -35,6 +49,8 @@ The spec is a brief, so each of these was decided here, and the owner may want a
 - A warning counts down by the clock. It starts again when counts change the time, the stop or the
   conveyor of the station's forecast, or when the stop that it blames ends. Another stop can only
   bring it forward.
+- If the machine's clock is set back, a warning's minutes go up, at most to its forecast's full time,
+  and wait there for the clock to catch up.
 - Where a slower station sets the time, counts may change only how many pieces a station has left.
   Its warning is then put off just as far as it takes to make them at its own pace.
 - If two stops would halt a station after the same number of pieces, the older one is blamed.

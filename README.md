@@ -56,7 +56,7 @@ reply to your last request was lost, it's safe to send that request again. The e
 | `RESTART station` | It's running again. |
 | `COUNT station total` | Its piece counter has reached `total`. Counters start at 0. |
 | `RESET station total` | Its counter was set to `total`, and no pieces moved. Send this first if a counter doesn't start at 0. |
-| `RECOUNT conveyor pieces` | Someone counted the conveyor by hand. The difference is recorded as pieces that entered or left. |
+| `RECOUNT conveyor pieces` | Someone counted the conveyor by hand. The difference is recorded as pieces that entered or left. Have the stations at both ends send `COUNT` first, or their unreported pieces are counted twice. |
 | `WATCH station…` | Send me notices about these stations, until this connection ends. |
 | `STATION station` | The reply is `OK running total` or `OK stopped total`. |
 | `CONVEYOR conveyor` | The reply is `OK count entered left`. |
@@ -97,7 +97,7 @@ The proofs are about calls that return, and take the store's word for how its ta
 - **Pieces left.** A forecast never has a station use more parts than any one of its supplies can
   give, or make more than there's room for. So a station that joins doors to cabinets lasts no longer
   than either. The conveyor that a forecast names ends up exactly empty or full, and the station that
-  it blames is stopped.
+  it blames is stopped. All this takes a count below zero as empty, and one over capacity as full.
 - **Time left.** A forecast allows at least the station's own cycle for each of those pieces, and at
   most the plant's slowest cycle. That fixes the time only where the two are equal.
 - **Who is warned.** After each accepted report and at startup, every running station that conveyors
@@ -106,8 +106,8 @@ The proofs are about calls that return, and take the store's word for how its ta
 - **No warning outlasts its stop.** Every change to the saved state keeps that true.
 - **Countdowns.** A warning is never due later than its forecast says. A count that changes the
   forecast's time, stop or conveyor starts the countdown again, and one that changes only the pieces
-  left allows time to make them. A stop or a restart never puts a warning off, as long as the stop
-  that it blames goes on. Minutes are rounded up.
+  left allows time to make them. How long those take is only tested. A stop or a restart never puts a
+  warning off, as long as the stop that it blames goes on. Minutes are rounded up.
 - **Notices.** The news that's picked for a subscriber is about the stations that it watches and no
   others, and covers each one whose notice has changed, or that it has just asked to watch. A station
   with a saved warning gets a `WARN` with that warning's stop, conveyor and minutes, and the stop's
@@ -119,13 +119,13 @@ The proofs are about calls that return, and take the store's word for how its ta
 - The exact time where cycles differ, which of several stops gets the blame, and that a stop warns
   nobody on a separate line. These are compared with a model that runs small random plants a tick at
   a time (src/model.tests).
-- That a forecast is given just the saved counts, and is saved with the right names and time, beyond
-  the limits above. Random shifts on random plants compare every notice and count with a model of
-  the broker (src/shifts.tests). One plant's shifts also run through the server, with crashes.
+- That a forecast is given just the saved counts, and is saved with the right names, time and pieces
+  left, beyond the limits above. Random shifts on random plants compare every notice and count with a
+  model of the broker (src/shifts.tests). One plant's shifts also run through the server, with crashes.
 - That with several stops, a warning ends when a refill or an edit to the plant's file rules it out.
   On random plants, each warning is checked against what its own stop would do.
-- Reading the plant's file and the requests, waking and writing to subscribers, and a connection's
-  time limits.
+- Reading the plant's file and the requests, the wording of replies and notices, waking and writing
+  to subscribers, and a connection's time limits.
 - That confirmed reports survive crashes, power cuts and disk faults, and that clients can act at once.
 - The largest plant, with 200 subscribers, on the built program.
 
