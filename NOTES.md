@@ -3,34 +3,18 @@
 ## Open questions
 The spec is a brief, so each of these was decided here, and the owner may want another answer.
 
-- **Does a station ever take two pieces from one conveyor?** It's taken to use one piece from each
-  conveyor that feeds it, and to put one on each that it feeds. Count a pair of doors as one piece.
-- **What if counts arrive out of order?** Stations report on their own connections, so a piece can
-  be reported leaving a conveyor before it's reported entering. Refusing that count would lose real
-  pieces, so it's accepted, and the conveyor's count is below zero (or over its capacity) until the
-  other station reports. Forecasts take such a conveyor as empty (or full), so until then a warning
-  can be late by the pieces that are missing. Counting those against the station would be right for
-  a late report, but too early if the count has drifted.
-- **Does a station hear of every stop that could reach it?** It has one warning, about the stop that
-  will halt it first. When that stop ends, a warning about the next one takes its place.
 - **Should a `RECOUNT` be safe to send twice?** It says what's on the conveyor now, so a repeat can't
   be told from a new one, and cancels any pieces that were reported in between. Rule 1 holds of a
   repeated `COUNT`, but for a `RECOUNT` the request would need an id.
 - **What if a `RECOUNT` finds pieces that a station has yet to report?** They're taken as put on by
   hand, and the station's next `COUNT` adds them again, which breaks rule 1. Avoiding that would need
   the request to give both stations' counters.
-- **Should a `RECOUNT` that agrees with the count start a countdown again?** It changes nothing, so a
-  station that has stood idle without a `STOP` stays at 0 minutes until its next piece. The broker
-  could instead take it to mean that no time has been used.
 - **Should a bad reason cost a stop its warnings?** A `STOP` whose reason is too long or has a control
   code is refused, so nobody is warned. It could instead be accepted with the reason cut or cleaned.
 - **Should a start with the wrong plant file be harmless?** It forgets the stop of each station that
   the file leaves out, so back on the right file that station is running, and its warnings are gone.
   A conveyor that's left out misses the pieces counted meanwhile. Keeping the stop would bring back an
   old one whenever a station is removed on purpose and later returns.
-- **Should minutes be rounded down, to be safe?** They're rounded up, so that 0 means that it has
-  happened. "1" can be only a few seconds.
-- **Whose stations are a subscriber's own?** The ones that it asks for. There's no sign-in.
 
 ## Rules that must always hold
 1. A conveyor's count is the pieces that entered it minus those that left. No piece is counted
@@ -42,13 +26,24 @@ The spec is a brief, so each of these was decided here, and the owner may want a
 6. A report that the broker confirmed isn't lost in a crash or a power cut.
 
 ## Other rules
+- A station never takes two pieces from one conveyor for a piece that it makes, or puts two on one.
+  A pair of doors counts as one piece.
+- Counts may arrive out of order, so a piece can be reported leaving a conveyor before it's reported
+  entering. That count is accepted, and the conveyor's is below zero (or over its capacity) until the
+  other station reports. Forecasts take such a conveyor as empty (or full), so until then a warning
+  can be late by the pieces that are missing.
 - A forecast has every running station work as fast as its cycle time and its conveyors allow, and
   leaves out the time that a piece spends riding a conveyor.
 - A forecast starts from the counts that have been reported, so it can be late by as long as a
   station goes between reports. Stations should report every piece.
+- A station has one warning, about the stop that will halt it first. When that stop ends, a warning
+  about the next one takes its place.
+- Minutes are rounded up, so 0 means that it has happened, and 1 can be only a few seconds.
 - A warning counts down by the clock. It starts again when counts change the time, the stop or the
   conveyor of the station's forecast, or when the stop that it blames ends. Another stop can only
   bring it forward.
+- A `RECOUNT` that agrees with the count doesn't start a countdown again, so a station that has stood
+  idle without a `STOP` stays at 0 minutes until its next piece.
 - If the machine's clock is set back, a warning's minutes go up, at most to its forecast's full time,
   and wait there for the clock to catch up.
 - Where a slower station sets the time, counts may change only how many pieces a station has left.
@@ -60,9 +55,11 @@ The spec is a brief, so each of these was decided here, and the owner may want a
 - A second `STOP` only changes the reason. A `COUNT` doesn't restart a stopped station.
 - A reason that isn't UTF-8 is accepted. Subscribers see U+FFFD for what can't be read, and only the
   first 200 bytes of the result.
+- A subscriber's own stations are the ones that it asks for. There's no sign-in.
 - A subscriber that reads slowly skips to the latest notices, and may miss a warning that has ended.
 - A new connection has a minute to send a valid request, and after that may be quiet for ever.
 - A client is dropped if it pauses for a minute in the middle of a line, or reads nothing for a
   minute while its lines are backed up.
 - Counts are kept by name, even for what's been taken out of the plant's file. A removed station's
   stop is forgotten, and so is a warning whose conveyor or stop no longer connects to its station.
+- A conveyor misses the pieces that are counted while it's out of the plant's file.
