@@ -91,6 +91,68 @@ test "a recount records the pieces that were put on or taken off by hand" {
   })
 }
 
+test "a hand count with readings waits for the pieces that a station has yet to report" {
+  with_server(() => {
+    recount = "RECOUNT door-belt 9 doors 5 join 0\nCONVEYOR door-belt"
+    expect send("worker", recount) == "ERR ahead\nOK 4 4 0"
+    expect send("doors", "COUNT doors 5") == "OK"
+    expect send("worker", recount) == "OK\nOK 9 9 0"
+  })
+}
+
+test "a hand count with readings cancels no pieces when it's sent again, even after a crash" {
+  with_server(() => {
+    recount = "RECOUNT door-belt 9 doors 0 join 0"
+    expect send("before", "{recount}\nCOUNT join 3") == "OK\nOK"
+    kill()
+    start([])
+    expect send("after", "{recount}\nCONVEYOR door-belt") == "OK\nOK 6 9 3"
+  })
+}
+
+test "a late hand count corrects the warning, and changes no counter or other conveyor" {
+  with_server(() => {
+    expect send("ann", "WATCH join") == "OK\nCLEAR join"
+    expect send("floor", "COUNT doors 6\nCOUNT join 2\nSTOP doors") == "OK\nOK\nOK"
+    expect receive("ann") == "WARN join starved 8 door-belt doors"
+
+    expect send("worker", "RECOUNT door-belt 5 join 1 doors 3") == "OK"
+    expect receive("ann") == "WARN join starved 7 door-belt doors"
+    expect send("office", "CONVEYOR door-belt\nCONVEYOR cabinet-belt") == "OK 7 10 3\nOK 8 10 2"
+    expect send("office", "STATION doors\nSTATION join") == "OK stopped 6\nOK running 2"
+  })
+}
+
+test "a hand count's readings name each of the conveyor's two stations once" {
+  with_server(() => {
+    for mistake in [
+      "9 doors",
+      "9 doors 0",
+      "9 doors 0 join",
+      "9 doors 0 doors 0",
+      "9 join 0 join 0",
+      "9 doors 0 pack 0",
+      "9 pack 0 doors 0",
+      "9 cabinets 0 join 0",
+      "9 join 0 cabinets 0",
+      "9 doors 0 join 0 pack 0",
+      "9 doors -1 join 0",
+      "9 doors 0 join 1000000000000000001",
+      "21 doors 0 join 0",
+      "21 doors 1 join 0",
+    ] {
+      expect send("worker", "RECOUNT door-belt {mistake}") == "ERR args"
+    }
+
+    for mistake in ["9 doors 0 paint 0", "9 paint 0 join 0", "21 pack 0 paint 0"] {
+      expect send("worker", "RECOUNT door-belt {mistake}") == "ERR no_station"
+    }
+
+    expect send("worker", "RECOUNT lid-belt 9 doors 0 join 0") == "ERR no_conveyor"
+    expect send("worker", "CONVEYOR door-belt") == "OK 4 4 0"
+  })
+}
+
 test "a count that one conveyor can't record changes nothing" {
   with_server(() => {
     expect send("join", "COUNT join 1000000000000000000") == "ERR range"
