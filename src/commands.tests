@@ -289,6 +289,72 @@ test "a station and a conveyor that come back into the plant's file still have t
   expect broker.ask("CONVEYOR door-belt") == "OK 8 8 0"
 }
 
+// ## Hand counts
+//
+// This follows the doors that are really on their conveyor, and doesn't use the rule for a recount.
+
+data Counter { station: Name, reads: Int = 0, reported: Int = 0 }
+
+fn Counter.unreported(self) -> Int { @reads - @reported }
+
+// What a worker wrote down.
+data Slip { pieces: Int, doors: Int, join: Int }
+
+fn Broker.reply_to(edit self, report: Str) -> Text {
+  @report(report) catch e { return "ERR {e.name}" }
+  "OK"
+}
+
+test "a hand count with true readings leaves the right count, however late or often it's sent" (
+  seed: Int,
+) {
+  var rng = random.new(seed), broker = new_broker()
+  var doors = Counter { station: "doors" }, join = Counter { station: "join" }
+  var on_belt = 4, has_drifted = false, slips = List<Slip>()
+  for _ in 0..200 {
+    match rng.below(40) {
+      0..=7 => if on_belt < 20 {
+        doors.reads += 1
+        on_belt += 1
+      }
+      8..=15 => if on_belt > 0 {
+        join.reads += 1
+        on_belt -= 1
+      }
+      16..=21 => {
+        edit counter = if rng.below(2) == 0 { doors } else { join }
+        broker.report("COUNT {counter.station} {counter.reads}")
+        if rng.below(8) == 0 {
+          counter.reads = rng.below(5)
+          broker.report("RESET {counter.station} {counter.reads}")
+          slips.clear()
+        }
+
+        counter.reported = counter.reads
+      }
+      22 => {
+        on_belt = rng.below(21)  // Someone moves pieces by hand.
+        has_drifted = true
+        slips.clear()
+      }
+      23..=29 => slips.push(Slip { pieces: on_belt, doors: doors.reads, join: join.reads })
+      else => if rng.choice(slips) is some(slip) {
+        var pairs = ["doors {slip.doors}", "join {slip.join}"]
+        rng.shuffle(edit pairs)
+        reply = broker.reply_to("RECOUNT door-belt {slip.pieces} {pairs.join(" ")}")
+        is_ahead = slip.doors > doors.reported or slip.join > join.reported
+        expect reply == if is_ahead { "ERR ahead" } else { "OK" }
+        if not is_ahead { has_drifted = false }
+      }
+    }
+
+    // The count is right if it lacks only the pieces that have yet to be reported.
+    if has_drifted { continue }
+    right = on_belt - doors.unreported() + join.unreported()
+    expect broker.ask("CONVEYOR door-belt").starts_with("OK {right} ")
+  }
+}
+
 // ## Whole shifts
 
 fn Broker.follow(edit self, edit floor: Floor, event: Event) {

@@ -11,6 +11,7 @@ pub type Event =
   | make(SmallId, Pieces)
   | reset(SmallId, Pieces)
   | recount(SmallId, Pieces)
+  | late_recount(SmallId, Pieces, fed_since: Pieces, used_since: Pieces)
   | pass_time(Ticks)
   | broker_restarts
   | conveyor_is_removed(SmallId)
@@ -29,7 +30,8 @@ pub fn random_events(seed: Int, count: Size) -> List<Event> {
       6..=13 => :restart(id)
       14..=21 => :make(id, few)
       22..=23 => :reset(id, few)
-      24..=29 => :recount(id, few)
+      24..=27 => :recount(id, few)
+      28..=29 => :late_recount(id, few, Pieces(rng.below(3)), Pieces(rng.below(3)))
       30..=36 => :pass_time(Ticks(1 + rng.below(4)))
       37..=38 => :broker_restarts
       else => :conveyor_is_removed(id)
@@ -93,8 +95,11 @@ pub fn Floor.undergo(edit self, event: Event) -> Text? {
     :restart(id) => return @restart(id % @cycles.size)
     :make(id, pieces) => return @make(id % @cycles.size, pieces)
     :reset(id, total) => return @reset(id % @cycles.size, total)
-    :recount(..) | :conveyor_is_removed(_) if @conveyors.is_empty() => {}
+    :recount(..) | :late_recount(..) | :conveyor_is_removed(_) if @conveyors.is_empty() => {}
     :recount(id, found) => return @recount(id % @conveyors.size, found)
+    :late_recount(id, found, fed, used) => {
+      return @late_recount(id % @conveyors.size, found, fed, used)
+    }
     :conveyor_is_removed(id) => _ = @conveyors.remove(id % @conveyors.size)
     :pass_time(ticks) => @seconds += ticks * @tick_seconds
     :broker_restarts => {}
@@ -135,9 +140,24 @@ fn Floor.reset(edit self, station: StationId, total: Int) -> Text {
 fn Floor.recount(edit self, id: Size, pieces: Int) -> Text {
   edit conveyor = @conveyors[id]
   found = min(pieces, conveyor.belt.capacity)
-  while conveyor.entered - conveyor.left < found { conveyor.entered += 1 }
-  while conveyor.entered - conveyor.left > found { conveyor.left += 1 }
+  conveyor.correct_to(found)
   "RECOUNT {conveyor.name} {found}"
+}
+
+// Since this count was made, the conveyor's stations have reported up to `fed` and `used` pieces.
+fn Floor.late_recount(edit self, id: Size, pieces: Int, fed: Int, used: Int) -> Text {
+  edit conveyor = @conveyors[id]
+  Belt { from, to, capacity, .. } = conveyor.belt
+  found = min(pieces, capacity)
+  (entered, left) = (min(fed, @counters[from]), min(used, @counters[to]))
+  conveyor.correct_to(found + entered - left)
+  readings = "s{from} {@counters[from] - entered} s{to} {@counters[to] - left}"
+  "RECOUNT {conveyor.name} {found} {readings}"
+}
+
+fn Conveyor.correct_to(edit self, count: Int) {
+  while @entered - @left < count { @entered += 1 }
+  while @entered - @left > count { @left += 1 }
 }
 
 // ## What the counts say
@@ -194,7 +214,7 @@ pub fn Floor.look_ahead(edit self, event: Event, preferred: fn(StationId) -> Nam
     var goes_on = Countdown { ..running, latest, pieces }
     if cause == latest.cause and running.announced.conveyor == latest.conveyor {
       goes_on.own_pieces = pieces
-    } else if event is :make(..) | :recount(..) | :conveyor_is_removed(_) {
+    } else if event is :make(..) | :recount(..) | :late_recount(..) | :conveyor_is_removed(_) {
       own = @halts([cause])[station] else continue
       is_named = own.troubles.any(((_, id)) => @conveyors[id].name == running.announced.conveyor)
       if not is_named or own.pieces != running.own_pieces { continue }
