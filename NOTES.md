@@ -3,12 +3,6 @@
 ## Open questions
 The spec is a brief, so each of these was decided here, and the owner may want another answer.
 
-- **Should a `RECOUNT` be safe to send twice?** It says what's on the conveyor now, so a repeat can't
-  be told from a new one, and cancels any pieces that were reported in between. Rule 1 holds of a
-  repeated `COUNT`, but for a `RECOUNT` the request would need an id.
-- **What if a `RECOUNT` finds pieces that a station has yet to report?** They're taken as put on by
-  hand, and the station's next `COUNT` adds them again, which breaks rule 1. Avoiding that would need
-  the request to give both stations' counters.
 - **Should a bad reason cost a stop its warnings?** A `STOP` whose reason is too long or has a control
   code is refused, so nobody is warned. It could instead be accepted with the reason cut or cleaned.
 - **Should a start with the wrong plant file be harmless?** It forgets the stop of each station that
@@ -18,7 +12,8 @@ The spec is a brief, so each of these was decided here, and the owner may want a
 
 ## Rules that must always hold
 1. A conveyor's count is the pieces that entered it minus those that left. No piece is counted
-   twice, even if its report is sent twice.
+   twice, even if its report is sent twice. A hand count with true readings leaves the right count,
+   however late or often it's sent, until either counter is `RESET` or pieces are moved by hand.
 2. A station that joins two supplies is starved as soon as either runs out.
 3. If a stop will halt my station, I'm warned, with the minutes left and the stop responsible.
 4. I hear only about my own stations.
@@ -32,6 +27,9 @@ The spec is a brief, so each of these was decided here, and the owner may want a
   entering. That count is accepted, and the conveyor's is below zero (or over its capacity) until the
   other station reports. Forecasts take such a conveyor as empty (or full), so until then a warning
   can be late by the pieces that are missing.
+- A `RECOUNT` with several mistakes gets the error for the first of these: a missing, extra or
+  malformed argument, an unknown conveyor, an unknown station, the wrong stations or too many pieces,
+  and a reading that's ahead.
 - A forecast has every running station work as fast as its cycle time and its conveyors allow, and
   leaves out the time that a piece spends riding a conveyor.
 - A forecast starts from the counts that have been reported, so it can be late by as long as a

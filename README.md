@@ -47,8 +47,8 @@ There's no sign-in, so listen only on a network whose machines may all report fo
 ## The protocol
 
 A request is a line of up to 4,096 bytes, and gets one reply, which begins with `OK` or `ERR`. If the
-reply to your last request was lost, it's safe to send that request again. The exception is
-`RECOUNT`, which would cancel any pieces that moved in between, so count the conveyor again first.
+reply to your last request was lost, it's safe to send that request again. The exception is the
+short form of `RECOUNT`, which would cancel any pieces that moved in between.
 
 | Request | Meaning |
 |-|-|
@@ -56,7 +56,8 @@ reply to your last request was lost, it's safe to send that request again. The e
 | `RESTART station` | It's running again. |
 | `COUNT station total` | Its piece counter has reached `total`. Counters start at 0. |
 | `RESET station total` | Its counter was set to `total`, and no pieces moved. Send this first if a counter doesn't start at 0. |
-| `RECOUNT conveyor pieces` | Someone counted the conveyor by hand. The difference is recorded as pieces that entered or left. Have the stations at both ends send `COUNT` first, or their unreported pieces are counted twice. |
+| `RECOUNT conveyor pieces station total station total` | Someone counted the conveyor by hand, when the counters of the stations at its two ends, in either order, read these totals. See [Hand counts](#hand-counts). |
+| `RECOUNT conveyor pieces` | The same, with the two stations' last reported totals as the readings. |
 | `WATCH station…` | Send me notices about these stations, until this connection ends. |
 | `STATION station` | The reply is `OK running total` or `OK stopped total`. |
 | `CONVEYOR conveyor` | The reply is `OK count entered left`. |
@@ -76,12 +77,29 @@ minute until it reaches 0.
 
 | Error | Meaning |
 |-|-|
-| `ERR args` | An argument is missing, left over, malformed or out of range. |
+| `ERR args` | An argument is missing, left over, malformed or out of range, or a `RECOUNT`'s readings don't name each of the conveyor's two stations once. |
 | `ERR no_station`, `ERR no_conveyor` | The plant has none of that name. |
 | `ERR backwards` | The total is lower than the station's last one. If its counter was set back, send `RESET`. |
+| `ERR ahead` | A `RECOUNT`'s reading is above that station's last total. Nothing has changed, so send it again once the station has reported. |
 | `ERR range` | More than 10^18 pieces would have entered or left a conveyor. |
 | `ERR down` | The report may not have been saved. The connection closes, so reconnect and send it again. |
 | `ERR unknown`, `ERR too_long`, `ERR full` | The line isn't a command or is too long, or the broker has too many clients. The connection closes. |
+
+### Hand counts
+
+While the line runs, use the long form of `RECOUNT`, and read both counters as you count:
+
+    RECOUNT door-belt 9 doors 5 join 0
+
+The count becomes 9, plus what `doors` has reported beyond 5, minus what `join` has reported beyond 0.
+The difference from the old count is recorded as pieces that entered or left. So it can be sent late,
+or more than once.
+
+**Readings are good only until either counter is `RESET`, or pieces are put on or taken off the
+conveyor by hand.** The broker doesn't check for that, so count again instead of sending old ones.
+
+The short form is right only if both stations have reported every piece, and none has moved since
+the count.
 
 ## What's proved
 
@@ -89,8 +107,10 @@ The proofs are about calls that return, and take the store's word for how its ta
 
 - **Counts.** A conveyor's count is worked out as the pieces that entered minus those that left. An
   accepted `COUNT` adds exactly its new pieces to the conveyors before and after its station, and to
-  no other in the plant. A repeated one has no new pieces. A `RECOUNT` records just the difference.
-  The code that records these two refuses only a lower total, or a tally that would pass 10^18.
+  no other in the plant. A repeated one has no new pieces. A `RECOUNT` leaves the pieces found, plus
+  those reported entering beyond its readings, minus those reported leaving. It records just the
+  difference, and changes no counter or other conveyor. The code that records these two refuses only
+  a lower total, a reading that's ahead, or a tally that would pass 10^18.
   `STOP`, `RESTART` and `RESET` move no pieces.
 - **Starting up.** Whatever the plant's file says, no counter or tally is lost or changed, and a
   station that's still in the file stays stopped or running.
@@ -122,6 +142,8 @@ The proofs are about calls that return, and take the store's word for how its ta
 - That a forecast is given just the saved counts, and is saved with the right names, time and pieces
   left, beyond the limits above. Random shifts on random plants compare every notice and count with a
   model of the broker (src/shifts.tests). One plant's shifts also run through the server, with crashes.
+- That a hand count with true readings agrees with the pieces that are really on the conveyor, however
+  late or often it's sent.
 - That with several stops, a warning ends when a refill or an edit to the plant's file rules it out.
   On random plants, each warning is checked against what its own stop would do.
 - Reading the plant's file and the requests, the wording of replies and notices, waking and writing

@@ -39,7 +39,8 @@ pub fn apply(edit state: State, plant: Plant, report: Report, now: Moment) {
         new_pieces = total - (old state).counter(plant.stations[station].name)
         state.has_counted(old state, conveyor, station, new_pieces)
       }
-      :recount(conveyor, found) => state.tally(plant.conveyors[conveyor]).count() == found
+      :recount(id, found, readings) => state.tally(plant.conveyors[id]).count()
+        == (old state).count_after(plant, plant.conveyors[id], found, readings)
       :stop(..) | :restart(_) | :reset(..) => state.has_same_tallies(old state)
     }
   }
@@ -78,7 +79,7 @@ pub fn apply(edit state: State, plant: Plant, report: Report, now: Moment) {
     :restart(station) => state.restart(plant.stations[station].name)
     :count(station, total) => state.count_to(plant, station, total)
     :reset(station, total) => state.reset_counter(plant.stations[station].name, total)
-    :recount(conveyor, found) => state.recount(plant.conveyors[conveyor], found)
+    :recount(id, found, readings) => state.recount(plant, plant.conveyors[id], found, readings)
   }
 
   if report is :stop(..) | :restart(_) {

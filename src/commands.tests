@@ -77,6 +77,14 @@ test "a recount corrects the countdown, whether it finds more pieces or fewer" {
   expect broker.warning("join") == "starved by doors in {found}"
 }
 
+test "a recount that agrees with the count doesn't restart a countdown" {
+  var broker = new_broker()
+  for line in ["COUNT join 1", "STOP doors"] { broker.report(line) }
+  broker.now += 2m
+  broker.report(each("RECOUNT door-belt 3", "RECOUNT door-belt 4 doors 0 join 0"))
+  expect broker.warning("join") == "starved by doors in 1"
+}
+
 test "a report that leaves a station's forecast alone doesn't restart its countdown" {
   var broker = new_broker()
   broker.report("STOP doors")
@@ -290,8 +298,6 @@ test "a station and a conveyor that come back into the plant's file still have t
 }
 
 // ## Hand counts
-//
-// This follows the doors that are really on their conveyor, and doesn't use the rule for a recount.
 
 data Counter { station: Name, reads: Int = 0, reported: Int = 0 }
 
@@ -305,6 +311,7 @@ fn Broker.reply_to(edit self, report: Str) -> Text {
   "OK"
 }
 
+// This follows the doors that are really on their conveyor, and doesn't use the rule for a recount.
 test "a hand count with true readings leaves the right count, however late or often it's sent" (
   seed: Int,
 ) {
@@ -353,6 +360,24 @@ test "a hand count with true readings leaves the right count, however late or of
     right = on_belt - doors.unreported() + join.unreported()
     expect broker.ask("CONVEYOR door-belt").starts_with("OK {right} ")
   }
+}
+
+test "a late hand count isn't cut to fit its conveyor while one station is behind with its reports" {
+  (first, second, meanwhile) = each(("doors", "join", "32 34 2"), ("join", "doors", "-28 4 32"))
+  var broker = new_broker()
+  for line in ["COUNT {first} 30", "RECOUNT door-belt 2 doors 0 join 0"] { broker.report(line) }
+  expect broker.ask("CONVEYOR door-belt") == "OK {meanwhile}"
+
+  broker.report("COUNT {second} 30")
+  expect broker.ask("CONVEYOR door-belt") == "OK 2 34 32"
+}
+
+test "a hand count is refused if it would take either side of a tally past 10^18" {
+  (station, found, reply) =
+    each(("doors", 0, "OK"), ("doors", 1, "ERR range"), ("join", 4, "OK"), ("join", 3, "ERR range"))
+  var broker = new_broker()
+  broker.report("RESET {station} 1000000000000000000")
+  expect broker.reply_to("RECOUNT door-belt {found} doors 0 join 0") == reply
 }
 
 // ## Whole shifts

@@ -177,6 +177,15 @@ test "when stations report at once, and one of them twice, each piece is counted
   })
 }
 
+test "a hand count that races with its stations' counts leaves the same count in any order" {
+  with_server(() => {
+    requests = ["COUNT doors 5", "RECOUNT door-belt 9 doors 0 join 0", "COUNT join 2"]
+    replies = simulate(only: [], () => tasks.map_index(3, i => send("client-{i}", requests[i])))
+    expect replies == ["OK", "OK", "OK"]
+    expect send("office", "CONVEYOR door-belt") == "OK 12 14 2"
+  })
+}
+
 test "whatever fails, a count is saved whole or not at all, and it's safe to send again" {
   with_server(() => {
     reply = simulate(() => send("join", "COUNT join 3"))

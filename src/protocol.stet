@@ -1,7 +1,7 @@
 // Turns a line into a request, and a notice into a line. README.md describes the protocol.
-import ./plant { ConveyorId, Load, Name, Plant, StationId }
+import ./plant { Conveyor, ConveyorId, Load, Name, Plant, StationId }
 import ./rejection { Rejection }
-import ./state { Reason, Total, max_reason_size }
+import ./state { Readings, Reason, Total, max_reason_size }
 import ./subscription { Notice }
 
 // News from the plant's floor, which changes the state.
@@ -10,7 +10,7 @@ pub type Report =
   | restart(StationId)
   | count(StationId, Total)
   | reset(StationId, Total)
-  | recount(ConveyorId, Load)
+  | recount(ConveyorId, Load, Readings?)
 
 pub type Query = ping | station(StationId) | conveyor(ConveyorId)
 
@@ -36,10 +36,12 @@ pub fn parse(plant: Plant, line: [u8]) -> Request fails Rejection {
       :report(:reset(station(plant, name), total))
     }
     "RECOUNT" => {
-      (name, found) = name_and_number(words)
+      (name, found) = name_and_number(words.first_items(3))
+      if words.size is not 3 | 7 { fail Rejection.args }
       id = conveyor(plant, name)
+      readings = read_readings(plant, plant.conveyors[id], words[3..])
       if found > plant.conveyors[id].capacity { fail Rejection.args }
-      :report(:recount(id, found))
+      :report(:recount(id, found, readings))
     }
     "CONVEYOR" => :query(:conveyor(conveyor(plant, only_argument(words))))
     "STATION" => :query(:station(station(plant, only_argument(words))))
@@ -66,6 +68,18 @@ fn read_reason(sent: [u8]) -> Reason? {
   Reason(shown.first_bytes(max_reason_size))
 }
 
+// Reads `station total station total`, with the conveyor's two ends in either order.
+fn read_readings(plant: Plant, counted: Conveyor, pairs: [Str]) -> Readings? {
+  require pairs.size is 0 | 4
+
+  if pairs.is_empty() { return none }
+  (first, second) = (number(pairs[1]), number(pairs[3]))
+  ends = (station(plant, pairs[0]), station(plant, pairs[2]))
+  if ends == (counted.from, counted.to) { return Readings { from: first, to: second } }
+  if ends == (counted.to, counted.from) { return Readings { from: second, to: first } }
+  fail Rejection.args
+}
+
 fn only_argument(words: [Str]) -> Str {
   [_, argument] = words else fail Rejection.args
   argument
@@ -73,8 +87,12 @@ fn only_argument(words: [Str]) -> Str {
 
 fn name_and_number(words: [Str]) -> (Str, Total) {
   [_, name, digits] = words else fail Rejection.args
-  number = digits.parse_digits(10) else fail Rejection.args
-  (name, Total.of(number) else fail Rejection.args)
+  (name, number(digits))
+}
+
+fn number(digits: Str) -> Total {
+  value = digits.parse_digits(10) else fail Rejection.args
+  Total.of(value) else fail Rejection.args
 }
 
 fn station(plant: Plant, name: Str) -> StationId {

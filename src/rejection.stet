@@ -5,4 +5,5 @@ pub type Rejection =
   | no_station   // The plant has no station of that name.
   | no_conveyor  // The plant has no conveyor of that name.
   | backwards    // The total is lower than the last one that the station reported.
+  | ahead        // A hand count's reading is above the last total that its station reported.
   | range        // More than 10^18 pieces would have entered or left a conveyor.

@@ -24,6 +24,9 @@ pub data Tally { entered: Total, left: Total }
 
 pub fn Tally.count(self) -> Int { @entered - @left }
 
+// What the counters of the stations at a conveyor's two ends read when it was counted by hand.
+pub data Readings { from: Total, to: Total }
+
 pub type State {
   pub readonly stops: store.Table<Name, Stop> = store.Table(),
   counters: store.Table<Name, Total> = store.Table(),  // The last total that each station reported.
@@ -181,18 +184,33 @@ pub fn State.reset_counter(edit self, station: Name, total: Total) {
   @counters.put(station, total)
 }
 
-// Records what someone found on a conveyor. Extra pieces were put on by hand, so they have entered,
-// and missing ones were taken off, so they have left.
-pub fn State.recount(edit self, conveyor: Conveyor, found: Load) {
-  claim if succeeds { @tally(conveyor).count() == found }
+// Records what someone found on a conveyor, allowing for the pieces that its stations have reported
+// since. Extra pieces were put on by hand, so they have entered, and missing ones were taken off,
+// so they have left.
+pub fn State.recount(
+  edit self,
+  plant: Plant,
+  conveyor: Conveyor,
+  found: Load,
+  readings: Readings?,
+) {
+  spec from_total = old @counter(plant.stations[conveyor.from].name)
+  spec to_total = old @counter(plant.stations[conveyor.to].name)
+  spec is_ahead = readings is some(read) and (read.from > from_total or read.to > to_total)
+  spec count = (old self).count_after(plant, conveyor, found, readings)
+
+  claim if succeeds { @tally(conveyor).count() == count }
   claim @tallies.differs_only_at(old @tallies, conveyor.name)
     and identical(@counters, old @counters)
 
-  // It records only the difference, and is refused only if that would go out of range.
-  claim if (old @tallies).row(conveyor.name) is some(was) {
-    entered = max(was.entered, was.left + found)
-    left = max(was.left, was.entered - found)
-    if is_too_many(entered) {
+  // A reading that its station has yet to report changes nothing.
+  claim if is_ahead { fails Rejection.ahead and identical(@tallies, old @tallies) }
+
+  // Otherwise it records only the difference, and is refused only if that would go out of range.
+  claim if not is_ahead and (old @tallies).row(conveyor.name) is some(was) {
+    entered = max(was.entered, was.left + count)
+    left = max(was.left, was.entered - count)
+    if is_too_many(entered) or is_too_many(left) {
       fails Rejection.range
     } else {
       succeeds
@@ -202,12 +220,34 @@ pub fn State.recount(edit self, conveyor: Conveyor, found: Load) {
     }
   }
 
-  extra = found - @tally(conveyor).count()
+  fed = @reported_beyond(plant.stations[conveyor.from].name, readings?.from)
+  used = @reported_beyond(plant.stations[conveyor.to].name, readings?.to)
+  extra = found + fed - used - @tally(conveyor).count()
   if extra >= 0 {
     @move_pieces(conveyor, entering: extra)
   } else {
     @move_pieces(conveyor, leaving: -extra)
   }
+}
+
+// The count that a hand count stands for, at the stations' last totals.
+pub spec fn State.count_after(
+  self,
+  plant: Plant,
+  conveyor: Conveyor,
+  found: Load,
+  readings: Readings?,
+) -> Int {
+  Readings { from, to } = readings else return found
+  found
+    + (@counter(plant.stations[conveyor.from].name) - from)
+    - (@counter(plant.stations[conveyor.to].name) - to)
+}
+
+// A missing reading stands for the station's last total.
+fn State.reported_beyond(self, station: Name, reading: Total?) -> Total {
+  total = reading else return 0
+  Total.of(@counter(station) - total) else fail Rejection.ahead
 }
 
 fn State.move_pieces(edit self, conveyor: Conveyor, entering: Int = 0, leaving: Int = 0) {
