@@ -465,7 +465,6 @@ test "a bad request is rejected, and the connection goes on" {
       "COUNT doors 1 2",
       "WATCH",
       "PING x",
-      "STOP doors \u{1b}[2J",
     ] {
       expect send("a", request) == "ERR args"
     }
@@ -475,7 +474,6 @@ test "a bad request is rejected, and the connection goes on" {
     }
 
     expect send("a", "CONVEYOR doors") == "ERR no_conveyor"
-    expect send("a", "STOP doors {"x".repeat(201)}") == "ERR args"
     expect send("a", "STATION doors\r") == "OK running 0"
   })
 }
@@ -508,6 +506,42 @@ test "a stop is accepted however its reason of up to 200 bytes decodes" {
   with_server(() => {
     expect write_bytes("doors", concat(["STOP doors ", reason, "\n"]), 1s).bytes() == "OK\n"
     expect send("ann", "WATCH join").starts_with("OK\nWARN join starved 4 door-belt doors ")
+  })
+}
+
+test "a reason that's unsafe to print or too long is accepted, and shown cleaned and cut" {
+  with_server(() => {
+    expect send("ann", "WATCH join") == "OK\nCLEAR join"
+    for (reason, shown) in [
+      ("jam\u{0}\u{0}", "jam\u{fffd}\u{fffd}"),
+      ("{"x".repeat(199)}é{"y".repeat(1_000)}", "x".repeat(199)),
+      ("\u{1b}[2J", "\u{fffd}[2J"),
+      ("x".repeat(201), "x".repeat(200)),
+      ("\u{0}".repeat(4_085), "\u{fffd}".repeat(66)),  // This fills the longest line.
+    ] {
+      expect send("doors", "STOP doors {reason}") == "OK"
+      expect receive("ann") == "WARN join starved 4 door-belt doors {shown}"
+    }
+  })
+}
+
+test "a stop is accepted even if its reason makes a connection's first line look like HTTP" {
+  with_server(() => {
+    expect send("doors", "STOP doors HTTP/1.1\r") == "OK"
+    expect send("ann", "WATCH join") == "OK\nWARN join starved 4 door-belt doors HTTP/1.1"
+  })
+}
+
+test "a web page can't have a browser send a command behind HTTP, TLS or STUN" {
+  opening = each(
+    "POST / HTTP/1.1\r\nHost: broker\r\nContent-Length: 12\r\n\r\n",
+    "STOP / HTTP/1.1\r\nHost: broker\r\nContent-Length: 12\r\n\r\n",
+    "\u{16}\u{3}\u{1}\u{0}\u{10}\u{1}\u{0}\u{0}\u{c}\u{3}\u{3}",
+    "\u{0}\u{3}\u{0}\u{c}!\u{12}",
+  )
+  with_server(() => {
+    expect write_bytes("browser", "{opening}\nSTOP doors\n", 1s).is_closed()
+    expect send("office", "STATION doors") == "OK running 0"
   })
 }
 
