@@ -17,6 +17,12 @@ pub type Query = ping | station(StationId) | conveyor(ConveyorId)
 pub type Request = report(Report) | query(Query) | watch(List<StationId>)
 
 pub fn parse(plant: Plant, line: [u8]) -> Request fails Rejection {
+  // A stop that names a station is accepted, whatever follows the name.
+  claim if line.utf8_lossy().words().list() is ["STOP", name, ..]
+      and plant.find_station(name) is some(id) {
+    succeeds and result is :report(:stop(stopped, _)) and stopped == id
+  }
+
   text = line.utf8_lossy()
   words = text.words().list()
   command = words.first() else fail Rejection.unknown

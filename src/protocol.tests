@@ -35,10 +35,37 @@ test "any reason in another encoding is accepted, and as much of its ASCII is sh
   expect shown_ascii == sent_ascii or shown.size > 196
 }
 
-test "a reason that's too long, or has an ASCII control code, is refused in any encoding" {
-  reason = each("x".repeat(200), "\u{1b}[2J", "\u{0}", "\u{7f}")
-  expect reason_of(concat([reason, [u8(each(0x78, 0xff))]])) fails Rejection.args
+// Parts of a reason, each with what a subscriber should see of it.
+const parts: List<(List<u8>, Text)> = [
+  ([0x78], "x"),
+  ([0x61, 0x20, 0x09, 0x0d, 0x0c, 0x62], "a b"),
+  ([0xc3, 0xa9], "é"),
+  ([0xe6, 0x89, 0x89], "扉"),
+  ([0xf0, 0x9f, 0x9a, 0xaa], "🚪"),
+  ([0x00], "\u{fffd}"),
+  ([0x0b], "\u{fffd}"),
+  ([0x1b], "\u{fffd}"),
+  ([0x7f], "\u{fffd}"),
+  ([0xc2, 0x9b], "\u{fffd}"),        // a control beyond ASCII
+  ([0xe2, 0x80, 0xae], "\u{fffd}"),  // a mark of direction
+  ([0xe6, 0x89], "\u{fffd}"),        // a character that's cut off
+  ([0xff], "\u{fffd}"),
+]
+
+test "any reason is accepted, and shown as the whole, safe characters that fit in 200 bytes" (
+  seed: Int,
+) {
+  var rng = random.new(seed), sent = List<u8>(), shown = ""
+  kinds = 1 + rng.below(parts.size)  // so that some reasons are all safe, or all UTF-8
+  for _ in 0..rng.below(250) {
+    (bytes, text) = parts[rng.below(kinds)]
+    sent.extend(bytes)
+    shown.add(text)
+  }
+
+  while shown.size > 200 { _ = shown.pop() }
+  expect reason_of(sent) == shown
 }
 
 expect reason_of("ü".repeat(100)) == "ü".repeat(100)
-expect reason_of(each(look_alikes)) fails Rejection.args
+expect reason_of(each(look_alikes)) == "\u{fffd}"
