@@ -3,8 +3,6 @@
 ## Open questions
 The spec is a brief, so each of these was decided here, and the owner may want another answer.
 
-- **Should a bad reason cost a stop its warnings?** A `STOP` whose reason is too long or has a control
-  code is refused, so nobody is warned. It could instead be accepted with the reason cut or cleaned.
 - **Should a start with the wrong plant file be harmless?** It forgets the stop of each station that
   the file leaves out, so back on the right file that station is running, and its warnings are gone.
   A conveyor that's left out misses the pieces counted meanwhile. Keeping the stop would bring back an
@@ -19,6 +17,7 @@ The spec is a brief, so each of these was decided here, and the owner may want a
 4. I hear only about my own stations.
 5. If I was warned, I hear when the warning no longer applies, even if I was away when it ended.
 6. A report that the broker confirmed isn't lost in a crash or a power cut.
+7. A stop is never refused for its reason, and no subscriber is sent a control code.
 
 ## Other rules
 - A station never takes two pieces from one conveyor for a piece that it makes, or puts two on one.
@@ -51,8 +50,8 @@ The spec is a brief, so each of these was decided here, and the owner may want a
   to a newer stop. That ends as soon as a count or an edit to the plant's file changes how many
   pieces the older stop leaves the station, or its conveyor would no longer run out.
 - A second `STOP` only changes the reason. A `COUNT` doesn't restart a stopped station.
-- A reason that isn't UTF-8 is accepted. Subscribers see U+FFFD for what can't be read, and only the
-  first 200 bytes of the result.
+- In a reason, each run of spaces, tabs, carriage returns and form feeds is shown as one space, or
+  dropped at either end.
 - A subscriber's own stations are the ones that it asks for. There's no sign-in.
 - A subscriber that reads slowly skips to the latest notices, and may miss a warning that has ended.
 - A new connection has a minute to send a valid request, and after that may be quiet for ever.

@@ -52,7 +52,7 @@ short form of `RECOUNT`, which would cancel any pieces that moved in between.
 
 | Request | Meaning |
 |-|-|
-| `STOP station [reason]` | The station has stopped. The reason is up to 200 bytes of printable text. |
+| `STOP station [reason]` | The station has stopped. Any reason that fits on the line is accepted. Subscribers see U+FFFD for each character that's unreadable or unsafe to print, and then only the whole characters that fit in 200 bytes. |
 | `RESTART station` | It's running again. |
 | `COUNT station total` | Its piece counter has reached `total`. Counters start at 0. |
 | `RESET station total` | Its counter was set to `total`, and no pieces moved. Send this first if a counter doesn't start at 0. |
@@ -112,6 +112,8 @@ The proofs are about calls that return, and take the store's word for how its ta
   difference, and changes no counter or other conveyor. The code that records these two refuses only
   a lower total, a reading that's ahead, or a tally that would pass 10^18.
   `STOP`, `RESTART` and `RESET` move no pieces.
+- **Reasons.** The code that reads a request never refuses a `STOP` that names a station, whatever
+  follows the name.
 - **Starting up.** Whatever the plant's file says, no counter or tally is lost or changed, and a
   station that's still in the file stays stopped or running.
 - **Pieces left.** A forecast never has a station use more parts than any one of its supplies can
@@ -146,11 +148,11 @@ The proofs are about calls that return, and take the store's word for how its ta
   late or often it's sent.
 - That with several stops, a warning ends when a refill or an edit to the plant's file rules it out.
   On random plants, each warning is checked against what its own stop would do.
-- Reading the plant's file and the requests, the wording of replies and notices, waking and writing
-  to subscribers, and a connection's time limits.
+- Reading the plant's file and the requests, how a reason is cleaned and cut, the wording of replies
+  and notices, waking and writing to subscribers, and a connection's time limits.
 - That confirmed reports survive crashes, power cuts and disk faults, and that clients can act at once.
 - The largest plant, with 200 subscribers, on the built program.
 
-Indexes, overflow, and that each conveyor has a tally are checked at run time. If such a check fails
-in a report, nothing is saved. Nothing tests `ERR full`, the data's file modes, or exit codes 1, 3
-and 4.
+Indexes, overflow, that each conveyor has a tally, and that a saved reason has no control code are
+checked at run time. If such a check fails in a report, nothing is saved. Nothing tests `ERR full`,
+the data's file modes, or exit codes 1, 3 and 4.

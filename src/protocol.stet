@@ -29,7 +29,7 @@ pub fn parse(plant: Plant, line: [u8]) -> Request fails Rejection {
   match command {
     "STOP" => {
       [_, name, ..] = words else fail Rejection.args
-      reason = read_reason(line.words().list()[2..].join(" ")) else fail Rejection.args
+      reason = read_reason(line.words().list()[2..].join(" "))
       :report(:stop(station(plant, name), reason))
     }
     "RESTART" => :report(:restart(station(plant, only_argument(words))))
@@ -60,12 +60,8 @@ pub fn parse(plant: Plant, line: [u8]) -> Request fails Rejection {
   }
 }
 
-// A stop still counts if its reason isn't UTF-8. The limits then apply to the bytes that were sent,
-// since decoding can make those longer, or turn them into controls that nobody meant.
-fn read_reason(sent: [u8]) -> Reason? {
-  if sent.utf8() is some(text) { return Reason.of(text) }
-  if sent.size > max_reason_size or sent.any(byte => byte is 0..=0x1f | 0x7f) { return none }
-
+// A stop counts whatever its reason, so the reason is made safe to print, and then cut to fit.
+fn read_reason(sent: [u8]) -> Reason {
   var shown = ""
   for c in sent.utf8_lossy().chars {
     shown.push_char(if c.is_unsafe_to_print() { '\u{fffd}' } else { c })

@@ -21,6 +21,10 @@ pub const options: listener.Options = listener.Options {
   shutdown_timeout: 4s,
   files_per_connection: 0,
   memory_per_connection: 512 << 10,  // One that watches all of the largest plant takes 300 KB.
+
+  // The listener would take "STOP doors HTTP/1.1" for a browser's request, and hang up. A real one
+  // is closed by its first header at the latest, since that isn't a command.
+  http: true,
 }
 
 pub fn handle_connection(edit connection: listener.Connection, plant: Plant) {
