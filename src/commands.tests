@@ -182,7 +182,7 @@ test "the warnings follow a change to the plant's file, and the counts outlast i
   expect broker.warning("join") == "starved by doors in 6"
 
   broker.start_again_with(fridges.replace(`"doors"`, `"new-doors"`))
-  expect broker.state.warnings.size() == 0 and broker.state.stops.size() == 0
+  expect broker.state.warnings.size() == 0 and broker.state.stops.all().keys() == ["doors"]
 }
 
 // The cabinets have been stopped for so long that they keep the blame, though by the counts the
@@ -287,14 +287,45 @@ test "a station that comes back into the plant's file gets a new countdown" {
 }
 
 test "a station and a conveyor that come back into the plant's file still have their counts" {
+  (stop, status) = each(("STOP doors", "stopped"), ("STOP join", "running"))
   var broker = new_broker()
-  for line in ["COUNT doors 3", each("STOP doors", "STOP join")] { broker.report(line) }
+  for line in ["COUNT doors 3", stop] { broker.report(line) }
   broker.start_again_with(fridges.replace("door", "lid"))
   broker.start_again_with(fridges)
-  expect broker.ask("STATION doors") == "OK running 3"
+  expect broker.ask("STATION doors") == "OK {status} 3"
 
   broker.report("COUNT doors 4")
   expect broker.ask("CONVEYOR door-belt") == "OK 8 8 0"
+}
+
+test "a stop that comes back into the plant's file has its warnings worked out from the counts" {
+  var broker = new_broker()
+  broker.report("STOP doors")
+  broker.now += 3m
+  broker.start_again_with(fridges.replace(`"doors"`, `"lids"`))
+  broker.report("COUNT pack 2")
+  expect broker.state.warnings.size() == 0
+
+  broker.now += 1h
+  broker.start_again_with(fridges)
+  expect broker.warning("join") == "starved by doors in 4"
+  expect broker.warning("pack") == "starved by doors in 7"
+}
+
+test "in a tie, a stop keeps its age through a time out of the plant's file" {
+  (before, meanwhile, oldest) = each(
+    (["STOP doors", "STOP cabinets"], "COUNT pack 1", "doors"),
+    (["STOP cabinets", "STOP doors"], "COUNT pack 1", "cabinets"),
+    (["STOP cabinets", "STOP doors"], "RESTART cabinets", "doors"),
+  )
+  var broker = new_broker()
+  broker.report("RECOUNT cabinet-belt 4")
+  for line in before { broker.report(line) }
+  broker.start_again_with(fridges.replace("door", "lid"))
+  for line in [meanwhile, "STOP cabinets"] { broker.report(line) }
+  broker.now += 1s
+  broker.start_again_with(fridges)
+  expect broker.warning("join") == "starved by {oldest} in 4"
 }
 
 // ## Hand counts

@@ -2,6 +2,7 @@
 import tasks
 import server/scenarios {
   checkpoint, close, kill, power_loss, send_sigterm, set_disk_fault, start, wait, write_bytes,
+  write_file,
 }
 import ./model { Belt, SmallCycle }
 import ./shifts { Floor }
@@ -287,6 +288,34 @@ test "a countdown carries on through a power cut" {
     wait(1m)
     start([])
     expect send("ann", "WATCH join") == "OK\nWARN join starved 2 door-belt doors"
+  })
+}
+
+const without_doors = """
+  \{
+    "stations": [\{"name": "join", "cycle_seconds": 60}, \{"name": "pack", "cycle_seconds": 60}],
+    "conveyors": [\{"name": "fridge-belt", "from": "join", "to": "pack", "capacity": 20}]
+  }
+  """
+
+fn start_again_with(plant: Str) {
+  send_sigterm()
+  write_file("plant.json", plant)
+  start([])
+}
+
+test "a stop outlasts a start with the wrong plant file, and warns nobody meanwhile" {
+  with_server(() => {
+    expect send("doors", "STOP doors jam") == "OK"
+
+    start_again_with(without_doors)
+    expect send("ann", "WATCH join pack") == "OK\nCLEAR join\nCLEAR pack"
+    expect send("ann", "STATION doors\nRESTART doors") == "ERR no_station\nERR no_station"
+
+    start_again_with(fridges)
+    expect send("bob", "STATION doors") == "OK stopped 0"
+    expect send("bob", "WATCH join") == "OK\nWARN join starved 4 door-belt doors jam"
+    expect send("bob", "RESTART doors") == "OK\nCLEAR join"
   })
 }
 
