@@ -1,5 +1,5 @@
 // Carries out requests. Nothing here waits or uses a port.
-import ./plant { Plant }
+import ./plant { Name, Plant }
 import ./protocol { Query, Report }
 import ./state { State }
 
@@ -9,11 +9,9 @@ pub fn start(edit state: State, plant: Plant, now: Moment) {
   // Whatever the file says, no counter or tally is lost or changed.
   claim state.has_kept_counts(old state)
 
-  // A station that's still in the file stays stopped, or running.
-  claim every station in plant.stations {
-    state.stops.row(station.name) == (old state).stops.row(station.name)
-  }
-
+  // Nor is any stop, though one whose station is out of the file warns nobody.
+  claim identical(state.stops, (old state).stops)
+  claim state.warns_only_within(plant)
   claim state.warns_in_time(plant, now)
 
   state.add_new_conveyors(plant)
@@ -26,10 +24,23 @@ pub fn start(edit state: State, plant: Plant, now: Moment) {
 pub fn apply(edit state: State, plant: Plant, report: Report, now: Moment) {
   claim if report is :stop(..) | :restart(_) | :reset(..) { succeeds }
   claim if succeeds { state.warns_in_time(plant, now) }
+  claim if succeeds and (old state).warns_only_within(plant) { state.warns_only_within(plant) }
   claim match report {
     :stop(station, reason) => state.stops.row(plant.stations[station].name)?.reason == reason
     :restart(station) => not state.stops.has(plant.stations[station].name)
     :count(..) | :reset(..) | :recount(..) => identical(state.stops, (old state).stops)
+  }
+
+  // Only its own station's restart ends a stop. Until then it keeps its age, and only a new report
+  // of it changes its reason.
+  claim every name: Name {
+    if (old state).stops.row(name) is some(was)
+        and not (report is :restart(id) and plant.stations[id].name == name) {
+      state.stops.row(name) is some(stop)
+        and stop.number == was.number
+        and (stop.reason == was.reason
+          or (report is :stop(id, _) and plant.stations[id].name == name))
+    }
   }
 
   // Only a count or a recount moves pieces.

@@ -555,3 +555,39 @@ test "a warning's own stop would use up its conveyor, and no sooner than the las
     }
   }
 }
+
+// ## The wrong plant file
+
+fn Broker.start_again_without(edit self, layout: Str, missing: [Name]) {
+  var rest = json.decode<Layout>(layout)
+  rest.stations.retain(station => not missing.has(station.name))
+  rest.conveyors.retain(conveyor => not missing.has(conveyor.from) and not missing.has(conveyor.to))
+  @plant = Plant(rest)
+  start(edit @state, @plant, @now)
+}
+
+test "whichever stations a start leaves out, their stops warn nobody, and come back afresh" (
+  cycles: [SmallCycle; 6],
+  belts: [SmallBelt; 7],
+  seed: Int,
+  left_out: [SmallId; 3],
+) {
+  var floor = small_floor(cycles, belts), broker = new_broker(floor.plant_file())
+  for event in shifts.random_events(seed, 40) { broker.follow(edit floor, event) }
+
+  missing = left_out.map(station => station_name(station))
+  broker.start_again_without(floor.plant_file(), missing)
+  expect not broker.state.warnings.all().values().any(warning => missing.has(warning.threat.stop))
+
+  broker.now += 1m
+  broker.start_again_with(floor.plant_file())
+  for (query, reply) in floor.queries() { expect broker.ask(query) == reply }
+  for station, found in floor.halts(floor.stopped()) {
+    halt = found else continue
+    warning = broker.state.warnings.get(station_name(station)) else panic("it wasn't warned")
+    if missing.has(station_name(halt.cause)) or missing.has(warning.threat.stop) {
+      expect warning.threat.stop == station_name(halt.cause)
+      expect broker.seconds_left(warning) == halt.ticks * floor.tick_seconds
+    }
+  }
+}

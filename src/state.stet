@@ -429,6 +429,15 @@ pub fn State.forget_outdated_warnings(edit self, plant: Plant) {
 
 // ## For proofs
 
+// Only the plant's stations have warnings, and only their stops are blamed.
+pub spec fn State.warns_only_within(self, plant: Plant) -> Bool {
+  every name: Name {
+    if @warnings.row(name) is some(warning) {
+      plant.find_station(name) is not none and plant.find_station(warning.threat.stop) is not none
+    }
+  }
+}
+
 // A stopped station has no warning. Every other one that conveyors tie to a stop does have one, and
 // next to the stop it's due by the time that the parts or the room between them can last.
 pub spec fn State.warns_in_time(self, plant: Plant, now: Moment) -> Bool {
