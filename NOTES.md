@@ -1,12 +1,7 @@
 # Notes
 
 ## Open questions
-The spec is a brief, so each of these was decided here, and the owner may want another answer.
-
-- **Should a start with the wrong plant file be harmless?** It forgets the stop of each station that
-  the file leaves out, so back on the right file that station is running, and its warnings are gone.
-  A conveyor that's left out misses the pieces counted meanwhile. Keeping the stop would bring back an
-  old one whenever a station is removed on purpose and later returns.
+None.
 
 ## Rules that must always hold
 1. A conveyor's count is the pieces that entered it minus those that left. No piece is counted
@@ -18,6 +13,7 @@ The spec is a brief, so each of these was decided here, and the owner may want a
 5. If I was warned, I hear when the warning no longer applies, even if I was away when it ended.
 6. A report that the broker confirmed isn't lost in a crash or a power cut.
 7. A stop is never refused for its reason, and no subscriber is sent a control code.
+8. Only `RESTART` ends a confirmed stop.
 
 ## Other rules
 - A station never takes two pieces from one conveyor for a piece that it makes, or puts two on one.
@@ -36,9 +32,9 @@ The spec is a brief, so each of these was decided here, and the owner may want a
 - A station has one warning, about the stop that will halt it first. When that stop ends, a warning
   about the next one takes its place.
 - Minutes are rounded up, so 0 means that it has happened, and 1 can be only a few seconds.
-- A warning counts down by the clock. It starts again when counts change the time, the stop or the
-  conveyor of the station's forecast, or when the stop that it blames ends. Another stop can only
-  bring it forward.
+- A warning counts down by the clock. It starts again when counts or an edit to the plant's file
+  change the time, the stop or the conveyor of the station's forecast, or when the stop that it blames
+  ends. Another `STOP` can only bring it forward.
 - A `RECOUNT` that agrees with the count doesn't start a countdown again, so a station that has stood
   idle without a `STOP` stays at 0 minutes until its next piece.
 - If the machine's clock is set back, a warning's minutes go up, at most to its forecast's full time,
@@ -57,6 +53,9 @@ The spec is a brief, so each of these was decided here, and the owner may want a
 - A new connection has a minute to send a valid request, and after that may be quiet for ever.
 - A client is dropped if it pauses for a minute in the middle of a line, or reads nothing for a
   minute while its lines are backed up.
-- Counts are kept by name, even for what's been taken out of the plant's file. A removed station's
-  stop is forgotten, and so is a warning whose conveyor or stop no longer connects to its station.
+- Counts and stops are kept by name, even for what's been taken out of the plant's file. A warning is
+  forgotten if its conveyor or stop no longer connects to its station.
+- While a stopped station is out of the file, its stop warns nobody, and can't be restarted. When it
+  returns, the stop has its reason and its age among the stops. Its warnings are worked out afresh
+  from the counts, and replace another stop's countdown wherever the counts blame the returning one.
 - A conveyor misses the pieces that are counted while it's out of the plant's file.

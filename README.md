@@ -44,6 +44,9 @@ There's no sign-in, so listen only on a network whose machines may all report fo
   million. `starts_with` (0 by default) is its count when the broker first hears of it.
 - A name is 1 to 64 ASCII letters, digits, `-` or `_`.
 
+Counts and stops are kept by name. A stopped station that's taken out of the file warns nobody, and
+when it's put back it's still stopped, until `RESTART`.
+
 ## The protocol
 
 A request is a line of up to 4,096 bytes, and gets one reply, which begins with `OK` or `ERR`. If the
@@ -114,8 +117,10 @@ The proofs are about calls that return, and take the store's word for how its ta
   `STOP`, `RESTART` and `RESET` move no pieces.
 - **Reasons.** The code that reads a request never refuses a `STOP` that names a station, whatever
   follows the name.
-- **Starting up.** Whatever the plant's file says, no counter or tally is lost or changed, and a
-  station that's still in the file stays stopped or running.
+- **Only `RESTART` ends a stop.** No other report ends one or changes its age, and only its station's
+  next `STOP` changes its reason.
+- **Starting up.** Whatever the plant's file says, no counter, tally or stop is lost or changed. No
+  warning blames a station that's out of the file, then or after any report.
 - **Pieces left.** A forecast never has a station use more parts than any one of its supplies can
   give, or make more than there's room for. So a station that joins doors to cabinets lasts no longer
   than either. The conveyor that a forecast names ends up exactly empty or full, and the station that
@@ -148,6 +153,7 @@ The proofs are about calls that return, and take the store's word for how its ta
   late or often it's sent.
 - That with several stops, a warning ends when a refill or an edit to the plant's file rules it out.
   On random plants, each warning is checked against what its own stop would do.
+- That when a stopped station returns to the plant's file, its warnings start afresh.
 - Reading the plant's file and the requests, how a reason is cleaned and cut, the wording of replies
   and notices, waking and writing to subscribers, and a connection's time limits.
 - That confirmed reports survive crashes, power cuts and disk faults, and that clients can act at once.

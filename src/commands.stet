@@ -15,7 +15,7 @@ pub fn start(edit state: State, plant: Plant, now: Moment) {
   claim state.warns_in_time(plant, now)
 
   state.add_new_conveyors(plant)
-  state.forget_removed_stations(plant)
+  state.forget_warnings_outside(plant)
   state.forget_outdated_warnings(plant)
   state.revise_warnings(plant, :counts, now)
 }

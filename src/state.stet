@@ -275,6 +275,7 @@ fn State.move_pieces(edit self, conveyor: Conveyor, entering: Int = 0, leaving: 
 // wakes the station's subscribers.
 pub fn State.revise_warnings(edit self, plant: Plant, news: News, now: Moment) {
   claim if (old self).blames_only_stops() { @blames_only_stops() }
+  claim if (old self).warns_only_within(plant) { @warns_only_within(plant) }
   claim @warns_in_time(plant, now)
   claim every id, found in (old self).forecasts(plant) {
     name = plant.stations[id].name
@@ -310,7 +311,9 @@ fn State.forecasts(self, plant: Plant) -> List<Forecast?> {
   claim result.size == plant.stations.size
   claim every found in result {
     if found is some(latest) {
-      @stops.row(latest.threat.stop) is not none and latest.work_ms <= latest.time_ms
+      @stops.row(latest.threat.stop) is not none
+        and plant.find_station(latest.threat.stop) is not none
+        and latest.work_ms <= latest.time_ms
     }
   }
 
@@ -367,30 +370,19 @@ fn State.stopped_oldest_first(self, plant: Plant) -> List<StationId> {
   oldest_first.filter_map(((name, _)) => plant.find_station(name))
 }
 
-// Forgets the stops and warnings of stations that are no longer in the plant's file, since nobody
-// could end them. Counts are kept, so that starting with the wrong file doesn't lose them.
-pub fn State.forget_removed_stations(edit self, plant: Plant) {
-  claim if (old self).blames_only_stops() { @blames_only_stops() }
-  claim every station in plant.stations {
-    @stops.row(station.name) == (old @stops).row(station.name)
-  }
-
+// Forgets each warning that's for, or blames, a station that's no longer in the plant's file. Stops
+// and counts are kept, so that starting with the wrong file doesn't lose them.
+pub fn State.forget_warnings_outside(edit self, plant: Plant) {
   claim every name: Name {
-    if plant.find_station(name) is none { @stops.row(name) is none and @warnings.row(name) is none }
-  }
-
-  stopped = @stops.all().keys()
-  for done, name in stopped {
-    invariant every each: Name { @stops.row(each) is none or stopped.has(each) }
-    invariant every i in 0..done {
-      plant.find_station(stopped[i]) is not none or @stops.row(stopped[i]) is none
-    }
-
-    if plant.find_station(name) is none { @restart(name) }
+    was = (old @warnings).row(name)
+    @warnings.row(name) == if is_within(plant, name, was) { was } else { none }
   }
 
   for name in @warnings.all().keys() {
-    if plant.find_station(name) is none { @warnings.remove(name) }
+    if @warnings.get(name) is some(warning)
+        and (plant.find_station(name) is none or plant.find_station(warning.threat.stop) is none) {
+      @warnings.remove(name)
+    }
   }
 }
 
@@ -417,7 +409,7 @@ pub fn State.forget_outdated_warnings(edit self, plant: Plant) {
   loads = @loads(plant)
   links = slack.links_by_station(plant, loads)
   for name, warned in by_stop {
-    stop = plant.find_station(name) else panic("a removed station's warnings end with its stop")
+    stop = plant.find_station(name) else panic("a removed station's stop warns nobody")
     leads = slack.leads_over(links, stop)
     for (id, warning) in warned {
       station = plant.stations[id]
@@ -431,11 +423,12 @@ pub fn State.forget_outdated_warnings(edit self, plant: Plant) {
 
 // Only the plant's stations have warnings, and only their stops are blamed.
 pub spec fn State.warns_only_within(self, plant: Plant) -> Bool {
-  every name: Name {
-    if @warnings.row(name) is some(warning) {
-      plant.find_station(name) is not none and plant.find_station(warning.threat.stop) is not none
-    }
-  }
+  every name: Name { is_within(plant, name, @warnings.row(name)) }
+}
+
+spec fn is_within(plant: Plant, station: Name, saved: Warning?) -> Bool {
+  warning = saved else return true
+  plant.find_station(station) is not none and plant.find_station(warning.threat.stop) is not none
 }
 
 // A stopped station has no warning. Every other one that conveyors tie to a stop does have one, and
