@@ -646,3 +646,11 @@ test "the broker doesn't start with a bad plant file" {
     expect since.exit_codes() == [2]
   })
 }
+
+test "a second broker exits with 1 if the port is taken, and the first goes on" {
+  with_server(() => {
+    second = scenarios.run_command("--listen 127.0.0.1:8090 --plant plant.json --data other")
+    expect second.exit_code == 1 and second.stderr.contains("can't listen")
+    expect send("a", "PING") == "OK"
+  })
+}
