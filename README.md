@@ -157,9 +157,9 @@ The proofs are about calls that return, and take the store's word for how its ta
 - Reading the plant's file and the requests, how a reason is cleaned and cut, the wording of replies
   and notices, waking and writing to subscribers, and a connection's time limits.
 - That confirmed reports survive crashes, power cuts and disk faults, and that clients can act at once.
-- That a broker that can't listen exits with 1.
+- That a broker that can't listen exits with 1, and that a full one says `ERR full`.
 - The largest plant, with 200 subscribers, on the built program.
 
 Indexes, overflow, that each conveyor has a tally, and that a saved reason has no control code are
-checked at run time. If such a check fails in a report, nothing is saved. Nothing tests `ERR full`,
-the data's file modes, or exit codes 3 and 4.
+checked at run time. If such a check fails in a report, nothing is saved. Nothing tests the data's
+file modes, or exit codes 3 and 4.

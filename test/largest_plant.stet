@@ -4,7 +4,7 @@ import exec
 import io
 import net
 import settings
-import streams
+import ./client { Client }
 
 const stations = 1_000
 const conveyors = 2_000
@@ -26,31 +26,10 @@ fn plant_file() -> Text {
   "\{\"stations\": [{station_entries.join(",")}], \"conveyors\": [{conveyor_entries.join(",")}]}"
 }
 
-unique type Client { socket: net.Conn, lines: streams.LineReader }
-
-fn Client.new(port: net.Port) -> Client {
-  Client { socket: net.connect("127.0.0.1", port), lines: streams.LineReader.new_fail_fast(4_096) }
-}
-
-fn Client.send(self, line: Str) { @socket.add("{line}\n".bytes) }
-
-fn Client.next_line(edit self) -> Text {
-  if not @socket.next_line(edit @lines) { panic("the broker closed the connection") }
-  @lines.line().utf8_lossy()
-}
-
-fn Client.hears(edit self, expected: Str) {
-  line = @next_line()
-  if line != expected {
-    Log.line("expected {expected}, but got {line}")
-    panic("the broker sent the wrong line")
-  }
-}
-
 // The countdown may send a warning again on a slow machine, so this skips any others.
-fn Client.hears_after_warnings(edit self, expected: Str) {
+fn hears_after_warnings(edit client: Client, expected: Str) {
   loop {
-    line = @next_line()
+    line = client.next_line()
     if line == expected { return }
     if not line.starts_with("WARN ") { panic("the broker sent the wrong line") }
   }
@@ -112,7 +91,7 @@ fn main() {
 
   floor.send("RESTART s0")
   floor.hears("OK")
-  for i, edit client in clients { client.hears_after_warnings("CLEAR s{i + 1}") }
+  for i, edit client in clients { hears_after_warnings(edit client, "CLEAR s{i + 1}") }
 
   if exec.stop(second_run, :term, 10s) is not :exited(0) { panic("the broker didn't stop cleanly") }
 }
