@@ -51,7 +51,8 @@ pub fn apply(edit state: State, plant: Plant, report: Report, now: Moment) {
         state.has_counted(old state, conveyor, station, new_pieces)
       }
       :recount(id, found, readings) => state.tally(plant.conveyors[id]).count()
-        == (old state).count_after(plant, plant.conveyors[id], found, readings)
+          == (old state).count_after(plant, plant.conveyors[id], found, readings)
+        and state.has_same_counts_except(old state, plant.conveyors[id])
       :stop(..) | :restart(_) | :reset(..) => state.has_same_tallies(old state)
     }
   }

@@ -113,6 +113,10 @@ pub spec fn State.has_same_tallies(self, before: State) -> Bool {
   identical(@tallies, before.tallies)
 }
 
+pub spec fn State.has_same_counts_except(self, before: State, conveyor: Conveyor) -> Bool {
+  @tallies.differs_only_at(before.tallies, conveyor.name) and identical(@counters, before.counters)
+}
+
 pub fn State.tally(self, conveyor: Conveyor) -> Tally {
   @tallies.get(conveyor.name) else panic("every conveyor gets a tally at startup")
 }
@@ -200,8 +204,7 @@ pub fn State.recount(
   spec count = (old self).count_after(plant, conveyor, found, readings)
 
   claim if succeeds { @tally(conveyor).count() == count }
-  claim @tallies.differs_only_at(old @tallies, conveyor.name)
-    and identical(@counters, old @counters)
+  claim @has_same_counts_except(old self, conveyor)
 
   // A reading that its station has yet to report changes nothing.
   claim if is_ahead { fails Rejection.ahead and identical(@tallies, old @tallies) }
