@@ -7,6 +7,7 @@ None.
 1. A conveyor's count is the pieces that entered it minus those that left. No piece is counted
    twice, even if its report is sent twice. A hand count with true readings leaves the right count,
    however late or often it's sent, until either counter is `RESET` or pieces are moved by hand.
+   A short `RECOUNT` takes the last reported totals as its readings, so it isn't safe to send late.
 2. A station that joins two supplies is starved as soon as either runs out.
 3. If a stop will halt my station, I'm warned, with the minutes left and the stop responsible.
 4. I hear only about my own stations.
@@ -47,7 +48,7 @@ None.
   pieces the older stop leaves the station, or its conveyor would no longer run out.
 - A second `STOP` only changes the reason. A `COUNT` doesn't restart a stopped station.
 - In a reason, each run of spaces, tabs, carriage returns and form feeds is shown as one space, or
-  dropped at either end.
+  dropped at either end. NULs that follow the station's name with no space are part of the name.
 - A subscriber's own stations are the ones that it asks for. There's no sign-in.
 - A subscriber that reads slowly skips to the latest notices, and may miss a warning that has ended.
 - A new connection has a minute to send a valid request, and after that may be quiet for ever.
