@@ -1,20 +1,26 @@
 # Notes
 
 ## Open questions
-None.
+- A member's `STOP` can leave its own bank no faster than the slow bank that its `SLOW` blames, while
+  a third, slower bank will still hold it. The old notice no longer applies, but a `STOP` can't put a
+  countdown off. For now the notice names the slower bank and keeps its minutes, which are early until
+  a count changes them. Should it start afresh instead?
 
 ## Rules that must always hold
-1. A conveyor's count is the pieces that entered it minus those that left. No piece is counted
-   twice, even if its report is sent twice. A hand count with true readings leaves the right count,
-   however late or often it's sent, until either counter is `RESET` or pieces are moved by hand.
+1. A conveyor's count is the pieces that entered it minus those that left, whichever members of a
+   bank moved them. No piece is counted twice, even if its report is sent twice. A hand count with
+   true readings leaves the right count, however late or often it's sent, until one of its counters
+   is `RESET` or pieces are moved by hand.
    A short `RECOUNT` takes the last reported totals as its readings, so it isn't safe to send late.
 2. A station that joins two supplies is starved as soon as either runs out.
 3. If a stop will halt my station, I'm warned, with the minutes left and the stop responsible.
 4. I hear only about my own stations.
-5. If I was warned, I hear when the warning no longer applies, even if I was away when it ended.
+5. If I heard `WARN` or `SLOW`, I hear when it no longer applies, whether a report or an edit to the
+   plant's file ended it, and even if I was away then.
 6. A report that the broker confirmed isn't lost in a crash or a power cut.
 7. A stop is never refused for its reason, and no subscriber is sent a control code.
 8. Only `RESTART` ends a confirmed stop.
+9. No `WARN` blames a bank that has a running member.
 
 ## Other rules
 - A station never takes two pieces from one conveyor for a piece that it makes, or puts two on one.
@@ -25,17 +31,21 @@ None.
   can be late by the pieces that are missing.
 - A `RECOUNT` with several mistakes gets the error for the first of these: a missing, extra or
   malformed argument, an unknown conveyor, an unknown station, the wrong stations or too many pieces,
-  and a reading that's ahead.
+  and a reading that's ahead. Two or more readings that leave out a bank's member are the wrong
+  stations, so naming the bank in place of its members gets `ERR no_station`.
 - A forecast has every running station work as fast as its cycle time and its conveyors allow, and
   leaves out the time that a piece spends riding a conveyor.
 - A forecast starts from the counts that have been reported, so it can be late by as long as a
   station goes between reports. Stations should report every piece.
+- The rules for a warning cover both `WARN` and `SLOW`. For `SLOW`, the pieces that a station has left
+  are those that it can gain on the slow bank, and they take as long as gaining them at its own pace.
 - A station has one warning, about the stop that will halt it first. When that stop ends, a warning
   about the next one takes its place.
 - Minutes are rounded up, so 0 means that it has happened, and 1 can be only a few seconds.
 - A warning counts down by the clock. It starts again when counts or an edit to the plant's file
-  change the time, the stop or the conveyor of the station's forecast, or when the stop that it blames
-  ends. Another `STOP` can only bring it forward.
+  change the time, the stop or the conveyor of the station's forecast, when the stop that it blames
+  ends, when a stopped member of the bank that it blames restarts, or when it changes between `SLOW`
+  and `WARN`. Otherwise a `STOP` or a `RESTART` can only bring it forward.
 - A `RECOUNT` that agrees with the count doesn't start a countdown again, so a station that has stood
   idle without a `STOP` stays at 0 minutes until its next piece.
 - If the machine's clock is set back, a warning's minutes go up, at most to its forecast's full time,
@@ -60,3 +70,8 @@ None.
   returns, the stop has its reason and its age among the stops. Its warnings are worked out afresh
   from the counts, and replace another stop's countdown wherever the counts blame the returning one.
 - A conveyor misses the pieces that are counted while it's out of the plant's file.
+- A bank's cycle is rounded up if it's exactly halfway between two milliseconds.
+- A bank's running members share one countdown. One that restarts, or is moved into the bank, joins
+  the countdown that's under way. Renaming a bank starts no countdown again.
+- A countdown that goes on through a `STOP` in the bank that it blames names that newest stop.
+- A slowdown that's over 24 hours off has no countdown, so the clock alone never brings its `SLOW`.
