@@ -48,7 +48,7 @@ pub fn apply(edit state: State, plant: Plant, report: Report, now: Moment) {
     match report {
       :count(station, total) => every conveyor in plant.conveyors {
         new_pieces = total - (old state).counter(plant.stations[station].name)
-        state.has_counted(old state, conveyor, station, new_pieces)
+        state.has_counted(old state, conveyor, plant.stations[station].step, new_pieces)
       }
       :recount(id, found, readings) => state.tally(plant.conveyors[id]).count()
           == (old state).count_after(plant, plant.conveyors[id], found, readings)

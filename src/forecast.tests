@@ -1,7 +1,7 @@
 import ./model { Belt, SmallBelt, SmallCycle, SmallId }
 import ./plant { ConveyorEntry, Layout, StationEntry }
 
-fn forecast_for(cycle_seconds: [Int], belts: [Belt], stopped: [StationId]) -> List<Outlook?> {
+fn forecast_for(cycle_seconds: [Int], belts: [Belt], stopped: [StepId]) -> List<Outlook?> {
   stations = List.filled_by(cycle_seconds.size, i => StationEntry {
     name: "s{i}",
     cycle_seconds: plant.CycleSeconds.units(1_000 * cycle_seconds[i]),
@@ -14,7 +14,8 @@ fn forecast_for(cycle_seconds: [Int], belts: [Belt], stopped: [StationId]) -> Li
     capacity: belts[i].capacity,
   })
 
-  forecast(Plant(Layout { stations, conveyors }), belts.map(belt => belt.load), stopped)
+  cycles_ms = cycle_seconds.map(seconds => Size(1_000 * seconds))
+  forecast(Plant(Layout { stations, conveyors }), belts.map(belt => belt.load), cycles_ms, stopped)
 }
 
 fn describe(outlook: Outlook?) -> Text {
@@ -23,13 +24,13 @@ fn describe(outlook: Outlook?) -> Text {
 }
 
 // Stations in one line, each of which feeds the next.
-fn line(cycle_seconds: [Int], loads: [Load], stopped: [StationId]) -> List<Text> {
+fn line(cycle_seconds: [Int], loads: [Load], stopped: [StepId]) -> List<Text> {
   belts = List.filled_by(loads.size, i => Belt { from: i, to: i + 1, load: loads[i] })
   forecast_for(cycle_seconds, belts, stopped).map(describe)
 }
 
 // Station 2 joins the cabinets from station 0 to the doors from station 1.
-fn joining(cabinets: Load, doors: Load, stopped: [StationId]) -> List<Text> {
+fn joining(cabinets: Load, doors: Load, stopped: [StepId]) -> List<Text> {
   belts = [Belt { from: 0, to: 2, load: cabinets }, Belt { from: 1, to: 2, load: doors }]
   forecast_for([10, 10, 10], belts, stopped).map(describe)
 }
@@ -91,7 +92,7 @@ test "forecasts agree with running the plant" (
 ) {
   cycles = small_cycles.map(cycle => Int(cycle))
   belts = small_belts.map(small => small.belt())
-  var stopped: List<StationId> = [first_stop]
+  var stopped: List<StepId> = [first_stop]
   for stop in later_stops {
     if stop is some(station) { stopped.push_unique(station) }
   }

@@ -55,24 +55,25 @@ pub LayoutError is Shown {
 
 // ## The plant
 
-// Positions in `Plant.stations` and `Plant.conveyors`.
+// Positions in `Plant.stations`, `Plant.steps` and `Plant.conveyors`.
 pub type StationId = Size
+pub type StepId = Size
 pub type ConveyorId = Size
 
-pub data Station { name: Name, cycle_ms: Size }
+pub data Station { name: Name, cycle_ms: Size, step: StepId }
 
-pub data Conveyor {
-  name: Name,
-  from: StationId,
-  to: StationId,
-  capacity: Capacity,
-  starts_with: Load,
-}
+// One step of a line, where each piece goes through just one of the members. `cycle_ms` is theirs
+// together, with none of them stopped.
+pub data Step { members: List<StationId>, cycle_ms: Size }
+
+pub data Conveyor { name: Name, from: StepId, to: StepId, capacity: Capacity, starts_with: Load }
 
 pub type Plant {
   pub readonly stations: List<Station> = [],
+  pub readonly steps: List<Step> = [],
   pub readonly conveyors: List<Conveyor> = [],
   station_ids: Map<Text, StationId> = Map(),
+  step_ids: Map<Text, StepId> = Map(),
   conveyor_ids: Map<Text, ConveyorId> = Map(),
 }
   // No two conveyors share a name, so none shares another's count.
@@ -82,8 +83,24 @@ pub type Plant {
   claim every id, station in @stations { @station_ids.get(station.name) == id }
   claim every name, id in @station_ids { id < @stations.size and @stations[id].name == name }
   claim every name, id in @conveyor_ids { id < @conveyors.size and @conveyors[id].name == name }
-  claim every conveyor in @conveyors {
-    conveyor.from < @stations.size and conveyor.to < @stations.size
+  claim every _, id in @step_ids { id < @steps.size }
+  claim every conveyor in @conveyors { conveyor.from < @steps.size and conveyor.to < @steps.size }
+
+  // Each station is a member of its own step, and of no other.
+  claim every id, station in @stations {
+    station.step < @steps.size and @steps[station.step].members.has(id)
+  }
+
+  claim every id, step in @steps {
+    every member in step.members { member < @stations.size and @stations[member].step == id }
+  }
+
+  // A step has a member that's no faster than it is, and takes the cycle of one that works alone.
+  claim every step in @steps {
+    step.members.first() is some(first)
+      and first < @stations.size
+      and step.cycle_ms <= @stations[first].cycle_ms
+      and (step.members.size > 1 or step.cycle_ms == @stations[first].cycle_ms)
   }
 
 pub fn Plant.new(layout: Layout) -> Plant fails LayoutError {
@@ -98,14 +115,17 @@ pub fn Plant.new(layout: Layout) -> Plant fails LayoutError {
 
 fn Plant.add_station(edit self, entry: StationEntry) {
   if @station_ids.has(entry.name) { fail LayoutError.repeated_station(entry.name) }
-  @station_ids[entry.name] = @stations.size
-  @stations.push(Station { name: entry.name, cycle_ms: entry.cycle_seconds.units })
+  (id, step, cycle_ms) = (@stations.size, @steps.size, entry.cycle_seconds.units)
+  @station_ids[entry.name] = id
+  @stations.push(Station { name: entry.name, cycle_ms, step })
+  @step_ids[entry.name] = step
+  @steps.push(Step { members: [id], cycle_ms })
 }
 
 fn Plant.add_conveyor(edit self, entry: ConveyorEntry) {
   ConveyorEntry { name, capacity, starts_with, .. } = entry
-  from = @find_station(entry.from) else fail LayoutError.unknown_station(entry.from)
-  to = @find_station(entry.to) else fail LayoutError.unknown_station(entry.to)
+  from = @step_ids.get(entry.from) else fail LayoutError.unknown_station(entry.from)
+  to = @step_ids.get(entry.to) else fail LayoutError.unknown_station(entry.to)
   if @conveyor_ids.has(name) { fail LayoutError.repeated_conveyor(name) }
   if from == to { fail LayoutError.same_ends(name) }
   if starts_with > capacity { fail LayoutError.overfull(name) }

@@ -5,7 +5,7 @@ fn with_station(name: Str, cycle_seconds: Str) -> Plant {
 }
 
 expect with_station("door-foam", "42.5").stations
-  == [Station { name: "door-foam", cycle_ms: 42_500 }]
+  == [Station { name: "door-foam", cycle_ms: 42_500, step: 0 }]
 
 expect with_station("doors", each("0", "-1", "86400.001")) fails json.Error { .. }
 expect with_station(each("", "two words", "é"), "60") fails json.Error { .. }

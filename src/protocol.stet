@@ -70,16 +70,18 @@ fn read_reason(sent: [u8]) -> Reason {
   Reason(shown.first_bytes(max_reason_size))
 }
 
-// Reads `station total station total`, with the conveyor's two ends in either order.
+// Reads `station total` for each station at the conveyor's two ends, in any order.
 fn read_readings(plant: Plant, counted: Conveyor, pairs: [Str]) -> Readings? {
-  require pairs.size is 0 | 4
+  require pairs.size % 2 == 0
 
   if pairs.is_empty() { return none }
-  (first, second) = (number(pairs[1]), number(pairs[3]))
-  ends = (station(plant, pairs[0]), station(plant, pairs[2]))
-  if ends == (counted.from, counted.to) { return Readings { from: first, to: second } }
-  if ends == (counted.to, counted.from) { return Readings { from: second, to: first } }
-  fail Rejection.args
+  (from, to) = (plant.steps[counted.from].members, plant.steps[counted.to].members)
+  totals = List.filled_by(pairs.size / 2, i => number(pairs[2 * i + 1]))
+  named = List.filled_by(pairs.size / 2, i => station(plant, pairs[2 * i]))
+  Readings {
+    from: from.map(member => totals[named.find(member) else fail Rejection.args]),
+    to: to.map(member => totals[named.find(member) else fail Rejection.args]),
+  }
 }
 
 fn only_argument(words: [Str]) -> Str {

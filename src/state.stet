@@ -2,7 +2,7 @@
 import server/saved_state
 import server/store
 import ./forecast
-import ./plant { Conveyor, Load, Name, Plant, StationId }
+import ./plant { Conveyor, Load, Name, Plant, Station, StationId, StepId }
 import ./rejection { Rejection }
 import ./slack
 import ./warnings { Forecast, News, Threat, Warning }
@@ -24,8 +24,9 @@ pub data Tally { entered: Total, left: Total }
 
 pub fn Tally.count(self) -> Int { @entered - @left }
 
-// What the counters of the stations at a conveyor's two ends read when it was counted by hand.
-pub data Readings { from: Total, to: Total }
+// What the counters of the stations at a conveyor's two ends read when it was counted by hand. Each
+// list is in the order of its step's members.
+pub data Readings { from: List<Total>, to: List<Total> }
 
 pub type State {
   pub readonly stops: store.Table<Name, Stop> = store.Table(),
@@ -125,13 +126,14 @@ pub fn State.tally(self, conveyor: Conveyor) -> Tally {
 pub fn State.counter(self, station: Name) -> Total { @counters.get(station) else 0 }
 
 // Records that a station's counter has reached `total`. Each new piece came off every conveyor that
-// feeds the station, and went onto every conveyor that it feeds.
+// feeds the station's step, and went onto every conveyor that the step feeds.
 pub fn State.count_to(edit self, plant: Plant, station: StationId, total: Total) {
   spec new_pieces = total - old @counter(plant.stations[station].name)
+  spec own = plant.stations[station].step
 
-  // The new pieces enter and leave this station's conveyors, and no other count changes.
+  // The new pieces enter and leave this step's conveyors, and no other count changes.
   claim if succeeds {
-    every conveyor in plant.conveyors { @has_counted(old self, conveyor, station, new_pieces) }
+    every conveyor in plant.conveyors { @has_counted(old self, conveyor, own, new_pieces) }
   }
 
   // The same report has no new pieces the next time.
@@ -141,21 +143,21 @@ pub fn State.count_to(edit self, plant: Plant, station: StationId, total: Total)
   // It's refused only if the total is lower, or a conveyor's tally would go out of range.
   claim (fails Rejection.backwards) == (new_pieces < 0)
   claim if new_pieces >= 0 and fails {
-    any conveyor in plant.conveyors { (old self).would_overflow(conveyor, station, new_pieces) }
+    any conveyor in plant.conveyors { (old self).would_overflow(conveyor, own, new_pieces) }
   }
 
-  name = plant.stations[station].name
+  Station { name, step, .. } = plant.stations[station]
   pieces = total - @counter(name)
   if pieces < 0 { fail Rejection.backwards }
 
   @counters.put(name, total)
   for done, conveyor in plant.conveyors {
     invariant every id, each in plant.conveyors {
-      @has_counted(old self, each, station, if id < done { pieces } else { 0 })
+      @has_counted(old self, each, step, if id < done { pieces } else { 0 })
     }
 
-    if conveyor.from == station { @move_pieces(conveyor, entering: pieces) }
-    if conveyor.to == station { @move_pieces(conveyor, leaving: pieces) }
+    if conveyor.from == step { @move_pieces(conveyor, entering: pieces) }
+    if conveyor.to == step { @move_pieces(conveyor, leaving: pieces) }
   }
 }
 
@@ -163,19 +165,19 @@ pub spec fn State.has_counted(
   self,
   before: State,
   conveyor: Conveyor,
-  station: StationId,
+  step: StepId,
   pieces: Int,
 ) -> Bool {
   was = before.tallies.row(conveyor.name) else return true
   tally = @tallies.row(conveyor.name) else return false
-  tally.entered == was.entered + (if conveyor.from == station { pieces } else { 0 })
-    and tally.left == was.left + (if conveyor.to == station { pieces } else { 0 })
+  tally.entered == was.entered + (if conveyor.from == step { pieces } else { 0 })
+    and tally.left == was.left + (if conveyor.to == step { pieces } else { 0 })
 }
 
-spec fn State.would_overflow(self, conveyor: Conveyor, station: StationId, pieces: Int) -> Bool {
+spec fn State.would_overflow(self, conveyor: Conveyor, step: StepId, pieces: Int) -> Bool {
   tally = @tallies.row(conveyor.name) else return false
-  (conveyor.from == station and is_too_many(tally.entered + pieces))
-    or (conveyor.to == station and is_too_many(tally.left + pieces))
+  (conveyor.from == step and is_too_many(tally.entered + pieces))
+    or (conveyor.to == step and is_too_many(tally.left + pieces))
 }
 
 spec fn is_too_many(pieces: Int) -> Bool { pieces > 1_000_000_000_000_000_000 }
@@ -198,9 +200,10 @@ pub fn State.recount(
   found: Load,
   readings: Readings?,
 ) {
-  spec from_total = old @counter(plant.stations[conveyor.from].name)
-  spec to_total = old @counter(plant.stations[conveyor.to].name)
-  spec is_ahead = readings is some(read) and (read.from > from_total or read.to > to_total)
+  spec from_totals = old @totals(plant, conveyor.from)
+  spec to_totals = old @totals(plant, conveyor.to)
+  spec is_ahead = readings is some(read)
+    and (is_any_ahead(read.from, from_totals) or is_any_ahead(read.to, to_totals))
   spec count = (old self).count_after(plant, conveyor, found, readings)
 
   claim if succeeds { @tally(conveyor).count() == count }
@@ -223,8 +226,8 @@ pub fn State.recount(
     }
   }
 
-  fed = @reported_beyond(plant.stations[conveyor.from].name, readings?.from)
-  used = @reported_beyond(plant.stations[conveyor.to].name, readings?.to)
+  fed = reported_beyond(@totals(plant, conveyor.from), readings?.from)
+  used = reported_beyond(@totals(plant, conveyor.to), readings?.to)
   extra = found + fed - used - @tally(conveyor).count()
   if extra >= 0 {
     @move_pieces(conveyor, entering: extra)
@@ -243,17 +246,41 @@ pub spec fn State.count_after(
 ) -> Int {
   Readings { from, to } = readings else return found
   found
-    + (@counter(plant.stations[conveyor.from].name) - from)
-    - (@counter(plant.stations[conveyor.to].name) - to)
+    + (@totals(plant, conveyor.from).sum() - from.sum())
+    - (@totals(plant, conveyor.to).sum() - to.sum())
 }
 
-// A missing reading stands for the station's last total.
-fn State.reported_beyond(self, station: Name, reading: Total?) -> Total {
-  total = reading else return 0
-  Total.of(@counter(station) - total) else fail Rejection.ahead
+// The last total that each of a step's members reported.
+fn State.totals(self, plant: Plant, step: StepId) -> List<Total> {
+  plant.steps[step].members.map(member => @counter(plant.stations[member].name))
 }
 
-fn State.move_pieces(edit self, conveyor: Conveyor, entering: Int = 0, leaving: Int = 0) {
+// Missing readings stand for the last totals. Several stations' pieces may not fit in an Int.
+fn reported_beyond(totals: [Total], readings: List<Total>?) -> i128 {
+  require readings is none or readings?.size == totals.size
+  claim match readings {
+    none => succeeds and result == 0
+    some(read) if is_any_ahead(read, totals) => fails Rejection.ahead
+    some(read) => succeeds and result == totals.sum() - read.sum()
+  }
+
+  read = readings else return 0
+  var pieces: i128 = 0
+  for i, total in totals {
+    invariant pieces == totals[..i].sum() - read[..i].sum()
+
+    if read[i] > total { fail Rejection.ahead }
+    pieces += total - read[i]
+  }
+
+  pieces
+}
+
+spec fn is_any_ahead(readings: [Total], totals: [Total]) -> Bool {
+  any i, reading in readings { i < totals.size and reading > totals[i] }
+}
+
+fn State.move_pieces(edit self, conveyor: Conveyor, entering: i128 = 0, leaving: i128 = 0) {
   proved require entering >= 0 and leaving >= 0
   claim @tallies.differs_only_at(old @tallies, conveyor.name)
   claim (old @tallies).row(conveyor.name) is some(was)
@@ -333,15 +360,17 @@ fn State.forecasts(self, plant: Plant) -> List<Forecast?> {
       )
   }
 
-  outlooks = forecast.forecast(plant, @loads(plant), @stopped_oldest_first(plant))
-  List.filled_by(outlooks.size, station => {
-    outlook = try outlooks[station]
-    stop = plant.stations[outlook.cause].name
+  cycles_ms = plant.steps.map(step => step.cycle_ms)
+  stopped = @stopped_oldest_first(plant).map(id => plant.stations[id].step)
+  outlooks = forecast.forecast(plant, @loads(plant), cycles_ms, stopped)
+  plant.stations.map(station => {
+    outlook = try outlooks[station.step]
+    stop = plant.stations[plant.steps[outlook.cause].members[0]].name
     conveyor = plant.conveyors[outlook.conveyor].name
     Forecast {
       threat: Threat { stop, trouble: outlook.trouble, conveyor },
       time_ms: outlook.time_ms,
-      work_ms: outlook.pieces * plant.stations[station].cycle_ms,
+      work_ms: outlook.pieces * cycles_ms[station.step],
     }
   })
 }
@@ -410,13 +439,13 @@ pub fn State.forget_outdated_warnings(edit self, plant: Plant) {
 
   if by_stop.is_empty() { return }
   loads = @loads(plant)
-  links = slack.links_by_station(plant, loads)
+  links = slack.links_by_step(plant, loads)
   for name, warned in by_stop {
     stop = plant.find_station(name) else panic("a removed station's stop warns nobody")
-    leads = slack.leads_over(links, stop)
+    leads = slack.leads_over(links, plant.stations[stop].step)
     for (id, warning) in warned {
       station = plant.stations[id]
-      pieces = warning.threat.pieces_left(plant, loads, leads, id)
+      pieces = warning.threat.pieces_left(plant, loads, leads, station.step)
       if pieces.map(n => n * station.cycle_ms) != warning.work_ms { @warnings.remove(station.name) }
     }
   }
@@ -461,24 +490,38 @@ spec fn State.has_older_threats(self, plant: Plant, warned: [(StationId, Warning
   }
 }
 
-// `station` can only get `slack` pieces ahead of its `neighbor`.
+// A step is stopped only when all of its members are.
+spec fn State.is_stopped(self, plant: Plant, step: StepId) -> Bool {
+  every station in plant.stations { station.step != step or @stops.row(station.name) is not none }
+}
+
+spec fn slowest_cycle_ms(plant: Plant) -> Int {
+  claim result >= 0 and every station in plant.stations { station.cycle_ms <= result }
+
+  plant.stations.map(station => station.cycle_ms).max() else 0
+}
+
+// `step` can only get `slack` pieces ahead of its `neighbor`.
 spec fn State.is_warned(
   self,
   plant: Plant,
-  neighbor: StationId,
-  station: StationId,
+  neighbor: StepId,
+  step: StepId,
   slack: Int,
   now: Moment,
 ) -> Bool {
-  other = plant.stations.get(neighbor)?.name else return false
-  name = plant.stations.get(station)?.name else return false
-  if @stops.row(name) is not none { return true }
-  if @stops.row(other) is none {
-    return @warnings.row(other) is none or @warnings.row(name) is not none
+  every station in plant.stations {
+    if station.step == step and @stops.row(station.name) is none {
+      if @is_stopped(plant, neighbor) {
+        @warnings.row(station.name) is some(warning)
+          and warning.due_ms <= now.ms() + max(slack, 0) * slowest_cycle_ms(plant)
+      } else {
+        @warnings.row(station.name) is not none or every other in plant.stations {
+          other.step != neighbor or @warnings.row(other.name) is none
+        }
+      }
+    }
   }
-
-  @warnings.row(name) is some(warning)
-    and warning.due_ms <= now.ms() + max(slack, 0) * forecast.slowest_cycle_ms(plant)
 }
 
 // The same, of forecasts that have yet to be saved.
@@ -486,18 +529,18 @@ spec fn State.is_foreseen(
   self,
   forecasts: [Forecast?],
   plant: Plant,
-  neighbor: StationId,
-  station: StationId,
+  neighbor: StepId,
+  step: StepId,
   slack: Int,
 ) -> Bool {
-  other = plant.stations.get(neighbor)?.name else return false
-  name = plant.stations.get(station)?.name else return false
-  if forecasts.size != plant.stations.size { return false }
-  if @stops.row(name) is not none { return true }
-  if @stops.row(other) is none {
-    return forecasts[neighbor] is none or forecasts[station] is not none
+  forecasts.size == plant.stations.size and every id, station in plant.stations {
+    if station.step == step and @stops.row(station.name) is none {
+      if @is_stopped(plant, neighbor) {
+        forecasts[id] is some(latest) and latest.time_ms <= max(slack, 0) * slowest_cycle_ms(plant)
+      } else {
+        forecasts[id] is not none
+          or every i, other in plant.stations { other.step != neighbor or forecasts[i] is none }
+      }
+    }
   }
-
-  forecasts[station] is some(latest)
-    and latest.time_ms <= max(slack, 0) * forecast.slowest_cycle_ms(plant)
 }

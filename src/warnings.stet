@@ -1,6 +1,6 @@
 // A forecast says how long a station would last on the counts as they stand. A warning fixes that
 // to the clock, so that it goes on counting down while no counts arrive.
-import ./plant { Conveyor, Load, Name, Plant, StationId }
+import ./plant { Conveyor, Load, Name, Plant, StepId }
 import ./slack { Lead, Trouble }
 
 const minute_ms = 60_000
@@ -8,22 +8,16 @@ const minute_ms = 60_000
 // The stop at the station `stop` will leave another one starved or blocked at `conveyor`.
 pub data Threat { stop: Name, trouble: Trouble, conveyor: Name }
 
-// Returns how many more pieces the station can make, or none if the stop wouldn't leave it in this
+// Returns how many more pieces the step can make, or none if the stop wouldn't leave it in this
 // trouble at this conveyor. `leads` are over the threat's stop alone.
-pub fn Threat.pieces_left(
-  self,
-  plant: Plant,
-  loads: [Load],
-  leads: [Lead?],
-  station: StationId,
-) -> Int? {
+pub fn Threat.pieces_left(self, plant: Plant, loads: [Load], leads: [Lead?], step: StepId) -> Int? {
   id = try plant.find_conveyor(@conveyor)
   Conveyor { from, to, capacity, .. } = plant.conveyors[id]
   fed = try leads[from]?.pieces
   used = try leads[to]?.pieces
   match @trouble {
-    :starved if to == station and loads[id] + fed - used == 0 => used
-    :blocked if from == station and loads[id] + fed - used == capacity => fed
+    :starved if to == step and loads[id] + fed - used == 0 => used
+    :blocked if from == step and loads[id] + fed - used == capacity => fed
     :starved | :blocked => none
   }
 }
