@@ -19,9 +19,7 @@ const arguments: List<Str> = [
   "--listen", "127.0.0.1:8090", "--plant", "plant.json", "--data", "data",
 ]
 
-fn with_server(scenario: fn()) {
-  scenarios.run(main, settings: arguments, files: [("plant.json", fridges.bytes)], scenario)
-}
+fn with_server(scenario: fn()) { with_plant(fridges, scenario) }
 
 // Sends a request on the named connection, which stays open, and returns the lines that arrive.
 fn send(connection: Str, request: Str) -> Text {
@@ -421,6 +419,75 @@ test "whatever fails, a warning ends exactly when its stop does" {
     heard = send("ann", "STATION doors\nWATCH join")
     is_warned = heard.starts_with("OK stopped 0\nOK\nWARN join starved ")
     expect heard == "OK running 0\nOK\nCLEAR join" or (is_warned and reply != "OK")
+  })
+}
+
+// ## Banks
+
+// The bank foam has fixtures of 120, 120 and 180 seconds, and the other stations take a minute.
+//
+//     shell --6 of 10--> foam --5 of 10--> join
+//     doors ------------12 of 20------------^
+const foam: Str = embed "../examples/foam.json"
+
+fn with_plant(plant: Str, scenario: fn()) {
+  scenarios.run(main, settings: arguments, files: [("plant.json", plant.bytes)], scenario)
+}
+
+fn foam_with_stations(names: [Text], cycle_seconds: Str) -> Text {
+  entries = names.map(name => "\{\"name\": \"{name}\", \"cycle_seconds\": {cycle_seconds}},")
+  foam.replace(`{"name": "doors"`, entries.join("") + `{"name": "doors"`)
+}
+
+test "each member's pieces come off the conveyor into its bank, and go onto the one out" {
+  with_plant(foam, () => {
+    requests = ["COUNT foam-a 2", "COUNT foam-b 1", "COUNT foam-b 1"]
+    replies = simulate(only: [], () => tasks.map_index(3, i => send("client-{i}", requests[i])))
+    expect replies == ["OK", "OK", "OK"]
+    expect send("office", "CONVEYOR shells\nCONVEYOR cabinets") == "OK 3 6 3\nOK 8 8 0"
+    expect send("office", "STATION foam-a\nSTATION foam-c") == "OK running 2\nOK running 0"
+  })
+}
+
+test "in a request, a bank's name is no station" {
+  with_plant(foam, () => {
+    for request in [
+      "STOP foam",
+      "RESTART foam",
+      "COUNT foam 1",
+      "RESET foam 1",
+      "STATION foam",
+      "WATCH foam",
+      "RECOUNT cabinets 4 foam 0 join 0",
+    ] {
+      expect send("a", request) == "ERR no_station"
+    }
+  })
+}
+
+test "the broker doesn't start with a bad bank, and says what's wrong" {
+  more = List.filled_by(14, i => "foam-{i}")
+  of_17 =
+    foam_with_stations(more, "60").replace(`"foam-c"]`, `"foam-c", "` + more.join(`", "`) + `"]`)
+  spares = foam_with_stations(["foam-d", "foam-e"], "60")
+  (plant, problem) = each(
+    (foam.replace(`, "foam-b", "foam-c"]`, "]"), "must have 2 to 16 stations"),
+    (of_17, "must have 2 to 16 stations"),
+    (foam.replace(`"foam-c"]`, `"foam-a"]`), "is listed twice"),
+    (foam.replace(`"foam-c"]`, `"paint"]`), "a bank names the station"),
+    (spares.replace("]}]", `]}, {"name": "spare", "stations": ["foam-a", "foam-d"]}]`), "twice"),
+    (
+      spares.replace("]}]", `]}, {"name": "foam", "stations": ["foam-d", "foam-e"]}]`),
+      "the name of",
+    ),
+    (foam_with_stations(["foam"], "60"), "has the name of a station"),
+    (foam.replace(`"to": "foam"`, `"to": "foam-a"`), "must name its bank instead"),
+    (foam.replace(`"from": "foam"`, `"from": "foam-c"`), "must name its bank instead"),
+    (foam.replace(`"from": "shell"`, `"from": "foam"`), "a bank to itself"),
+  )
+  scenarios.run(main, autostart: false, files: [("plant.json", plant.bytes)], () => {
+    broker = scenarios.run_command(arguments.join(" "))
+    expect broker.exit_code == 2 and broker.stderr.contains(problem)
   })
 }
 

@@ -1,8 +1,10 @@
 // The plant's layout, which is read from a file at startup and never changes while the broker runs.
 import json { Json }
+import ./cycles
 
 const max_stations = 1_000
 const max_conveyors = 2_000
+const max_members = 16
 
 // A name is one word of the protocol.
 pub type Name = Text where is_name(it), "must be 1 to 64 letters, digits, '-' or '_'"
@@ -20,6 +22,9 @@ pub type Capacity = Load where it >= 1
 
 pub data StationEntry is Json { name: Name, cycle_seconds: CycleSeconds }
 
+// Stations that work side by side, so that each piece goes through just one of them.
+pub data BankEntry is Json { name: Name, stations: List<Name> }
+
 pub data ConveyorEntry is Json {
   name: Name,
   from: Name,
@@ -28,7 +33,11 @@ pub data ConveyorEntry is Json {
   starts_with: Load = 0,  // What's on it when the broker first hears of it.
 }
 
-pub data Layout is Json { stations: List<StationEntry>, conveyors: List<ConveyorEntry> = [] }
+pub data Layout is Json {
+  stations: List<StationEntry>,
+  banks: List<BankEntry> = [],
+  conveyors: List<ConveyorEntry> = [],
+}
 
 pub type LayoutError =
   | too_many_stations
@@ -38,6 +47,11 @@ pub type LayoutError =
   | unknown_station(Name)
   | same_ends(Name)
   | overfull(Name)
+  | bank_size(Name)
+  | bank_name_taken(Name)
+  | unknown_member(Name)
+  | repeated_member(Name)
+  | member_as_end(Name)
 
 pub LayoutError is Shown {
   fn text(self) -> LogLine {
@@ -47,8 +61,13 @@ pub LayoutError is Shown {
       :repeated_station(name) => "two stations are named {name}"
       :repeated_conveyor(name) => "two conveyors are named {name}"
       :unknown_station(name) => "a conveyor names the station {name}, which isn't listed"
-      :same_ends(name) => "the conveyor {name} leads from a station to itself"
+      :same_ends(name) => "the conveyor {name} leads from a station or a bank to itself"
       :overfull(name) => "the conveyor {name} starts with more than its capacity"
+      :bank_size(name) => "the bank {name} must have 2 to {max_members} stations"
+      :bank_name_taken(name) => "the bank {name} has the name of a station or of another bank"
+      :unknown_member(name) => "a bank names the station {name}, which isn't listed"
+      :repeated_member(name) => "the station {name} is listed twice in the banks"
+      :member_as_end(name) => "a conveyor names the station {name}, and must name its bank instead"
     }
   }
 }
@@ -62,7 +81,7 @@ pub type ConveyorId = Size
 
 pub data Station { name: Name, cycle_ms: Size, step: StepId }
 
-// One step of a line, where each piece goes through just one of the members. `cycle_ms` is theirs
+// One step of a line, which is a bank or a station that works alone. `cycle_ms` is its members'
 // together, with none of them stopped.
 pub data Step { members: List<StationId>, cycle_ms: Size }
 
@@ -107,31 +126,65 @@ pub fn Plant.new(layout: Layout) -> Plant fails LayoutError {
   if layout.stations.size > max_stations { fail LayoutError.too_many_stations }
   if layout.conveyors.size > max_conveyors { fail LayoutError.too_many_conveyors }
 
+  banks = banks_by_member(layout)
   var plant = Plant {}
-  for entry in layout.stations { plant.add_station(entry) }
+  for entry in layout.stations {
+    plant.add_station(entry, banks.get(entry.name) else entry.name)
+  }
+
   for entry in layout.conveyors { plant.add_conveyor(entry) }
   plant
 }
 
-fn Plant.add_station(edit self, entry: StationEntry) {
+// Checks the banks, and returns the name of each member's bank.
+fn banks_by_member(layout: Layout) -> Map<Name, Name> {
+  stations = Set.of(layout.stations.map(entry => entry.name))
+  var names = Set<Name>(), by_member = Map<Name, Name>()
+  for bank in layout.banks {
+    name = bank.name
+    if not 2 <= bank.stations.size <= max_members { fail LayoutError.bank_size(name) }
+    if stations.has(name) or not names.add(name) { fail LayoutError.bank_name_taken(name) }
+    for member in bank.stations {
+      if not stations.has(member) { fail LayoutError.unknown_member(member) }
+      if by_member.has(member) { fail LayoutError.repeated_member(member) }
+      by_member[member] = name
+    }
+  }
+
+  by_member
+}
+
+fn Plant.add_station(edit self, entry: StationEntry, step_name: Name) {
   if @station_ids.has(entry.name) { fail LayoutError.repeated_station(entry.name) }
-  (id, step, cycle_ms) = (@stations.size, @steps.size, entry.cycle_seconds.units)
+  (id, cycle_ms) = (@stations.size, entry.cycle_seconds.units)
+  step = @step_ids.get(step_name) else @steps.size
   @station_ids[entry.name] = id
   @stations.push(Station { name: entry.name, cycle_ms, step })
-  @step_ids[entry.name] = step
-  @steps.push(Step { members: [id], cycle_ms })
+  if step == @steps.size {
+    @step_ids[step_name] = step
+    @steps.push(Step { members: [id], cycle_ms })
+  } else {
+    members = @steps[step].members + [id]
+    together = cycles.combined_ms(members.map(member => @stations[member].cycle_ms))
+    @steps[step] = Step { members, cycle_ms: together }
+  }
 }
 
 fn Plant.add_conveyor(edit self, entry: ConveyorEntry) {
   ConveyorEntry { name, capacity, starts_with, .. } = entry
-  from = @step_ids.get(entry.from) else fail LayoutError.unknown_station(entry.from)
-  to = @step_ids.get(entry.to) else fail LayoutError.unknown_station(entry.to)
+  (from, to) = (@conveyor_end(entry.from), @conveyor_end(entry.to))
   if @conveyor_ids.has(name) { fail LayoutError.repeated_conveyor(name) }
   if from == to { fail LayoutError.same_ends(name) }
   if starts_with > capacity { fail LayoutError.overfull(name) }
 
   @conveyor_ids[name] = @conveyors.size
   @conveyors.push(Conveyor { name, from, to, capacity, starts_with })
+}
+
+fn Plant.conveyor_end(self, name: Name) -> StepId {
+  if @step_ids.get(name) is some(step) { return step }
+  if @station_ids.has(name) { fail LayoutError.member_as_end(name) }
+  fail LayoutError.unknown_station(name)
 }
 
 pub fn Plant.find_station(self, name: Str) -> StationId? { @station_ids.get(name) }

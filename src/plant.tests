@@ -44,3 +44,10 @@ test "a conveyor joins two of the plant's stations, and holds no more than its c
   expect with_conveyors([belt, belt]) fails :repeated_conveyor("belt")
   expect with_conveyors(List.filled(2_001, belt)) fails :too_many_conveyors
 }
+
+test "a bank of up to 16 stations is one step, whose rates add up" {
+  stations = List.filled_by(17, i => StationEntry { name: "s{i}", cycle_seconds: 80 })
+  bank = BankEntry { name: "bank", stations: stations[1..].map(entry => entry.name) }
+  steps = Plant(Layout { stations, banks: [bank] }).steps
+  expect steps.map(step => (step.members.size, step.cycle_ms)) == [(1, 80_000), (16, 5_000)]
+}
