@@ -2,12 +2,13 @@
 import json
 import random
 import ./model { Belt, SmallBelt, SmallCycle, SmallId }
-import ./plant { Layout, Name, StationId }
+import ./plant { BankEntry, ConveyorEntry, Layout, Name, StationEntry, StationId }
 import ./shifts { Event, Floor, station_name }
 import ./subscription { Subscription }
 import ./warnings { Threat, Warning }
 
 const fridges: Str = embed "../examples/fridges.json"
+const foam: Str = embed "../examples/foam.json"
 
 data Broker { plant: Plant, state: State, now: Moment }
 
@@ -409,6 +410,28 @@ test "a hand count is refused if it would take either side of a tally past 10^18
   var broker = new_broker()
   broker.report("RESET {station} 1000000000000000000")
   expect broker.reply_to("RECOUNT door-belt {found} doors 0 join 0") == reply
+}
+
+test "a hand count between the largest banks is exact, though their totals add up past 2^63" {
+  names = List<Name>.filled_by(32, i => "s{i}")
+  layout = Layout {
+    stations: names.map(name => StationEntry { name, cycle_seconds: 60 }),
+    banks: [
+      BankEntry { name: "a", stations: names[..16] },
+      BankEntry { name: "b", stations: names[16..] },
+    ],
+    conveyors: [ConveyorEntry { name: "belt", from: "a", to: "b", capacity: 5 }],
+  }
+
+  recount = "RECOUNT belt 3 {names.join(" 0 ")} 0"
+  var broker = new_broker(json.encode(layout))
+  for done, name in each(names, names.reversed()) {
+    broker.report("RESET {name} 1000000000000000000")
+    if done == 15 { expect broker.reply_to(recount) == "ERR range" }
+  }
+
+  expect broker.reply_to(recount) == "OK"
+  expect broker.ask("CONVEYOR belt") == "OK 3 3 0"
 }
 
 // ## Whole shifts

@@ -135,6 +135,7 @@ test "a hand count's readings name each of the conveyor's two stations once" {
       "9 cabinets 0 join 0",
       "9 join 0 cabinets 0",
       "9 doors 0 join 0 pack 0",
+      "9 doors 0 join 0 paint 0",
       "9 doors -1 join 0",
       "9 doors 0 join 1000000000000000001",
       "21 doors 0 join 0",
@@ -148,6 +149,7 @@ test "a hand count's readings name each of the conveyor's two stations once" {
     }
 
     expect send("worker", "RECOUNT lid-belt 9 doors 0 join 0") == "ERR no_conveyor"
+    expect send("worker", "RECOUNT lid-belt 9 doors 0 join 0 pack 0") == "ERR args"
     expect send("worker", "CONVEYOR door-belt") == "OK 4 4 0"
   })
 }
@@ -446,6 +448,31 @@ test "each member's pieces come off the conveyor into its bank, and go onto the 
     expect replies == ["OK", "OK", "OK"]
     expect send("office", "CONVEYOR shells\nCONVEYOR cabinets") == "OK 3 6 3\nOK 8 8 0"
     expect send("office", "STATION foam-a\nSTATION foam-c") == "OK running 2\nOK running 0"
+  })
+}
+
+test "a hand count names every station at both ends, and sums what each end has reported since" {
+  with_plant(foam, () => {
+    expect send("floor", "COUNT foam-a 2\nCOUNT foam-b 1\nCOUNT foam-b 1") == "OK\nOK\nOK"
+    for (rest, replies) in [
+      ("", "ERR args\nOK 8 8 0"),
+      ("foam-c", "ERR args\nOK 8 8 0"),
+      ("foam-b 0", "ERR args\nOK 8 8 0"),
+      ("shell 0", "ERR args\nOK 8 8 0"),
+      ("foam-c 0 foam-c 0", "ERR args\nOK 8 8 0"),
+      ("paint 0", "ERR no_station\nOK 8 8 0"),
+      ("foam-c 1", "ERR ahead\nOK 8 8 0"),
+      ("foam-c 0", "OK\nOK 6 8 2"),
+      ("foam-c 0", "OK\nOK 6 8 2"),
+    ] {
+      recount = "RECOUNT cabinets 4 join 0 foam-a 1 foam-b 0 {rest}"
+      expect send("worker", "{recount}\nCONVEYOR cabinets") == replies
+    }
+
+    readings = "foam-c 0 foam-a 0 shell 0 foam-b 1"
+    expect send("worker", "RECOUNT shells 9 {readings}\nCONVEYOR shells") == "OK\nOK 7 10 3"
+    expect send("worker", "RECOUNT shells 2\nCONVEYOR shells") == "OK\nOK 2 10 8"
+    expect send("worker", "RECOUNT lids 9 {readings}") == "ERR no_conveyor"
   })
 }
 

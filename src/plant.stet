@@ -187,6 +187,8 @@ fn Plant.conveyor_end(self, name: Name) -> StepId {
   fail LayoutError.unknown_station(name)
 }
 
+pub fn Plant.has_banks(self) -> Bool { @steps.size < @stations.size }
+
 pub fn Plant.find_station(self, name: Str) -> StationId? { @station_ids.get(name) }
 
 pub fn Plant.find_conveyor(self, name: Str) -> ConveyorId? { @conveyor_ids.get(name) }

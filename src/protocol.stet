@@ -43,7 +43,7 @@ pub fn parse(plant: Plant, line: [u8]) -> Request fails Rejection {
     }
     "RECOUNT" => {
       (name, found) = name_and_number(words.first_items(3))
-      if words.size is not 3 | 7 { fail Rejection.args }
+      if not could_be_readings(plant, words[3..]) { fail Rejection.args }
       id = conveyor(plant, name)
       readings = read_readings(plant, plant.conveyors[id], words[3..])
       if found > plant.conveyors[id].capacity { fail Rejection.args }
@@ -70,12 +70,19 @@ fn read_reason(sent: [u8]) -> Reason {
   Reason(shown.first_bytes(max_reason_size))
 }
 
+// This is checked before the conveyor is known. Only one that serves a bank takes over two pairs.
+fn could_be_readings(plant: Plant, words: [Str]) -> Bool {
+  words.size is 0 | 4 or (plant.has_banks() and words.size > 4 and words.size % 2 == 0)
+}
+
 // Reads `station total` for each station at the conveyor's two ends, in any order.
 fn read_readings(plant: Plant, counted: Conveyor, pairs: [Str]) -> Readings? {
   require pairs.size % 2 == 0
 
   if pairs.is_empty() { return none }
   (from, to) = (plant.steps[counted.from].members, plant.steps[counted.to].members)
+  if pairs.size / 2 > from.size + to.size { fail Rejection.args }
+
   totals = List.filled_by(pairs.size / 2, i => number(pairs[2 * i + 1]))
   named = List.filled_by(pairs.size / 2, i => station(plant, pairs[2 * i]))
   Readings {
