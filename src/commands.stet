@@ -57,14 +57,18 @@ pub fn apply(edit state: State, plant: Plant, report: Report, now: Moment) {
     }
   }
 
-  // A stop or a restart doesn't put off a warning whose own stop goes on. Any other report starts
-  // the countdown again if it changes the forecast's threat or time, and leaves time for the
-  // station's last pieces if it changes those.
+  // A stop or a restart doesn't put off a warning whose own stop goes on, unless it ends another
+  // stop in the same bank. Any other report starts the countdown again if it changes the forecast's
+  // threat or time, and leaves time for the station's last pieces if it changes those.
   claim every station in plant.stations {
     if (old state).warnings.row(station.name) is some(was)
         and state.warnings.row(station.name) is some(warning) {
       if report is :stop(..) | :restart(_) {
-        warning.due_ms <= was.due_ms or not state.stops.has(was.threat.stop)
+        warning.due_ms <= was.due_ms
+          or not state.stops.has(was.threat.stop)
+          or (report is :restart(id)
+            and (old state).stops.has(plant.stations[id].name)
+            and plant.step_of(was.threat.stop) == plant.stations[id].step)
       } else if warning.latest.threat != was.latest.threat
           or warning.latest.time_ms != was.latest.time_ms {
         warning.due_ms == now.ms() + warning.latest.time_ms
@@ -88,7 +92,7 @@ pub fn apply(edit state: State, plant: Plant, report: Report, now: Moment) {
 
   match report {
     :stop(station, reason) => state.stop(plant.stations[station].name, reason)
-    :restart(station) => state.restart(plant.stations[station].name)
+    :restart(station) => state.restart(plant, plant.stations[station])
     :count(station, total) => state.count_to(plant, station, total)
     :reset(station, total) => state.reset_counter(plant.stations[station].name, total)
     :recount(id, found, readings) => state.recount(plant, plant.conveyors[id], found, readings)

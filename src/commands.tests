@@ -329,6 +329,37 @@ test "in a tie, a stop keeps its age through a time out of the plant's file" {
   expect broker.warning("join") == "starved by {oldest} in 4"
 }
 
+// ## Banks
+
+fn broker_after(reports: [Str], layout: Str = foam) -> Broker {
+  var broker = new_broker(layout)
+  for line in reports { broker.report(line) }
+  broker
+}
+
+fn Broker.notice(self, station: Name) -> Text {
+  var subscription = Subscription()
+  subscription.watch(station)
+  protocol.notice_line(station, subscription.take_news(@state, @now).values()[0]).trim_end()
+}
+
+const whole_bank_stops: List<Str> = ["STOP foam-a gun", "STOP foam-b mold", "STOP foam-c heater"]
+
+test "a stopped bank is named by its newest stop, and halts nobody once any member restarts" {
+  var broker = broker_after(whole_bank_stops + ["STOP foam-a hose"])
+  expect broker.notice("join") == "WARN join starved 5 cabinets foam-c heater"
+
+  broker.report("RESTART {each("foam-a", "foam-b", "foam-c")}")
+  expect not broker.notice("join").starts_with("WARN")
+}
+
+test "in a tie, a bank is as old as its newest stop" {
+  (second, third, blamed) = each(("doors", "foam-c", "doors"), ("foam-c", "doors", "foam-c"))
+  var broker = broker_after(["RECOUNT door-belt 5", "STOP foam-a", "STOP foam-b"])
+  for line in ["STOP {second}", "STOP {third}", "COUNT join 1"] { broker.report(line) }
+  expect broker.warning("join") == "starved by {blamed} in 4"
+}
+
 // ## Hand counts
 
 data Counter { station: Name, reads: Int = 0, reported: Int = 0 }

@@ -518,6 +518,37 @@ test "the broker doesn't start with a bad bank, and says what's wrong" {
   })
 }
 
+const foam_stations: List<Str> = ["shell", "foam-a", "foam-b", "foam-c", "doors", "join"]
+
+// Watches all six stations, and expects each report to bring just the notices beside it.
+fn check_notices(reports: [(Str, List<Text>)]) {
+  with_plant(foam, () => {
+    expect send("ann", "WATCH {foam_stations.join(" ")}")
+      == "OK\nCLEAR {foam_stations.join("\nCLEAR ")}"
+    for (report, notices) in reports {
+      expect send("floor", report) == "OK"
+      expect receive("ann") == notices.join("\n")
+    }
+  })
+}
+
+fn starved_by_coil(members: [Str], minutes: Int) -> List<Text> {
+  members.map(member => "WARN {member} starved {minutes} shells shell coil")
+}
+
+test "a starved bank's warning goes to each running member, at the bank's present cycle" {
+  others: List<Text> = [
+    "WARN doors blocked 19 door-belt shell coil",
+    "WARN join starved 11 cabinets shell coil",
+  ]
+  check_notices([
+    ("STOP shell coil", starved_by_coil(["foam-a", "foam-b", "foam-c"], 5) + others),
+    ("STOP foam-a gun", ["CLEAR foam-a"]),
+    ("COUNT foam-b 1", starved_by_coil(["foam-b", "foam-c"], 6)),
+    ("RESTART foam-a", starved_by_coil(["foam-a", "foam-b", "foam-c"], 4)),
+  ])
+}
+
 // ## Whole shifts
 
 // The requests take a few seconds in all. A tick is a minute, so those never change a notice.

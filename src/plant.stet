@@ -191,4 +191,6 @@ pub fn Plant.has_banks(self) -> Bool { @steps.size < @stations.size }
 
 pub fn Plant.find_station(self, name: Str) -> StationId? { @station_ids.get(name) }
 
+pub fn Plant.step_of(self, station: Str) -> StepId? { @stations[try @find_station(station)].step }
+
 pub fn Plant.find_conveyor(self, name: Str) -> ConveyorId? { @conveyor_ids.get(name) }

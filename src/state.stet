@@ -2,6 +2,7 @@
 import server/saved_state
 import server/store
 import ./forecast
+import ./paces { Paces }
 import ./plant { Conveyor, Load, Name, Plant, Station, StationId, StepId }
 import ./rejection { Rejection }
 import ./slack
@@ -73,18 +74,24 @@ pub fn State.stop(edit self, station: Name, reason: Reason) {
   @stops.insert(station, Stop { number: newest + 1, reason })
 }
 
-// The stop's warnings end with it.
-pub fn State.restart(edit self, station: Name) {
-  claim not @stops.has(station) and @stops.differs_only_at(old @stops, station)
+// The warnings that blame the station's step end with its stop, whichever member's stop they name.
+pub fn State.restart(edit self, plant: Plant, station: Station) {
+  claim not @stops.has(station.name) and @stops.differs_only_at(old @stops, station.name)
   claim every name: Name {
     was = (old @warnings).row(name)
-    @warnings.row(name) == if was?.threat.stop == station { none } else { was }
+    has_ended = (old @stops).has(station.name) and blames(plant, was, station.step)
+    @warnings.row(name) == if has_ended { none } else { was }
   }
 
-  @stops.remove(station)
+  if not @stops.has(station.name) { return }
+  @stops.remove(station.name)
   for name in @warnings.all().keys() {
-    if @warnings.get(name)?.threat.stop == station { @warnings.remove(name) }
+    if blames(plant, @warnings.get(name), station.step) { @warnings.remove(name) }
   }
+}
+
+fn blames(plant: Plant, saved: Warning?, step: StepId) -> Bool {
+  saved is some(warning) and plant.step_of(warning.threat.stop) == step
 }
 
 // ## Counts
@@ -337,6 +344,7 @@ pub fn State.revise_warnings(edit self, plant: Plant, news: News, now: Moment) {
   }
 }
 
+// Returns each station's forecast, which is its step's as long as it's running.
 fn State.forecasts(self, plant: Plant) -> List<Forecast?> {
   claim result.size == plant.stations.size
   claim every found in result {
@@ -360,17 +368,17 @@ fn State.forecasts(self, plant: Plant) -> List<Forecast?> {
       )
   }
 
-  cycles_ms = plant.steps.map(step => step.cycle_ms)
-  stopped = @stopped_oldest_first(plant).map(id => plant.stations[id].step)
-  outlooks = forecast.forecast(plant, @loads(plant), cycles_ms, stopped)
+  paces = Paces(plant, @stopped_oldest_first(plant))
+  outlooks = forecast.forecast(plant, @loads(plant), paces.cycles_ms, paces.stopped)
   plant.stations.map(station => {
     outlook = try outlooks[station.step]
-    stop = plant.stations[plant.steps[outlook.cause].members[0]].name
+    if @stops.has(station.name) { return none }
+    stop = plant.stations[paces.stop_of(outlook.cause)].name
     conveyor = plant.conveyors[outlook.conveyor].name
     Forecast {
       threat: Threat { stop, trouble: outlook.trouble, conveyor },
       time_ms: outlook.time_ms,
-      work_ms: outlook.pieces * cycles_ms[station.step],
+      work_ms: outlook.pieces * paces.cycles_ms[station.step],
     }
   })
 }
