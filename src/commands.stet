@@ -18,6 +18,7 @@ pub fn start(edit state: State, plant: Plant, now: Moment) {
   state.forget_warnings_outside(plant)
   state.forget_outdated_warnings(plant)
   state.revise_warnings(plant, :counts, now)
+  state.share_countdowns(plant)
 }
 
 // Edits a draft of the State, which is discarded if the report is rejected.
@@ -98,8 +99,12 @@ pub fn apply(edit state: State, plant: Plant, report: Report, now: Moment) {
     :recount(id, found, readings) => state.recount(plant, plant.conveyors[id], found, readings)
   }
 
-  if report is :stop(..) | :restart(_) {
+  if report is :stop(station, _) | :restart(station) {
     state.revise_warnings(plant, :stops, now)
+    if plant.is_in_bank(station) {
+      state.correct_outdated_warnings(plant)
+      state.share_countdowns(plant)
+    }
   } else {
     state.forget_outdated_warnings(plant)
     state.revise_warnings(plant, :counts, now)

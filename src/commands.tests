@@ -360,6 +360,57 @@ test "in a tie, a bank is as old as its newest stop" {
   expect broker.warning("join") == "starved by {blamed} in 4"
 }
 
+test "a member's stop doesn't put off its bank's countdown, and it rejoins that when it restarts" {
+  var broker = broker_after(["STOP shell"])
+  broker.now += 3m
+  for line in ["STOP foam-a", "COUNT foam-b 0", "RESTART foam-a"] {
+    broker.report(line)
+    expect broker.warning("foam-b") == "starved by shell in 2"
+  }
+
+  expect broker.warning("foam-a") == "starved by shell in 2"
+}
+
+test "a station that's moved into a bank joins its countdown, whatever the bank is now called" {
+  slow_join = foam.replace(`"join", "cycle_seconds": 60`, `"join", "cycle_seconds": 600`)
+  var broker = broker_after(["STOP shell"], slow_join.replace(`, "foam-c"]`, "]"))
+  expect broker.warning("foam-c") == "none"
+
+  broker.now += 3m
+  broker.start_again_with(slow_join.replace(`"foam"`, `"fixtures"`))
+  expect broker.warning(each("foam-a", "foam-c")) == "starved by shell in 7"
+}
+
+test "an older stop keeps the blame though the warned bank's cycle has changed" {
+  var broker = broker_after(["STOP shell"])
+  broker.now += 3m
+  for line in ["STOP join", "STOP foam-a", "COUNT doors 1", "RESTART foam-a", "COUNT doors 2"] {
+    broker.report(line)
+    expect broker.warning("foam-b") == "starved by shell in 2"
+  }
+
+  expect broker.warning("foam-a") == "starved by shell in 2"
+}
+
+test "an older stop's warning ends when an edit gives its bank a running member" {
+  var broker = broker_after(["STOP foam-a", "STOP foam-b"], foam.replace(`, "foam-c"]`, "]"))
+  broker.now += 4m
+  for line in ["RECOUNT door-belt 3", "STOP doors"] { broker.report(line) }
+  expect broker.warning("join") == "starved by foam-b in 1"
+
+  broker.start_again_with(foam)
+  expect broker.warning("join") == "starved by doors in 3"
+}
+
+test "a station keeps its counter and its stop as it's moved out of a bank and back" {
+  var broker = broker_after(["COUNT foam-c 1"] + whole_bank_stops)
+  for (layout, stop) in [(foam.replace(`, "foam-c"]`, "]"), "foam-b"), (foam, "foam-c")] {
+    broker.start_again_with(layout)
+    expect broker.ask("STATION foam-c") == "OK stopped 1"
+    expect broker.warning("join") == "starved by {stop} in 6"
+  }
+}
+
 // ## Hand counts
 
 data Counter { station: Name, reads: Int = 0, reported: Int = 0 }

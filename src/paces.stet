@@ -33,3 +33,9 @@ pub fn Paces.new(plant: Plant, stops: [StationId]) -> Paces {
 pub fn Paces.stop_of(self, step: StepId) -> StationId {
   @newest_stops[step] else panic("a step that's blamed has a stop")
 }
+
+// How long `step` takes, at its own pace, to get `pieces` ahead of `cause`. It's none if that can't
+// hold it up.
+pub fn Paces.work_ms(self, step: StepId, cause: StepId, pieces: Int) -> Int? {
+  if @stopped.has(cause) { pieces * @cycles_ms[step] } else { none }
+}

@@ -189,6 +189,10 @@ fn Plant.conveyor_end(self, name: Name) -> StepId {
 
 pub fn Plant.has_banks(self) -> Bool { @steps.size < @stations.size }
 
+pub fn Plant.is_in_bank(self, station: StationId) -> Bool {
+  @steps[@stations[station].step].members.size > 1
+}
+
 pub fn Plant.find_station(self, name: Str) -> StationId? { @station_ids.get(name) }
 
 pub fn Plant.step_of(self, station: Str) -> StepId? { @stations[try @find_station(station)].step }

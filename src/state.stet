@@ -436,25 +436,65 @@ pub fn State.forget_outdated_warnings(edit self, plant: Plant) {
       or (@warnings.row(name) is none and was?.threat != was?.latest.threat)
   }
 
-  var by_stop = Map<Name, List<(StationId, Warning)>>()
+  for id, correction in @corrections(plant) {
+    if correction is not none { @warnings.remove(plant.stations[id].name) }
+  }
+}
+
+// A member's stop or restart can outdate such a warning too, by changing its bank's cycle or newest
+// stop. That mustn't put the warning off, so its countdown goes on.
+pub fn State.correct_outdated_warnings(edit self, plant: Plant) {
+  for id, correction in @corrections(plant) {
+    if correction is some(warning) { @warnings.put(plant.stations[id].name, warning) }
+  }
+}
+
+// Returns what each station's warning should now say, or none if it isn't outdated.
+fn State.corrections(self, plant: Plant) -> List<Warning?> {
+  var corrections = List<Warning?>.filled(plant.stations.size, none)
+  var by_cause = Map<StepId, List<(StationId, Warning)>>()
   for id, station in plant.stations {
-    invariant every _, warned in by_stop { @has_older_threats(plant, warned) }
+    invariant every _, warned in by_cause { @has_older_threats(plant, warned) }
 
     if @warnings.get(station.name) is some(warning) and warning.threat != warning.latest.threat {
-      by_stop.get_or_insert(warning.threat.stop, []).push((id, warning))
+      cause = plant.step_of(warning.threat.stop) else panic("a removed station's stop warns nobody")
+      by_cause.get_or_insert(cause, []).push((id, warning))
     }
   }
 
-  if by_stop.is_empty() { return }
+  if by_cause.is_empty() { return corrections }
   loads = @loads(plant)
+  paces = Paces(plant, @stopped_oldest_first(plant))
   links = slack.links_by_step(plant, loads)
-  for name, warned in by_stop {
-    stop = plant.find_station(name) else panic("a removed station's stop warns nobody")
-    leads = slack.leads_over(links, plant.stations[stop].step)
+  for cause, warned in by_cause {
+    leads = slack.leads_over(links, cause)
     for (id, warning) in warned {
-      station = plant.stations[id]
-      pieces = warning.threat.pieces_left(plant, loads, leads, station.step)
-      if pieces.map(n => n * station.cycle_ms) != warning.work_ms { @warnings.remove(station.name) }
+      step = plant.stations[id].step
+      corrected = if warning.threat.pieces_left(plant, loads, leads, step) is some(pieces)
+          and paces.work_ms(step, cause, pieces) is some(work_ms) {
+        threat = Threat { ..warning.threat, stop: plant.stations[paces.stop_of(cause)].name }
+        Warning { ..warning, threat, work_ms }
+      } else {
+        Warning { ..warning, threat: warning.latest.threat, work_ms: warning.latest.work_ms }
+      }
+
+      if corrected != warning { corrections[id] = corrected }
+    }
+  }
+
+  corrections
+}
+
+// A member that restarts, or is moved into a bank, joins the countdown that's under way. That's the
+// shortest of the members', or in a tie one that still blames an older stop.
+pub fn State.share_countdowns(edit self, plant: Plant) {
+  for step in plant.steps {
+    if step.members.size == 1 { continue }
+    names = step.members.map(member => plant.stations[member].name)
+    standing = names.filter_map(name => @warnings.get(name))
+    shared = standing.min_by(each => (each.due_ms, each.threat == each.latest.threat)) else continue
+    for name in names {
+      if @warnings.get(name) is some(own) and own != shared { @warnings.put(name, shared) }
     }
   }
 }
