@@ -142,7 +142,7 @@ fn times_to_halt(cycles_ms: [Size], links: [List<Link>], over_stops: [Lead?]) ->
   times
 }
 
-fn slowest_first(cycles_ms: [Size]) -> List<StepId> {
+pub fn slowest_first(cycles_ms: [Size]) -> List<StepId> {
   claim every id in result { id < cycles_ms.size }
   claim every id in 0..cycles_ms.size { result.has(id) }
   claim every i, slower in result {
@@ -153,7 +153,7 @@ fn slowest_first(cycles_ms: [Size]) -> List<StepId> {
   ids.sorted_by(id => -cycles_ms[id])
 }
 
-fn pieces_of(lead: Lead?) -> Int {
+pub fn pieces_of(lead: Lead?) -> Int {
   lead?.pieces else panic("a stop reaches every step that's tied to one that it reaches")
 }
 

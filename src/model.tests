@@ -101,3 +101,89 @@ fn work_in_a_tick(cycles: [Int], belts: [Belt], stopped: [StationId], loads: [In
     if work.sum() == before { return work }
   }
 }
+
+// ## Running a plant that has slow banks
+
+// A conveyor can now run out partway through a tick. Two rates differ by 1 to 11 twelfths, and each
+// of those divides this, so it's always after a whole number of instants.
+const instants_per_tick = 27_720
+const whole_piece = twelfths * instants_per_tick
+
+// How a station comes to be held to the pace of `cause`, on which it has `gained` pieces by then.
+pub data Slowdown {
+  cause: StationId,
+  gained: Int,
+  instants: Int,
+  troubles: List<(Trouble, ConveyorId)>,
+}
+
+pub fn Slowdown.time_ms(self, tick_ms: Int) -> Int {
+  (@instants * tick_ms).ceil_div(instants_per_tick)
+}
+
+// Takes each bank as one station, and runs the plant from one conveyor's running out to the next.
+// `slow` has the oldest bank first.
+pub fn slowdowns(cycles: [Int], belts: [Belt], slow: [StationId]) -> List<Slowdown?> {
+  var found = List<Slowdown?>.filled(cycles.size, none), made = List.filled(cycles.size, 0)
+  var instants = 0
+  loop {
+    loads = belts.map(belt => belt.load * whole_piece + made[belt.from] - made[belt.to])
+    holders = List.filled_by(cycles.size, station => holders_of(belts, loads, station))
+    rates = holders.map(own => twelfths / (own.map(holder => cycles[holder]).max() else 1))
+    for station, own in holders {
+      if found[station] is not none or rates[station] == twelfths / cycles[station] { continue }
+      cause = slow.first_where(bank => own.has(bank) and twelfths / cycles[bank] == rates[station])
+        else continue
+      troubles = waits_of(belts, loads, station)
+        .filter(wait => holders[wait.neighbor].has(cause))
+        .map(wait => (wait.trouble, wait.conveyor))
+      gained = (made[station] - made[cause]) / whole_piece
+      found[station] = Slowdown { cause, gained, instants, troubles }
+    }
+
+    var spans = List<Int>()
+    for i, belt in belts {
+      growth = rates[belt.from] - rates[belt.to]
+      if growth == 0 { continue }
+      left = if growth < 0 { loads[i] } else { belt.capacity * whole_piece - loads[i] }
+      if left % growth != 0 {
+        panic("a conveyor runs out after a whole number of instants")
+      }
+
+      spans.push(left / growth.abs())
+    }
+
+    span = spans.min() else return found
+    instants += span
+    for station, rate in rates { made[station] += rate * span }
+  }
+}
+
+// An empty or a full conveyor, which keeps a station from going faster than its neighbor.
+data Wait { neighbor: StationId, trouble: Trouble, conveyor: ConveyorId }
+
+fn waits_of(belts: [Belt], loads: [Int], station: StationId) -> List<Wait> {
+  var waits = List<Wait>()
+  for conveyor, belt in belts {
+    if belt.to == station and loads[conveyor] == 0 {
+      waits.push(Wait { neighbor: belt.from, trouble: :starved, conveyor })
+    }
+
+    if belt.from == station and loads[conveyor] == belt.capacity * whole_piece {
+      waits.push(Wait { neighbor: belt.to, trouble: :blocked, conveyor })
+    }
+  }
+
+  waits
+}
+
+// The station itself, and all that it waits for, directly or through others.
+fn holders_of(belts: [Belt], loads: [Int], station: StationId) -> List<StationId> {
+  var holders: List<StationId> = [station], next = 0
+  while next < holders.size {
+    for wait in waits_of(belts, loads, holders[next]) { holders.push_unique(wait.neighbor) }
+    next += 1
+  }
+
+  holders
+}
