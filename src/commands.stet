@@ -58,15 +58,17 @@ pub fn apply(edit state: State, plant: Plant, report: Report, now: Moment) {
     }
   }
 
-  // A stop or a restart doesn't put off a warning whose own stop goes on, unless it ends another
-  // stop in the same bank. Any other report starts the countdown again if it changes the forecast's
-  // threat or time, and leaves time for the station's last pieces if it changes those.
+  // A stop or a restart doesn't put off a warning whose own stop goes on, unless it changes between
+  // a halt and a slowdown, or another stop in the same bank ends. Any other report starts the
+  // countdown again if it changes the forecast's threat or time, and leaves time for the station's
+  // last pieces if it changes those.
   claim every station in plant.stations {
     if (old state).warnings.row(station.name) is some(was)
         and state.warnings.row(station.name) is some(warning) {
       if report is :stop(..) | :restart(_) {
         warning.due_ms <= was.due_ms
           or not state.stops.has(was.threat.stop)
+          or warning.threat.effect != was.threat.effect
           or (report is :restart(id)
             and (old state).stops.has(plant.stations[id].name)
             and plant.step_of(was.threat.stop) == plant.stations[id].step)

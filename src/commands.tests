@@ -648,7 +648,7 @@ test "a warning's own stop would use up its conveyor, and no sooner than the las
     before = replace(edit by_stop, List.filled_by(6, stop => floor.halts([stop])))
     for station in 0..6 {
       warning = broker.state.warnings.get(station_name(station)) else continue
-      Threat { stop, trouble, conveyor } = warning.threat
+      Threat { stop, trouble, conveyor, .. } = warning.threat
       cause = broker.plant.find_station(stop) else panic("it blames a station")
       halt = by_stop[cause][station] else panic("its stop can't reach the station")
       expect halt.troubles

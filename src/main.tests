@@ -520,14 +520,14 @@ test "the broker doesn't start with a bad bank, and says what's wrong" {
 
 const foam_stations: List<Str> = ["shell", "foam-a", "foam-b", "foam-c", "doors", "join"]
 
-// Watches all six stations, and expects each report to bring just the notices beside it.
+// Watches all six stations, and expects each report to bring just its notices, in any order.
 fn check_notices(reports: [(Str, List<Text>)]) {
   with_plant(foam, () => {
     expect send("ann", "WATCH {foam_stations.join(" ")}")
       == "OK\nCLEAR {foam_stations.join("\nCLEAR ")}"
     for (report, notices) in reports {
       expect send("floor", report) == "OK"
-      expect receive("ann") == notices.join("\n")
+      expect receive("ann").lines().sorted().join("\n") == notices.sorted().join("\n")
     }
   })
 }
@@ -547,6 +547,93 @@ test "a starved bank's warning goes to each running member, at the bank's presen
     ("COUNT foam-b 1", starved_by_coil(["foam-b", "foam-c"], 6)),
     ("RESTART foam-a", starved_by_coil(["foam-a", "foam-b", "foam-c"], 4)),
   ])
+}
+
+// The notices for the three stations outside the bank.
+fn held_by_foam(word: Str, shell: Int, doors: Int, join: Int, stop: Str) -> List<Text> {
+  [
+    "{word} shell blocked {shell} shells {stop}",
+    "{word} doors blocked {doors} door-belt {stop}",
+    "{word} join starved {join} cabinets {stop}",
+  ]
+}
+
+test "one member's stop costs nothing, and another's slows the line" {
+  check_notices([
+    ("STOP foam-c heater", []),
+    ("STOP foam-a gun", held_by_foam("SLOW", 8, 26, 10, "foam-a gun")),
+    ("COUNT join 1", ["SLOW join starved 8 cabinets foam-a gun"]),
+    ("RESTART foam-c", held_by_foam("SLOW", 24, 78, 24, "foam-a gun")),
+    ("RESTART foam-a", ["CLEAR shell", "CLEAR doors", "CLEAR join"]),
+  ])
+}
+
+test "a bank slows the line more with each stop, and halts it with the last" {
+  check_notices([
+    ("STOP foam-a gun", held_by_foam("SLOW", 24, 78, 30, "foam-a gun")),
+    ("STOP foam-b mold", held_by_foam("SLOW", 6, 20, 8, "foam-b mold")),
+    ("STOP foam-c heater", held_by_foam("WARN", 4, 13, 5, "foam-c heater")),
+    ("RESTART foam-a", held_by_foam("SLOW", 8, 26, 10, "foam-c heater")),
+  ])
+}
+
+test "a halt on a slowed line allows for the bank's present cycle" {
+  halts: List<Text> = [
+    "WARN shell blocked 51 shells doors jam",
+    "WARN foam-c blocked 51 cabinets doors jam",
+    "CLEAR doors",
+    "WARN join starved 21 door-belt doors jam",
+  ]
+  slowed = held_by_foam("SLOW", 6, 20, 8, "foam-b mold")
+  check_notices([
+    ("STOP foam-a gun", held_by_foam("SLOW", 24, 78, 30, "foam-a gun")),
+    ("STOP foam-b mold", slowed),
+    ("STOP doors jam", halts),
+    ("RESTART doors", slowed + ["CLEAR foam-c"]),
+  ])
+}
+
+test "with two slow banks, each station counts down to the first, even through a crash" {
+  fridge_belt =
+    `{"name": "fridges", "from": "join", "to": "test", "capacity": 10, "starts_with": 8},`
+  plant = foam_with_stations(["test-a", "test-b"], "90")
+    .replace("]}]", `]}, {"name": "test", "stations": ["test-a", "test-b"]}]`)
+    .replace(`"conveyors": [`, `"conveyors": [` + fridge_belt)
+  a_minute_later = """
+    SLOW doors blocked 25 door-belt foam-a gun
+    SLOW join blocked 5 fridges test-a leak
+    SLOW test-b starved 77 fridges foam-a gun
+    """
+  with_plant(plant, () => {
+    expect send("floor", "STOP test-a leak\nSTOP foam-c heater\nSTOP foam-a gun") == "OK\nOK\nOK"
+    expect send("ann", "WATCH foam-b doors join test-b") == """
+      OK
+      CLEAR foam-b
+      SLOW doors blocked 26 door-belt foam-a gun
+      SLOW join blocked 6 fridges test-a leak
+      SLOW test-b starved 78 fridges foam-a gun
+      """
+    wait(1m)
+    expect receive("ann").lines().sorted() == a_minute_later.lines()
+
+    kill()
+    start([])
+    expect send("bob", "WATCH foam-b doors join test-b") == "OK\nCLEAR foam-b\n{a_minute_later}"
+  })
+}
+
+test "an edit that gives a stopped bank a running member ends the halt" {
+  with_plant(foam, () => {
+    expect send("floor", "STOP foam-a gun\nSTOP foam-b mold\nSTOP foam-c heater") == "OK\nOK\nOK"
+    for (cycle, notice) in [
+      ("60.2", "SLOW shell blocked 1204 shells foam-c heater"),
+      ("60", "CLEAR shell"),
+    ] {
+      plant = foam_with_stations(["foam-d"], cycle)
+      start_again_with(plant.replace(`"foam-c"]`, `"foam-c", "foam-d"]`))
+      expect send("at-{cycle}", "WATCH shell join") == "OK\n{notice}\nCLEAR join"
+    }
+  })
 }
 
 // ## Whole shifts

@@ -1,11 +1,16 @@
 // What the stations' stops do to the steps of the line.
 import ./cycles
 import ./plant { Plant, StationId, StepId }
+import ./slowdown
+
+// What a stop does to the other stations on its line.
+pub type Effect = halt | slowdown
 
 pub data Paces {
   cycles_ms: List<Size>,           // Each step's present cycle, or its usual one if it's stopped.
   newest_stops: List<StationId?>,  // The stop that stands for each step, and gives it its age.
   stopped: List<StepId> = [],      // The steps that have no member running, oldest first.
+  slow: List<StepId> = [],         // The banks that are now slower than their line, oldest first.
 }
 
 // `stops` has the stopped stations, oldest first.
@@ -23,6 +28,7 @@ pub fn Paces.new(plant: Plant, stops: [StationId]) -> Paces {
       paces.stopped.push(step)
     } else {
       paces.cycles_ms[step] = cycles.combined_ms(running.map(id => plant.stations[id].cycle_ms))
+      if paces.cycles_ms[step] > plant.line_cycles_ms[step] { paces.slow.push(step) }
     }
   }
 
@@ -35,7 +41,11 @@ pub fn Paces.stop_of(self, step: StepId) -> StationId {
 }
 
 // How long `step` takes, at its own pace, to get `pieces` ahead of `cause`. It's none if that can't
-// hold it up.
-pub fn Paces.work_ms(self, step: StepId, cause: StepId, pieces: Int) -> Int? {
-  if @stopped.has(cause) { pieces * @cycles_ms[step] } else { none }
+// have this effect on it.
+pub fn Paces.work_ms(self, step: StepId, cause: StepId, effect: Effect, pieces: Int) -> Int? {
+  match effect {
+    :halt if @stopped.has(cause) => pieces * @cycles_ms[step]
+    :slowdown if @slow.has(cause) => slowdown.gain_ms(pieces, @cycles_ms[step], @cycles_ms[cause])
+    :halt | :slowdown => none
+  }
 }

@@ -91,6 +91,7 @@ pub type Plant {
   pub readonly stations: List<Station> = [],
   pub readonly steps: List<Step> = [],
   pub readonly conveyors: List<Conveyor> = [],
+  pub readonly line_cycles_ms: List<Size> = [],  // For each step, the slowest cycle on its line.
   station_ids: Map<Text, StationId> = Map(),
   step_ids: Map<Text, StepId> = Map(),
   conveyor_ids: Map<Text, ConveyorId> = Map(),
@@ -133,7 +134,22 @@ pub fn Plant.new(layout: Layout) -> Plant fails LayoutError {
   }
 
   for entry in layout.conveyors { plant.add_conveyor(entry) }
+  plant.line_cycles_ms = slowest_by_line(plant.steps, plant.conveyors)
   plant
+}
+
+// Spreads the slower cycle across each conveyor, until the ends of every one agree.
+fn slowest_by_line(steps: [Step], conveyors: [Conveyor]) -> List<Size> {
+  var slowest = steps.map(step => step.cycle_ms)
+  while conveyors.any(conveyor => slowest[conveyor.from] != slowest[conveyor.to]) {
+    for conveyor in conveyors {
+      slower = max(slowest[conveyor.from], slowest[conveyor.to])
+      slowest[conveyor.from] = slower
+      slowest[conveyor.to] = slower
+    }
+  }
+
+  slowest
 }
 
 // Checks the banks, and returns the name of each member's bank.

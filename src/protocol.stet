@@ -118,7 +118,12 @@ pub fn notice_line(name: Name, notice: Notice) -> Text {
   match notice {
     :clear => "CLEAR {name}\n"
     :warn(threat, minutes, reason) => {
-      line = "WARN {name} {threat.trouble.name} {minutes} {threat.conveyor} {threat.stop}"
+      word = match threat.effect {
+        :halt => "WARN"
+        :slowdown => "SLOW"
+      }
+
+      line = "{word} {name} {threat.trouble.name} {minutes} {threat.conveyor} {threat.stop}"
       if reason.is_empty() { "{line}\n" } else { "{line} {reason}\n" }
     }
   }

@@ -1,11 +1,12 @@
 // What the broker saves. Rows are kept by name, so that they outlast a change to the plant's file.
 import server/saved_state
 import server/store
-import ./forecast
-import ./paces { Paces }
+import ./forecast { Outlook }
+import ./paces { Effect, Paces }
 import ./plant { Conveyor, Load, Name, Plant, Station, StationId, StepId }
 import ./rejection { Rejection }
 import ./slack
+import ./slowdown
 import ./warnings { Forecast, News, Threat, Warning }
 
 pub const max_reason_size = 200
@@ -368,19 +369,35 @@ fn State.forecasts(self, plant: Plant) -> List<Forecast?> {
       )
   }
 
+  loads = @loads(plant)
   paces = Paces(plant, @stopped_oldest_first(plant))
-  outlooks = forecast.forecast(plant, @loads(plant), paces.cycles_ms, paces.stopped)
+  halts = forecast.forecast(plant, loads, paces.cycles_ms, paces.stopped)
+
+  // A halt reaches the whole of its line, so there a slowdown isn't worth working out.
+  slow = paces.slow.filter(bank => halts[bank] is none)
+  slowdowns = slowdown.outlooks(plant, loads, paces.cycles_ms, slow)
   plant.stations.map(station => {
-    outlook = try outlooks[station.step]
+    outlook = try (halts[station.step] else slowdowns[station.step])
     if @stops.has(station.name) { return none }
-    stop = plant.stations[paces.stop_of(outlook.cause)].name
-    conveyor = plant.conveyors[outlook.conveyor].name
-    Forecast {
-      threat: Threat { stop, trouble: outlook.trouble, conveyor },
-      time_ms: outlook.time_ms,
-      work_ms: outlook.pieces * paces.cycles_ms[station.step],
-    }
+    effect: Effect = if halts[station.step] is none { :slowdown } else { :halt }
+    to_forecast(plant, paces, station.step, effect, outlook)
   })
+}
+
+fn to_forecast(
+  plant: Plant,
+  paces: Paces,
+  step: StepId,
+  effect: Effect,
+  outlook: Outlook,
+) -> Forecast {
+  Outlook { cause, trouble, pieces, time_ms, .. } = outlook
+  stop = plant.stations[paces.stop_of(cause)].name
+  conveyor = plant.conveyors[outlook.conveyor].name
+  work_ms =
+    paces.work_ms(step, cause, effect, pieces) else panic("an outlook's cause has its effect")
+  if work_ms > time_ms { panic("waiting for another step never saves time") }
+  Forecast { threat: Threat { stop, trouble, conveyor, effect }, time_ms, work_ms }
 }
 
 // A count is out of range while the station at one end is behind with its reports.
@@ -471,7 +488,7 @@ fn State.corrections(self, plant: Plant) -> List<Warning?> {
     for (id, warning) in warned {
       step = plant.stations[id].step
       corrected = if warning.threat.pieces_left(plant, loads, leads, step) is some(pieces)
-          and paces.work_ms(step, cause, pieces) is some(work_ms) {
+          and paces.work_ms(step, cause, warning.threat.effect, pieces) is some(work_ms) {
         threat = Threat { ..warning.threat, stop: plant.stations[paces.stop_of(cause)].name }
         Warning { ..warning, threat, work_ms }
       } else {

@@ -4,6 +4,7 @@ import ./plant { Name }
 import ./state { Reason, State }
 import ./warnings { Threat }
 
+// A warning is sent as WARN or SLOW, by its threat's effect.
 pub type Notice = clear | warn(threat: Threat, minutes: Int, reason: Reason)
 
 // A station's notice is none until the subscriber has been sent one.

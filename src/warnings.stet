@@ -1,12 +1,13 @@
 // A forecast says how long a station would last on the counts as they stand. A warning fixes that
 // to the clock, so that it goes on counting down while no counts arrive.
+import ./paces { Effect }
 import ./plant { Conveyor, Load, Name, Plant, StepId }
 import ./slack { Lead, Trouble }
 
 const minute_ms = 60_000
 
 // The stop at the station `stop` will leave another one starved or blocked at `conveyor`.
-pub data Threat { stop: Name, trouble: Trouble, conveyor: Name }
+pub data Threat { stop: Name, trouble: Trouble, conveyor: Name, effect: Effect = :halt }
 
 // Returns how many more pieces the step can make, or none if the stop wouldn't leave it in this
 // trouble at this conveyor. `leads` are over the threat's stop alone.
@@ -23,6 +24,7 @@ pub fn Threat.pieces_left(self, plant: Plant, loads: [Load], leads: [Lead?], ste
 }
 
 // `work_ms` is how long the station's last pieces would take if it never waited for a slower one.
+// In a slowdown, those are the pieces that it can gain on the bank.
 pub data Forecast { threat: Threat, time_ms: Int, work_ms: Int = 0 }
 
 // `due_ms` is since 1970, and isn't a Moment because it may be further off than one can hold.
@@ -38,24 +40,29 @@ pub type News = stops | counts
 //
 // A forecast doesn't know of the pieces that were made since the last count, so starting the
 // countdown again would hand back time that's been used. Only counts that change the forecast can
-// put a standing warning off.
+// put a standing warning off, unless it changes between a halt and a slowdown.
 pub fn revise(standing: Warning?, forecast: Forecast, news: News, now: Moment) -> Warning {
   proved require forecast.work_ms <= forecast.time_ms
 
   // A warning never allows more time than its forecast does, or more because of a stop or a
   // restart.
   claim result.due_ms <= now.ms() + forecast.time_ms
-  claim if standing is some(before) and news is :stops { result.due_ms <= before.due_ms }
+  claim if standing is some(before)
+      and news is :stops
+      and before.threat.effect == forecast.threat.effect {
+    result.due_ms <= before.due_ms
+  }
 
   // Counts that change a station's forecast leave it time to make its last pieces.
   claim if news is :counts and standing?.latest != forecast {
     result.due_ms >= now.ms() + forecast.work_ms
   }
 
-  // The countdown goes on if it was already as short as the forecast's, and no count has changed
-  // the forecast's threat or time. Otherwise it starts again.
+  // The countdown goes on if it's to the same effect, it was already as short as the forecast's,
+  // and no count has changed the forecast's threat or time. Otherwise it starts again.
   claim result.latest == forecast
   claim if standing is some(before)
+      and before.threat.effect == forecast.threat.effect
       and before.due_ms <= now.ms() + forecast.time_ms
       and (news is :stops
         or (before.latest.threat == forecast.threat
@@ -73,7 +80,7 @@ pub fn revise(standing: Warning?, forecast: Forecast, news: News, now: Moment) -
   Forecast { threat, time_ms, work_ms } = forecast
   fresh = Warning { threat, due_ms: now.ms() + time_ms, latest: forecast, work_ms }
   warning = standing else return fresh
-  if fresh.due_ms < warning.due_ms { return fresh }
+  if fresh.due_ms < warning.due_ms or threat.effect != warning.threat.effect { return fresh }
 
   var revised = Warning { ..warning, latest: forecast }
   if threat == warning.threat { revised.work_ms = work_ms }
