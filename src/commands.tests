@@ -529,8 +529,12 @@ fn Broker.follow(edit self, edit floor: Floor, event: Event) {
 
 // A tick is 25 seconds, so that minutes have to be rounded.
 fn check_shift(cycles: [Int], belts: [Belt], events: [Event], reads_every: Int) {
-  var floor = Floor(25, cycles, belts), broker = new_broker(floor.plant_file())
-  var attentive = Screen(List.filled_by(cycles.size, i => i)), slow = Screen([0, 2])
+  check_floor(Floor(25, cycles, belts), events, reads_every)
+}
+
+fn check_floor(take floor: Floor, events: [Event], reads_every: Int) {
+  var broker = new_broker(floor.plant_file())
+  var attentive = Screen(List.filled_by(broker.plant.stations.size, i => i)), slow = Screen([0, 2])
   for step, event in events {
     broker.follow(edit floor, event)
     floor.look_ahead(event, station => {
@@ -596,6 +600,44 @@ test "through a long shift in any small plant, the counts and the notices are th
   )
 }
 
+// Whichever of a bank's members are running, they take a whole number of ticks for each piece.
+const small_steps: List<List<Int>> = [
+  [1],
+  [2],
+  [3],
+  [2, 2],
+  [4, 4],
+  [6, 6],
+  [3, 6],
+  [4, 12],
+  [6, 6, 6],
+  [6, 12, 12],
+]
+
+test "through a long shift in a plant with banks, the counts and the notices are the model's" (
+  belts: [SmallBelt; 7],
+  seed: Int,
+  has_long_ticks: Bool,
+  reads_every: ReadsEvery,
+) {
+  var rng = random.new(seed)
+  steps = List.filled_by(6, _ => small_steps[rng.below(small_steps.size)])
+
+  // A long tick puts some slowdowns a day off.
+  tick_seconds = if has_long_ticks { 7_000 } else { 25 }
+  floor = Floor.with_banks(tick_seconds, steps, belts.map(small => small.belt()))
+
+  // A halt hides every slowdown on its line, so the first member of each step seldom stops.
+  is_first = steps.flat_map(members => List.filled_by(members.size, i => i == 0))
+  var events = List<Event>()
+  for event in shifts.random_events(seed, 100, ids: is_first.size) {
+    if event is :stop(id, _) and is_first[id] and rng.below(8) > 0 { continue }
+    events.push(event)
+  }
+
+  check_floor(floor, events, reads_every)
+}
+
 // ## False alarms
 //
 // These compare the warnings with what the counts say, and know nothing of the countdown's rules.
@@ -637,7 +679,7 @@ test "a warning's own stop would use up its conveyor, and no sooner than the las
   // Each stop has counted down for a while before the next, so the older ones keep some blame.
   var rng = random.new(seed)
   for _ in 0..3 {
-    broker.follow(edit floor, :stop(SmallId(rng.below(6)), :jammed))
+    broker.follow(edit floor, :stop(shifts.Id(rng.below(6)), :jammed))
     broker.now += 10m
   }
 

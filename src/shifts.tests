@@ -1,30 +1,31 @@
 // A model of a whole shift: what happens on the plant's floor, and what the broker should then say.
 // It's written from NOTES.md and README.md, and must share no code with the broker.
 import random
-import ./model { Belt, Halt, SmallId }
-import ./plant { Name, StationId }
+import ./model { Belt, Halt }
+import ./plant { Name, StationId, StepId }
 
 // A number that's beyond the plant's stations or conveyors wraps around.
 pub type Event =
-  | stop(SmallId, Fault)
-  | restart(SmallId)
-  | make(SmallId, Pieces)
-  | reset(SmallId, Pieces)
-  | recount(SmallId, Pieces)
-  | late_recount(SmallId, Pieces, fed_since: Pieces, used_since: Pieces)
+  | stop(Id, Fault)
+  | restart(Id)
+  | make(Id, Pieces)
+  | reset(Id, Pieces)
+  | recount(Id, Pieces)
+  | late_recount(Id, Pieces, fed_since: Pieces, used_since: Pieces)
   | pass_time(Ticks)
   | broker_restarts
-  | conveyor_is_removed(SmallId)
+  | conveyor_is_removed(Id)
 
+pub type Id = Int where 0 <= it < 18
 pub type Fault = jammed | broken
 pub type Pieces = Int where 0 <= it <= 12
 pub type Ticks = Int where 0 <= it <= 30
 
 // Generated lists are mostly too short for stops to overlap, so a test draws its shift from a seed.
-pub fn random_events(seed: Int, count: Size) -> List<Event> {
+pub fn random_events(seed: Int, count: Size, ids: Int = 6) -> List<Event> {
   var rng = random.new(seed)
   List.filled_by(count, _ => {
-    (id, few) = (SmallId(rng.below(6)), Pieces(rng.below(5)))
+    (id, few) = (Id(rng.below(ids)), Pieces(rng.below(5)))
     match rng.below(40) {
       0..=5 => Event.stop(id, Fault.all[rng.below(2)])
       6..=13 => :restart(id)
@@ -41,7 +42,7 @@ pub fn random_events(seed: Int, count: Size) -> List<Event> {
 
 data Conveyor { name: Text, belt: Belt, entered: Int, left: Int = 0 }
 data Stop { station: StationId, fault: Fault }
-data Prospect { cause: StationId, trouble: Text, conveyor: Text, seconds: Int }
+data Prospect { word: Text, cause: StepId, trouble: Text, conveyor: Text, ms: Int }
 
 // `pieces` are those of the latest prospect, and `own_pieces` those that the announced stop leaves.
 data Countdown { announced: Prospect, due: Int, latest: Prospect, pieces: Int, own_pieces: Int }
@@ -49,41 +50,69 @@ data Countdown { announced: Prospect, due: Int, latest: Prospect, pieces: Int, o
 pub type Floor {
   pub readonly tick_seconds: Int,
   cycles: List<Int>,
+  steps: List<List<StationId>>,  // Belts, halts and countdowns go by these, and a bank is just one.
   conveyors: List<Conveyor>,
   counters: List<Int>,
   countdowns: List<Countdown?>,
   stops: List<Stop> = [],  // The oldest is first.
-  seconds: Int = 0,
+  ms: Int = 0,
 }
 
 pub fn Floor.new(tick_seconds: Int, cycles: [Int], belts: [Belt]) -> Floor {
+  Floor.with_banks(tick_seconds, cycles.map(cycle => List.filled(1, cycle)), belts)
+}
+
+// `by_step` has the cycles of each step's members.
+pub fn Floor.with_banks(tick_seconds: Int, by_step: [List<Int>], belts: [Belt]) -> Floor {
+  var cycles = List<Int>(), steps = List<List<StationId>>()
+  for members in by_step {
+    steps.push(List.filled_by(members.size, i => cycles.size + i))
+    cycles.extend(members)
+  }
+
   Floor {
     tick_seconds,
     cycles,
+    steps,
     conveyors: List.filled_by(belts.size, i => Conveyor {
       name: "c{i}",
       belt: belts[i],
       entered: belts[i].load,
     }),
     counters: List.filled(cycles.size, 0),
-    countdowns: List<Countdown?>.filled(cycles.size, none),
+    countdowns: List<Countdown?>.filled(by_step.size, none),
   }
 }
 
 pub fn station_name(station: StationId) -> Name { "s{station}" }
+
+fn Floor.step_of(self, station: StationId) -> StepId {
+  @steps.find_where(members => members.has(station)) else panic("each station is in a step")
+}
+
+fn Floor.step_name(self, step: StepId) -> Text {
+  if @steps[step] is [only] { "s{only}" } else { "bank{step}" }
+}
 
 pub fn Floor.plant_file(self) -> Text {
   stations = List.filled_by(@cycles.size, i => {
     "\{\"name\": \"s{i}\", \"cycle_seconds\": {@cycles[i] * @tick_seconds}}"
   })
 
+  banks = @steps.filter(members => members.size > 1).map(members => {
+    names = members.map(member => "\"s{member}\"").join(",")
+    "\{\"name\": \"{@step_name(@step_of(members[0]))}\", \"stations\": [{names}]}"
+  })
+
   conveyors = @conveyors.map(conveyor => {
-    Belt { from, to, load, capacity } = conveyor.belt
-    "\{\"name\": \"{conveyor.name}\", \"from\": \"s{from}\", \"to\": \"s{to}\", "
+    Belt { load, capacity, .. } = conveyor.belt
+    (from, to) = (@step_name(conveyor.belt.from), @step_name(conveyor.belt.to))
+    "\{\"name\": \"{conveyor.name}\", \"from\": \"{from}\", \"to\": \"{to}\", "
       + "\"capacity\": {capacity}, \"starts_with\": {load}}"
   })
 
-  "\{\"stations\": [{stations.join(",")}], \"conveyors\": [{conveyors.join(",")}]}"
+  "\{\"stations\": [{stations.join(",")}], \"banks\": [{banks.join(",")}], "
+    + "\"conveyors\": [{conveyors.join(",")}]}"
 }
 
 // ## What happens
@@ -101,7 +130,7 @@ pub fn Floor.undergo(edit self, event: Event) -> Text? {
       return @late_recount(id % @conveyors.size, found, fed, used)
     }
     :conveyor_is_removed(id) => _ = @conveyors.remove(id % @conveyors.size)
-    :pass_time(ticks) => @seconds += ticks * @tick_seconds
+    :pass_time(ticks) => @ms += ticks * @tick_ms()
     :broker_restarts => {}
   }
 
@@ -118,15 +147,23 @@ fn Floor.stop(edit self, station: StationId, fault: Fault) -> Text {
 }
 
 fn Floor.restart(edit self, station: StationId) -> Text {
+  if @is_stopped(station) {
+    step = @step_of(station)
+    for edit countdown in @countdowns {
+      if countdown?.announced.cause == step { countdown = none }
+    }
+  }
+
   @stops.retain(stop => stop.station != station)
   "RESTART s{station}"
 }
 
 fn Floor.make(edit self, station: StationId, pieces: Int) -> Text {
   @counters[station] += pieces
+  step = @step_of(station)
   for edit conveyor in @conveyors {
-    if conveyor.belt.from == station { conveyor.entered += pieces }
-    if conveyor.belt.to == station { conveyor.left += pieces }
+    if conveyor.belt.from == step { conveyor.entered += pieces }
+    if conveyor.belt.to == step { conveyor.left += pieces }
   }
 
   "COUNT s{station} {@counters[station]}"
@@ -144,15 +181,21 @@ fn Floor.recount(edit self, id: Size, pieces: Int) -> Text {
   "RECOUNT {conveyor.name} {found}"
 }
 
-// Since this count was made, the conveyor's stations have reported up to `fed` and `used` pieces.
+// Since this count was made, each station at the ends has reported up to `fed` or `used` pieces.
 fn Floor.late_recount(edit self, id: Size, pieces: Int, fed: Int, used: Int) -> Text {
-  edit conveyor = @conveyors[id]
-  Belt { from, to, capacity, .. } = conveyor.belt
+  Belt { from, to, capacity, .. } = @conveyors[id].belt
   found = min(pieces, capacity)
-  (entered, left) = (min(fed, @counters[from]), min(used, @counters[to]))
-  conveyor.correct_to(found + entered - left)
-  readings = "s{from} {@counters[from] - entered} s{to} {@counters[to] - left}"
-  "RECOUNT {conveyor.name} {found} {readings}"
+  var count = found, readings = ""
+  for (step, most, direction) in [(from, fed, 1), (to, used, -1)] {
+    for station in @steps[step] {
+      since = min(most, @counters[station])
+      count += direction * since
+      readings.add(" s{station} {@counters[station] - since}")
+    }
+  }
+
+  @conveyors[id].correct_to(count)
+  "RECOUNT {@conveyors[id].name} {found}{readings}"
 }
 
 fn Conveyor.correct_to(edit self, count: Int) {
@@ -169,18 +212,76 @@ fn Floor.belts(self) -> List<Belt> {
   })
 }
 
-pub fn Floor.stopped(self) -> List<StationId> { @stops.map(stop => stop.station) }
+fn Floor.tick_ms(self) -> Int { 1_000 * @tick_seconds }
 
-// How each station would come to a halt, if just these were stopped.
-pub fn Floor.halts(self, stopped: [StationId]) -> List<Halt?> {
-  model.halts(@cycles, @belts(), stopped)
+fn Floor.is_stopped(self, station: StationId) -> Bool {
+  @stops.any(stop => stop.station == station)
+}
+
+fn Floor.running(self, step: StepId) -> List<StationId> {
+  @steps[step].filter(member => not @is_stopped(member))
+}
+
+fn Floor.cycle_of(self, members: [StationId]) -> Int {
+  in_12_ticks = members.sum(member => 12 / @cycles[member])
+  if 12 % in_12_ticks != 0 { panic("a test's banks have cycles of whole ticks") }
+  12 / in_12_ticks
+}
+
+// A stopped step's cycle doesn't matter.
+fn Floor.present_cycles(self) -> List<Int> {
+  List.filled_by(@steps.size, step => {
+    if @running(step).is_empty() { 1 } else { @cycle_of(@running(step)) }
+  })
+}
+
+// The steps that have a stop, in the order of their newest ones.
+fn Floor.steps_by_age(self) -> List<StepId> {
+  var newest_first = List<StepId>()
+  for stop in @stops.reversed() { newest_first.push_unique(@step_of(stop.station)) }
+  newest_first.reversed()
+}
+
+pub fn Floor.stopped(self) -> List<StepId> {
+  @steps_by_age().filter(step => @running(step).is_empty())
+}
+
+fn Floor.slow(self) -> List<StepId> {
+  @steps_by_age().filter(bank => {
+    var line: List<StepId> = [bank]
+    for _ in @steps {
+      for belt in @belts() {
+        if line.has(belt.from) { line.push_unique(belt.to) }
+        if line.has(belt.to) { line.push_unique(belt.from) }
+      }
+    }
+
+    running = @running(bank)
+    not running.is_empty() and line.all(step => @cycle_of(running) > @cycle_of(@steps[step]))
+  })
+}
+
+// How each step would come to a halt, if just these were stopped.
+pub fn Floor.halts(self, stopped: [StepId]) -> List<Halt?> {
+  model.halts(@present_cycles(), @belts(), stopped)
 }
 
 pub fn Floor.conveyor_name(self, id: Size) -> Text { @conveyors[id].name }
 
-// How long a station takes to make these pieces if it never has to wait.
-pub fn Floor.work_seconds(self, station: StationId, pieces: Int) -> Int {
-  pieces * @cycles[station] * @tick_seconds
+// How long a step takes to make these pieces if it never has to wait.
+pub fn Floor.work_seconds(self, step: StepId, pieces: Int) -> Int {
+  pieces * @cycle_of(@running(step)) * @tick_seconds
+}
+
+const day_ms = 86_400_000
+
+// How long it takes to get that far ahead of `cause`. A slowdown has to come within a day.
+fn Floor.ms_to_get_ahead(self, step: StepId, cause: StepId, pieces: Int) -> Int? {
+  if @running(cause).is_empty() { return 1_000 * @work_seconds(step, pieces) }
+  gain_in_12_ticks = 12 / @cycle_of(@running(step)) - 12 / @cycle_of(@running(cause))
+  if gain_in_12_ticks <= 0 { return none }
+  ms = (pieces * 12 * @tick_ms()).ceil_div(gain_in_12_ticks)
+  if ms > day_ms { none } else { ms }
 }
 
 // ## What the broker should say
@@ -188,60 +289,76 @@ pub fn Floor.work_seconds(self, station: StationId, pieces: Int) -> Int {
 // Brings the countdowns up to date after an event. If a stop leaves two conveyors in a station's
 // way at once, either may be named, and `preferred` chooses.
 pub fn Floor.look_ahead(edit self, event: Event, preferred: fn(StationId) -> Name?) {
-  stopped = @stopped()
-  for station, found in @halts(stopped) {
-    before = @countdowns[station].take()
-    halt = found else continue
-    chosen = halt.troubles.find_where(((_, id)) => preferred(station) == @conveyors[id].name)
-    (trouble, conveyor) = halt.troubles[chosen else 0]
-    latest = Prospect {
-      cause: halt.cause,
-      trouble: trouble.name,
-      conveyor: @conveyors[conveyor].name,
-      seconds: halt.ticks * @tick_seconds,
+  halts = @halts(@stopped())
+  slowdowns = model.slowdowns(@present_cycles(), @belts(), @slow())
+  for step in 0..@steps.size {
+    before = @countdowns[step].take()
+    member = @running(step).first() else continue
+    (word, cause, pieces, ms, troubles) = if halts[step] is some(halt) {
+      ("WARN", halt.cause, halt.pieces, halt.ticks * @tick_ms(), halt.troubles)
+    } else if slowdowns[step] is some(slow) and slow.time_ms(@tick_ms()) <= day_ms {
+      ("SLOW", slow.cause, slow.gained, slow.time_ms(@tick_ms()), slow.troubles)
+    } else {
+      continue
     }
 
-    due = @seconds + latest.seconds
-    pieces = halt.pieces
-    @countdowns[station] = Countdown { announced: latest, due, latest, pieces, own_pieces: pieces }
-
-    running = before else continue
-    cause = running.announced.cause
-    if not stopped.has(cause) or due < running.due { continue }
-    is_count = event is not :stop(..) | :restart(_)
-    if is_count and latest != running.latest { continue }
-
-    var goes_on = Countdown { ..running, latest, pieces }
-    if cause == latest.cause and running.announced.conveyor == latest.conveyor {
-      goes_on.own_pieces = pieces
-    } else if event is :make(..) | :recount(..) | :late_recount(..) | :conveyor_is_removed(_) {
-      own = @halts([cause])[station] else continue
-      is_named = own.troubles.any(((_, id)) => @conveyors[id].name == running.announced.conveyor)
-      if not is_named or own.pieces != running.own_pieces { continue }
-    }
-
-    if is_count and pieces != running.pieces {
-      goes_on.due = max(running.due, @seconds + @work_seconds(station, pieces))
-    }
-
-    @countdowns[station] = goes_on
+    named = preferred(member)
+    (trouble, id) = troubles[troubles.find_where(((_, id)) => named == @conveyors[id].name) else 0]
+    latest = Prospect { word, cause, trouble: trouble.name, conveyor: @conveyors[id].name, ms }
+    fresh = Countdown { announced: latest, due: @ms + ms, latest, pieces, own_pieces: pieces }
+    @countdowns[step] = @carried_on(step, event, before, fresh) else fresh
   }
+}
+
+// Returns the step's countdown as it goes on after the event, or none if it starts afresh.
+fn Floor.carried_on(
+  self,
+  step: StepId,
+  event: Event,
+  before: Countdown?,
+  fresh: Countdown,
+) -> Countdown? {
+  running = try before
+  Countdown { latest, pieces, .. } = fresh
+  if running.announced.word != latest.word or fresh.due < running.due { return none }
+  is_count = event is not :stop(..) | :restart(_)
+  if is_count and latest != running.latest { return none }
+
+  var goes_on = Countdown { ..running, latest, pieces }
+  cause = running.announced.cause
+  if cause == latest.cause and running.announced.conveyor == latest.conveyor {
+    goes_on.own_pieces = pieces
+  } else if event is :make(..) | :recount(..) | :late_recount(..) | :conveyor_is_removed(_) {
+    own = try @halts([cause])[step]
+    is_named = own.troubles.any(((_, id)) => @conveyors[id].name == running.announced.conveyor)
+    if not is_named or own.pieces != running.own_pieces { return none }
+  } else if @ms_to_get_ahead(step, cause, running.own_pieces) is none {
+    return Countdown { ..fresh, due: running.due }
+  }
+
+  if is_count and pieces != running.pieces {
+    work = @ms_to_get_ahead(step, latest.cause, pieces) else panic("it's the faster of the two")
+    goes_on.due = max(running.due, @ms + work)
+  }
+
+  goes_on
 }
 
 // The last notice that the station's subscribers should have had.
 pub fn Floor.notice(self, station: StationId) -> Text {
-  countdown = @countdowns[station] else return "CLEAR s{station}\n"
-  Prospect { cause, trouble, conveyor, .. } = countdown.announced
-  stop = @stops.first_where(each => each.station == cause) else panic("its stop hasn't ended")
+  if @is_stopped(station) { return "CLEAR s{station}\n" }
+  countdown = @countdowns[@step_of(station)] else return "CLEAR s{station}\n"
+  Prospect { word, cause, trouble, conveyor, .. } = countdown.announced
+  stop = @stops.last_where(each => @steps[cause].has(each.station)) else panic("it has a stop")
   var minutes = 0
-  while @seconds + 60 * minutes < countdown.due { minutes += 1 }
-  "WARN s{station} {trouble} {minutes} {conveyor} s{cause} {stop.fault.name}\n"
+  while @ms + 60_000 * minutes < countdown.due { minutes += 1 }
+  "{word} s{station} {trouble} {minutes} {conveyor} s{stop.station} {stop.fault.name}\n"
 }
 
 // A query for each station and each conveyor, with the reply that it should get.
 pub fn Floor.queries(self) -> List<(Text, Text)> {
   stations = List.filled_by(@cycles.size, i => {
-    status = if @stops.any(stop => stop.station == i) { "stopped" } else { "running" }
+    status = if @is_stopped(i) { "stopped" } else { "running" }
     ("STATION s{i}", "OK {status} {@counters[i]}")
   })
 
