@@ -411,6 +411,69 @@ test "a station keeps its counter and its stop as it's moved out of a bank and b
   }
 }
 
+// ## Slowdowns
+
+test "a member's stop doesn't put off a slowdown, which then names that stop" {
+  var broker = broker_after(["STOP foam-a gun"])
+  broker.now += 22m
+  for line in ["STOP foam-b mold", "STOP foam-a hose", "RESTART foam-c", "COUNT doors 1"] {
+    broker.report(line)
+    expect broker.notice("shell") == "SLOW shell blocked 2 shells foam-b mold"
+  }
+}
+
+test "a slowdown starts afresh when any stopped member restarts, or when it becomes a halt" {
+  (report, notice) = each(
+    ("RESTART foam-a", "SLOW shell blocked 24 shells foam-b mold"),
+    ("RESTART foam-b", "SLOW shell blocked 24 shells foam-a gun"),
+    ("STOP foam-c heater", "WARN shell blocked 4 shells foam-c heater"),
+    ("STOP doors jam", "WARN shell blocked 51 shells doors jam"),
+  )
+  var broker = broker_after(["STOP foam-a gun", "STOP foam-b mold"])
+  broker.now += 1h
+  expect broker.notice("shell") == "SLOW shell blocked 0 shells foam-b mold"
+
+  broker.report(report)
+  expect broker.notice("shell") == notice
+}
+
+test "a bank is slow only if it's slower than all of its own line" {
+  slow_doors = foam.replace(`"doors", "cycle_seconds": 60`, `"doors", "cycle_seconds": 72`)
+  expect broker_after(["STOP foam-a"], slow_doors).notice("join") == "CLEAR join"
+
+  apart = slow_doors.replace(`"from": "doors"`, `"from": "shell"`)
+  expect broker_after(["STOP foam-a", "STOP doors"], apart).notice("join")
+    == "SLOW join starved 30 cabinets foam-a"
+}
+
+test "the counts, and not the clock, bring a slowdown within 24 hours or take it beyond them" {
+  nearly_enough = foam.replace("180", "60.2")
+  var broker = broker_after(["STOP foam-a", "STOP foam-b"], nearly_enough)
+  broker.now += 2h
+  for (report, notice) in [
+    ("COUNT doors 1", "CLEAR join"),
+    ("COUNT join 1", "SLOW join starved 1204 cabinets foam-b"),
+    ("COUNT foam-c 1", "CLEAR join"),
+  ] {
+    broker.report(report)
+    expect broker.notice("join") == notice
+  }
+}
+
+// See the open question in NOTES.md.
+test "a bank that becomes as slow as the one it blames keeps its countdown, and blames a slower one" {
+  belts = [Belt { from: 0, to: 1, load: 2 }, Belt { from: 1, to: 2, load: 10 }]
+  floor = Floor.with_banks(60, [[2, 2], [2, 2], [4, 4, 2]], belts)
+  var broker = broker_after(["STOP s0", "STOP s5", "STOP s6"], floor.plant_file())
+  expect broker.notice("s2") == "SLOW s2 starved 4 c0 s0"
+
+  broker.report("STOP s3")
+  expect broker.notice("s2") == "SLOW s2 blocked 4 c1 s6"
+
+  broker.report("COUNT s2 1")
+  expect broker.notice("s2") == "SLOW s2 blocked 36 c1 s6"
+}
+
 // ## Hand counts
 
 data Counter { station: Name, reads: Int = 0, reported: Int = 0 }
@@ -737,4 +800,72 @@ test "whichever stations a start leaves out, their stops warn nobody, and come b
       expect broker.seconds_left(warning) == halt.ticks * floor.tick_seconds
     }
   }
+}
+
+// ## Stations that move between banks
+
+// A line of four banks of two, but with two stations swapped, one added and sometimes one left
+// alone.
+fn regrouped(edit rng: random.Rng) -> Layout {
+  var names = List<Name>.filled_by(9, i => "s{i}")
+  stations = names.map(name => StationEntry { name, cycle_seconds: 60 })
+  names.swap(rng.below(9), rng.below(9))
+  var steps = List.filled_by(4, i => BankEntry { name: "b{i}", stations: names[2 * i..2 * i + 2] })
+  steps[rng.below(4)].stations.push(names[8])
+  if rng.below(4) == 0 { steps[rng.below(4)].stations.truncate(1) }
+
+  ends = steps.map(step => if step.stations is [only] { only } else { step.name })
+  conveyors = List.filled_by(3, i => ConveyorEntry {
+    name: "c{i}",
+    from: ends[i],
+    to: ends[i + 1],
+    capacity: 6,
+    starts_with: 2 + i,
+  })
+
+  Layout { stations, banks: steps.filter(step => step.stations.size > 1), conveyors }
+}
+
+// This knows nothing of the countdown's rules.
+test "as stations stop, restart and move between banks, nobody is left with a notice that has ended" (
+  seed: Int,
+) {
+  var rng = random.new(seed), layout = regrouped(edit rng), broker = new_broker(json.encode(layout))
+  var stops = List<Name>()
+  for _ in 0..60 {
+    broker.now += 3m
+    chosen = station_name(rng.below(9))
+    match rng.below(3) {
+      0 => {
+        broker.report("STOP {chosen}")
+        stops.push_unique(chosen)
+      }
+      1 => {
+        broker.report("RESTART {chosen}")
+        stops.retain(stop => stop != chosen)
+      }
+      else => {
+        layout = regrouped(edit rng)
+        broker.start_again_with(json.encode(layout))
+      }
+    }
+
+    newcomer =
+      broker_after(stops.map(stop => "STOP {stop}").join("\n").lines(), json.encode(layout))
+    for station in layout.stations {
+      warning = broker.state.warnings.get(station.name)
+      expect warning?.threat.effect == newcomer.state.warnings.get(station.name)?.threat.effect
+      threat = warning?.threat else continue
+      blamed = bank_of(layout, threat.stop)
+      expect stops.last_where(stop => blamed.has(stop)) == threat.stop
+      expect blamed.all(member => stops.has(member)) == (threat.effect is :halt)
+      for member in bank_of(layout, station.name) {
+        expect stops.has(member) or broker.state.warnings.get(member) == warning
+      }
+    }
+  }
+}
+
+fn bank_of(layout: Layout, station: Name) -> List<Name> {
+  layout.banks.first_where(bank => bank.stations.has(station))?.stations else [station]
 }
