@@ -23,7 +23,11 @@ pub fn outlooks(plant: Plant, loads: [Load], cycles_ms: [Size], slow: [StepId]) 
     if leads[pacer] is none { continue }
     for step in slack.hold_back(edit leads, links, pacer) {
       so_far = holds[step] else continue
-      if first_hold(limits[step], pieces_of(leads[step]), cycles_ms[pacer]) is some(hold)
+      (lead, pacer_ms) = (pieces_of(leads[step]), cycles_ms[pacer])
+
+      // Most pacers don't put off the limit that's first so far, and then the others can't matter.
+      if so_far.time.is_less_than(so_far.limit.time_to_reach(lead, pacer_ms))
+          and first_hold(limits[step], lead, pacer_ms) is some(hold)
           and so_far.time.is_less_than(hold.time) {
         holds[step] = hold
       }
@@ -56,6 +60,11 @@ pub fn gain_ms(pieces: Int, cycle_ms: Size, bank_ms: Size) -> Int? {
 // A step can gain only `pieces` on a slow bank, and then `link` runs out.
 data Limit { bank: StepId, bank_ms: Size, pieces: Size, link: Link }
 
+// How long that takes a step that keeps `lead` pieces ahead of one with this cycle.
+fn Limit.time_to_reach(self, lead: Int, cycle_ms: Size) -> ExactMs {
+  time_to_gain(@pieces - lead, cycle_ms, @bank_ms)
+}
+
 // Returns each step's limits, from the slowest bank to the fastest, and then by age. It leaves out
 // a bank that's no nearer than an earlier one, which would always hold the step first.
 fn limits_by_step(
@@ -81,12 +90,11 @@ fn limits_by_step(
 
 data Hold { limit: Limit, time: ExactMs }
 
-// Returns the limit that a step reaches first, if it keeps `lead` pieces ahead of one with this
-// cycle.
+// Returns the limit that's reached first, or in a tie the earlier in the list.
 fn first_hold(limits: [Limit], lead: Int, cycle_ms: Size) -> Hold? {
   var first: Hold? = none
   for limit in limits {
-    time = time_to_gain(limit.pieces - lead, cycle_ms, limit.bank_ms)
+    time = limit.time_to_reach(lead, cycle_ms)
     if first is some(so_far) and not time.is_less_than(so_far.time) { continue }
     first = Hold { limit, time }
   }

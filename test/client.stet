@@ -1,4 +1,5 @@
 // A script's connection to the built broker.
+import exec
 import net
 import streams
 
@@ -21,4 +22,15 @@ pub fn Client.hears(edit self, expected: Str) {
     Log.line("expected {expected}, but got {line}")
     panic("the broker sent the wrong line")
   }
+}
+
+// Starts the broker on plant.json, and returns once it's listening.
+pub fn start_broker(port: net.Port) -> exec.Child {
+  program = Env.get("PROGRAM") else panic("PROGRAM isn't set")
+  arguments = ["--listen", "127.0.0.1:{port}", "--plant", "plant.json", "--data", "data"]
+  options = exec.Start { output: :pipe, error: :inherit }
+  :started(broker) =
+    exec.start(exec.any_program(program, arguments), options) else panic("the broker didn't start")
+  if Exec.stream(broker, :output)?.next() is none { panic("the broker didn't start") }
+  broker
 }

@@ -4,7 +4,7 @@ import exec
 import io
 import net
 import settings
-import ./client { Client }
+import ./client { Client, start_broker }
 
 const stations = 1_000
 const conveyors = 2_000
@@ -33,16 +33,6 @@ fn hears_after_warnings(edit client: Client, expected: Str) {
     if line == expected { return }
     if not line.starts_with("WARN ") { panic("the broker sent the wrong line") }
   }
-}
-
-fn start_broker(port: net.Port) -> exec.Child {
-  program = Env.get("PROGRAM") else panic("PROGRAM isn't set")
-  arguments = ["--listen", "127.0.0.1:{port}", "--plant", "plant.json", "--data", "data"]
-  options = exec.Start { output: :pipe, error: :inherit }
-  :started(broker) =
-    exec.start(exec.any_program(program, arguments), options) else panic("the broker didn't start")
-  if Exec.stream(broker, :output)?.next() is none { panic("the broker didn't start") }
-  broker
 }
 
 // Subscriber i watches station i + 1.
