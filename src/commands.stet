@@ -13,6 +13,7 @@ pub fn start(edit state: State, plant: Plant, now: Moment) {
   claim identical(state.stops, (old state).stops)
   claim state.warns_only_within(plant)
   claim state.warns_in_time(plant, now)
+  claim state.blames_rightly(plant)
 
   state.add_new_conveyors(plant)
   state.forget_warnings_outside(plant)
@@ -26,6 +27,7 @@ pub fn apply(edit state: State, plant: Plant, report: Report, now: Moment) {
   claim if report is :stop(..) | :restart(_) | :reset(..) { succeeds }
   claim if succeeds { state.warns_in_time(plant, now) }
   claim if succeeds and (old state).warns_only_within(plant) { state.warns_only_within(plant) }
+  claim if succeeds and (old state).blames_rightly(plant) { state.blames_rightly(plant) }
   claim match report {
     :stop(station, reason) => state.stops.row(plant.stations[station].name)?.reason == reason
     :restart(station) => not state.stops.has(plant.stations[station].name)

@@ -2,7 +2,7 @@
 //
 // Pieces are taken to flow evenly, with every step working as fast as its cycle time and its
 // conveyors allow. The time that a piece spends riding a conveyor is left out.
-import ./plant { ConveyorId, Load, Plant, StepId }
+import ./plant { ConveyorId, Load, Plant, Step, StepId }
 import ./slack { Lead, Link, Trouble }
 
 // What lies ahead for one step if nothing restarts. After `pieces` more, which take `time_ms`,
@@ -25,6 +25,7 @@ pub fn forecast(
   stopped: [StepId],
 ) -> List<Outlook?> {
   require loads.size == plant.conveyors.size, cycles_ms.size == plant.steps.size
+  proved require every id, step in plant.steps { is_fair_cycle(cycles_ms[id], plant, step) }
   claim result.size == plant.steps.size
 
   // No step is expected to use more parts than any one of its supplies can give it, or to make
@@ -158,6 +159,17 @@ pub fn pieces_of(lead: Lead?) -> Int {
 }
 
 // ## For proofs
+
+pub spec fn slowest_cycle_ms(plant: Plant) -> Int {
+  claim result >= 0 and every station in plant.stations { station.cycle_ms <= result }
+
+  plant.stations.map(station => station.cycle_ms).max() else 0
+}
+
+// No step is slower than the slowest station, and one that works alone keeps its own cycle.
+pub spec fn is_fair_cycle(cycle_ms: Int, plant: Plant, step: Step) -> Bool {
+  cycle_ms <= slowest_cycle_ms(plant) and (step.members.size > 1 or cycle_ms == step.cycle_ms)
+}
 
 spec fn slowest(cycles_ms: [Size]) -> Int {
   claim result >= 0 and every cycle in cycles_ms { cycle <= result }

@@ -10,6 +10,14 @@ const horizon_ms = 24 * 60 * 60 * 1_000
 // how many the step gains on that bank until then. `slow` has the oldest bank first.
 pub fn outlooks(plant: Plant, loads: [Load], cycles_ms: [Size], slow: [StepId]) -> List<Outlook?> {
   require loads.size == plant.conveyors.size, cycles_ms.size == plant.steps.size
+  claim result.size == plant.steps.size
+
+  // An outlook blames a slow bank that's slower than its own step, and is at most 24 hours off.
+  claim every step, found in result {
+    if found is some(outlook) {
+      is_slowed_by(step, outlook.cause, cycles_ms, slow) and outlook.time_ms <= 86_400_000
+    }
+  }
 
   if slow.is_empty() { return List<Outlook?>.filled(plant.steps.size, none) }
   links = slack.links_by_step(plant, loads)
@@ -20,6 +28,10 @@ pub fn outlooks(plant: Plant, loads: [Load], cycles_ms: [Size], slow: [StepId]) 
   // A step that can gain 10 pieces on a bank, but only 4 on some other step, isn't held by the bank
   // until that one has gained 6. As for a halt, its time is the longest of all such waits.
   for pacer in slowest_first(cycles_ms) {
+    invariant every step, found in holds {
+      if found is some(hold) { limits[step].has(hold.limit) }
+    }
+
     if leads[pacer] is none { continue }
     for step in slack.hold_back(edit leads, links, pacer) {
       so_far = holds[step] else continue
@@ -74,6 +86,10 @@ fn limits_by_step(
   slow: [StepId],
 ) -> List<List<Limit>> {
   proved require slack.is_by_step(links)
+  claim result.size == cycles_ms.size
+  claim every step, own in result {
+    every limit in own { is_slowed_by(step, limit.bank, cycles_ms, slow) }
+  }
 
   var limits = List.filled(cycles_ms.size, List<Limit>())
   for bank in slow.sorted_by(id => -cycles_ms[id]) {
@@ -92,6 +108,8 @@ data Hold { limit: Limit, time: ExactMs }
 
 // Returns the limit that's reached first, or in a tie the earlier in the list.
 fn first_hold(limits: [Limit], lead: Int, cycle_ms: Size) -> Hold? {
+  claim if result is some(hold) { limits.has(hold.limit) }
+
   var first: Hold? = none
   for limit in limits {
     time = limit.time_to_reach(lead, cycle_ms)
@@ -114,3 +132,12 @@ fn ExactMs.is_less_than(self, other: ExactMs) -> Bool {
 }
 
 fn ExactMs.rounded_up(self) -> i128 { (@numerator + @denominator - 1).floor_div(@denominator) }
+
+// ## For proofs
+
+spec fn is_slowed_by(step: Int, bank: StepId, cycles_ms: [Size], slow: [StepId]) -> Bool {
+  slow.has(bank)
+    and cycles_ms.get(step) is some(own)
+    and cycles_ms.get(bank) is some(slower)
+    and own < slower
+}

@@ -1,7 +1,7 @@
 // What the broker saves. Rows are kept by name, so that they outlast a change to the plant's file.
 import server/saved_state
 import server/store
-import ./forecast { Outlook }
+import ./forecast { Outlook, is_fair_cycle, slowest_cycle_ms }
 import ./paces { Effect, Paces }
 import ./plant { Conveyor, Load, Name, Plant, Station, StationId, StepId }
 import ./rejection { Rejection }
@@ -315,6 +315,12 @@ pub fn State.revise_warnings(edit self, plant: Plant, news: News, now: Moment) {
   claim if (old self).blames_only_stops() { @blames_only_stops() }
   claim if (old self).warns_only_within(plant) { @warns_only_within(plant) }
   claim @warns_in_time(plant, now)
+  claim @has_real_forecasts(plant) and @has_one_effect_per_step(plant)
+  claim if (old self).blames_rightly(plant)
+      or (news is :counts and (old self).has_real_older_threats(plant)) {
+    @blames_rightly(plant)
+  }
+
   claim every id, found in (old self).forecasts(plant) {
     name = plant.stations[id].name
     @warnings.row(name)
@@ -333,6 +339,11 @@ pub fn State.revise_warnings(edit self, plant: Plant, news: News, now: Moment) {
         == forecasts[i].map(next => warnings.revise((old @warnings).row(each), next, news, now))
     }
 
+    invariant every i in 0..id {
+      each = plant.stations[i].name
+      has_known_threat(@warnings.row(each), (old @warnings).row(each), forecasts[i], news)
+    }
+
     name = plant.stations[id].name
     saved = @warnings.get(name)
     latest = found else {
@@ -343,6 +354,12 @@ pub fn State.revise_warnings(edit self, plant: Plant, news: News, now: Moment) {
     revised = warnings.revise(saved, latest, news, now)
     if saved != revised { @warnings.put(name, revised) }
   }
+
+  prove every id, station in plant.stations {
+    follows_from(@warnings.row(station.name), forecasts[id], now)
+  }
+
+  prove @warns_in_time(plant, now) by { foreseen_is_warned(old self, self, plant, forecasts, now) }
 }
 
 // Returns each station's forecast, which is its step's as long as it's running.
@@ -350,28 +367,32 @@ fn State.forecasts(self, plant: Plant) -> List<Forecast?> {
   claim result.size == plant.stations.size
   claim every found in result {
     if found is some(latest) {
-      @stops.row(latest.threat.stop) is not none
-        and plant.find_station(latest.threat.stop) is not none
-        and latest.work_ms <= latest.time_ms
+      @is_real(plant, latest.threat) and latest.work_ms <= latest.time_ms
     }
   }
 
-  claim every id, station in plant.stations { not @stops.has(station.name) or result[id] is none }
-  claim every conveyor in plant.conveyors {
-    @tallies.row(conveyor.name) is some(tally)
-      and @is_foreseen(result, plant, conveyor.from, conveyor.to, tally.entered - tally.left)
-      and @is_foreseen(
-        result,
-        plant,
-        conveyor.to,
-        conveyor.from,
-        conveyor.capacity - (tally.entered - tally.left),
-      )
+  claim every id, station in plant.stations {
+    every i, other in plant.stations {
+      if station.step == other.step and result[id] is some(own) and result[i] is some(theirs) {
+        own.threat.effect == theirs.threat.effect
+      }
+    }
   }
 
+  claim @foresees_halts(plant, result)
+
   loads = @loads(plant)
-  paces = Paces(plant, @stopped_oldest_first(plant))
+  paces = @paces(plant)
   halts = forecast.forecast(plant, loads, paces.cycles_ms, paces.stopped)
+  prove every found in halts {
+    if found is some(halt) { halt.time_ms <= halt.pieces * slowest_cycle_ms(plant) }
+  }
+
+  prove every id, conveyor in plant.conveyors {
+    @tallies.row(conveyor.name) is some(tally)
+      and loads[id] <= max(tally.entered - tally.left, 0)
+      and conveyor.capacity - loads[id] <= max(conveyor.capacity - (tally.entered - tally.left), 0)
+  }
 
   // A halt reaches the whole of its line, so there a slowdown isn't worth working out.
   slow = paces.slow.filter(bank => halts[bank] is none)
@@ -403,6 +424,26 @@ fn to_forecast(
 // A count is out of range while the station at one end is behind with its reports.
 fn State.loads(self, plant: Plant) -> List<Load> {
   plant.conveyors.map(conveyor => Load(@tally(conveyor).count().clamp(0, conveyor.capacity)))
+}
+
+fn State.paces(self, plant: Plant) -> Paces {
+  claim result.cycles_ms.size == plant.steps.size
+  claim every id, step in plant.steps { is_fair_cycle(result.cycles_ms[id], plant, step) }
+  claim @agrees_with(plant, result)
+
+  Paces(plant, @stopped_oldest_first(plant))
+}
+
+spec fn State.agrees_with(self, plant: Plant, paces: Paces) -> Bool {
+  (every step in 0..plant.steps.size { paces.stopped.has(step) == @is_stopped(plant, step) })
+    and (every step in paces.slow { not paces.stopped.has(step) })
+    and every step, found in paces.newest_stops {
+      if found is some(id) {
+        plant.stations.get(id) is some(station)
+          and station.step == step
+          and @stops.row(station.name) is not none
+      }
+    }
 }
 
 fn State.stopped_oldest_first(self, plant: Plant) -> List<StationId> {
@@ -453,7 +494,14 @@ pub fn State.forget_outdated_warnings(edit self, plant: Plant) {
       or (@warnings.row(name) is none and was?.threat != was?.latest.threat)
   }
 
-  for id, correction in @corrections(plant) {
+  claim @has_real_older_threats(plant)
+
+  corrections = @corrections(plant)
+  for id, correction in corrections {
+    invariant every i in 0..id {
+      corrections[i] is none or @warnings.row(plant.stations[i].name) is none
+    }
+
     if correction is not none { @warnings.remove(plant.stations[id].name) }
   }
 }
@@ -461,32 +509,67 @@ pub fn State.forget_outdated_warnings(edit self, plant: Plant) {
 // A member's stop or restart can outdate such a warning too, by changing its bank's cycle or newest
 // stop. That mustn't put the warning off, so its countdown goes on.
 pub fn State.correct_outdated_warnings(edit self, plant: Plant) {
-  for id, correction in @corrections(plant) {
+  proved require @has_real_forecasts(plant)
+  claim @blames_rightly(plant) and @has_kept_countdowns(old self, plant)
+
+  corrections = @corrections(plant)
+  for id, correction in corrections {
+    invariant @has_kept_countdowns(old self, plant)
+    invariant every i, station in plant.stations {
+      @warnings.row(station.name)
+        == if i < id and corrections[i] is not none {
+          corrections[i]
+        } else {
+          (old @warnings).row(station.name)
+        }
+    }
+
     if correction is some(warning) { @warnings.put(plant.stations[id].name, warning) }
   }
 }
 
 // Returns what each station's warning should now say, or none if it isn't outdated.
 fn State.corrections(self, plant: Plant) -> List<Warning?> {
+  claim result.size == plant.stations.size
+  claim every id, station in plant.stations { @is_correction(plant, station, result[id]) }
+
   var corrections = List<Warning?>.filled(plant.stations.size, none)
-  var by_cause = Map<StepId, List<(StationId, Warning)>>()
+  var by_cause = Map<StepId, List<StationId>>()
   for id, station in plant.stations {
-    invariant every _, warned in by_cause { @has_older_threats(plant, warned) }
+    invariant every cause, warned in by_cause { @has_older_threats(plant, cause, warned) }
+    invariant every i in 0..id {
+      match @older_cause(plant, i) {
+        some(cause) => by_cause.get(cause) is some(warned) and warned.has(i)
+        none => @is_correction(plant, plant.stations[i], none)
+      }
+    }
 
     if @warnings.get(station.name) is some(warning) and warning.threat != warning.latest.threat {
       cause = plant.step_of(warning.threat.stop) else panic("a removed station's stop warns nobody")
-      by_cause.get_or_insert(cause, []).push((id, warning))
+      by_cause.get_or_insert(cause, []).push(id)
     }
   }
 
   if by_cause.is_empty() { return corrections }
   loads = @loads(plant)
-  paces = Paces(plant, @stopped_oldest_first(plant))
+  paces = @paces(plant)
   links = slack.links_by_step(plant, loads)
   for cause, warned in by_cause {
+    invariant every i, station in plant.stations {
+      @is_correction(plant, station, corrections[i])
+        or (@older_cause(plant, i) is some(own) and _rest.has(own))
+    }
+
     leads = slack.leads_over(links, cause)
-    for (id, warning) in warned {
-      step = plant.stations[id].step
+    spec earlier = corrections
+    for done, id in warned {
+      invariant every i, station in plant.stations {
+        @is_correction(plant, station, corrections[i])
+          or (corrections[i] == earlier[i] and not warned[..done].has(i))
+      }
+
+      Station { name, step, .. } = plant.stations[id]
+      warning = @warnings.get(name) else panic("it was listed for its warning")
       corrected = if warning.threat.pieces_left(plant, loads, leads, step) is some(pieces)
           and paces.work_ms(step, cause, warning.threat.effect, pieces) is some(work_ms) {
         threat = Threat { ..warning.threat, stop: plant.stations[paces.stop_of(cause)].name }
@@ -495,7 +578,8 @@ fn State.corrections(self, plant: Plant) -> List<Warning?> {
         Warning { ..warning, threat: warning.latest.threat, work_ms: warning.latest.work_ms }
       }
 
-      if corrected != warning { corrections[id] = corrected }
+      prove @is_correction(plant, plant.stations[id], corrected)
+      corrections[id] = if corrected == warning { none } else { corrected }
     }
   }
 
@@ -505,12 +589,19 @@ fn State.corrections(self, plant: Plant) -> List<Warning?> {
 // A member that restarts, or is moved into a bank, joins the countdown that's under way. That's the
 // shortest of the members', or in a tie one that still blames an older stop.
 pub fn State.share_countdowns(edit self, plant: Plant) {
+  proved require @blames_rightly(plant) and @has_one_effect_per_step(plant)
+  claim @blames_rightly(plant) and @has_kept_countdowns(old self, plant)
+
   for step in plant.steps {
+    invariant @has_kept_countdowns(old self, plant)
+
     if step.members.size == 1 { continue }
     names = step.members.map(member => plant.stations[member].name)
     standing = names.filter_map(name => @warnings.get(name))
     shared = standing.min_by(each => (each.due_ms, each.threat == each.latest.threat)) else continue
     for name in names {
+      invariant @has_kept_countdowns(old self, plant)
+
       if @warnings.get(name) is some(own) and own != shared { @warnings.put(name, shared) }
     }
   }
@@ -528,8 +619,9 @@ spec fn is_within(plant: Plant, station: Name, saved: Warning?) -> Bool {
   plant.find_station(station) is not none and plant.find_station(warning.threat.stop) is not none
 }
 
-// A stopped station has no warning. Every other one that conveyors tie to a stop does have one, and
-// next to the stop it's due by the time that the parts or the room between them can last.
+// A stopped station has no warning. Every other one that conveyors tie to a stopped step is warned
+// of a halt, and next to that step it's due by the time that the parts or the room between them can
+// last.
 pub spec fn State.warns_in_time(self, plant: Plant, now: Moment) -> Bool {
   (every station in plant.stations {
     @stops.row(station.name) is none or @warnings.row(station.name) is none
@@ -547,12 +639,24 @@ pub spec fn State.warns_in_time(self, plant: Plant, now: Moment) -> Bool {
     }
 }
 
-spec fn State.has_older_threats(self, plant: Plant, warned: [(StationId, Warning)]) -> Bool {
-  every (id, warning) in warned {
-    plant.stations.get(id) is some(station)
-      and @warnings.row(station.name) == warning
-      and warning.threat != warning.latest.threat
-  }
+// Only an older threat is corrected. The countdown stays, and the threat is real or the latest.
+spec fn State.is_correction(self, plant: Plant, station: Station, found: Warning?) -> Bool {
+  was = @warnings.row(station.name) else return found is none
+  warning = found else was
+  (found is none or was.threat != was.latest.threat)
+    and warning.due_ms == was.due_ms
+    and (warning.threat == was.latest.threat
+      or (@is_real(plant, warning.threat) and warning.threat.effect == was.threat.effect))
+}
+
+// The step that the station's warning blames, if that isn't its latest forecast's threat.
+spec fn State.older_cause(self, plant: Plant, station: Int) -> StepId? {
+  warning = try @warnings.row((try plant.stations.get(station)).name)
+  if warning.threat == warning.latest.threat { none } else { plant.step_of(warning.threat.stop) }
+}
+
+spec fn State.has_older_threats(self, plant: Plant, cause: StepId, warned: [StationId]) -> Bool {
+  every id in warned { @older_cause(plant, id) == cause }
 }
 
 // A step is stopped only when all of its members are.
@@ -560,10 +664,107 @@ spec fn State.is_stopped(self, plant: Plant, step: StepId) -> Bool {
   every station in plant.stations { station.step != step or @stops.row(station.name) is not none }
 }
 
-spec fn slowest_cycle_ms(plant: Plant) -> Int {
-  claim result >= 0 and every station in plant.stations { station.cycle_ms <= result }
+// Every warning blames a step that's stopped if it's of a halt, and one that isn't if it's of a
+// slowdown. So no WARN blames a bank that has a running member, and only a bank causes a SLOW.
+pub spec fn State.blames_rightly(self, plant: Plant) -> Bool {
+  every station in plant.stations {
+    if @warnings.row(station.name) is some(warning) { @is_real(plant, warning.threat) }
+  }
+}
 
-  plant.stations.map(station => station.cycle_ms).max() else 0
+// The same, of the warnings that blame an older stop than their forecasts do.
+pub spec fn State.has_real_older_threats(self, plant: Plant) -> Bool {
+  every station in plant.stations {
+    if @warnings.row(station.name) is some(warning) {
+      warning.threat == warning.latest.threat or @is_real(plant, warning.threat)
+    }
+  }
+}
+
+spec fn State.is_real(self, plant: Plant, threat: Threat) -> Bool {
+  @stops.row(threat.stop) is not none
+    and plant.find_station(threat.stop) is some(id)
+    and (threat.effect is :halt) == @is_stopped(plant, plant.stations[id].step)
+}
+
+// Each warning has the effect of its latest forecast, which is real.
+pub spec fn State.has_real_forecasts(self, plant: Plant) -> Bool {
+  every station in plant.stations {
+    if @warnings.row(station.name) is some(warning) {
+      @is_real(plant, warning.latest.threat)
+        and warning.threat.effect == warning.latest.threat.effect
+    }
+  }
+}
+
+pub spec fn State.has_one_effect_per_step(self, plant: Plant) -> Bool {
+  every station in plant.stations {
+    every other in plant.stations {
+      if station.step == other.step
+          and @warnings.row(station.name) is some(own)
+          and @warnings.row(other.name) is some(theirs) {
+        own.threat.effect == theirs.threat.effect
+      }
+    }
+  }
+}
+
+// No warning has begun, ended, changed its effect or been put off, and any that has changed is
+// real.
+pub spec fn State.has_kept_countdowns(self, before: State, plant: Plant) -> Bool {
+  every name: Name {
+    @warnings.row(name) == before.warnings.row(name)
+      or (@warnings.row(name) is some(warning)
+        and before.warnings.row(name) is some(was)
+        and warning.due_ms <= was.due_ms
+        and warning.threat.effect == was.threat.effect
+        and before.is_real(plant, warning.threat))
+  }
+}
+
+spec fn State.is_halting(self, station: Station) -> Bool {
+  @warnings.row(station.name) is some(warning) and warning.threat.effect is :halt
+}
+
+spec fn follows_from(saved: Warning?, found: Forecast?, now: Moment) -> Bool {
+  latest = found else return saved is none
+  saved is some(warning)
+    and warning.threat.effect == latest.threat.effect
+    and warning.due_ms <= now.ms() + latest.time_ms
+}
+
+// A warning has its forecast's threat, or keeps its own. After a count, that's only an older one.
+spec fn has_known_threat(saved: Warning?, before: Warning?, found: Forecast?, news: News) -> Bool {
+  warning = saved else return true
+  (found is some(latest) and warning.threat == latest.threat)
+    or (before is some(was)
+      and warning.threat == was.threat
+      and (news is :stops or was.threat != was.latest.threat))
+}
+
+proof fn foreseen_is_warned(
+  before: State,
+  after: State,
+  plant: Plant,
+  forecasts: [Forecast?],
+  now: Moment,
+) {
+  require identical(before.stops, after.stops), identical(before.tallies, after.tallies)
+  require before.foresees_halts(plant, forecasts)
+  require every id, station in plant.stations {
+    follows_from(after.warnings.row(station.name), forecasts[id], now)
+  }
+
+  claim after.warns_in_time(plant, now)
+
+  prove every id, station in plant.stations { after.is_halting(station) == is_halt(forecasts[id]) }
+  prove every step in 0..plant.steps.size {
+    after.is_stopped(plant, step) == before.is_stopped(plant, step)
+  }
+}
+
+spec fn is_halt(found: Forecast?) -> Bool {
+  found is some(latest) and latest.threat.effect is :halt
 }
 
 // `step` can only get `slack` pieces ahead of its `neighbor`.
@@ -579,17 +780,35 @@ spec fn State.is_warned(
     if station.step == step and @stops.row(station.name) is none {
       if @is_stopped(plant, neighbor) {
         @warnings.row(station.name) is some(warning)
+          and warning.threat.effect is :halt
           and warning.due_ms <= now.ms() + max(slack, 0) * slowest_cycle_ms(plant)
       } else {
-        @warnings.row(station.name) is not none or every other in plant.stations {
-          other.step != neighbor or @warnings.row(other.name) is none
-        }
+        @is_halting(station)
+          or every other in plant.stations { other.step != neighbor or not @is_halting(other) }
       }
     }
   }
 }
 
-// The same, of forecasts that have yet to be saved.
+// What `warns_in_time` says, of forecasts that have yet to be saved.
+spec fn State.foresees_halts(self, plant: Plant, forecasts: [Forecast?]) -> Bool {
+  forecasts.size == plant.stations.size
+    and (every id, station in plant.stations {
+      @stops.row(station.name) is none or forecasts[id] is none
+    })
+    and every conveyor in plant.conveyors {
+      @tallies.row(conveyor.name) is some(tally)
+        and @is_foreseen(forecasts, plant, conveyor.from, conveyor.to, tally.entered - tally.left)
+        and @is_foreseen(
+          forecasts,
+          plant,
+          conveyor.to,
+          conveyor.from,
+          conveyor.capacity - (tally.entered - tally.left),
+        )
+    }
+}
+
 spec fn State.is_foreseen(
   self,
   forecasts: [Forecast?],
@@ -601,10 +820,13 @@ spec fn State.is_foreseen(
   forecasts.size == plant.stations.size and every id, station in plant.stations {
     if station.step == step and @stops.row(station.name) is none {
       if @is_stopped(plant, neighbor) {
-        forecasts[id] is some(latest) and latest.time_ms <= max(slack, 0) * slowest_cycle_ms(plant)
+        forecasts[id] is some(latest)
+          and latest.threat.effect is :halt
+          and latest.time_ms <= max(slack, 0) * slowest_cycle_ms(plant)
       } else {
-        forecasts[id] is not none
-          or every i, other in plant.stations { other.step != neighbor or forecasts[i] is none }
+        is_halt(forecasts[id]) or every i, other in plant.stations {
+          other.step != neighbor or not is_halt(forecasts[i])
+        }
       }
     }
   }
