@@ -3,7 +3,8 @@
 A broker that tells each assembly station how soon a stop elsewhere will leave it without parts
 (*starved*) or without room for finished ones (*blocked*). Stations report stops, restarts and piece
 counts over TCP. Subscribers hear about their own stations, with the minutes left and the stop
-responsible. Reports are saved on disk before they're confirmed.
+responsible. Where several stations share one step, they hear whether a stop will halt them or only
+slow them. Reports are saved on disk before they're confirmed.
 
 ## Running it
 
@@ -40,12 +41,38 @@ There's no sign-in, so listen only on a network whose machines may all report fo
 
 - A **station** has a `name` and `cycle_seconds`, from 0.001 to 86400. For each piece that it makes,
   it takes one from every conveyor that feeds it, and puts one on every conveyor that it feeds.
-- A **conveyor** has a `name`, the stations that it runs `from` and `to`, and a `capacity` of up to a
-  million. `starts_with` (0 by default) is its count when the broker first hears of it.
+- A **bank**, under `banks`, has a `name` that no station or other bank has, and 2 to 16 `stations`
+  that work side by side. A station can be in only one. See [Banks](#banks).
+- A **conveyor** has a `name`, the stations or banks that it runs `from` and `to`, and a `capacity` of
+  up to a million. It can't name a bank's member. `starts_with` (0 by default) is its count when the
+  broker first hears of it.
 - A name is 1 to 64 ASCII letters, digits, `-` or `_`.
 
 Counts and stops are kept by name. A stopped station that's taken out of the file warns nobody, and
-when it's put back it's still stopped, until `RESTART`.
+when it's put back it's still stopped, until `RESTART`. A station also keeps its counter and its stop
+when it's moved into or out of a bank.
+
+### Banks
+
+[examples/foam.json](examples/foam.json) has a bank of three foaming fixtures, and each cabinet goes
+through just one. Each member has its own cycle, counter and stop. Its pieces come off every conveyor
+into the bank, and go onto every one out. Requests name the members, and never the bank.
+
+A forecast treats a bank as one station, whose notice goes to each running member. Their rates add
+up, so cycles of 120 and 180 seconds make 72, to the nearest millisecond and at least one.
+
+| Stopped members | The other stations on its line |
+|-|-|
+| All | hear `WARN`. |
+| Some, and its cycle is now longer than the line's slowest with nothing stopped | hear `SLOW` if they're faster than the bank, and it will hold them to its pace within 24 hours. |
+| Some, and it still keeps up | hear nothing of it. |
+
+A line is all that conveyors tie together. A notice that blames a bank names its newest stop. Of two
+slow banks, the one that holds the station first is blamed, or in a tie the slower, then the older. A
+station that will halt hears `WARN` instead, with minutes that allow for the banks' present cycles.
+
+On the largest plant with ten slow banks, a report takes about 20 ms, including the write to disk.
+test/slow_banks.stet measures that, with reports that change the countdown of nearly every station.
 
 ## The protocol
 
@@ -59,8 +86,8 @@ short form of `RECOUNT`, which would cancel any pieces that moved in between.
 | `RESTART station` | It's running again. |
 | `COUNT station total` | Its piece counter has reached `total`. Counters start at 0. |
 | `RESET station total` | Its counter was set to `total`, and no pieces moved. Send this first if a counter doesn't start at 0. |
-| `RECOUNT conveyor pieces station total station total` | Someone counted the conveyor by hand, when the counters of the stations at its two ends, in either order, read these totals. See [Hand counts](#hand-counts). |
-| `RECOUNT conveyor pieces` | The same, with the two stations' last reported totals as the readings. |
+| `RECOUNT conveyor pieces station total station total…` | Someone counted the conveyor by hand, when the counters of the stations at its two ends read these totals. Name each once, in any order, with every member of a bank. See [Hand counts](#hand-counts). |
+| `RECOUNT conveyor pieces` | The same, with those stations' last reported totals as the readings. |
 | `WATCH station…` | Send me notices about these stations, until this connection ends. |
 | `STATION station` | The reply is `OK running total` or `OK stopped total`. |
 | `CONVEYOR conveyor` | The reply is `OK count entered left`. |
@@ -73,14 +100,16 @@ always sends one for each station, so a subscriber that reconnects learns what e
 |-|-|
 | `WARN station starved minutes conveyor stop [reason]` | The stop at the station `stop` will leave `conveyor` empty. |
 | `WARN station blocked minutes conveyor stop [reason]` | It will leave `conveyor` full. |
+| `SLOW station starved minutes conveyor stop [reason]` | `conveyor` will be empty, and hold the station to the pace of the bank where `stop` is stopped. |
+| `SLOW station blocked minutes conveyor stop [reason]` | The same, with `conveyor` full. |
 | `CLEAR station` | No stop elsewhere threatens the station, or it's stopped itself. |
 
-Minutes are rounded up, so 0 means now. A warning is sent again whenever it changes, as it does each
-minute until it reaches 0.
+Minutes are rounded up, so 0 means now. A warning, whether `WARN` or `SLOW`, is sent again whenever it
+changes, as it does each minute until it reaches 0.
 
 | Error | Meaning |
 |-|-|
-| `ERR args` | An argument is missing, left over, malformed or out of range, or a `RECOUNT`'s readings don't name each of the conveyor's two stations once. |
+| `ERR args` | An argument is missing, left over, malformed or out of range, or a `RECOUNT`'s readings don't name each station at the conveyor's two ends once. |
 | `ERR no_station`, `ERR no_conveyor` | The plant has none of that name. |
 | `ERR backwards` | The total is lower than the station's last one. If its counter was set back, send `RESET`. |
 | `ERR ahead` | A `RECOUNT`'s reading is above that station's last total. Nothing has changed, so send it again once the station has reported. |
@@ -90,31 +119,31 @@ minute until it reaches 0.
 
 ### Hand counts
 
-While the line runs, use the long form of `RECOUNT`, and read both counters as you count:
+While the line runs, use the long form of `RECOUNT`, and read the counters at both ends as you count:
 
     RECOUNT door-belt 9 doors 5 join 0
 
 The count becomes 9, plus what `doors` has reported beyond 5, minus what `join` has reported beyond 0.
-The difference from the old count is recorded as pieces that entered or left. So it can be sent late,
-or more than once.
+For a bank, that's summed over its members. The difference from the old count is recorded as pieces
+that entered or left. So it can be sent late, or more than once.
 
-**Readings are good only until either counter is `RESET`, or pieces are put on or taken off the
+**Readings are good only until one of the counters is `RESET`, or pieces are put on or taken off the
 conveyor by hand.** The broker doesn't check for that, so count again instead of sending old ones.
 
-The short form is right only if both stations have reported every piece, and none has moved since
-the count.
+The short form is right only if the stations at both ends have reported every piece, and none has
+moved since the count.
 
 ## What's proved
 
 The proofs are about calls that return, and take the store's word for how its tables work.
 
 - **Counts.** A conveyor's count is worked out as the pieces that entered minus those that left. An
-  accepted `COUNT` adds exactly its new pieces to the conveyors before and after its station, and to
-  no other in the plant. A repeated one has no new pieces. A `RECOUNT` leaves the pieces found, plus
-  those reported entering beyond its readings, minus those reported leaving. It records just the
-  difference, and changes no counter or other conveyor. The code that records these two refuses only
-  a lower total, a reading that's ahead, or a tally that would pass 10^18.
-  `STOP`, `RESTART` and `RESET` move no pieces.
+  accepted `COUNT` adds exactly its new pieces to the conveyors before and after its station or its
+  bank, and to no other in the plant. A repeated one has no new pieces. A `RECOUNT` leaves the pieces
+  found, plus those reported entering beyond its readings, minus those reported leaving, summed over
+  a bank's members. It records just the difference, and changes no counter or other conveyor. The
+  code that records these two refuses only a lower total, a reading that's ahead, or a tally that
+  would pass 10^18. `STOP`, `RESTART` and `RESET` move no pieces.
 - **Reasons.** The code that reads a request never refuses a `STOP` that names a station, whatever
   follows the name.
 - **Only `RESTART` ends a stop.** No other report ends one or changes its age, and only its station's
@@ -124,21 +153,28 @@ The proofs are about calls that return, and take the store's word for how its ta
 - **Pieces left.** A forecast never has a station use more parts than any one of its supplies can
   give, or make more than there's room for. So a station that joins doors to cabinets lasts no longer
   than either. The conveyor that a forecast names ends up exactly empty or full, and the station that
-  it blames is stopped. All this takes a count below zero as empty, and one over capacity as full.
+  it blames is stopped. All this takes a count below zero as empty, one over capacity as full, and a
+  bank as one station. This point and the next are about forecasts of a halt.
 - **Time left.** A forecast allows at least the station's own cycle for each of those pieces, and at
-  most the plant's slowest cycle. That fixes the time only where the two are equal.
+  most the plant's slowest cycle. That fixes the time only where the two are equal. A bank's cycle is
+  only proved to be no longer than the slowest station's.
 - **Who is warned.** After each accepted report and at startup, every running station that conveyors
-  tie to a stop has a warning, and no stopped one does. For a stop's neighbor, it's due by the time
-  that the parts or the room between them would last at the slowest cycle, so at once if there's none.
+  tie to a wholly stopped bank, or to a stopped station outside a bank, has a `WARN`. No stopped
+  station has a warning. For the stop's neighbor, it's due by the time that the parts or the room
+  between them would last at the slowest cycle, so at once if there's none.
+- **No `WARN` blames a bank that has a running member,** and every `SLOW` blames a stop in one that
+  has. That holds at startup, whatever the file says, and after each accepted report.
 - **No warning outlasts its stop.** Every change to the saved state keeps that true.
 - **Countdowns.** A warning is never due later than its forecast says. A count that changes the
   forecast's time, stop or conveyor starts the countdown again, and one that changes only the pieces
   left allows time to make them. How long those take is only tested. A stop or a restart never puts a
-  warning off, as long as the stop that it blames goes on. Minutes are rounded up.
+  warning off, as long as the stop that it blames goes on, with two exceptions: a change between
+  `SLOW` and `WARN`, and the restart of a stopped member of the bank that it blames. Minutes are
+  rounded up. At startup, a bank's member may then take another member's shorter countdown.
 - **Notices.** The news that's picked for a subscriber is about the stations that it watches and no
   others, and covers each one whose notice has changed, or that it has just asked to watch. A station
-  with a saved warning gets a `WARN` with that warning's stop, conveyor and minutes, and the stop's
-  reason. Any other gets `CLEAR`.
+  with a saved warning gets a notice with that warning's kind, stop, conveyor and minutes, and the
+  stop's reason. Any other gets `CLEAR`.
 - **Confirming.** The reply `OK` to a report is made only after the store has accepted a change.
 
 ## What's only tested
@@ -146,6 +182,10 @@ The proofs are about calls that return, and take the store's word for how its ta
 - The exact time where cycles differ, which of several stops gets the blame, and that a stop warns
   nobody on a separate line. These are compared with a model that runs small random plants a tick at
   a time (src/model.tests).
+- A bank's exact cycle, which banks are slow, and who hears `SLOW`, with what minutes, conveyor and
+  blame. Slowdowns are compared with a model that runs the even flow (src/model.tests).
+- That a bank's members share one countdown, and that a notice names a bank's newest stop and ends
+  when it should, as stations stop, restart and move between banks.
 - That a forecast is given just the saved counts, and is saved with the right names, time and pieces
   left, beyond the limits above. Random shifts on random plants compare every notice and count with a
   model of the broker (src/shifts.tests). One plant's shifts also run through the server, with crashes.
@@ -158,8 +198,9 @@ The proofs are about calls that return, and take the store's word for how its ta
   and notices, waking and writing to subscribers, and a connection's time limits.
 - That confirmed reports survive crashes, power cuts and disk faults, and that clients can act at once.
 - That a broker that can't listen exits with 1, and that a full one says `ERR full`.
-- The largest plant, with 200 subscribers, on the built program.
+- The largest plant, with 200 subscribers or with ten slow banks, on the built program.
 
-Indexes, overflow, that each conveyor has a tally, and that a saved reason has no control code are
-checked at run time. If such a check fails in a report, nothing is saved. Nothing tests the data's
-file modes, or exit codes 3 and 4.
+Indexes, overflow, that each conveyor has a tally, that a slowdown isn't forecast sooner than the
+station's own pace allows, and that a saved reason has no control code are checked at run time. If
+such a check fails in a report, nothing is saved. Nothing tests the data's file modes, or exit codes
+3 and 4.
