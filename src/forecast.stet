@@ -61,6 +61,8 @@ pub fn forecast(
     }
   }
 
+  claim reaches_neighbors(result, stopped, plant, loads)
+
   links = slack.links_by_step(plant, loads)
   var leads = List<Lead?>.filled(plant.steps.size, none)
   var causes = List<StepId?>.filled(plant.steps.size, none)
@@ -211,4 +213,40 @@ spec fn runs_out(
     :starved => conveyor.to == step and load + fed - used == 0
     :blocked => conveyor.from == step and load + fed - used == conveyor.capacity
   }
+}
+
+// A halt spreads across every conveyor, and reaches a stopped step's neighbor by the time that
+// their slack would last at the slowest cycle.
+pub spec fn reaches_neighbors(
+  outlooks: [Outlook?],
+  stopped: [StepId],
+  plant: Plant,
+  loads: [Load],
+) -> Bool {
+  every id, conveyor in plant.conveyors {
+    id < loads.size
+      and reaches(outlooks, stopped, plant, conveyor.from, conveyor.to, loads[id])
+      and reaches(
+        outlooks,
+        stopped,
+        plant,
+        conveyor.to,
+        conveyor.from,
+        conveyor.capacity - loads[id],
+      )
+  }
+}
+
+spec fn reaches(
+  outlooks: [Outlook?],
+  stopped: [StepId],
+  plant: Plant,
+  from: StepId,
+  to: StepId,
+  pieces: Int,
+) -> Bool {
+  if from >= outlooks.size or to >= outlooks.size { return false }
+  if stopped.has(to) { return true }
+  if not stopped.has(from) { return outlooks[from] is none or outlooks[to] is not none }
+  outlooks[to] is some(outlook) and outlook.time_ms <= pieces * slowest_cycle_ms(plant)
 }

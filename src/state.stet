@@ -384,25 +384,20 @@ fn State.forecasts(self, plant: Plant) -> List<Forecast?> {
   loads = @loads(plant)
   paces = @paces(plant)
   halts = forecast.forecast(plant, loads, paces.cycles_ms, paces.stopped)
-  prove every found in halts {
-    if found is some(halt) { halt.time_ms <= halt.pieces * slowest_cycle_ms(plant) }
-  }
-
-  prove every id, conveyor in plant.conveyors {
-    @tallies.row(conveyor.name) is some(tally)
-      and loads[id] <= max(tally.entered - tally.left, 0)
-      and conveyor.capacity - loads[id] <= max(conveyor.capacity - (tally.entered - tally.left), 0)
-  }
 
   // A halt reaches the whole of its line, so there a slowdown isn't worth working out.
   slow = paces.slow.filter(bank => halts[bank] is none)
   slowdowns = slowdown.outlooks(plant, loads, paces.cycles_ms, slow)
-  plant.stations.map(station => {
+  forecasts = plant.stations.map(station => {
     outlook = try (halts[station.step] else slowdowns[station.step])
     if @stops.has(station.name) { return none }
     effect: Effect = if halts[station.step] is none { :slowdown } else { :halt }
     to_forecast(plant, paces, station.step, effect, outlook)
   })
+
+  // The search seldom finds this proof without the lemma.
+  proof halts_are_foreseen(self, plant, loads, paces.stopped, halts, forecasts)
+  forecasts
 }
 
 fn to_forecast(
@@ -423,6 +418,8 @@ fn to_forecast(
 
 // A count is out of range while the station at one end is behind with its reports.
 fn State.loads(self, plant: Plant) -> List<Load> {
+  claim result.size == plant.conveyors.size and @are_loads(plant, result)
+
   plant.conveyors.map(conveyor => Load(@tally(conveyor).count().clamp(0, conveyor.capacity)))
 }
 
@@ -740,6 +737,40 @@ spec fn has_known_threat(saved: Warning?, before: Warning?, found: Forecast?, ne
     or (before is some(was)
       and warning.threat == was.threat
       and (news is :stops or was.threat != was.latest.threat))
+}
+
+spec fn State.are_loads(self, plant: Plant, loads: [Load]) -> Bool {
+  every id, conveyor in plant.conveyors {
+    @tallies.row(conveyor.name) is some(tally)
+      and id < loads.size
+      and loads[id] == min(max(tally.entered - tally.left, 0), conveyor.capacity)
+  }
+}
+
+proof fn halts_are_foreseen(
+  state: State,
+  plant: Plant,
+  loads: [Load],
+  stopped: [StepId],
+  halts: [Outlook?],
+  forecasts: [Forecast?],
+) {
+  require loads.size == plant.conveyors.size,
+    halts.size == plant.steps.size,
+    forecasts.size == plant.stations.size
+  require state.are_loads(plant, loads), forecast.reaches_neighbors(halts, stopped, plant, loads)
+  require every step in 0..plant.steps.size { stopped.has(step) == state.is_stopped(plant, step) }
+  require every id, station in plant.stations {
+    if state.stops.row(station.name) is not none {
+      forecasts[id] is none
+    } else if halts[station.step] is some(halt) {
+      is_halt(forecasts[id]) and forecasts[id]?.time_ms == halt.time_ms
+    } else {
+      not is_halt(forecasts[id])
+    }
+  }
+
+  claim state.foresees_halts(plant, forecasts)
 }
 
 proof fn foreseen_is_warned(
