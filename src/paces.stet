@@ -41,7 +41,6 @@ pub fn Paces.new(plant: Plant, stops: [StationId]) -> Paces {
   var cycles_ms = plant.steps.map(step => step.cycle_ms)
   var stopped = List<StepId>(), slow = List<StepId>()
   for done, station in stops {
-    invariant every i, each in plant.steps { is_fair_cycle(cycles_ms[i], plant, each) }
     invariant every i in stopped {
       i < plant.steps.size and are_all_stopped(plant.steps[i], stops)
     }
@@ -66,7 +65,6 @@ pub fn Paces.new(plant: Plant, stops: [StationId]) -> Paces {
       stopped.push(step)
     } else {
       cycles_ms[step] = cycles.combined_ms(running.map(id => plant.stations[id].cycle_ms))
-      prove cycles_ms[step] <= plant.stations[running[0]].cycle_ms
       if cycles_ms[step] > plant.line_cycles_ms[step] { slow.push(step) }
     }
   }

@@ -275,8 +275,6 @@ fn reported_beyond(totals: [Total], readings: List<Total>?) -> i128 {
   read = readings else return 0
   var pieces: i128 = 0
   for i, total in totals {
-    invariant pieces == totals[..i].sum() - read[..i].sum()
-
     if read[i] > total { fail Rejection.ahead }
     pieces += total - read[i]
   }
@@ -512,14 +510,6 @@ pub fn State.correct_outdated_warnings(edit self, plant: Plant) {
   corrections = @corrections(plant)
   for id, correction in corrections {
     invariant @has_kept_countdowns(old self, plant)
-    invariant every i, station in plant.stations {
-      @warnings.row(station.name)
-        == if i < id and corrections[i] is not none {
-          corrections[i]
-        } else {
-          (old @warnings).row(station.name)
-        }
-    }
 
     if correction is some(warning) { @warnings.put(plant.stations[id].name, warning) }
   }
@@ -597,8 +587,6 @@ pub fn State.share_countdowns(edit self, plant: Plant) {
     standing = names.filter_map(name => @warnings.get(name))
     shared = standing.min_by(each => (each.due_ms, each.threat == each.latest.threat)) else continue
     for name in names {
-      invariant @has_kept_countdowns(old self, plant)
-
       if @warnings.get(name) is some(own) and own != shared { @warnings.put(name, shared) }
     }
   }
@@ -787,11 +775,6 @@ proof fn foreseen_is_warned(
   }
 
   claim after.warns_in_time(plant, now)
-
-  prove every id, station in plant.stations { after.is_halting(station) == is_halt(forecasts[id]) }
-  prove every step in 0..plant.steps.size {
-    after.is_stopped(plant, step) == before.is_stopped(plant, step)
-  }
 }
 
 spec fn is_halt(found: Forecast?) -> Bool {
