@@ -104,6 +104,11 @@ pub fn apply(edit state: State, plant: Plant, report: Report, now: Moment) {
   }
 
   if report is :stop(station, _) | :restart(station) {
+    // A station that works alone can't make another step's warnings wrong, so they need no mending.
+    prove if not plant.is_in_bank(station) and (old state).blames_rightly(plant) {
+      state.blames_rightly(plant)
+    }
+
     state.revise_warnings(plant, :stops, now)
     if plant.is_in_bank(station) {
       state.correct_outdated_warnings(plant)
