@@ -1,10 +1,11 @@
 # Notes
 
 ## Open questions
-- A member's `STOP` can leave its own bank no faster than the slow bank that its `SLOW` blames, while
-  a third, slower bank will still hold it. The old notice no longer applies, but a `STOP` can't put a
-  countdown off. For now the notice names the slower bank and keeps its minutes, which are early until
-  a count changes them. Should it start afresh instead?
+- What should I hear when a warning that I was sent moves beyond my limit, as after a refill, a
+  `RESTART` that leaves a later stop, or a narrower `WITHIN`? The new warning is held back, but the old
+  one no longer applies (rule 5). For now I hear `CLEAR`, and am warned again when it's within my
+  limit. So a warning that hovers at the limit can come and go. Should one that I've heard keep
+  coming instead, with its longer minutes, until it ends?
 
 ## Rules that must always hold
 1. A conveyor's count is the pieces that entered it minus those that left, whichever members of a
@@ -13,7 +14,8 @@
    is `RESET` or pieces are moved by hand.
    A short `RECOUNT` takes the last reported totals as its readings, so it isn't safe to send late.
 2. A station that joins two supplies is starved as soon as either runs out.
-3. If a stop will halt my station, I'm warned, with the minutes left and the stop responsible.
+3. If a stop will halt my station, I'm warned once it's within my limit, with the minutes left and
+   the stop responsible. With no limit, every warning is within it.
 4. I hear only about my own stations.
 5. If I heard `WARN` or `SLOW`, I hear when it no longer applies, whether a report or an edit to the
    plant's file ended it, and even if I was away then.
@@ -21,6 +23,8 @@
 7. A stop is never refused for its reason, and no subscriber is sent a control code.
 8. Only `RESTART` ends a confirmed stop.
 9. No `WARN` blames a bank that has a running member.
+10. Every warning about my stations reaches me as soon as it's within my limit.
+11. My limit changes nothing that another connection hears.
 
 ## Other rules
 - A station never takes two pieces from one conveyor for a piece that it makes, or puts two on one.
@@ -60,6 +64,7 @@
 - In a reason, each run of spaces, tabs, carriage returns and form feeds is shown as one space, or
   dropped at either end. NULs that follow the station's name with no space are part of the name.
 - A subscriber's own stations are the ones that it asks for. There's no sign-in.
+- `WATCH` sends `CLEAR` for a station whose warning is beyond the connection's limit.
 - A subscriber that reads slowly skips to the latest notices, and may miss a warning that has ended.
 - A new connection has a minute to send a valid request, and after that may be quiet for ever.
 - A client is dropped if it pauses for a minute in the middle of a line, or reads nothing for a
@@ -74,4 +79,6 @@
 - A bank's running members share one countdown. One that restarts, or is moved into the bank, joins
   the countdown that's under way. Renaming a bank starts no countdown again.
 - A countdown that goes on through a `STOP` in the bank that it blames names that newest stop.
+- A `SLOW` that passes to a slower bank on a member's `STOP` keeps its minutes, which are early until a
+  count changes them.
 - A slowdown that's over 24 hours off has no countdown, so the clock alone never brings its `SLOW`.
