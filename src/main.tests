@@ -636,6 +636,109 @@ test "an edit that gives a stopped bank a running member ends the halt" {
   })
 }
 
+// ## Limits
+
+fn with_pager(scenario: fn()) {
+  with_plant(foam, () => {
+    expect send("pager", "WATCH shell doors join") == "OK\nCLEAR shell\nCLEAR doors\nCLEAR join"
+    scenario()
+  })
+}
+
+// Sends a report, and returns the notices that it brings the pager.
+fn paged_by(report: Str) -> Text {
+  expect send("floor", report) == "OK"
+  receive("pager")
+}
+
+test "a short jam beyond a pager's limit brings it nothing, while another connection hears it all" {
+  with_pager(() => {
+    expect send("pager", "WITHIN 5") == "OK"
+    expect send("ann", "WATCH shell doors join") == "OK\nCLEAR shell\nCLEAR doors\nCLEAR join"
+    expect paged_by("STOP doors jam") == ""
+    expect receive("ann") == """
+      WARN shell blocked 21 shells doors jam
+      WARN join starved 12 door-belt doors jam
+      """
+    expect paged_by("RESTART doors") == ""
+    expect receive("ann") == "CLEAR shell\nCLEAR join"
+  })
+}
+
+test "the clock brings a warning within the limit, and then it counts down" {
+  with_pager(() => {
+    expect send("pager", "WITHIN 10") == "OK"
+    expect paged_by("STOP doors jam") == ""
+    for (quiet, minutes) in [(117s, 10), (57s, 9)] {
+      wait(quiet)
+      expect receive("pager") == ""
+      wait(2s)
+      expect receive("pager") == "WARN join starved {minutes} door-belt doors jam"
+    }
+
+    expect paged_by("RESTART doors") == "CLEAR join"
+  })
+}
+
+test "a count brings a warning within the limit" {
+  with_pager(() => {
+    expect send("pager", "WITHIN 5") == "OK"
+    expect paged_by("STOP doors jam") == ""
+    expect paged_by("RECOUNT door-belt 6") == ""
+    expect paged_by("COUNT join 1") == "WARN join starved 5 door-belt doors jam"
+  })
+}
+
+test "a limit holds back slowdowns too, and a wider one brings what it now covers" {
+  with_pager(() => {
+    expect send("pager", "WITHIN 7") == "OK"
+    expect paged_by("STOP foam-a gun") == ""
+    expect paged_by("STOP foam-b mold") == "SLOW shell blocked 6 shells foam-b mold"
+    expect paged_by("STOP foam-c heater") == """
+      WARN shell blocked 4 shells foam-c heater
+      WARN join starved 5 cabinets foam-c heater
+      """
+    expect send("pager", "WITHIN 13") == "OK\nWARN doors blocked 13 door-belt foam-c heater"
+    expect send("pager", "WITHIN 13") == "OK"
+    expect receive("pager") == ""
+  })
+}
+
+test "a limit of 0 lets through only what has happened, and WITHIN all brings the rest" {
+  with_pager(() => {
+    expect send("pager", "WITHIN 0") == "OK"
+    expect paged_by("STOP doors jam") == ""
+    expect paged_by("RECOUNT door-belt 0") == "WARN join starved 0 door-belt doors jam"
+    expect send("pager", "WITHIN all") == "OK\nWARN shell blocked 9 shells doors jam"
+  })
+}
+
+test "a limit covers the stations that are watched after it's set" {
+  with_pager(() => {
+    expect send("ann", "WITHIN 12") == "OK"
+    expect send("ann", "WATCH shell join") == "OK\nCLEAR shell\nCLEAR join"
+    expect paged_by("STOP doors jam") == """
+      WARN shell blocked 21 shells doors jam
+      WARN join starved 12 door-belt doors jam
+      """
+    expect receive("ann") == "WARN join starved 12 door-belt doors jam"
+  })
+}
+
+test "a bad limit is rejected, and changes nothing" {
+  with_pager(() => {
+    expect send("pager", "WITHIN 1440\nWITHIN 5") == "OK\nOK"
+    expect send("pager", "WITHIN") == "ERR args"
+    for mistake in ["-1", "1441", "2.5", "soon", "30 join", "+30", "ALL", "all 30"] {
+      expect send("pager", "WITHIN {mistake}") == "ERR args"
+    }
+
+    expect send("pager", "WITHIN {"9".repeat(4_089)}") == "ERR args"  // the longest line
+    expect paged_by("STOP doors jam") == ""
+    expect paged_by("RECOUNT door-belt 5") == "WARN join starved 5 door-belt doors jam"
+  })
+}
+
 // ## Whole shifts
 
 // The requests take a few seconds in all. A tick is a minute, so those never change a notice.

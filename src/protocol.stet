@@ -2,7 +2,7 @@
 import ./plant { Conveyor, ConveyorId, Load, Name, Plant, StationId }
 import ./rejection { Rejection }
 import ./state { Readings, Reason, Total, max_reason_size }
-import ./subscription { Notice }
+import ./subscription { Limit, Notice }
 
 // News from the plant's floor, which changes the state.
 pub type Report =
@@ -14,7 +14,7 @@ pub type Report =
 
 pub type Query = ping | station(StationId) | conveyor(ConveyorId)
 
-pub type Request = report(Report) | query(Query) | watch(List<StationId>)
+pub type Request = report(Report) | query(Query) | watch(List<StationId>) | within(Limit?)
 
 pub fn parse(plant: Plant, line: [u8]) -> Request fails Rejection {
   // A stop that names a station is accepted, whatever follows the name.
@@ -56,6 +56,7 @@ pub fn parse(plant: Plant, line: [u8]) -> Request fails Rejection {
       if words.size == 1 { fail Rejection.args }
       :watch(words[1..].map(name => station(plant, name)))
     }
+    "WITHIN" => :within(read_limit(only_argument(words)))
     else => fail Rejection.unknown
   }
 }
@@ -89,6 +90,11 @@ fn read_readings(plant: Plant, counted: Conveyor, pairs: [Str]) -> Readings? {
     from: from.map(member => totals[named.find(member) else fail Rejection.args]),
     to: to.map(member => totals[named.find(member) else fail Rejection.args]),
   }
+}
+
+fn read_limit(word: Str) -> Limit? {
+  if word == "all" { return none }
+  some(Limit.of(number(word)) else fail Rejection.args)
 }
 
 fn only_argument(words: [Str]) -> Str {

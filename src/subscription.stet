@@ -7,8 +7,11 @@ import ./warnings { Threat }
 // A warning is sent as WARN or SLOW, by its threat's effect.
 pub type Notice = clear | warn(threat: Threat, minutes: Int, reason: Reason)
 
+// A warning of more minutes than this is held back.
+pub type Limit = Int where 0 <= it <= 1_440
+
 // A station's notice is none until the subscriber has been sent one.
-pub type Subscription { told: Map<Name, Notice?> = Map() }
+pub type Subscription { told: Map<Name, Notice?> = Map(), limit: Limit? = none }
 
 pub fn Subscription.new() -> Subscription { Subscription {} }
 
@@ -25,13 +28,15 @@ pub fn Subscription.watch(edit self, station: Name) {
   @told[station] = none
 }
 
-pub fn Subscription.has_news(self, state: State, now: Moment) -> Bool {
-  claim result == any station, told in @told { told != current_notice(state, station, now) }
+pub fn Subscription.set_limit(edit self, limit: Limit?) { @limit = limit }
 
-  @told.any((station, told) => told != current_notice(state, station, now))
+pub fn Subscription.has_news(self, state: State, now: Moment) -> Bool {
+  claim result == any station, told in @told { told != current_notice(state, station, @limit, now) }
+
+  @told.any((station, told) => told != current_notice(state, station, @limit, now))
 }
 
-// How long until the clock alone makes news.
+// How long until the clock alone may make news. That includes the warnings that are held back.
 pub fn Subscription.until_next_minute(self, state: State, now: Moment) -> Duration {
   waits = @told.filter_map((station, _) => state.warnings.get(station)?.until_next_minute(now))
   waits.min() else forever
@@ -41,27 +46,27 @@ pub fn Subscription.until_next_minute(self, state: State, now: Moment) -> Durati
 pub fn Subscription.take_news(edit self, state: State, now: Moment) -> Map<Name, Notice> {
   // A subscriber hears only the current notices, and only for the stations that it watches.
   claim every station, notice in result {
-    (old @told).has(station) and notice == current_notice(state, station, now)
+    (old @told).has(station) and notice == current_notice(state, station, @limit, now)
   }
 
   // It hears of every change, and goes on watching the same stations.
   claim every station, told in old @told {
-    result.has(station) == (told != current_notice(state, station, now))
-      and @told.get(station) == some(some(current_notice(state, station, now)))
+    result.has(station) == (told != current_notice(state, station, @limit, now))
+      and @told.get(station) == some(some(current_notice(state, station, @limit, now)))
   }
 
   claim every station, _ in @told { (old @told).has(station) }
 
-  // Nobody is left believing that a threatened station is clear.
+  // Nobody is left believing that a station is clear once its warning is within the limit.
   claim every station, told in old @told {
-    if told is not some(:warn(..)) and state.warnings.has(station) {
+    if told is not some(:warn(..)) and has_warning_within(state, station, @limit, now) {
       result.get(station) is some(:warn(..))
     }
   }
 
-  // Nobody is left believing a warning that has ended.
+  // Nobody is left believing a warning that has ended, or has moved beyond the limit.
   claim every station, told in old @told {
-    if told is some(:warn(..)) and not state.warnings.has(station) {
+    if told is some(:warn(..)) and not has_warning_within(state, station, @limit, now) {
       result.get(station) == some(:clear)
     }
   }
@@ -69,10 +74,10 @@ pub fn Subscription.take_news(edit self, state: State, now: Moment) -> Map<Name,
   var news = Map<Name, Notice>()
   for station, told in @told {
     invariant every each, was in @told {
-      news.has(each) == (not _rest.has(each) and was != current_notice(state, each, now))
+      news.has(each) == (not _rest.has(each) and was != current_notice(state, each, @limit, now))
     }
 
-    notice = current_notice(state, station, now)
+    notice = current_notice(state, station, @limit, now)
     if told != notice { news[station] = notice }
   }
 
@@ -88,9 +93,18 @@ pub fn Subscription.take_news(edit self, state: State, now: Moment) -> Map<Name,
   news
 }
 
-fn current_notice(state: State, station: Name, now: Moment) -> Notice {
+spec fn has_warning_within(state: State, station: Name, limit: Limit?, now: Moment) -> Bool {
+  warning = state.warnings.row(station) else return false
+  minutes = limit else return true
+  min(warning.due_ms - now.ms(), warning.latest.time_ms) <= minutes * 60_000
+}
+
+// A warning beyond the limit counts as clear. So it's no news to a subscriber that hasn't been
+// warned, and it ends the warning of one that has.
+fn current_notice(state: State, station: Name, limit: Limit?, now: Moment) -> Notice {
   claim match state.warnings.row(station) {
     none => result is :clear
+    some(_) if not has_warning_within(state, station, limit, now) => result is :clear
     some(saved) => result is :warn(threat, minutes, reason)
       and threat == saved.threat
       and minutes == saved.minutes_left(now)
@@ -98,6 +112,9 @@ fn current_notice(state: State, station: Name, now: Moment) -> Notice {
   }
 
   warning = state.warnings.get(station) else return :clear
+  minutes = warning.minutes_left(now)
+  if limit is some(most) and minutes > most { return :clear }
+
   stop = state.stops.get(warning.threat.stop) else panic("a warning doesn't outlast its stop")
-  :warn(warning.threat, warning.minutes_left(now), stop.reason)
+  :warn(warning.threat, minutes, stop.reason)
 }

@@ -93,6 +93,10 @@ fn respond(plant: Plant, edit subscription: Subscription, request: Request) -> T
       for station in stations { subscription.watch(plant.stations[station].name) }
       "OK"
     }
+    :within(limit) => {
+      subscription.set_limit(limit)
+      "OK"
+    }
     :query(query) => commands.answer(database.state(), plant, query)
     :report(report) => {
       database.change(
