@@ -739,6 +739,71 @@ test "a bad limit is rejected, and changes nothing" {
   })
 }
 
+test "a warning that moves beyond the limit is cleared, and comes back when it's close again" {
+  (request, quiet, minutes) = each(("RECOUNT door-belt 13", 57s, 12), ("WITHIN 10", 117s, 10))
+  with_pager(() => {
+    expect send("pager", "WITHIN 12") == "OK"
+    expect send("pager", "STOP doors jam") == "OK\nWARN join starved 12 door-belt doors jam"
+    expect send("pager", request) == "OK\nCLEAR join"
+
+    wait(quiet)
+    expect receive("pager") == ""
+    wait(2s)
+    expect receive("pager") == "WARN join starved {minutes} door-belt doors jam"
+  })
+}
+
+test "a halt that gives way to a slowdown beyond the limit is cleared, and only once" {
+  with_pager(() => {
+    expect send("pager", "WITHIN 4") == "OK"
+    for (report, notice) in [
+      ("STOP foam-a gun", ""),
+      ("STOP foam-b mold", ""),
+      ("STOP foam-c heater", "WARN shell blocked 4 shells foam-c heater"),
+      ("RESTART foam-a", "CLEAR shell"),
+      ("RESTART foam-b", ""),
+    ] {
+      expect paged_by(report) == notice
+    }
+  })
+}
+
+test "WATCH sends CLEAR for a warning that's held back, and a new connection has no limit" {
+  has_crashed = each(false, true)
+  with_plant(foam, () => {
+    expect send("pager", "STOP doors jam\nWITHIN 5\nWATCH join") == "OK\nOK\nOK\nCLEAR join"
+    if has_crashed {
+      kill()
+      start([])
+    }
+
+    close("pager")
+    expect send("pager", "WATCH join") == "OK\nWARN join starved 12 door-belt doors jam"
+  })
+}
+
+test "the widest limit still holds back a halt that's over a day off" {
+  with_plant(fridges.replace("60", "86400"), () => {
+    expect send("pager", "WITHIN 1440\nWATCH join\nSTOP doors") == "OK\nOK\nCLEAR join\nOK"
+    expect send("pager", "WITHIN all") == "OK\nWARN join starved 5760 door-belt doors"
+  })
+}
+
+test "when limits race with a stop, each connection hears just what's within its own" {
+  with_plant(foam, () => {
+    for i in 0..3 {
+      expect send("client-{i}", "WITHIN 0\nWATCH shell join") == "OK\nOK\nCLEAR shell\nCLEAR join"
+    }
+
+    requests = ["WITHIN 11", "WITHIN 12", "WITHIN all", "STOP doors"]
+    heard = simulate(only: [], () => tasks.map_index(4, i => send("client-{i}", requests[i])))
+    lines = ["OK", "WARN join starved 12 door-belt doors", "WARN shell blocked 21 shells doors"]
+    for i in 0..3 {
+      expect "{heard[i]}\n{receive("client-{i}")}".lines().sorted() == lines[..i + 1]
+    }
+  })
+}
+
 // ## Whole shifts
 
 // The requests take a few seconds in all. A tick is a minute, so those never change a notice.
