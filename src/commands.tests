@@ -4,7 +4,7 @@ import random
 import ./model { Belt, SmallBelt, SmallCycle, SmallId }
 import ./plant { BankEntry, ConveyorEntry, Layout, Name, StationEntry, StationId }
 import ./shifts { Event, Floor, station_name }
-import ./subscription { Subscription }
+import ./subscription { Limit, Subscription }
 import ./warnings { Threat, Warning }
 
 const fridges: Str = embed "../examples/fridges.json"
@@ -595,9 +595,13 @@ fn check_shift(cycles: [Int], belts: [Belt], events: [Event], reads_every: Int) 
   check_floor(Floor(25, cycles, belts), events, reads_every)
 }
 
+// A pager goes through these in turn, so its limit both widens and narrows.
+const limits: List<Limit?> = [5, 1, 3, none, 0, 2, 1_440, 8, 350]
+
 fn check_floor(take floor: Floor, events: [Event], reads_every: Int) {
   var broker = new_broker(floor.plant_file())
   var attentive = Screen(List.filled_by(broker.plant.stations.size, i => i)), slow = Screen([0, 2])
+  var pager = Screen(attentive.own)
   for step, event in events {
     broker.follow(edit floor, event)
     floor.look_ahead(event, station => {
@@ -607,18 +611,31 @@ fn check_floor(take floor: Floor, events: [Event], reads_every: Int) {
     for (query, reply) in floor.queries() { expect broker.ask(query) == reply }
     attentive.read_and_check(broker, floor)
     if step % reads_every == 0 { slow.read_and_check(broker, floor) }
+
+    if step % reads_every == 0 { pager.set_limit(limits[step / reads_every % limits.size]) }
+    pager.read_and_check(broker, floor)
   }
 
   slow.read_and_check(broker, floor)
 }
 
 // A subscriber, with the last line that it was sent about each station.
-data Screen { own: List<StationId>, subscription: Subscription, lines: Map<Name, Text> = Map() }
+data Screen {
+  own: List<StationId>,
+  subscription: Subscription,
+  lines: Map<Name, Text> = Map(),
+  limit: Int? = none,
+}
 
 fn Screen.new(own: [StationId]) -> Screen {
   var subscription = Subscription()
   for station in own { subscription.watch(station_name(station)) }
   Screen { own, subscription }
+}
+
+fn Screen.set_limit(edit self, limit: Limit?) {
+  @limit = limit
+  @subscription.set_limit(limit)
 }
 
 fn Screen.read_and_check(edit self, broker: Broker, floor: Floor) {
@@ -631,7 +648,7 @@ fn Screen.read_and_check(edit self, broker: Broker, floor: Floor) {
     @lines[station] = line
   }
 
-  expect @lines.values() == @own.map(station => floor.notice(station))
+  expect @lines.values() == @own.map(station => floor.notice(station, @limit))
 }
 
 type ReadsEvery = Int where 2 <= it <= 12

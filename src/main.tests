@@ -806,10 +806,13 @@ test "when limits race with a stop, each connection hears just what's within its
 
 // ## Whole shifts
 
+type SmallLimit = Int where 0 <= it <= 10
+
 // The requests take a few seconds in all. A tick is a minute, so those never change a notice.
 test "through a shift with crashes and power cuts, each subscriber hears just what the model says" (
   cycles: [SmallCycle; 4],
   seed: Int,
+  limit: SmallLimit,
 ) {
   belts = [
     Belt { from: 0, to: 2, load: 3, capacity: 4 },
@@ -820,18 +823,21 @@ test "through a shift with crashes and power cuts, each subscriber hears just wh
   plant = floor.plant_file()
   scenarios.run(main, settings: arguments, files: [("plant.json", plant.bytes)], () => {
     subscribe_all(floor)
+    subscribe_pager(floor, limit)
     check_counts(floor)
     for event in shifts.random_events(seed, 30) {
       if event is :conveyor_is_removed(_) { continue }
       var screen = List.filled_by(4, station => floor.notice(station))
+      var paged = notices_within(floor, limit)
       if floor.undergo(event) is some(report) { expect send("floor", report) == "OK" }
       floor.look_ahead(event, _ => none)
       if event is :pass_time(ticks) { wait(1m * ticks) }
       if event is :broker_restarts {
         if seed % 2 == 0 { power_loss() } else { kill() }
-        for name in ["floor", "ann", "bob"] { close(name) }
+        for name in ["floor", "ann", "bob", "pager"] { close(name) }
         start([])
         subscribe_all(floor)
+        subscribe_pager(floor, limit)
       }
 
       for (name, own) in subscribers {
@@ -843,8 +849,31 @@ test "through a shift with crashes and power cuts, each subscriber hears just wh
 
       expect screen == List.filled_by(4, station => floor.notice(station))
       check_counts(floor)
+
+      read_pager(edit paged, limit)
+      expect paged == notices_within(floor, limit)
     }
   })
+}
+
+fn notices_within(floor: Floor, limit: Int) -> List<Text> {
+  List.filled_by(4, station => floor.notice(station, limit))
+}
+
+fn subscribe_pager(floor: Floor, limit: Int) {
+  expect send("pager", "WITHIN {limit}\nWATCH s0 s1 s2 s3")
+    == "OK\nOK\n{notices_within(floor, limit).join("").trim_end()}"
+}
+
+// Every line has to be news, and within the limit.
+fn read_pager(edit screen: List<Text>, limit: Int) {
+  for line in write_bytes("pager", "", 200ms).bytes().utf8_lossy().lines() {
+    words = line.words().list()
+    station = words[1].trim_prefix("s").to_int() else panic("a notice names a station")
+    expect words[0] == "CLEAR" or (words[3].to_int() is some(minutes) and minutes <= limit)
+    expect screen[station] != "{line}\n"
+    screen[station] = "{line}\n"
+  }
 }
 
 fn check_counts(floor: Floor) {

@@ -344,10 +344,12 @@ fn Floor.carried_on(
   goes_on
 }
 
-// The last notice that the station's subscribers should have had.
-pub fn Floor.notice(self, station: StationId) -> Text {
+// The last notice that the station's subscribers should have had, if they have this limit.
+pub fn Floor.notice(self, station: StationId, limit: Int? = none) -> Text {
   if @is_stopped(station) { return "CLEAR s{station}\n" }
   countdown = @countdowns[@step_of(station)] else return "CLEAR s{station}\n"
+  if limit is some(most) and countdown.due > @ms + 60_000 * most { return "CLEAR s{station}\n" }
+
   Prospect { word, cause, trouble, conveyor, .. } = countdown.announced
   stop = @stops.last_where(each => @steps[cause].has(each.station)) else panic("it has a stop")
   var minutes = 0
