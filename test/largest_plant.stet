@@ -48,6 +48,28 @@ fn subscribe_all(port: net.Port) -> List<Client> {
   clients
 }
 
+// While s0 is stopped, every other station's warning is years off.
+fn check_limits(port: net.Port) {
+  var pager = Client(port)
+  pager.send("WITHIN 1440")
+  pager.hears("OK")
+  for i in 0..stations {
+    pager.send("WATCH s{i}")
+    pager.hears("OK")
+    pager.hears("CLEAR s{i}")
+  }
+
+  pager.send("WITHIN all")
+  pager.hears("OK")
+  for i in 1..stations {
+    if not pager.next_line().starts_with("WARN s{i} starved ") { panic("a warning was held back") }
+  }
+
+  pager.send("WITHIN 1440")
+  hears_after_warnings(edit pager, "OK")
+  for i in 1..stations { pager.hears("CLEAR s{i}") }
+}
+
 fn main() {
   port = settings.port("PORT") else panic("PORT isn't set")
   io.save("plant.json", plant_file())
@@ -78,6 +100,8 @@ fn main() {
   for i, edit client in clients {
     if not client.next_line().starts_with("WARN s{i + 1} starved ") { panic("a warning was lost") }
   }
+
+  check_limits(port)
 
   floor.send("RESTART s0")
   floor.hears("OK")
