@@ -11,7 +11,7 @@ pub type Notice = clear | warn(threat: Threat, minutes: Int, reason: Reason)
 pub type Limit = Int where 0 <= it <= 1_440
 
 // A station's notice is none until the subscriber has been sent one.
-pub type Subscription { told: Map<Name, Notice?> = Map(), limit: Limit? = none }
+pub type Subscription { told: Map<Name, Notice?> = Map(), pub readonly limit: Limit? = none }
 
 pub fn Subscription.new() -> Subscription { Subscription {} }
 
@@ -28,7 +28,12 @@ pub fn Subscription.watch(edit self, station: Name) {
   @told[station] = none
 }
 
-pub fn Subscription.set_limit(edit self, limit: Limit?) { @limit = limit }
+pub fn Subscription.set_limit(edit self, limit: Limit?) {
+  // It remembers what it was told, so only the notices that the new limit changes are news.
+  claim @limit == limit and identical(@told, old @told)
+
+  @limit = limit
+}
 
 pub fn Subscription.has_news(self, state: State, now: Moment) -> Bool {
   claim result == any station, told in @told { told != current_notice(state, station, @limit, now) }
@@ -40,6 +45,21 @@ pub fn Subscription.has_news(self, state: State, now: Moment) -> Bool {
 pub fn Subscription.until_next_minute(self, state: State, now: Moment) -> Duration {
   waits = @told.filter_map((station, _) => state.warnings.get(station)?.until_next_minute(now))
   waits.min() else forever
+}
+
+// A subscriber that sleeps for `until_next_minute` is awake when a warning comes within its limit.
+pub proof fn no_warning_comes_close_unnoticed(
+  subscription: Subscription,
+  state: State,
+  station: Name,
+  now: Moment,
+  later: Moment,
+) {
+  require subscription.told.has(station)
+  require now.ms() >= 0, state.warnings.row(station) is some(warning) and warning.due_ms >= 0
+  require now.ms() <= later.ms() < now.ms() + subscription.until_next_minute(state, now).ms()
+  claim has_warning_within(state, station, subscription.limit, later)
+    == has_warning_within(state, station, subscription.limit, now)
 }
 
 // Returns the notices to send, and takes them as sent.
@@ -56,6 +76,19 @@ pub fn Subscription.take_news(edit self, state: State, now: Moment) -> Map<Name,
   }
 
   claim every station, _ in @told { (old @told).has(station) }
+  claim @limit == old @limit
+
+  // Nobody is paged about something that's further off than they asked for.
+  claim every _, notice in result {
+    if notice is :warn(_, minutes, _) and @limit is some(most) { minutes <= most }
+  }
+
+  // Nor do they hear of such a warning's end.
+  claim every station, told in old @told {
+    if told is some(:clear) and not has_warning_within(state, station, @limit, now) {
+      not result.has(station)
+    }
+  }
 
   // Nobody is left believing that a station is clear once its warning is within the limit.
   claim every station, told in old @told {

@@ -88,6 +88,14 @@ fn respond(plant: Plant, edit subscription: Subscription, request: Request) -> T
   // A report isn't confirmed until the store says that it's on disk.
   claim if succeeds and request is :report(_) { saved_state.Database.change returned _ }
 
+  // Only WITHIN changes a limit. It leaves alone the saved state, which is all that connections
+  // share.
+  claim if request is :within(limit) {
+    succeeds and subscription.limit == limit and saved_state.Database.change never called
+  } else {
+    subscription.limit == (old subscription).limit
+  }
+
   match request {
     :watch(stations) => {
       for station in stations { subscription.watch(plant.stations[station].name) }
