@@ -89,6 +89,8 @@ short form of `RECOUNT`, which would cancel any pieces that moved in between.
 | `RECOUNT conveyor pieces station total station total…` | Someone counted the conveyor by hand, when the counters of the stations at its two ends read these totals. Name each once, in any order, with every member of a bank. See [Hand counts](#hand-counts). |
 | `RECOUNT conveyor pieces` | The same, with those stations' last reported totals as the readings. |
 | `WATCH station…` | Send me notices about these stations, until this connection ends. |
+| `WITHIN minutes` | Send this connection a warning only once it has at most this many minutes left, from 0 to 1440. See [Hearing only what's close](#hearing-only-whats-close). |
+| `WITHIN all` | Remove that limit. |
 | `STATION station` | The reply is `OK running total` or `OK stopped total`. |
 | `CONVEYOR conveyor` | The reply is `OK count entered left`. |
 | `PING` | The reply is `OK`. |
@@ -102,7 +104,7 @@ always sends one for each station, so a subscriber that reconnects learns what e
 | `WARN station blocked minutes conveyor stop [reason]` | It will leave `conveyor` full. |
 | `SLOW station starved minutes conveyor stop [reason]` | `conveyor` will be empty, and hold the station to the pace of the bank where `stop` is stopped. |
 | `SLOW station blocked minutes conveyor stop [reason]` | The same, with `conveyor` full. |
-| `CLEAR station` | No stop elsewhere threatens the station, or it's stopped itself. |
+| `CLEAR station` | No stop elsewhere threatens the station within this connection's limit, or it's stopped itself. |
 
 Minutes are rounded up, so 0 means now. A warning, whether `WARN` or `SLOW`, is sent again whenever it
 changes, as it does each minute until it reaches 0.
@@ -116,6 +118,32 @@ changes, as it does each minute until it reaches 0.
 | `ERR range` | More than 10^18 pieces would have entered or left a conveyor. |
 | `ERR down` | The report may not have been saved. The connection closes, so reconnect and send it again. |
 | `ERR unknown`, `ERR too_long`, `ERR full` | The line isn't a command or is too long, or the broker has too many clients. The connection closes. |
+
+### Hearing only what's close
+
+`WITHIN` keeps a short jam far down the line from paging a worker. A `WARN` or `SLOW` of more minutes
+than the limit is held back. It's sent as soon as the clock, a report or a new limit brings it within
+the limit, and then counts down as usual. One that begins and ends beyond the limit sends nothing.
+
+    > WITHIN 5
+    OK
+    > WATCH join cabinets
+    OK
+    CLEAR join
+    CLEAR cabinets
+    > STOP doors jam
+    OK
+    WARN join starved 4 door-belt doors jam
+    > RESTART doors
+    OK
+    CLEAR join
+
+The limit covers every station that the connection watches, before or after, and a later `WITHIN`
+replaces it at once. A new connection has none, so send it again, before `WATCH`, when you reconnect.
+
+**With a limit, `CLEAR` means that nothing is that close, and the stop may still go on.** You hear it
+when a warning that you were sent moves beyond the limit, or when you `WATCH` a station whose warning
+is held back.
 
 ### Hand counts
 
@@ -159,9 +187,10 @@ The proofs are about calls that return, and take the store's word for how its ta
   most the plant's slowest cycle. That fixes the time only where the two are equal. A bank's cycle is
   only proved to be no longer than the slowest station's.
 - **Who is warned.** After each accepted report and at startup, every running station that conveyors
-  tie to a wholly stopped bank, or to a stopped station outside a bank, has a `WARN`. No stopped
-  station has a warning. For the stop's neighbor, it's due by the time that the parts or the room
-  between them would last at the slowest cycle, so at once if there's none.
+  tie to a wholly stopped bank, or to a stopped station outside a bank, has a `WARN`, which is news to
+  a subscriber once it's within its limit. No stopped station has a warning. For the stop's neighbor,
+  it's due by the time that the parts or the room between them would last at the slowest cycle, so at
+  once if there's none.
 - **No `WARN` blames a bank that has a running member,** and every `SLOW` blames a stop in one that
   has. That holds at startup, whatever the file says, and after each accepted report.
 - **No warning outlasts its stop.** Every change to the saved state keeps that true.
@@ -173,8 +202,12 @@ The proofs are about calls that return, and take the store's word for how its ta
   rounded up. At startup, a bank's member may then take another member's shorter countdown.
 - **Notices.** The news that's picked for a subscriber is about the stations that it watches and no
   others, and covers each one whose notice has changed, or that it has just asked to watch. A station
-  with a saved warning gets a notice with that warning's kind, stop, conveyor and minutes, and the
-  stop's reason. Any other gets `CLEAR`.
+  with a saved warning within the subscriber's limit, if it has one, gets a notice with that warning's
+  kind, stop, conveyor and minutes, and the stop's reason. Any other gets `CLEAR`.
+- **Limits.** No warning that's picked has more minutes than the limit. A subscriber that last heard
+  `CLEAR` for a station has no news of it while it has no warning within the limit. The time that's
+  worked out for a subscriber to sleep never runs past the moment when the clock brings a warning
+  within its limit. Of the requests, only `WITHIN` changes the limit, and it changes nothing that's saved.
 - **Confirming.** The reply `OK` to a report is made only after the store has accepted a change.
 
 ## What's only tested
@@ -196,9 +229,12 @@ The proofs are about calls that return, and take the store's word for how its ta
 - That when a stopped station returns to the plant's file, its warnings start afresh.
 - Reading the plant's file and the requests, how a reason is cleaned and cut, the wording of replies
   and notices, waking and writing to subscribers, and a connection's time limits.
+- That each connection has a `WITHIN` limit of its own, which changes nothing that another hears, and
+  that a new one has none. The random shifts also have subscribers with limits.
 - That confirmed reports survive crashes, power cuts and disk faults, and that clients can act at once.
 - That a broker that can't listen exits with 1, and that a full one says `ERR full`.
-- The largest plant, with 200 subscribers or with ten slow banks, on the built program.
+- The largest plant, with 200 subscribers, a limit over all of its stations or ten slow banks, on the
+  built program.
 
 Indexes, overflow, that each conveyor has a tally, that a slowdown isn't forecast sooner than the
 station's own pace allows, and that a saved reason has no control code are checked at run time. If

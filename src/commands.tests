@@ -460,7 +460,7 @@ test "the counts, and not the clock, bring a slowdown within 24 hours or take it
   }
 }
 
-// See the open question in NOTES.md.
+// The owner chose this, since early is safer than late.
 test "a bank that becomes as slow as the one it blames keeps its countdown, and blames a slower one" {
   belts = [Belt { from: 0, to: 1, load: 2 }, Belt { from: 1, to: 2, load: 10 }]
   floor = Floor.with_banks(60, [[2, 2], [2, 2], [4, 4, 2]], belts)
