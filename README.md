@@ -205,9 +205,10 @@ The proofs are about calls that return, and take the store's word for how its ta
   with a saved warning within the subscriber's limit, if it has one, gets a notice with that warning's
   kind, stop, conveyor and minutes, and the stop's reason. Any other gets `CLEAR`.
 - **Limits.** No warning that's picked has more minutes than the limit. A subscriber that last heard
-  `CLEAR` for a station has no news of it while it has no warning within the limit. The time that's
-  worked out for a subscriber to sleep never runs past the moment when the clock brings a warning
-  within its limit. Of the requests, only `WITHIN` changes the limit, and it changes nothing that's saved.
+  `CLEAR` for a station has no news of it until a warning is within the limit, or it sends `WATCH`
+  again. For any time since 1970, the sleep that's worked out for a subscriber never runs past the
+  moment when the clock brings a warning within its limit. Of the requests, only `WITHIN` changes the
+  limit, and it changes nothing that's saved.
 - **Confirming.** The reply `OK` to a report is made only after the store has accepted a change.
 
 ## What's only tested
