@@ -163,53 +163,52 @@ moved since the count.
 
 ## What's proved
 
-The proofs are about calls that return, and take the store's word for how its tables work.
+After each report, the broker makes a *forecast* of how many pieces each station has left and how long
+they'll take. From that it saves at most one *warning* for the station, which counts down by the clock.
+A subscriber's notices are picked from those warnings.
 
-- **Counts.** A conveyor's count is worked out as the pieces that entered minus those that left. An
-  accepted `COUNT` adds exactly its new pieces to the conveyors before and after its station or its
-  bank, and to no other in the plant. A repeated one has no new pieces. A `RECOUNT` leaves the pieces
-  found, plus those reported entering beyond its readings, minus those reported leaving, summed over
-  a bank's members. It records just the difference, and changes no counter or other conveyor. The
-  code that records these two refuses only a lower total, a reading that's ahead, or a tally that
-  would pass 10^18. `STOP`, `RESTART` and `RESET` move no pieces.
-- **Reasons.** The code that reads a request never refuses a `STOP` that names a station, whatever
-  follows the name.
-- **Only `RESTART` ends a stop.** No other report ends one or changes its age, and only its station's
-  next `STOP` changes its reason.
-- **Starting up.** Whatever the plant's file says, no counter, tally or stop is lost or changed. No
-  warning blames a station that's out of the file, then or after any report.
-- **Pieces left.** A forecast never has a station use more parts than any one of its supplies can
-  give, or make more than there's room for. So a station that joins doors to cabinets lasts no longer
-  than either. The conveyor that a forecast names ends up exactly empty or full, and the station that
-  it blames is stopped. All this takes a count below zero as empty, one over capacity as full, and a
-  bank as one station. This point and the next are about forecasts of a halt.
-- **Time left.** A forecast allows at least the station's own cycle for each of those pieces, and at
-  most the plant's slowest cycle. That fixes the time only where the two are equal. A bank's cycle is
-  only proved to be no longer than the slowest station's.
-- **Who is warned.** After each accepted report and at startup, every running station that conveyors
-  tie to a wholly stopped bank, or to a stopped station outside a bank, has a `WARN`, which is news to
-  a subscriber once it's within its limit. No stopped station has a warning. For the stop's neighbor,
-  it's due by the time that the parts or the room between them would last at the slowest cycle, so at
-  once if there's none.
-- **No `WARN` blames a bank that has a running member,** and every `SLOW` blames a stop in one that
-  has. That holds at startup, whatever the file says, and after each accepted report.
-- **No warning outlasts its stop.** Every change to the saved state keeps that true.
-- **Countdowns.** A warning is never due later than its forecast says. A count that changes the
-  forecast's time, stop or conveyor starts the countdown again, and one that changes only the pieces
-  left allows time to make them. How long those take is only tested. A stop or a restart never puts a
-  warning off, as long as the stop that it blames goes on, with two exceptions: a change between
-  `SLOW` and `WARN`, and the restart of a stopped member of the bank that it blames. Minutes are
-  rounded up. At startup, a bank's member may then take another member's shorter countdown.
-- **Notices.** The news that's picked for a subscriber is about the stations that it watches and no
-  others, and covers each one whose notice has changed, or that it has just asked to watch. A station
-  with a saved warning within the subscriber's limit, if it has one, gets a notice with that warning's
-  kind, stop, conveyor and minutes, and the stop's reason. Any other gets `CLEAR`.
-- **Limits.** No warning that's picked has more minutes than the limit. A subscriber that last heard
-  `CLEAR` for a station has no news of it until a warning is within the limit, or it sends `WATCH`
-  again. For any time since 1970, the sleep that's worked out for a subscriber never runs past the
-  moment when the clock brings a warning within its limit. Of the requests, only `WITHIN` changes the
-  limit, and it changes nothing that's saved.
-- **Confirming.** The reply `OK` to a report is made only after the store has accepted a change.
+The proofs cover that work, and not the reading of requests or the sending of lines, except where a
+point says so. They assume that the code finishes without failing a run-time check, and that the store
+keeps what it's given.
+
+- **Counts.** A conveyor's count is the pieces that entered minus those that left. A `COUNT` adds
+  exactly its new pieces to the conveyors before and after its station or bank, and to no others. A
+  repeated one adds none. `STOP`, `RESTART` and `RESET` move no pieces.
+- **Hand counts.** A `RECOUNT` leaves the count that [Hand counts](#hand-counts) describes, and changes
+  no counter or other conveyor. Looking up the last totals of the stations at its ends is only tested.
+- **Refusals.** A `STOP` that names a station and fits on a line is never refused for its reason. Once
+  a `COUNT` or a `RECOUNT` has been read, it's refused only for a lower total, a reading that's ahead,
+  or more than 10^18 pieces. Any report can still get `ERR down`.
+- **Only `RESTART` ends a stop.** Until then the stop keeps its age, and only its station's next `STOP`
+  changes its reason.
+- **Starting up.** Whatever the plant's file says, no saved counter, count or stop is lost or changed.
+- **Pieces left before a halt.** A forecast never has a station use more parts than any one of its
+  supplies can give, or make more than there's room for. So a station that joins doors to cabinets
+  lasts no longer than either. The conveyor that it names ends up exactly empty or full. This takes a
+  count below zero as empty, one over capacity as full, and a bank as one station.
+- **Time left before a halt.** A forecast allows each of those pieces at least the station's own cycle,
+  and at most the slowest cycle in the plant. Where those differ, or for a bank, the exact time is only
+  tested.
+- **Who is warned of a halt.** When a station outside a bank stops, or a whole bank does, every running
+  station on its line has a `WARN`. Next to the stop, it's due no later than the parts or the room
+  between them would last at the plant's slowest cycle. A stopped station has no warning.
+- **Blame.** A warning blames only a station that's still stopped and is in the plant's file. No `WARN`
+  blames a bank that has a running member, and every `SLOW` blames one that has.
+- **Countdowns.** A warning is never due later than its forecast says, and its minutes are rounded up.
+  - A count that changes the forecast's time, stop or conveyor starts the countdown again. One that
+    changes only the pieces left allows time to make them, though how much is only tested.
+  - A `STOP` or a `RESTART` puts a warning off only if the stop that it blames ends, another member of
+    the blamed bank restarts, or it changes between `SLOW` and `WARN`.
+- **Notices.** A subscriber's notices cover each watched station whose notice has changed or that it
+  has just begun to watch, and no others. Each gives the saved warning's kind, minutes, conveyor, stop
+  and reason, or is `CLEAR` if there's none within the limit.
+- **Limits.** A warning that stays beyond a subscriber's limit brings it no news. The time set for
+  waking the subscriber is never after the clock brings a warning within the limit. Only `WITHIN`
+  changes the limit, and it changes nothing that's saved. All this is about the station's one saved
+  warning, so **it isn't proved that `CLEAR` means nothing is close:** a halt beyond the limit hides a
+  slowdown within it ([REVIEWS.md](REVIEWS.md)).
+- **Confirming.** A report gets `OK` only after the store has accepted a change. That this change is
+  the report that was sent is only tested.
 
 ## What's only tested
 
@@ -230,9 +229,11 @@ The proofs are about calls that return, and take the store's word for how its ta
 - That when a stopped station returns to the plant's file, its warnings start afresh.
 - Reading the plant's file and the requests, how a reason is cleaned and cut, the wording of replies
   and notices, waking and writing to subscribers, and a connection's time limits.
+- That `WATCH` subscribes a connection to just the stations that it names.
 - That each connection has a `WITHIN` limit of its own, which changes nothing that another hears, and
   that a new one has none. The random shifts also have subscribers with limits.
-- That confirmed reports survive crashes, power cuts and disk faults, and that clients can act at once.
+- That confirmed reports survive crashes, power cuts and disk faults, that a countdown carries on
+  when the broker starts again, and that clients can act at once.
 - That a broker that can't listen exits with 1, and that a full one says `ERR full`.
 - The largest plant, with 200 subscribers, a limit over all of its stations or ten slow banks, on the
   built program.
