@@ -804,6 +804,58 @@ test "when limits race with a stop, each connection hears just what's within its
   })
 }
 
+// ## Warnings that were heard
+
+fn with_limit(minutes: Int, station: Str, scenario: fn()) {
+  with_plant(foam, () => {
+    expect send("pager", "WITHIN {minutes}\nWATCH {station}") == "OK\nOK\nCLEAR {station}"
+    scenario()
+  })
+}
+
+test "a warning that was heard keeps coming, but not on a new connection or a narrower limit" {
+  with_limit(5, "join", () => {
+    expect paged_by("STOP doors jam") == ""
+    expect paged_by("RECOUNT door-belt 5") == "WARN join starved 5 door-belt doors jam"
+    expect paged_by("RECOUNT door-belt 6") == "WARN join starved 6 door-belt doors jam"
+    expect send("pager", "WITHIN 5") == "OK"
+    expect send("pager", "WATCH join") == "OK\nWARN join starved 6 door-belt doors jam"
+    expect send("ann", "WITHIN 5\nWATCH join") == "OK\nOK\nCLEAR join"
+    expect send("pager", "WITHIN 4") == "OK\nCLEAR join"
+  })
+}
+
+test "a slowed station's pager doesn't flip with every piece" {
+  with_limit(5, "join", () => {
+    for (report, notice) in [
+      ("STOP foam-a gun", ""),
+      ("RECOUNT cabinets 0", "SLOW join starved 0 cabinets foam-a gun"),
+      ("COUNT foam-b 1", "SLOW join starved 6 cabinets foam-a gun"),
+      ("COUNT join 1", "SLOW join starved 0 cabinets foam-a gun"),
+      ("RECOUNT cabinets 9", "SLOW join starved 54 cabinets foam-a gun"),
+      ("STOP foam-b mold", "SLOW join starved 14 cabinets foam-b mold"),
+      ("STOP foam-c heater", "WARN join starved 9 cabinets foam-c heater"),
+      ("RESTART foam-c", "CLEAR join"),
+    ] {
+      expect paged_by(report) == notice
+    }
+  })
+}
+
+test "a warning that was heard follows the blame, until the stop that it last named is restarted" {
+  with_limit(5, "join", () => {
+    for (report, notice) in [
+      ("STOP doors jam", ""),
+      ("STOP shell dies", ""),
+      ("RECOUNT door-belt 3", "WARN join starved 3 door-belt doors jam"),
+      ("RECOUNT door-belt 15", "WARN join starved 11 cabinets shell dies"),
+      ("RESTART shell", "CLEAR join"),
+    ] {
+      expect paged_by(report) == notice
+    }
+  })
+}
+
 // ## Whole shifts
 
 type SmallLimit = Int where 0 <= it <= 10
