@@ -694,17 +694,9 @@ const small_steps: List<List<Int>> = [
   [6, 12, 12],
 ]
 
-test "through a long shift in a plant with banks, the counts and the notices are the model's" (
-  belts: [SmallBelt; 7],
-  seed: Int,
-  has_long_ticks: Bool,
-  reads_every: ReadsEvery,
-) {
+fn shift_with_banks(belts: [SmallBelt], seed: Int, tick_seconds: Int) -> (Floor, List<Event>) {
   var rng = random.new(seed)
   steps = List.filled_by(6, _ => small_steps[rng.below(small_steps.size)])
-
-  // A long tick puts some slowdowns a day off.
-  tick_seconds = if has_long_ticks { 7_000 } else { 25 }
   floor = Floor.with_banks(tick_seconds, steps, belts.map(small => small.belt()))
 
   // A halt hides every slowdown on its line, so the first member of each step seldom stops.
@@ -715,7 +707,52 @@ test "through a long shift in a plant with banks, the counts and the notices are
     events.push(event)
   }
 
+  (floor, events)
+}
+
+test "through a long shift in a plant with banks, the counts and the notices are the model's" (
+  belts: [SmallBelt; 7],
+  seed: Int,
+  has_long_ticks: Bool,
+  reads_every: ReadsEvery,
+) {
+  // A long tick puts some slowdowns a day off.
+  (floor, events) = shift_with_banks(belts, seed, if has_long_ticks { 7_000 } else { 25 })
   check_floor(floor, events, reads_every)
+}
+
+// ## False all-clears
+//
+// These know nothing of which warning a pager should hear, and only ask whether CLEAR is true.
+
+test "while the stop in a pager's last notice threatens its station, only narrowing brings CLEAR" (
+  belts: [SmallBelt; 7],
+  seed: Int,
+) {
+  (first_floor, events) = shift_with_banks(belts, seed, 25)
+  var floor = copy first_floor, broker = new_broker(floor.plant_file()), rng = random.new(seed)
+  var pager = Subscription(), limit = Limit(0), named = Map<Name, Name>()
+  pager.set_limit(limit)
+  for station in broker.plant.stations { pager.watch(station.name) }
+  for event in events {
+    broker.follow(edit floor, event)
+    if rng.below(8) == 0 { pager.watch(station_name(rng.below(6))) }
+
+    before = limit
+    if rng.below(4) == 0 {
+      limit = Limit(rng.below(4))
+      pager.set_limit(limit)
+    }
+
+    for station, notice in pager.take_news(broker.state, broker.now) {
+      if notice is :warn(threat, ..) {
+        named[station] = threat.stop
+      } else if named.swap_remove(station) is some(stop) and limit >= before {
+        expect broker.ask("STATION {stop}").starts_with("OK running")
+          or broker.notice(station) == "CLEAR {station}"
+      }
+    }
+  }
 }
 
 // ## False alarms
