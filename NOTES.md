@@ -1,11 +1,7 @@
 # Notes
 
 ## Open questions
-- What should I hear when a warning that I was sent moves beyond my limit, as after a refill, a
-  `RESTART` that leaves a later stop, or a narrower `WITHIN`? The new warning is held back, but the old
-  one no longer applies (rule 5). For now I hear `CLEAR`, and am warned again when it's within my
-  limit. So a warning that hovers at the limit can come and go. Should one that I've heard keep
-  coming instead, with its longer minutes, until it ends?
+None.
 
 ## Rules that must always hold
 1. A conveyor's count is the pieces that entered it minus those that left, whichever members of a
@@ -25,6 +21,8 @@
 9. No `WARN` blames a bank that has a running member.
 10. Every warning about my stations reaches me as soon as it's within my limit.
 11. My limit changes nothing that another connection hears.
+12. While the stop in my connection's last notice still threatens the station, only my own narrower
+    limit brings `CLEAR`.
 
 ## Other rules
 - A station never takes two pieces from one conveyor for a piece that it makes, or puts two on one.
@@ -64,7 +62,10 @@
 - In a reason, each run of spaces, tabs, carriage returns and form feeds is shown as one space, or
   dropped at either end. NULs that follow the station's name with no space are part of the name.
 - A subscriber's own stations are the ones that it asks for. There's no sign-in.
-- `WATCH` sends `CLEAR` for a station whose warning is beyond the connection's limit.
+- Any limit is narrower than none. A warning that's still within a narrower limit goes on as one that
+  I've heard.
+- A station that restarts and stops again has a new stop, so my limit applies afresh even if I was
+  reading too slowly to hear of the restart.
 - A subscriber that reads slowly skips to the latest notices, and may miss a warning that has ended.
 - A new connection has a minute to send a valid request, and after that may be quiet for ever.
 - A client is dropped if it pauses for a minute in the middle of a line, or reads nothing for a

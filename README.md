@@ -141,9 +141,13 @@ the limit, and then counts down as usual. One that begins and ends beyond the li
 The limit covers every station that the connection watches, before or after, and a later `WITHIN`
 replaces it at once. A new connection has none, so send it again, before `WATCH`, when you reconnect.
 
-**With a limit, `CLEAR` means that nothing is that close, and the stop may still go on.** You hear it
-when a warning that you were sent moves beyond the limit, or when you `WATCH` a station whose warning
-is held back.
+**A warning that you've heard keeps coming.** While the stop named in your last notice about a station
+goes on, you get that station's warning even beyond your limit, and whichever stop it now blames. The
+limit applies afresh when that stop is restarted, after a narrower `WITHIN`, and on a new connection.
+
+**With a limit, `CLEAR` means that nothing is that close, and a stop may still go on.** You hear it
+when the limit is applied afresh to a warning that's beyond it, or when you `WATCH` a station whose
+warning is held back.
 
 ### Hand counts
 

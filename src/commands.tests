@@ -3,7 +3,7 @@ import json
 import random
 import ./model { Belt, SmallBelt, SmallCycle, SmallId }
 import ./plant { BankEntry, ConveyorEntry, Layout, Name, StationEntry, StationId }
-import ./shifts { Event, Floor, station_name }
+import ./shifts { Event, Floor, Pager, station_name }
 import ./subscription { Limit, Subscription }
 import ./warnings { Threat, Warning }
 
@@ -474,6 +474,29 @@ test "a bank that becomes as slow as the one it blames keeps its countdown, and 
   expect broker.notice("s2") == "SLOW s2 blocked 36 c1 s6"
 }
 
+// ## Limits
+
+test "a pager that sleeps through a restart and a new stop has its limit applied afresh" {
+  (found, notice, later) =
+    each((6, "CLEAR join", ""), (5, "", "WARN join starved 7 door-belt doors"))
+  var broker = broker_after(["RECOUNT door-belt 5", "STOP doors"]), pager = Subscription()
+  pager.set_limit(5)
+  pager.watch("join")
+  expect broker.news_for(edit pager) == "WARN join starved 5 door-belt doors"
+
+  for line in ["RESTART doors", "STOP doors", "RECOUNT door-belt {found}"] { broker.report(line) }
+  expect broker.news_for(edit pager) == notice
+
+  broker.report("RECOUNT door-belt 7")
+  expect broker.news_for(edit pager) == later
+}
+
+fn Broker.news_for(self, edit pager: Subscription) -> Text {
+  if not pager.has_news(@state, @now) { return "" }
+  news = pager.take_news(@state, @now)
+  news.map((station, notice) => protocol.notice_line(station, notice)).join("").trim_end()
+}
+
 // ## Hand counts
 
 data Counter { station: Name, reads: Int = 0, reported: Int = 0 }
@@ -624,7 +647,7 @@ data Screen {
   own: List<StationId>,
   subscription: Subscription,
   lines: Map<Name, Text> = Map(),
-  limit: Int? = none,
+  model: Pager = Pager(),
 }
 
 fn Screen.new(own: [StationId]) -> Screen {
@@ -634,21 +657,23 @@ fn Screen.new(own: [StationId]) -> Screen {
 }
 
 fn Screen.set_limit(edit self, limit: Limit?) {
-  @limit = limit
+  @model.set_limit(limit)
   @subscription.set_limit(limit)
 }
 
 fn Screen.read_and_check(edit self, broker: Broker, floor: Floor) {
   was_woken = @subscription.has_news(broker.state, broker.now)
   news = @subscription.take_news(broker.state, broker.now)
-  expect was_woken == not news.is_empty()
   for station, notice in news {
     line = protocol.notice_line(station, notice)
     expect @lines.get(station) != line
     @lines[station] = line
   }
 
-  expect @lines.values() == @own.map(station => floor.notice(station, @limit))
+  heard = copy @model.heard
+  for i, line in @lines.values() { expect line == @model.catch_up(floor, @own[i]) }
+  expect @lines.size == @own.size
+  expect was_woken == (not news.is_empty() or @model.heard != heard)
 }
 
 type ReadsEvery = Int where 2 <= it <= 12

@@ -5,7 +5,7 @@ import server/scenarios {
   write_file,
 }
 import ./model { Belt, SmallCycle }
-import ./shifts { Floor }
+import ./shifts { Floor, Pager }
 
 with scenarios
 
@@ -739,32 +739,46 @@ test "a bad limit is rejected, and changes nothing" {
   })
 }
 
-test "a warning that moves beyond the limit is cleared, and comes back when it's close again" {
-  (request, quiet, minutes) = each(("RECOUNT door-belt 13", 57s, 12), ("WITHIN 10", 117s, 10))
+test "a narrower limit clears a warning that's beyond it, which comes back when it's close again" {
   with_pager(() => {
     expect send("pager", "WITHIN 12") == "OK"
     expect send("pager", "STOP doors jam") == "OK\nWARN join starved 12 door-belt doors jam"
-    expect send("pager", request) == "OK\nCLEAR join"
+    expect send("pager", "WITHIN 10") == "OK\nCLEAR join"
 
-    wait(quiet)
+    wait(117s)
     expect receive("pager") == ""
     wait(2s)
-    expect receive("pager") == "WARN join starved {minutes} door-belt doors jam"
+    expect receive("pager") == "WARN join starved 10 door-belt doors jam"
   })
 }
 
-test "a halt that gives way to a slowdown beyond the limit is cleared, and only once" {
+test "a warning that has moved beyond the limit counts down, even after a narrower one let it by" {
+  with_pager(() => {
+    expect send("pager", "WITHIN 13") == "OK"
+    expect send("pager", "STOP doors jam") == "OK\nWARN join starved 12 door-belt doors jam"
+    expect send("pager", "WITHIN 12") == "OK"
+    expect send("pager", "RECOUNT door-belt 15") == "OK\nWARN join starved 15 door-belt doors jam"
+    expect send("pager", "WITHIN 13") == "OK"
+
+    wait(57s)
+    expect receive("pager") == ""
+    wait(2s)
+    expect receive("pager") == "WARN join starved 14 door-belt doors jam"
+  })
+}
+
+test "a halt gives way to a slowdown beyond the limit only while the stop that it named goes on" {
+  (restart, notice, next) = each(
+    ("RESTART foam-c", "CLEAR shell", ""),
+    ("RESTART foam-a", "SLOW shell blocked 8 shells foam-c heater", "CLEAR shell"),
+  )
   with_pager(() => {
     expect send("pager", "WITHIN 4") == "OK"
-    for (report, notice) in [
-      ("STOP foam-a gun", ""),
-      ("STOP foam-b mold", ""),
-      ("STOP foam-c heater", "WARN shell blocked 4 shells foam-c heater"),
-      ("RESTART foam-a", "CLEAR shell"),
-      ("RESTART foam-b", ""),
-    ] {
-      expect paged_by(report) == notice
-    }
+    expect paged_by("STOP foam-a gun") == ""
+    expect paged_by("STOP foam-b mold") == ""
+    expect paged_by("STOP foam-c heater") == "WARN shell blocked 4 shells foam-c heater"
+    expect paged_by(restart) == notice
+    expect paged_by("RESTART foam-b") == next
   })
 }
 
@@ -875,12 +889,12 @@ test "through a shift with crashes and power cuts, each subscriber hears just wh
   plant = floor.plant_file()
   scenarios.run(main, settings: arguments, files: [("plant.json", plant.bytes)], () => {
     subscribe_all(floor)
-    subscribe_pager(floor, limit)
+    var pager = subscribe_pager(floor, limit)
     check_counts(floor)
     for event in shifts.random_events(seed, 30) {
       if event is :conveyor_is_removed(_) { continue }
       var screen = List.filled_by(4, station => floor.notice(station))
-      var paged = notices_within(floor, limit)
+      var paged = notices_for(edit pager, floor)
       if floor.undergo(event) is some(report) { expect send("floor", report) == "OK" }
       floor.look_ahead(event, _ => none)
       if event is :pass_time(ticks) { wait(1m * ticks) }
@@ -889,7 +903,8 @@ test "through a shift with crashes and power cuts, each subscriber hears just wh
         for name in ["floor", "ann", "bob", "pager"] { close(name) }
         start([])
         subscribe_all(floor)
-        subscribe_pager(floor, limit)
+        pager = subscribe_pager(floor, limit)
+        paged = notices_for(edit pager, floor)
       }
 
       for (name, own) in subscribers {
@@ -903,26 +918,32 @@ test "through a shift with crashes and power cuts, each subscriber hears just wh
       check_counts(floor)
 
       read_pager(edit paged, limit)
-      expect paged == notices_within(floor, limit)
+      expect paged == notices_for(edit pager, floor)
     }
   })
 }
 
-fn notices_within(floor: Floor, limit: Int) -> List<Text> {
-  List.filled_by(4, station => floor.notice(station, limit))
+fn notices_for(edit pager: Pager, floor: Floor) -> List<Text> {
+  List.filled_by(4, station => pager.catch_up(floor, station))
 }
 
-fn subscribe_pager(floor: Floor, limit: Int) {
+fn subscribe_pager(floor: Floor, limit: Int) -> Pager {
+  var pager = Pager()
+  pager.set_limit(limit)
   expect send("pager", "WITHIN {limit}\nWATCH s0 s1 s2 s3")
-    == "OK\nOK\n{notices_within(floor, limit).join("").trim_end()}"
+    == "OK\nOK\n{notices_for(edit pager, floor).join("").trim_end()}"
+  pager
 }
 
-// Every line has to be news, and within the limit.
+// Every line has to be news, and within the limit unless it follows a warning.
 fn read_pager(edit screen: List<Text>, limit: Int) {
   for line in write_bytes("pager", "", 200ms).bytes().utf8_lossy().lines() {
     words = line.words().list()
     station = words[1].trim_prefix("s").to_int() else panic("a notice names a station")
-    expect words[0] == "CLEAR" or (words[3].to_int() is some(minutes) and minutes <= limit)
+    if words[0] != "CLEAR" and screen[station].starts_with("CLEAR") {
+      expect words[3].to_int() is some(minutes) and minutes <= limit
+    }
+
     expect screen[station] != "{line}\n"
     screen[station] = "{line}\n"
   }

@@ -41,7 +41,7 @@ pub fn random_events(seed: Int, count: Size, ids: Int = 6) -> List<Event> {
 }
 
 data Conveyor { name: Text, belt: Belt, entered: Int, left: Int = 0 }
-data Stop { station: StationId, fault: Fault }
+data Stop { station: StationId, fault: Fault, serial: Int }
 data Prospect { word: Text, cause: StepId, trouble: Text, conveyor: Text, ms: Int }
 
 // `pieces` are those of the latest prospect, and `own_pieces` those that the announced stop leaves.
@@ -55,6 +55,7 @@ pub type Floor {
   counters: List<Int>,
   countdowns: List<Countdown?>,
   stops: List<Stop> = [],  // The oldest is first.
+  stop_reports: Int = 0,
   ms: Int = 0,
 }
 
@@ -138,9 +139,10 @@ pub fn Floor.undergo(edit self, event: Event) -> Text? {
 }
 
 fn Floor.stop(edit self, station: StationId, fault: Fault) -> Text {
+  @stop_reports += 1
   match @stops.find_where(stop => stop.station == station) {
     some(at) => @stops[at].fault = fault
-    none => @stops.push(Stop { station, fault })
+    none => @stops.push(Stop { station, fault, serial: @stop_reports })
   }
 
   "STOP s{station} {fault.name}"
@@ -344,17 +346,46 @@ fn Floor.carried_on(
   goes_on
 }
 
-// The last notice that the station's subscribers should have had, if they have this limit.
-pub fn Floor.notice(self, station: StationId, limit: Int? = none) -> Text {
-  if @is_stopped(station) { return "CLEAR s{station}\n" }
-  countdown = @countdowns[@step_of(station)] else return "CLEAR s{station}\n"
-  if limit is some(most) and countdown.due > @ms + 60_000 * most { return "CLEAR s{station}\n" }
+// A subscriber. `heard` has each station's last warning, if that still lets others past the limit.
+pub type Pager { limit: Int? = none, pub readonly heard: Map<StationId, Heard> = Map() }
+
+pub data Heard { word: Text, stop_serial: Int }
+
+pub fn Pager.new() -> Pager { Pager {} }
+
+pub fn Pager.set_limit(edit self, limit: Int?) {
+  if (limit else Int.max_value()) < (@limit else Int.max_value()) { @heard.clear() }
+  @limit = limit
+}
+
+// Brings the pager up to date on a station, and returns the last notice that it should have had.
+pub fn Pager.catch_up(edit self, floor: Floor, station: StationId) -> Text {
+  last = @heard.swap_remove(station)
+  if floor.is_stopped(station) { return "CLEAR s{station}\n" }
+  countdown = floor.countdowns[floor.step_of(station)] else return "CLEAR s{station}\n"
+  goes_on = floor.stops.any(stop => stop.serial == last?.stop_serial)
+  if @limit is some(most) and floor.minutes_left(countdown) > most and not goes_on {
+    return "CLEAR s{station}\n"
+  }
 
   Prospect { word, cause, trouble, conveyor, .. } = countdown.announced
-  stop = @stops.last_where(each => @steps[cause].has(each.station)) else panic("it has a stop")
+  stop =
+    floor.stops.last_where(each => floor.steps[cause].has(each.station)) else panic("it has a stop")
+  @heard[station] = Heard { word, stop_serial: stop.serial }
+  minutes = floor.minutes_left(countdown)
+  "{word} s{station} {trouble} {minutes} {conveyor} s{stop.station} {stop.fault.name}\n"
+}
+
+fn Floor.minutes_left(self, countdown: Countdown) -> Int {
   var minutes = 0
   while @ms + 60_000 * minutes < countdown.due { minutes += 1 }
-  "{word} s{station} {trouble} {minutes} {conveyor} s{stop.station} {stop.fault.name}\n"
+  minutes
+}
+
+// The last notice that a subscriber with no limit should have had.
+pub fn Floor.notice(self, station: StationId) -> Text {
+  var pager = Pager()
+  pager.catch_up(self, station)
 }
 
 // A query for each station and each conveyor, with the reply that it should get.

@@ -16,7 +16,7 @@ pub const max_reason_size = 200
 pub type Reason = Text
   where it.size <= max_reason_size and not it.chars.any(c => c.is_unsafe_to_print())
 
-// Of the stops that haven't ended, an older one has a lower number.
+// An older stop has a lower number, and no number is used twice.
 pub data Stop { number: Int, reason: Reason }
 
 pub type Total = Int where 0 <= it <= 1_000_000_000_000_000_000
@@ -32,6 +32,7 @@ pub data Readings { from: List<Total>, to: List<Total> }
 
 pub type State {
   pub readonly stops: store.Table<Name, Stop> = store.Table(),
+  newest_ended_stop: Int = 0,  // The highest number of the stops that have ended.
   counters: store.Table<Name, Total> = store.Table(),  // The last total that each station reported.
   tallies: store.Table<Name, Tally> = store.Table(),
   pub readonly warnings: store.Table<Name, Warning> = store.Table(),
@@ -64,27 +65,31 @@ pub const database = saved_state.Database<State>.new()
 pub fn State.stop(edit self, station: Name, reason: Reason) {
   claim @stops.row(station)?.reason == reason and @stops.differs_only_at(old @stops, station)
 
-  // A stop keeps its age, and a new one is younger than all the others.
+  // A stop keeps its age, and a new one is younger than all the others, even those that have ended.
   claim @stops.row(station) is some(stop) and match (old @stops).row(station) {
     some(was) => stop.number == was.number
-    none => every row in (old @stops).entries() { row.1.number < stop.number }
+    none => @newest_ended_stop < stop.number
+      and every row in (old @stops).entries() { row.1.number < stop.number }
   }
 
   if @stops.update(station, stop => { stop.reason = reason }) { return }
   newest = @stops.all().values().map(stop => stop.number).max() else 0
-  @stops.insert(station, Stop { number: newest + 1, reason })
+  @stops.insert(station, Stop { number: max(newest, @newest_ended_stop) + 1, reason })
 }
 
 // The warnings that blame the station's step end with its stop, whichever member's stop they name.
 pub fn State.restart(edit self, plant: Plant, station: Station) {
   claim not @stops.has(station.name) and @stops.differs_only_at(old @stops, station.name)
+  claim @newest_ended_stop >= old @newest_ended_stop
+  claim if (old @stops).row(station.name) is some(stop) { @newest_ended_stop >= stop.number }
   claim every name: Name {
     was = (old @warnings).row(name)
     has_ended = (old @stops).has(station.name) and blames(plant, was, station.step)
     @warnings.row(name) == if has_ended { none } else { was }
   }
 
-  if not @stops.has(station.name) { return }
+  ended = @stops.get(station.name) else return
+  @newest_ended_stop = max(@newest_ended_stop, ended.number)
   @stops.remove(station.name)
   for name in @warnings.all().keys() {
     if blames(plant, @warnings.get(name), station.step) { @warnings.remove(name) }

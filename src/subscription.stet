@@ -1,5 +1,6 @@
 // What one subscriber has been told about each of its stations. It's sent whatever differs from the
 // saved state, so there's no queue to overflow, and one that reads slowly skips to the latest news.
+import ./paces { Effect }
 import ./plant { Name }
 import ./state { Reason, State }
 import ./warnings { Threat }
@@ -7,11 +8,18 @@ import ./warnings { Threat }
 // A warning is sent as WARN or SLOW, by its threat's effect.
 pub type Notice = clear | warn(threat: Threat, minutes: Int, reason: Reason)
 
-// A warning of more minutes than this is held back.
+// A warning of more minutes than this is held back, unless the subscriber is following it.
 pub type Limit = Int where 0 <= it <= 1_440
 
-// A station's notice is none until the subscriber has been sent one.
-pub type Subscription { told: Map<Name, Notice?> = Map(), pub readonly limit: Limit? = none }
+// A subscriber that has been warned follows the station's warnings beyond its limit, for as long as
+// the stop in its last notice goes on.
+data Told {
+  notice: Notice = :clear,
+  stop_number: Int? = none,  // That stop's, which tells it from the same station's next one.
+  is_owed: Bool = false,     // The next notice is sent even if it's the same.
+}
+
+pub type Subscription { told: Map<Name, Told> = Map(), pub readonly limit: Limit? = none }
 
 pub fn Subscription.new() -> Subscription { Subscription {} }
 
@@ -20,25 +28,39 @@ pub fn Subscription.is_empty(self) -> Bool { @told.is_empty() }
 // The next news will include this station, even if all is clear. That's how a subscriber that was
 // warned on an earlier connection hears that the warning has ended.
 pub fn Subscription.watch(edit self, station: Name) {
-  claim @told.get(station) is some(none)
+  claim @told.get(station) == Told { ..((old @told).get(station) else Told {}), is_owed: true }
   claim every other: Name {
     other == station or @told.get(other) == (old @told).get(other)
   }
 
-  @told[station] = none
+  @told.get_or_insert(station, Told {}).is_owed = true
 }
 
 pub fn Subscription.set_limit(edit self, limit: Limit?) {
-  // It remembers what it was told, so only the notices that the new limit changes are news.
-  claim @limit == limit and identical(@told, old @told)
+  spec is_narrower = limit is some(most) and not (old @limit is some(was) and was <= most)
+
+  // It remembers what it was told, so only the notices that the new limit changes are news. It
+  // stops following them just when the limit is narrower.
+  claim @limit == limit
+  claim every station: Name {
+    @told.get(station) == (old @told).get(station).map(was => {
+      if is_narrower { Told { ..was, stop_number: none } } else { was }
+    })
+  }
+
+  if limit is some(most) and (@limit is none or @limit is some(was) and most < was) {
+    for _, edit told in @told { told.stop_number = none }
+  }
 
   @limit = limit
 }
 
+// This is also true if only a notice's stop has been replaced, so that `take_news` follows the new
+// one.
 pub fn Subscription.has_news(self, state: State, now: Moment) -> Bool {
-  claim result == any station, told in @told { told != current_notice(state, station, @limit, now) }
+  claim result == any station, told in @told { told != told.updated(state, station, @limit, now) }
 
-  @told.any((station, told) => told != current_notice(state, station, @limit, now))
+  @told.any((station, told) => told != told.updated(state, station, @limit, now))
 }
 
 // How long until the clock alone may make news. That includes the warnings that are held back.
@@ -66,88 +88,102 @@ pub proof fn no_warning_comes_close_unnoticed(
 pub fn Subscription.take_news(edit self, state: State, now: Moment) -> Map<Name, Notice> {
   // A subscriber hears only the current notices, and only for the stations that it watches.
   claim every station, notice in result {
-    (old @told).has(station) and notice == current_notice(state, station, @limit, now)
+    (old @told).get(station) is some(told)
+      and notice == told.updated(state, station, @limit, now).notice
   }
 
   // It hears of every change, and goes on watching the same stations.
   claim every station, told in old @told {
-    result.has(station) == (told != current_notice(state, station, @limit, now))
-      and @told.get(station) == some(some(current_notice(state, station, @limit, now)))
+    next = told.updated(state, station, @limit, now)
+    result.has(station) == (told.is_owed or told.notice != next.notice)
+      and @told.get(station) == next
   }
 
   claim every station, _ in @told { (old @told).has(station) }
   claim @limit == old @limit
 
-  // Nobody is paged about something that's further off than they asked for.
-  claim every _, notice in result {
-    if notice is :warn(_, minutes, _) and @limit is some(most) { minutes <= most }
+  // Nobody is paged about something that's further off than they asked for, unless they were
+  // already following the station's warnings.
+  claim every station, told in old @told {
+    if result.get(station) is some(:warn(_, minutes, _)) and @limit is some(most) {
+      minutes <= most or is_following(told, state)
+    }
   }
 
   // Nor do they hear of such a warning's end.
   claim every station, told in old @told {
-    if told is some(:clear) and not has_warning_within(state, station, @limit, now) {
-      not result.has(station)
+    if told.notice is :clear and not has_warning_within(state, station, @limit, now) {
+      told.is_owed or not result.has(station)
     }
   }
 
-  // Nobody is left believing that a station is clear once its warning is within the limit.
+  // Nobody is left believing that a station is clear once its warning is within the limit, or while
+  // it has any warning and the stop in their last notice goes on.
   claim every station, told in old @told {
-    if told is not some(:warn(..)) and has_warning_within(state, station, @limit, now) {
-      result.get(station) is some(:warn(..))
+    if is_warranted(told, state, station, @limit, now) {
+      (result.get(station) else told.notice) is :warn(..)
     }
   }
 
-  // Nobody is left believing a warning that has ended, or has moved beyond the limit.
+  // Otherwise nobody is left believing a warning.
   claim every station, told in old @told {
-    if told is some(:warn(..)) and not has_warning_within(state, station, @limit, now) {
-      result.get(station) == some(:clear)
+    if not is_warranted(told, state, station, @limit, now) {
+      (result.get(station) else told.notice) is :clear
     }
   }
 
   var news = Map<Name, Notice>()
-  for station, told in @told {
-    invariant every each, was in @told {
-      news.has(each) == (not _rest.has(each) and was != current_notice(state, each, @limit, now))
-    }
-
-    notice = current_notice(state, station, @limit, now)
-    if told != notice { news[station] = notice }
-  }
-
-  for station, notice in news {
-    invariant every each, was in old @told {
-      @told.get(each)
-        == some(if news.has(each) and not _rest.has(each) { news.get(each) } else { was })
-    }
-
-    @told[station] = notice
+  for station, edit told in @told {
+    next = told.updated(state, station, @limit, now)
+    if told.is_owed or told.notice != next.notice { news[station] = next.notice }
+    told = next
   }
 
   news
+}
+
+// Returns what the subscriber will have been told once it has the station's current notice.
+fn Told.updated(self, state: State, station: Name, limit: Limit?, now: Moment) -> Told {
+  claim not result.is_owed
+  claim match state.warnings.row(station) {
+    some(saved) if is_warranted(self, state, station, limit, now) => is_following(result, state)
+      and result.notice is :warn(threat, minutes, reason)
+      and threat == saved.threat
+      and minutes == saved.minutes_left(now)
+      and state.stops.row(threat.stop)?.reason == reason
+    else => result == Told {}
+  }
+
+  warning = state.warnings.get(station) else return Told {}
+  minutes = warning.minutes_left(now)
+  if limit is some(most) and minutes > most and @followed(state) is none { return Told {} }
+
+  stop = state.stops.get(warning.threat.stop) else panic("a warning doesn't outlast its stop")
+  Told { notice: :warn(warning.threat, minutes, stop.reason), stop_number: stop.number }
+}
+
+// The kind of the last notice, if the subscriber is still following it.
+fn Told.followed(self, state: State) -> Effect? {
+  :warn(threat, ..) = @notice else return none
+  stop = try state.stops.get(threat.stop)
+  if @stop_number == stop.number { threat.effect } else { none }
+}
+
+// ## For proofs
+
+spec fn is_following(told: Told, state: State) -> Bool {
+  told.notice is :warn(threat, ..)
+    and state.stops.row(threat.stop) is some(stop)
+    and told.stop_number == stop.number
+}
+
+// Whether the subscriber should have a warning about the station.
+spec fn is_warranted(told: Told, state: State, station: Name, limit: Limit?, now: Moment) -> Bool {
+  has_warning_within(state, station, if is_following(told, state) { none } else { limit }, now)
 }
 
 spec fn has_warning_within(state: State, station: Name, limit: Limit?, now: Moment) -> Bool {
   warning = state.warnings.row(station) else return false
   minutes = limit else return true
   min(warning.due_ms - now.ms(), warning.latest.time_ms) <= minutes * 60_000
-}
-
-// A warning beyond the limit counts as clear. So it's no news to a subscriber that hasn't been
-// warned, and it ends the warning of one that has.
-fn current_notice(state: State, station: Name, limit: Limit?, now: Moment) -> Notice {
-  claim match state.warnings.row(station) {
-    none => result is :clear
-    some(_) if not has_warning_within(state, station, limit, now) => result is :clear
-    some(saved) => result is :warn(threat, minutes, reason)
-      and threat == saved.threat
-      and minutes == saved.minutes_left(now)
-      and state.stops.row(threat.stop)?.reason == reason
-  }
-
-  warning = state.warnings.get(station) else return :clear
-  minutes = warning.minutes_left(now)
-  if limit is some(most) and minutes > most { return :clear }
-
-  stop = state.stops.get(warning.threat.stop) else panic("a warning doesn't outlast its stop")
-  :warn(warning.threat, minutes, stop.reason)
 }
