@@ -870,6 +870,44 @@ test "a warning that was heard follows the blame, until the stop that it last na
   })
 }
 
+// ## A slowdown before a halt
+
+test "a far-off halt doesn't hide a close slowdown, whose countdown goes on for everyone" {
+  slow = "SLOW shell blocked 6 shells foam-b mold"
+  (slow_later, warn_later) = (slow.replace("6", "5"), "WARN shell blocked 50 shells doors jam")
+  with_limit(7, "shell", () => {
+    expect send("ann", "WATCH shell") == "OK\nCLEAR shell"
+    expect paged_by("STOP foam-a gun") == ""
+    expect receive("ann") == "SLOW shell blocked 24 shells foam-a gun"
+    expect paged_by("STOP foam-b mold") == slow
+    expect receive("ann") == slow
+    expect paged_by("STOP doors jam") == ""
+    expect receive("ann") == "WARN shell blocked 51 shells doors jam"
+
+    wait(1m)
+    expect receive("pager") == slow_later
+    expect receive("ann") == warn_later
+    expect send("pager", "WITHIN 50") == "OK\n{warn_later}"
+    expect send("pager", "WITHIN 7") == "OK\n{slow_later}"
+
+    expect paged_by("RESTART doors") == ""
+    expect receive("ann") == slow_later
+  })
+}
+
+test "a slowdown that begins after a far-off halt is heard, even through a crash" {
+  with_limit(7, "shell", () => {
+    expect paged_by("STOP doors jam") == ""
+    expect paged_by("STOP foam-a gun") == ""
+    expect paged_by("STOP foam-b mold") == "SLOW shell blocked 6 shells foam-b mold"
+    expect paged_by("RECOUNT shells 10") == "SLOW shell blocked 0 shells foam-b mold"
+
+    kill()
+    start([])
+    expect send("ann", "WITHIN 7\nWATCH shell") == "OK\nOK\nSLOW shell blocked 0 shells foam-b mold"
+  })
+}
+
 // ## Whole shifts
 
 type SmallLimit = Int where 0 <= it <= 10
