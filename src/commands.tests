@@ -746,6 +746,32 @@ test "through a long shift in a plant with banks, the counts and the notices are
   check_floor(floor, events, reads_every)
 }
 
+// Each of these keeps up with a cycle of 2 until one of its members stops.
+const tight_steps: List<List<Int>> = [[1], [2], [2, 2], [4, 4], [3, 6], [6, 6, 6]]
+
+// In most small plants a halt comes first. Here s0 has a long conveyor and the others short ones,
+// so a station is often slowed before s0's stop halts it.
+fn shift_with_far_halts(seed: Int) -> (Floor, List<Event>) {
+  var rng = random.new(seed), steps: List<List<Int>> = [[1]], belts = List<Belt>()
+  for step in 1..5 {
+    steps.push(tight_steps[rng.below(tight_steps.size)])
+    var ends = [step, if step == 1 { 0 } else { 1 + rng.below(step - 1) }]
+    rng.shuffle(edit ends)
+    (load, capacity) = if step == 1 { (10, 20) } else { (rng.below(4), 3) }
+    belts.push(Belt { from: ends[0], to: ends[1], load, capacity })
+  }
+
+  is_first = steps.flat_map(members => List.filled_by(members.size, i => i == 0))
+  events = shifts.random_events(seed, 100, ids: is_first.size).map(event => match event {
+    :stop(id, fault) if is_first[id] and rng.below(4) > 0 => Event.stop(0, fault)
+    :restart(id) if is_first[id] and rng.below(2) > 0 => :restart(0)
+    :conveyor_is_removed(_) if rng.below(8) > 0 => :recount(0, 10)
+    else => event
+  })
+
+  (Floor.with_banks(25, steps, belts), events)
+}
+
 // ## False all-clears
 //
 // These know nothing of which warning a pager should hear, and only ask whether CLEAR is true.
@@ -776,6 +802,22 @@ test "while the stop in a pager's last notice threatens its station, only narrow
         expect broker.ask("STATION {stop}").starts_with("OK running")
           or broker.notice(station) == "CLEAR {station}"
       }
+    }
+  }
+}
+
+test "no pager hears CLEAR if running the plant would halt or slow its station within its limit" (
+  seed: Int,
+) {
+  (first_floor, events) = shift_with_far_halts(seed)
+  var floor = copy first_floor, broker = new_broker(floor.plant_file())
+  for event in events {
+    broker.follow(edit floor, event)
+    for station, ms in floor.ms_until_trouble() {
+      var pager = Subscription()
+      pager.set_limit(Limit(ms.ceil_div(60_000)))
+      pager.watch(station)
+      expect pager.take_news(broker.state, broker.now).get(station) is some(:warn(..))
     }
   }
 }

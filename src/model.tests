@@ -122,14 +122,23 @@ pub fn Slowdown.time_ms(self, tick_ms: Int) -> Int {
 }
 
 // Takes each bank as one station, and runs the plant from one conveyor's running out to the next.
-// `slow` has the oldest bank first.
-pub fn slowdowns(cycles: [Int], belts: [Belt], slow: [StationId]) -> List<Slowdown?> {
+// `slow` has the oldest bank first. A station that has come to a halt is no longer slowed.
+pub fn slowdowns(
+  cycles: [Int],
+  belts: [Belt],
+  slow: [StationId],
+  stopped: [StationId] = [],
+) -> List<Slowdown?> {
   var found = List<Slowdown?>.filled(cycles.size, none), made = List.filled(cycles.size, 0)
   var instants = 0
   loop {
     loads = belts.map(belt => belt.load * whole_piece + made[belt.from] - made[belt.to])
     holders = List.filled_by(cycles.size, station => holders_of(belts, loads, station))
-    rates = holders.map(own => twelfths / (own.map(holder => cycles[holder]).max() else 1))
+    rates = holders.map(own => {
+      if own.any(holder => stopped.has(holder)) { return 0 }
+      twelfths / (own.map(holder => cycles[holder]).max() else 1)
+    })
+
     for station, own in holders {
       if found[station] is not none or rates[station] == twelfths / cycles[station] { continue }
       cause = slow.first_where(bank => own.has(bank) and twelfths / cycles[bank] == rates[station])

@@ -268,6 +268,21 @@ pub fn Floor.halts(self, stopped: [StepId]) -> List<Halt?> {
   model.halts(@present_cycles(), @belts(), stopped)
 }
 
+// How long each running station has until it's halted or slowed, if it ever is within a day.
+pub fn Floor.ms_until_trouble(self) -> Map<Name, Int> {
+  halts = @halts(@stopped())
+  slowdowns = model.slowdowns(@present_cycles(), @belts(), @slow(), @stopped())
+  var times = Map<Name, Int>()
+  for step in 0..@steps.size {
+    both = [halts[step].map(halt => halt.ticks * @tick_ms()), slowdowns[step]?.time_ms(@tick_ms())]
+    ms = both.filter_map(each => each).min() else continue
+    if ms > day_ms { continue }
+    for member in @running(step) { times[station_name(member)] = ms }
+  }
+
+  times
+}
+
 pub fn Floor.conveyor_name(self, id: Size) -> Text { @conveyors[id].name }
 
 // How long a step takes to make these pieces if it never has to wait.
