@@ -1,7 +1,10 @@
 # Notes
 
 ## Open questions
-None.
+- If I'm still getting a `WARN` that has moved beyond my limit, and the station's `SLOW` is within it,
+  which should I hear? For now it's the `WARN`, since that's the kind that I last heard, and it isn't
+  held back. So my pager can show a halt in 21 minutes, and not a slowdown in 2, as one with no limit
+  does. Should the `SLOW` come first, though the pager could then change kind with every piece?
 
 ## Rules that must always hold
 1. A conveyor's count is the pieces that entered it minus those that left, whichever members of a
@@ -19,7 +22,9 @@ None.
 7. A stop is never refused for its reason, and no subscriber is sent a control code.
 8. Only `RESTART` ends a confirmed stop.
 9. No `WARN` blames a bank that has a running member.
-10. Every warning about my stations reaches me as soon as it's within my limit.
+10. Every warning about my stations reaches me as soon as it's within my limit, except a `SLOW` while
+    I'm getting that station's `WARN`. So I never hear `CLEAR` for a running station that has a halt or
+    a slowdown within my limit.
 11. My limit changes nothing that another connection hears.
 12. While the stop in my connection's last notice still threatens the station, only my own narrower
     limit brings `CLEAR`.
@@ -41,13 +46,16 @@ None.
   station goes between reports. Stations should report every piece.
 - The rules for a warning cover both `WARN` and `SLOW`. For `SLOW`, the pieces that a station has left
   are those that it can gain on the slow bank, and they take as long as gaining them at its own pace.
-- A station has one warning, about the stop that will halt it first. When that stop ends, a warning
-  about the next one takes its place.
+- A station has at most one `WARN`, about the stop that will halt it first, and one `SLOW`. When a
+  warning's stop ends, one about the next takes its place.
+- Whether a station is slowed before it halts goes by the forecasts' full times, and not by what's left
+  of its countdowns. In a tie it isn't. A `SLOW` that a halt would come before ends, and starts afresh
+  if it comes back.
 - Minutes are rounded up, so 0 means that it has happened, and 1 can be only a few seconds.
 - A warning counts down by the clock. It starts again when counts or an edit to the plant's file
   change the time, the stop or the conveyor of the station's forecast, when the stop that it blames
-  ends, when a stopped member of the bank that it blames restarts, or when it changes between `SLOW`
-  and `WARN`. Otherwise a `STOP` or a `RESTART` can only bring it forward.
+  ends, or when a stopped member of the bank that it blames restarts. Otherwise a `STOP` or a `RESTART`
+  can only bring it forward. A `WARN` and a `SLOW` each have their own countdown.
 - A `RECOUNT` that agrees with the count doesn't start a countdown again, so a station that has stood
   idle without a `STOP` stays at 0 minutes until its next piece.
 - If the machine's clock is set back, a warning's minutes go up, at most to its forecast's full time,
@@ -80,6 +88,6 @@ None.
 - A bank's running members share one countdown. One that restarts, or is moved into the bank, joins
   the countdown that's under way. Renaming a bank starts no countdown again.
 - A countdown that goes on through a `STOP` in the bank that it blames names that newest stop.
-- A `SLOW` that passes to a slower bank on a member's `STOP` keeps its minutes, which are early until a
+- A `SLOW` that passes to another bank on a member's `STOP` keeps its minutes, which are early until a
   count changes them.
 - A slowdown that's over 24 hours off has no countdown, so the clock alone never brings its `SLOW`.

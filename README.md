@@ -69,7 +69,9 @@ up, so cycles of 120 and 180 seconds make 72, to the nearest millisecond and at 
 
 A line is all that conveyors tie together. A notice that blames a bank names its newest stop. Of two
 slow banks, the one that holds the station first is blamed, or in a tie the slower, then the older. A
-station that will halt hears `WARN` instead, with minutes that allow for the banks' present cycles.
+station that will halt hears `WARN` instead, with minutes that allow for the banks' present cycles. If
+by the counts it will be slowed first, it still has its `SLOW`, whose countdown goes on through the
+halting stop and its restart. That's sent to a connection whose limit holds back the `WARN`.
 
 On the largest plant with ten slow banks, a report takes about 20 ms, including the write to disk.
 test/slow_banks.stet measures that, with reports that change the countdown of nearly every station.
@@ -144,6 +146,12 @@ replaces it at once. A new connection has none, so send it again, before `WATCH`
 **A warning that you've heard keeps coming.** While the stop named in your last notice about a station
 goes on, you get that station's warning even beyond your limit, and whichever stop it now blames. The
 limit applies afresh when that stop is restarted, after a narrower `WITHIN`, and on a new connection.
+
+A station can have both a `WARN` and a `SLOW`. You hear the first of these that it has:
+
+1. A `WARN` within your limit.
+2. While the stop in your last notice goes on, a warning of that notice's kind, or else of the other.
+3. A `SLOW` within your limit.
 
 **With a limit, `CLEAR` means that nothing is that close, and a stop may still go on.** You hear it
 when the limit is applied afresh to a warning that's beyond it, or when you `WATCH` a station whose

@@ -1,4 +1,5 @@
 // Carries out requests. Nothing here waits or uses a port.
+import ./paces { Effect }
 import ./plant { Name, Plant }
 import ./protocol { Query, Report }
 import ./state { State }
@@ -16,10 +17,14 @@ pub fn start(edit state: State, plant: Plant, now: Moment) {
   claim state.blames_rightly(plant)
 
   state.add_new_conveyors(plant)
-  state.forget_warnings_outside(plant)
-  state.forget_outdated_warnings(plant)
+  state.move_old_slowdowns()
+  for effect in Effect.all {
+    state.forget_warnings_outside(plant, effect)
+    state.forget_outdated_warnings(plant, effect)
+  }
+
   state.revise_warnings(plant, :counts, now)
-  state.share_countdowns(plant)
+  for effect in Effect.all { state.share_countdowns(plant, effect) }
 }
 
 // Edits a draft of the State, which is discarded if the report is rejected.
@@ -60,37 +65,41 @@ pub fn apply(edit state: State, plant: Plant, report: Report, now: Moment) {
     }
   }
 
-  // A stop or a restart doesn't put off a warning whose own stop goes on, unless it changes between
-  // a halt and a slowdown, or another stop in the same bank ends. Any other report starts the
-  // countdown again if it changes the forecast's threat or time, and leaves time for the station's
-  // last pieces if it changes those.
-  claim every station in plant.stations {
-    if (old state).warnings.row(station.name) is some(was)
-        and state.warnings.row(station.name) is some(warning) {
-      if report is :stop(..) | :restart(_) {
-        warning.due_ms <= was.due_ms
-          or not state.stops.has(was.threat.stop)
-          or warning.threat.effect != was.threat.effect
-          or (report is :restart(id)
-            and (old state).stops.has(plant.stations[id].name)
-            and plant.step_of(was.threat.stop) == plant.stations[id].step)
-      } else if warning.latest.threat != was.latest.threat
-          or warning.latest.time_ms != was.latest.time_ms {
-        warning.due_ms == now.ms() + warning.latest.time_ms
-      } else {
-        warning.due_ms >= now.ms() + warning.latest.work_ms or warning.latest == was.latest
+  // A stop or a restart doesn't put off a warning whose own stop goes on, unless another stop in
+  // the same bank ends, or an earlier build saved it and `start` has yet to move it. Any other
+  // report starts the countdown again if it changes the forecast's threat or time, and leaves time
+  // for the station's last pieces if it changes those.
+  claim every effect: Effect {
+    every station in plant.stations {
+      if (old state).warnings(effect).row(station.name) is some(was)
+          and state.warnings(effect).row(station.name) is some(warning) {
+        if report is :stop(..) | :restart(_) {
+          warning.due_ms <= was.due_ms
+            or not state.stops.has(was.threat.stop)
+            or was.threat.effect != effect
+            or (report is :restart(id)
+              and (old state).stops.has(plant.stations[id].name)
+              and plant.step_of(was.threat.stop) == plant.stations[id].step)
+        } else if warning.latest.threat != was.latest.threat
+            or warning.latest.time_ms != was.latest.time_ms {
+          warning.due_ms == now.ms() + warning.latest.time_ms
+        } else {
+          warning.due_ms >= now.ms() + warning.latest.work_ms or warning.latest == was.latest
+        }
       }
     }
   }
 
   // A count that leaves a station's forecast alone doesn't put off a warning of that same threat.
   claim if report is :count(..) | :reset(..) | :recount(..) {
-    every station in plant.stations {
-      if (old state).warnings.row(station.name) is some(was)
-          and state.warnings.row(station.name) is some(warning)
-          and warning.latest == was.latest
-          and was.threat == was.latest.threat {
-        warning.due_ms <= was.due_ms
+    every effect: Effect {
+      every station in plant.stations {
+        if (old state).warnings(effect).row(station.name) is some(was)
+            and state.warnings(effect).row(station.name) is some(warning)
+            and warning.latest == was.latest
+            and was.threat == was.latest.threat {
+          warning.due_ms <= was.due_ms
+        }
       }
     }
   }
@@ -111,11 +120,13 @@ pub fn apply(edit state: State, plant: Plant, report: Report, now: Moment) {
 
     state.revise_warnings(plant, :stops, now)
     if plant.is_in_bank(station) {
-      state.correct_outdated_warnings(plant)
-      state.share_countdowns(plant)
+      for effect in Effect.all {
+        state.correct_outdated_warnings(plant, effect)
+        state.share_countdowns(plant, effect)
+      }
     }
   } else {
-    state.forget_outdated_warnings(plant)
+    for effect in Effect.all { state.forget_outdated_warnings(plant, effect) }
     state.revise_warnings(plant, :counts, now)
   }
 }

@@ -31,9 +31,11 @@ fn Broker.report(edit self, line: Str) {
 }
 
 fn Broker.warning(self, station: Name) -> Text {
-  warning = @state.warnings.get(station) else return "none"
+  warning = @state.halts.get(station) else @state.slowdowns.get(station) else return "none"
   "{warning.threat.trouble.name} by {warning.threat.stop} in {warning.minutes_left(@now)}"
 }
+
+fn Broker.warning_count(self) -> Int { @state.halts.size() + @state.slowdowns.size() }
 
 fn Broker.ask(self, line: Str) -> Text {
   :query(query) = protocol.parse(@plant, line) else panic("that's not a query")
@@ -49,7 +51,7 @@ test "a stop warns the other stations until it ends" {
   expect broker.warning("cabinets") == "blocked by doors in 14"
 
   broker.report("RESTART doors")
-  expect broker.state.warnings.size() == 0
+  expect broker.warning_count() == 0
 }
 
 test "a warning counts down by the clock, and stays at 0" {
@@ -183,7 +185,7 @@ test "the warnings follow a change to the plant's file, and the counts outlast i
   expect broker.warning("join") == "starved by doors in 6"
 
   broker.start_again_with(fridges.replace(`"doors"`, `"new-doors"`))
-  expect broker.state.warnings.size() == 0 and broker.state.stops.all().keys() == ["doors"]
+  expect broker.warning_count() == 0 and broker.state.stops.all().keys() == ["doors"]
 }
 
 // The cabinets have been stopped for so long that they keep the blame, though by the counts the
@@ -231,7 +233,7 @@ test "the older stop's warning doesn't name a refilled conveyor, though the one 
   broker.report("STOP cabinets")
   broker.now += 8m
   broker.report("STOP doors")
-  expect broker.state.warnings.get("join")?.threat.conveyor == "twin"
+  expect broker.state.halts.get("join")?.threat.conveyor == "twin"
 
   broker.report("RECOUNT twin 20")
   expect broker.warning("join") == "starved by doors in 4"
@@ -305,7 +307,7 @@ test "a stop that comes back into the plant's file has its warnings worked out f
   broker.now += 3m
   broker.start_again_with(fridges.replace(`"doors"`, `"lids"`))
   broker.report("COUNT pack 2")
-  expect broker.state.warnings.size() == 0
+  expect broker.warning_count() == 0
 
   broker.now += 1h
   broker.start_again_with(fridges)
@@ -460,6 +462,13 @@ test "the counts, and not the clock, bring a slowdown within 24 hours or take it
   }
 }
 
+test "a slowdown starts afresh after a halt that, by the counts, would have come first" {
+  var broker = broker_after(["STOP foam-a gun"])
+  broker.now += 22m
+  for line in ["STOP doors jam", "RESTART doors"] { broker.report(line) }
+  expect broker.notice("shell") == "SLOW shell blocked 24 shells foam-a gun"
+}
+
 // The owner chose this, since early is safer than late.
 test "a bank that becomes as slow as the one it blames keeps its countdown, and blames a slower one" {
   belts = [Belt { from: 0, to: 1, load: 2 }, Belt { from: 1, to: 2, load: 10 }]
@@ -495,6 +504,24 @@ fn Broker.news_for(self, edit pager: Subscription) -> Text {
   if not pager.has_news(@state, @now) { return "" }
   news = pager.take_news(@state, @now)
   news.map((station, notice) => protocol.notice_line(station, notice)).join("").trim_end()
+}
+
+test "a pager keeps the kind of warning that it heard, unless a halt is within its limit" {
+  var broker = broker_after(["STOP foam-a", "STOP foam-b", "STOP doors"]), pager = Subscription()
+  pager.set_limit(7)
+  pager.watch("join")
+  for (report, notice) in [
+    ("RECOUNT cabinets 4", "SLOW join starved 6 cabinets foam-b"),
+    ("RECOUNT cabinets 6", "SLOW join starved 9 cabinets foam-b"),
+    ("RECOUNT door-belt 8", "WARN join starved 8 door-belt doors"),  // It isn't slowed first.
+    ("RECOUNT cabinets 1", "WARN join starved 21 door-belt doors"),  // It's slowed in 2 minutes.
+    ("RESTART doors", "SLOW join starved 2 cabinets foam-b"),
+    ("STOP doors", ""),
+    ("RECOUNT door-belt 3", "WARN join starved 6 door-belt doors"),
+  ] {
+    broker.report(report)
+    expect broker.news_for(edit pager) == notice
+  }
 }
 
 // ## Hand counts
@@ -627,8 +654,9 @@ fn check_floor(take floor: Floor, events: [Event], reads_every: Int) {
   var pager = Screen(attentive.own)
   for step, event in events {
     broker.follow(edit floor, event)
-    floor.look_ahead(event, station => {
-      broker.state.warnings.get(station_name(station))?.latest.threat.conveyor
+    floor.look_ahead(event, (station, word) => {
+      effect: Effect = if word == "WARN" { :halt } else { :slowdown }
+      broker.state.warnings(effect).get(station_name(station))?.latest.threat.conveyor
     })
 
     for (query, reply) in floor.queries() { expect broker.ask(query) == reply }
@@ -724,7 +752,7 @@ fn shift_with_banks(belts: [SmallBelt], seed: Int, tick_seconds: Int) -> (Floor,
   steps = List.filled_by(6, _ => small_steps[rng.below(small_steps.size)])
   floor = Floor.with_banks(tick_seconds, steps, belts.map(small => small.belt()))
 
-  // A halt hides every slowdown on its line, so the first member of each step seldom stops.
+  // A halt comes before most slowdowns on its line, so the first member of each step seldom stops.
   is_first = steps.flat_map(members => List.filled_by(members.size, i => i == 0))
   var events = List<Event>()
   for event in shifts.random_events(seed, 100, ids: is_first.size) {
@@ -770,6 +798,14 @@ fn shift_with_far_halts(seed: Int) -> (Floor, List<Event>) {
   })
 
   (Floor.with_banks(25, steps, belts), events)
+}
+
+test "through a long shift with far-off halts, the counts and the notices are the model's" (
+  seed: Int,
+  reads_every: ReadsEvery,
+) {
+  (floor, events) = shift_with_far_halts(seed)
+  check_floor(floor, events, reads_every)
 }
 
 // ## False all-clears
@@ -847,7 +883,7 @@ test "whenever the counts change how many pieces a station has left, it's given 
     for station, found in floor.halts(floor.stopped()) {
       halt = found else continue
       if before[station]?.pieces == halt.pieces { continue }
-      warning = broker.state.warnings.get(station_name(station)) else panic("it wasn't warned")
+      warning = broker.state.halts.get(station_name(station)) else panic("it wasn't warned")
       expect broker.seconds_left(warning) >= floor.work_seconds(station, halt.pieces)
     }
   }
@@ -873,7 +909,7 @@ test "a warning's own stop would use up its conveyor, and no sooner than the las
     broker.follow(edit floor, event)
     before = replace(edit by_stop, List.filled_by(6, stop => floor.halts([stop])))
     for station in 0..6 {
-      warning = broker.state.warnings.get(station_name(station)) else continue
+      warning = broker.state.halts.get(station_name(station)) else continue
       Threat { stop, trouble, conveyor, .. } = warning.threat
       cause = broker.plant.find_station(stop) else panic("it blames a station")
       halt = by_stop[cause][station] else panic("its stop can't reach the station")
@@ -908,14 +944,14 @@ test "whichever stations a start leaves out, their stops warn nobody, and come b
 
   missing = left_out.map(station => station_name(station))
   broker.start_again_without(floor.plant_file(), missing)
-  expect not broker.state.warnings.all().values().any(warning => missing.has(warning.threat.stop))
+  expect not broker.state.halts.all().values().any(warning => missing.has(warning.threat.stop))
 
   broker.now += 1m
   broker.start_again_with(floor.plant_file())
   for (query, reply) in floor.queries() { expect broker.ask(query) == reply }
   for station, found in floor.halts(floor.stopped()) {
     halt = found else continue
-    warning = broker.state.warnings.get(station_name(station)) else panic("it wasn't warned")
+    warning = broker.state.halts.get(station_name(station)) else panic("it wasn't warned")
     if missing.has(station_name(halt.cause)) or missing.has(warning.threat.stop) {
       expect warning.threat.stop == station_name(halt.cause)
       expect broker.seconds_left(warning) == halt.ticks * floor.tick_seconds
@@ -973,15 +1009,19 @@ test "as stations stop, restart and move between banks, nobody is left with a no
 
     newcomer =
       broker_after(stops.map(stop => "STOP {stop}").join("\n").lines(), json.encode(layout))
-    for station in layout.stations {
-      warning = broker.state.warnings.get(station.name)
-      expect warning?.threat.effect == newcomer.state.warnings.get(station.name)?.threat.effect
-      threat = warning?.threat else continue
-      blamed = bank_of(layout, threat.stop)
-      expect stops.last_where(stop => blamed.has(stop)) == threat.stop
-      expect blamed.all(member => stops.has(member)) == (threat.effect is :halt)
-      for member in bank_of(layout, station.name) {
-        expect stops.has(member) or broker.state.warnings.get(member) == warning
+    for effect in Effect.all {
+      saved = broker.state.warnings(effect)
+      for station in layout.stations {
+        warning = saved.get(station.name)
+        expect warning?.threat.effect
+          == newcomer.state.warnings(effect).get(station.name)?.threat.effect
+        threat = warning?.threat else continue
+        blamed = bank_of(layout, threat.stop)
+        expect stops.last_where(stop => blamed.has(stop)) == threat.stop
+        expect blamed.all(member => stops.has(member)) == (threat.effect is :halt)
+        for member in bank_of(layout, station.name) {
+          expect stops.has(member) or saved.get(member) == warning
+        }
       }
     }
   }

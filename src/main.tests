@@ -934,7 +934,7 @@ test "through a shift with crashes and power cuts, each subscriber hears just wh
       var screen = List.filled_by(4, station => floor.notice(station))
       var paged = notices_for(edit pager, floor)
       if floor.undergo(event) is some(report) { expect send("floor", report) == "OK" }
-      floor.look_ahead(event, _ => none)
+      floor.look_ahead(event, (_, _) => none)
       if event is :pass_time(ticks) { wait(1m * ticks) }
       if event is :broker_restarts {
         if seed % 2 == 0 { power_loss() } else { kill() }

@@ -53,8 +53,8 @@ pub type Floor {
   steps: List<List<StationId>>,  // Belts, halts and countdowns go by these, and a bank is just one.
   conveyors: List<Conveyor>,
   counters: List<Int>,
-  countdowns: List<Countdown?>,
-  stops: List<Stop> = [],  // The oldest is first.
+  countdowns: Map<(StepId, Text), Countdown> = Map(),  // by step, and WARN or SLOW
+  stops: List<Stop> = [],                              // The oldest is first.
   stop_reports: Int = 0,
   ms: Int = 0,
 }
@@ -81,7 +81,6 @@ pub fn Floor.with_banks(tick_seconds: Int, by_step: [List<Int>], belts: [Belt]) 
       entered: belts[i].load,
     }),
     counters: List.filled(cycles.size, 0),
-    countdowns: List<Countdown?>.filled(by_step.size, none),
   }
 }
 
@@ -151,9 +150,7 @@ fn Floor.stop(edit self, station: StationId, fault: Fault) -> Text {
 fn Floor.restart(edit self, station: StationId) -> Text {
   if @is_stopped(station) {
     step = @step_of(station)
-    for edit countdown in @countdowns {
-      if countdown?.announced.cause == step { countdown = none }
-    }
+    @countdowns.retain((_, countdown) => countdown.announced.cause != step)
   }
 
   @stops.retain(stop => stop.station != station)
@@ -305,25 +302,30 @@ fn Floor.ms_to_get_ahead(self, step: StepId, cause: StepId, pieces: Int) -> Int?
 
 // Brings the countdowns up to date after an event. If a stop leaves two conveyors in a station's
 // way at once, either may be named, and `preferred` chooses.
-pub fn Floor.look_ahead(edit self, event: Event, preferred: fn(StationId) -> Name?) {
+pub fn Floor.look_ahead(edit self, event: Event, preferred: fn(StationId, Str) -> Name?) {
   halts = @halts(@stopped())
-  slowdowns = model.slowdowns(@present_cycles(), @belts(), @slow())
+  slowdowns = model.slowdowns(@present_cycles(), @belts(), @slow(), @stopped())
+  before = replace(edit @countdowns, Map())
   for step in 0..@steps.size {
-    before = @countdowns[step].take()
     member = @running(step).first() else continue
-    (word, cause, pieces, ms, troubles) = if halts[step] is some(halt) {
-      ("WARN", halt.cause, halt.pieces, halt.ticks * @tick_ms(), halt.troubles)
-    } else if slowdowns[step] is some(slow) and slow.time_ms(@tick_ms()) <= day_ms {
-      ("SLOW", slow.cause, slow.gained, slow.time_ms(@tick_ms()), slow.troubles)
-    } else {
-      continue
-    }
+    for word in ["WARN", "SLOW"] {
+      (cause, pieces, ms, troubles) = if word == "WARN" {
+        halt = halts[step] else continue
+        (halt.cause, halt.pieces, halt.ticks * @tick_ms(), halt.troubles)
+      } else {
+        slow = slowdowns[step] else continue
+        if slow.time_ms(@tick_ms()) > day_ms { continue }
+        (slow.cause, slow.gained, slow.time_ms(@tick_ms()), slow.troubles)
+      }
 
-    named = preferred(member)
-    (trouble, id) = troubles[troubles.find_where(((_, id)) => named == @conveyors[id].name) else 0]
-    latest = Prospect { word, cause, trouble: trouble.name, conveyor: @conveyors[id].name, ms }
-    fresh = Countdown { announced: latest, due: @ms + ms, latest, pieces, own_pieces: pieces }
-    @countdowns[step] = @carried_on(step, event, before, fresh) else fresh
+      named = preferred(member, word)
+      (trouble, id) =
+        troubles[troubles.find_where(((_, id)) => named == @conveyors[id].name) else 0]
+      latest = Prospect { word, cause, trouble: trouble.name, conveyor: @conveyors[id].name, ms }
+      fresh = Countdown { announced: latest, due: @ms + ms, latest, pieces, own_pieces: pieces }
+      key = (step, latest.word)
+      @countdowns[key] = @carried_on(step, event, before.get(key), fresh) else fresh
+    }
   }
 }
 
@@ -337,7 +339,7 @@ fn Floor.carried_on(
 ) -> Countdown? {
   running = try before
   Countdown { latest, pieces, .. } = fresh
-  if running.announced.word != latest.word or fresh.due < running.due { return none }
+  if fresh.due < running.due { return none }
   is_count = event is not :stop(..) | :restart(_)
   if is_count and latest != running.latest { return none }
 
@@ -349,7 +351,8 @@ fn Floor.carried_on(
     own = try @halts([cause])[step]
     is_named = own.troubles.any(((_, id)) => @conveyors[id].name == running.announced.conveyor)
     if not is_named or own.pieces != running.own_pieces { return none }
-  } else if @ms_to_get_ahead(step, cause, running.own_pieces) is none {
+  } else if @ms_to_get_ahead(step, cause, running.own_pieces) is none
+      or (latest.word == "SLOW" and @running(cause).is_empty()) {
     return Countdown { ..fresh, due: running.due }
   }
 
@@ -377,12 +380,15 @@ pub fn Pager.set_limit(edit self, limit: Int?) {
 pub fn Pager.catch_up(edit self, floor: Floor, station: StationId) -> Text {
   last = @heard.swap_remove(station)
   if floor.is_stopped(station) { return "CLEAR s{station}\n" }
-  countdown = floor.countdowns[floor.step_of(station)] else return "CLEAR s{station}\n"
-  goes_on = floor.stops.any(stop => stop.serial == last?.stop_serial)
-  if @limit is some(most) and floor.minutes_left(countdown) > most and not goes_on {
-    return "CLEAR s{station}\n"
+  both = ["WARN", "SLOW"].filter_map(word => floor.countdowns.get((floor.step_of(station), word)))
+  close = both.filter(each => floor.minutes_left(each) <= (@limit else Int.max_value()))
+
+  var choices = close.filter(each => each.announced.word == "WARN")
+  if floor.stops.any(stop => stop.serial == last?.stop_serial) {
+    choices += both.filter(each => each.announced.word == last?.word) + both
   }
 
+  countdown = (choices + close).first() else return "CLEAR s{station}\n"
   Prospect { word, cause, trouble, conveyor, .. } = countdown.announced
   stop =
     floor.stops.last_where(each => floor.steps[cause].has(each.station)) else panic("it has a stop")

@@ -30,17 +30,28 @@ pub fn Tally.count(self) -> Int { @entered - @left }
 // list is in the order of its step's members.
 pub data Readings { from: List<Total>, to: List<Total> }
 
+// By station. One that will be slowed before it halts has a warning of each effect.
+pub type Warnings = store.Table<Name, Warning>
+
 pub type State {
   pub readonly stops: store.Table<Name, Stop> = store.Table(),
   newest_ended_stop: Int = 0,  // The highest number of the stops that have ended.
   counters: store.Table<Name, Total> = store.Table(),  // The last total that each station reported.
   tallies: store.Table<Name, Tally> = store.Table(),
-  pub readonly warnings: store.Table<Name, Warning> = store.Table(),
+  pub readonly halts: Warnings = store.Table(),
+  pub readonly slowdowns: Warnings = store.Table(),
 }
 
 pub fn State.new() -> State { State {} }
 
-pub State is store.Tables
+pub State is store.Tables { halts as "warnings" }
+
+pub fn State.warnings(self, effect: Effect) -> edit Warnings {
+  match effect {
+    :halt => @halts
+    :slowdown => @slowdowns
+  }
+}
 
 pub State is saved_state.Stored {
   fn rules(before: State, after: State, edit _tx: saved_state.Tx) {
@@ -50,8 +61,12 @@ pub State is saved_state.Stored {
 
 // No warning outlasts its stop.
 pub spec fn State.blames_only_stops(self) -> Bool {
+  @blames_only_stops_in(:halt) and @blames_only_stops_in(:slowdown)
+}
+
+spec fn State.blames_only_stops_in(self, effect: Effect) -> Bool {
   every name: Name {
-    if @warnings.row(name) is some(warning) { @stops.row(warning.threat.stop) is not none }
+    if @warnings(effect).row(name) is some(warning) { @stops.row(warning.threat.stop) is not none }
   }
 }
 
@@ -82,17 +97,29 @@ pub fn State.restart(edit self, plant: Plant, station: Station) {
   claim not @stops.has(station.name) and @stops.differs_only_at(old @stops, station.name)
   claim @newest_ended_stop >= old @newest_ended_stop
   claim if (old @stops).row(station.name) is some(stop) { @newest_ended_stop >= stop.number }
-  claim every name: Name {
-    was = (old @warnings).row(name)
-    has_ended = (old @stops).has(station.name) and blames(plant, was, station.step)
-    @warnings.row(name) == if has_ended { none } else { was }
+  claim every effect: Effect {
+    every name: Name {
+      was = (old self).warnings(effect).row(name)
+      has_ended = (old @stops).has(station.name) and blames(plant, was, station.step)
+      @warnings(effect).row(name) == if has_ended { none } else { was }
+    }
   }
 
   ended = @stops.get(station.name) else return
   @newest_ended_stop = max(@newest_ended_stop, ended.number)
   @stops.remove(station.name)
-  for name in @warnings.all().keys() {
-    if blames(plant, @warnings.get(name), station.step) { @warnings.remove(name) }
+  forget_blaming(edit @halts, plant, station.step)
+  forget_blaming(edit @slowdowns, plant, station.step)
+}
+
+fn forget_blaming(edit saved: Warnings, plant: Plant, step: StepId) {
+  claim every name: Name {
+    was = (old saved).row(name)
+    saved.row(name) == if blames(plant, was, step) { none } else { was }
+  }
+
+  for name in saved.all().keys() {
+    if blames(plant, saved.get(name), step) { saved.remove(name) }
   }
 }
 
@@ -312,94 +339,123 @@ fn State.move_pieces(edit self, conveyor: Conveyor, entering: i128 = 0, leaving:
 
 // ## Warnings
 
-// Brings every station's warning up to date. It only writes the rows that change, since a write
-// wakes the station's subscribers.
+// Brings every station's warnings up to date.
 pub fn State.revise_warnings(edit self, plant: Plant, news: News, now: Moment) {
   claim if (old self).blames_only_stops() { @blames_only_stops() }
   claim if (old self).warns_only_within(plant) { @warns_only_within(plant) }
   claim @warns_in_time(plant, now)
-  claim @has_real_forecasts(plant) and @has_one_effect_per_step(plant)
-  claim if (old self).blames_rightly(plant)
-      or (news is :counts and (old self).has_real_older_threats(plant)) {
-    @blames_rightly(plant)
+  claim every effect: Effect { @has_real_forecasts(plant, effect) }
+  claim every effect: Effect {
+    if (old self).blames_rightly_in(plant, effect)
+        or (news is :counts and (old self).has_real_older_threats(plant, effect)) {
+      @blames_rightly_in(plant, effect)
+    }
   }
 
-  claim every id, found in (old self).forecasts(plant) {
-    name = plant.stations[id].name
-    @warnings.row(name)
-      == found.map(latest => warnings.revise((old @warnings).row(name), latest, news, now))
+  claim @has_followed(old self, plant, :halt, (old self).forecasts(plant).halts, news, now)
+  claim @has_followed(old self, plant, :slowdown, (old self).forecasts(plant).slowdowns, news, now)
+
+  Forecasts { halts, slowdowns } = @forecasts(plant)
+  @follow(plant, :halt, halts, news, now)
+  @follow(plant, :slowdown, slowdowns, news, now)
+
+  prove @warns_in_time(plant, now) by { foreseen_is_warned(old self, self, plant, halts, now) }
+}
+
+// It only writes the rows that change, since a write wakes the station's subscribers.
+fn State.follow(
+  edit self,
+  plant: Plant,
+  effect: Effect,
+  forecasts: [Forecast?],
+  news: News,
+  now: Moment,
+) {
+  proved require @are_real(plant, effect, forecasts)
+  claim @has_changed_only(old self, effect)
+  claim if (old self).blames_only_stops_in(effect) { @blames_only_stops_in(effect) }
+  claim if (old self).is_within_in(plant, effect) { @is_within_in(plant, effect) }
+  claim @has_real_forecasts(plant, effect)
+  claim if (old self).blames_rightly_in(plant, effect)
+      or (news is :counts and (old self).has_real_older_threats(plant, effect)) {
+    @blames_rightly_in(plant, effect)
   }
 
-  forecasts = @forecasts(plant)
+  claim @has_followed(old self, plant, effect, forecasts, news, now)
+  claim every id, station in plant.stations {
+    follows_from(@warnings(effect).row(station.name), forecasts[id], now)
+  }
+
   for id, found in forecasts {
     invariant every i in id..forecasts.size {
-      @warnings.row(plant.stations[i].name) == (old @warnings).row(plant.stations[i].name)
+      @warnings(effect).row(plant.stations[i].name)
+        == (old self).warnings(effect).row(plant.stations[i].name)
     }
 
     invariant every i in 0..id {
       each = plant.stations[i].name
-      @warnings.row(each)
-        == forecasts[i].map(next => warnings.revise((old @warnings).row(each), next, news, now))
+      @warnings(effect).row(each) == forecasts[i].map(
+        next => warnings.revise((old self).warnings(effect).row(each), next, news, now)
+      )
     }
 
     invariant every i in 0..id {
       each = plant.stations[i].name
-      has_known_threat(@warnings.row(each), (old @warnings).row(each), forecasts[i], news)
+      has_known_threat(
+        @warnings(effect).row(each),
+        (old self).warnings(effect).row(each),
+        forecasts[i],
+        news,
+      )
     }
 
     name = plant.stations[id].name
-    saved = @warnings.get(name)
+    saved = @warnings(effect).get(name)
     latest = found else {
-      if saved is not none { @warnings.remove(name) }
+      if saved is not none { @warnings(effect).remove(name) }
       continue
     }
 
     revised = warnings.revise(saved, latest, news, now)
-    if saved != revised { @warnings.put(name, revised) }
+    if saved != revised { @warnings(effect).put(name, revised) }
   }
-
-  prove every id, station in plant.stations {
-    follows_from(@warnings.row(station.name), forecasts[id], now)
-  }
-
-  prove @warns_in_time(plant, now) by { foreseen_is_warned(old self, self, plant, forecasts, now) }
 }
 
-// Returns each station's forecast, which is its step's as long as it's running.
-fn State.forecasts(self, plant: Plant) -> List<Forecast?> {
-  claim result.size == plant.stations.size
-  claim every found in result {
-    if found is some(latest) {
-      @is_real(plant, latest.threat) and latest.work_ms <= latest.time_ms
-    }
-  }
+// By station.
+data Forecasts { halts: List<Forecast?>, slowdowns: List<Forecast?> }
 
-  claim every id, station in plant.stations {
-    every i, other in plant.stations {
-      if station.step == other.step and result[id] is some(own) and result[i] is some(theirs) {
-        own.threat.effect == theirs.threat.effect
-      }
-    }
-  }
+// A station's forecasts are its step's, as long as it's running.
+fn State.forecasts(self, plant: Plant) -> Forecasts {
+  claim @are_real(plant, :halt, result.halts) and @are_real(plant, :slowdown, result.slowdowns)
+  claim @foresees_halts(plant, result.halts)
 
-  claim @foresees_halts(plant, result)
+  // A station that has both is slowed before it halts.
+  claim every id, found in result.slowdowns {
+    if found is some(slowed) and result.halts[id] is some(halt) { slowed.time_ms < halt.time_ms }
+  }
 
   loads = @loads(plant)
   paces = @paces(plant)
   halts = forecast.forecast(plant, loads, paces.cycles_ms, paces.stopped)
 
-  // A halt reaches the whole of its line, so there a slowdown isn't worth working out.
-  slow = paces.slow.filter(bank => halts[bank] is none)
-  slowdowns = slowdown.outlooks(plant, loads, paces.cycles_ms, slow)
-  forecasts = plant.stations.map(station => {
-    outlook = try (halts[station.step] else slowdowns[station.step])
-    if @stops.has(station.name) { return none }
-    effect: Effect = if halts[station.step] is none { :slowdown } else { :halt }
-    to_forecast(plant, paces, station.step, effect, outlook)
-  })
+  // A stop doesn't hold a step back until it halts it, so up to then the slowdowns can ignore it.
+  slowdowns = slowdown.outlooks(plant, loads, paces.cycles_ms, paces.slow)
+  forecasts = Forecasts {
+    halts: plant.stations.map(station => {
+      outlook = try halts[station.step]
+      if @stops.has(station.name) { return none }
+      to_forecast(plant, paces, station.step, :halt, outlook)
+    }),
+    slowdowns: plant.stations.map(station => {
+      outlook = try slowdowns[station.step]
+      if @stops.has(station.name) { return none }
+      if halts[station.step] is some(halt) and halt.time_ms <= outlook.time_ms { return none }
+      to_forecast(plant, paces, station.step, :slowdown, outlook)
+    }),
+  }
 
   // The search seldom finds this proof without the lemma.
-  proof halts_are_foreseen(self, plant, loads, paces.stopped, halts, forecasts)
+  proof halts_are_foreseen(self, plant, loads, paces.stopped, halts, forecasts.halts)
   forecasts
 }
 
@@ -468,18 +524,31 @@ fn State.stopped_oldest_first(self, plant: Plant) -> List<StationId> {
   oldest_first.filter_map(((name, _)) => plant.find_station(name))
 }
 
+// Earlier builds kept one warning for each station, and saved slowdowns where the halts are.
+pub fn State.move_old_slowdowns(edit self) {
+  claim if (old self).blames_only_stops() { @blames_only_stops() }
+
+  for name in @halts.all().keys() {
+    if @halts.get(name) is some(warning) and warning.threat.effect is :slowdown {
+      @slowdowns.put(name, warning)
+      @halts.remove(name)
+    }
+  }
+}
+
 // Forgets each warning that's for, or blames, a station that's no longer in the plant's file. Stops
 // and counts are kept, so that starting with the wrong file doesn't lose them.
-pub fn State.forget_warnings_outside(edit self, plant: Plant) {
+pub fn State.forget_warnings_outside(edit self, plant: Plant, effect: Effect) {
+  claim @has_changed_only(old self, effect)
   claim every name: Name {
-    was = (old @warnings).row(name)
-    @warnings.row(name) == if is_within(plant, name, was) { was } else { none }
+    was = (old self).warnings(effect).row(name)
+    @warnings(effect).row(name) == if is_within(plant, name, was) { was } else { none }
   }
 
-  for name in @warnings.all().keys() {
-    if @warnings.get(name) is some(warning)
+  for name in @warnings(effect).all().keys() {
+    if @warnings(effect).get(name) is some(warning)
         and (plant.find_station(name) is none or plant.find_station(warning.threat.stop) is none) {
-      @warnings.remove(name)
+      @warnings(effect).remove(name)
     }
   }
 }
@@ -487,56 +556,58 @@ pub fn State.forget_warnings_outside(edit self, plant: Plant) {
 // A warning can go on blaming an older stop than the latest forecast does, and then the forecast
 // doesn't show what the counts or the plant's file have done to it. This forgets each such warning
 // whose own stop no longer leaves the station the same pieces, at the same conveyor.
-pub fn State.forget_outdated_warnings(edit self, plant: Plant) {
+pub fn State.forget_outdated_warnings(edit self, plant: Plant, effect: Effect) {
+  claim @has_changed_only(old self, effect)
   claim every name: Name {
-    was = (old @warnings).row(name)
-    @warnings.row(name) == was
-      or (@warnings.row(name) is none and was?.threat != was?.latest.threat)
+    was = (old self).warnings(effect).row(name)
+    @warnings(effect).row(name) == was
+      or (@warnings(effect).row(name) is none and was?.threat != was?.latest.threat)
   }
 
-  claim @has_real_older_threats(plant)
+  claim @has_real_older_threats(plant, effect)
 
-  corrections = @corrections(plant)
+  corrections = @corrections(plant, effect)
   for id, correction in corrections {
     invariant every i in 0..id {
-      corrections[i] is none or @warnings.row(plant.stations[i].name) is none
+      corrections[i] is none or @warnings(effect).row(plant.stations[i].name) is none
     }
 
-    if correction is not none { @warnings.remove(plant.stations[id].name) }
+    if correction is not none { @warnings(effect).remove(plant.stations[id].name) }
   }
 }
 
 // A member's stop or restart can outdate such a warning too, by changing its bank's cycle or newest
 // stop. That mustn't put the warning off, so its countdown goes on.
-pub fn State.correct_outdated_warnings(edit self, plant: Plant) {
-  proved require @has_real_forecasts(plant)
-  claim @blames_rightly(plant) and @has_kept_countdowns(old self, plant)
+pub fn State.correct_outdated_warnings(edit self, plant: Plant, effect: Effect) {
+  proved require @has_real_forecasts(plant, effect)
+  claim @blames_rightly_in(plant, effect) and @has_kept_countdowns(old self, plant, effect)
 
-  corrections = @corrections(plant)
+  corrections = @corrections(plant, effect)
   for id, correction in corrections {
-    invariant @has_kept_countdowns(old self, plant)
+    invariant @has_kept_countdowns(old self, plant, effect)
 
-    if correction is some(warning) { @warnings.put(plant.stations[id].name, warning) }
+    if correction is some(warning) { @warnings(effect).put(plant.stations[id].name, warning) }
   }
 }
 
 // Returns what each station's warning should now say, or none if it isn't outdated.
-fn State.corrections(self, plant: Plant) -> List<Warning?> {
+fn State.corrections(self, plant: Plant, effect: Effect) -> List<Warning?> {
   claim result.size == plant.stations.size
-  claim every id, station in plant.stations { @is_correction(plant, station, result[id]) }
+  claim every id, station in plant.stations { @is_correction(plant, effect, station, result[id]) }
 
   var corrections = List<Warning?>.filled(plant.stations.size, none)
   var by_cause = Map<StepId, List<StationId>>()
   for id, station in plant.stations {
-    invariant every cause, warned in by_cause { @has_older_threats(plant, cause, warned) }
+    invariant every cause, warned in by_cause { @has_older_threats(plant, effect, cause, warned) }
     invariant every i in 0..id {
-      match @older_cause(plant, i) {
+      match @older_cause(plant, effect, i) {
         some(cause) => by_cause.get(cause) is some(warned) and warned.has(i)
-        none => @is_correction(plant, plant.stations[i], none)
+        none => @is_correction(plant, effect, plant.stations[i], none)
       }
     }
 
-    if @warnings.get(station.name) is some(warning) and warning.threat != warning.latest.threat {
+    if @warnings(effect).get(station.name) is some(warning)
+        and warning.threat != warning.latest.threat {
       cause = plant.step_of(warning.threat.stop) else panic("a removed station's stop warns nobody")
       by_cause.get_or_insert(cause, []).push(id)
     }
@@ -548,20 +619,20 @@ fn State.corrections(self, plant: Plant) -> List<Warning?> {
   links = slack.links_by_step(plant, loads)
   for cause, warned in by_cause {
     invariant every i, station in plant.stations {
-      @is_correction(plant, station, corrections[i])
-        or (@older_cause(plant, i) is some(own) and _rest.has(own))
+      @is_correction(plant, effect, station, corrections[i])
+        or (@older_cause(plant, effect, i) is some(own) and _rest.has(own))
     }
 
     leads = slack.leads_over(links, cause)
     spec earlier = corrections
     for done, id in warned {
       invariant every i, station in plant.stations {
-        @is_correction(plant, station, corrections[i])
+        @is_correction(plant, effect, station, corrections[i])
           or (corrections[i] == earlier[i] and not warned[..done].has(i))
       }
 
       Station { name, step, .. } = plant.stations[id]
-      warning = @warnings.get(name) else panic("it was listed for its warning")
+      warning = @warnings(effect).get(name) else panic("it was listed for its warning")
       corrected = if warning.threat.pieces_left(plant, loads, leads, step) is some(pieces)
           and paces.work_ms(step, cause, warning.threat.effect, pieces) is some(work_ms) {
         threat = Threat { ..warning.threat, stop: plant.stations[paces.stop_of(cause)].name }
@@ -570,7 +641,7 @@ fn State.corrections(self, plant: Plant) -> List<Warning?> {
         Warning { ..warning, threat: warning.latest.threat, work_ms: warning.latest.work_ms }
       }
 
-      prove @is_correction(plant, plant.stations[id], corrected)
+      prove @is_correction(plant, effect, plant.stations[id], corrected)
       corrections[id] = if corrected == warning { none } else { corrected }
     }
   }
@@ -580,19 +651,21 @@ fn State.corrections(self, plant: Plant) -> List<Warning?> {
 
 // A member that restarts, or is moved into a bank, joins the countdown that's under way. That's the
 // shortest of the members', or in a tie one that still blames an older stop.
-pub fn State.share_countdowns(edit self, plant: Plant) {
-  proved require @blames_rightly(plant) and @has_one_effect_per_step(plant)
-  claim @blames_rightly(plant) and @has_kept_countdowns(old self, plant)
+pub fn State.share_countdowns(edit self, plant: Plant, effect: Effect) {
+  proved require @blames_rightly_in(plant, effect)
+  claim @blames_rightly_in(plant, effect) and @has_kept_countdowns(old self, plant, effect)
 
   for step in plant.steps {
-    invariant @has_kept_countdowns(old self, plant)
+    invariant @has_kept_countdowns(old self, plant, effect)
 
     if step.members.size == 1 { continue }
     names = step.members.map(member => plant.stations[member].name)
-    standing = names.filter_map(name => @warnings.get(name))
+    standing = names.filter_map(name => @warnings(effect).get(name))
     shared = standing.min_by(each => (each.due_ms, each.threat == each.latest.threat)) else continue
     for name in names {
-      if @warnings.get(name) is some(own) and own != shared { @warnings.put(name, shared) }
+      if @warnings(effect).get(name) is some(own) and own != shared {
+        @warnings(effect).put(name, shared)
+      }
     }
   }
 }
@@ -601,7 +674,11 @@ pub fn State.share_countdowns(edit self, plant: Plant) {
 
 // Only the plant's stations have warnings, and only their stops are blamed.
 pub spec fn State.warns_only_within(self, plant: Plant) -> Bool {
-  every name: Name { is_within(plant, name, @warnings.row(name)) }
+  @is_within_in(plant, :halt) and @is_within_in(plant, :slowdown)
+}
+
+spec fn State.is_within_in(self, plant: Plant, effect: Effect) -> Bool {
+  every name: Name { is_within(plant, name, @warnings(effect).row(name)) }
 }
 
 spec fn is_within(plant: Plant, station: Name, saved: Warning?) -> Bool {
@@ -614,7 +691,8 @@ spec fn is_within(plant: Plant, station: Name, saved: Warning?) -> Bool {
 // last.
 pub spec fn State.warns_in_time(self, plant: Plant, now: Moment) -> Bool {
   (every station in plant.stations {
-    @stops.row(station.name) is none or @warnings.row(station.name) is none
+    @stops.row(station.name) is none
+      or (@halts.row(station.name) is none and @slowdowns.row(station.name) is none)
   })
     and every conveyor in plant.conveyors {
       @tallies.row(conveyor.name) is some(tally)
@@ -630,8 +708,14 @@ pub spec fn State.warns_in_time(self, plant: Plant, now: Moment) -> Bool {
 }
 
 // Only an older threat is corrected. The countdown stays, and the threat is real or the latest.
-spec fn State.is_correction(self, plant: Plant, station: Station, found: Warning?) -> Bool {
-  was = @warnings.row(station.name) else return found is none
+spec fn State.is_correction(
+  self,
+  plant: Plant,
+  effect: Effect,
+  station: Station,
+  found: Warning?,
+) -> Bool {
+  was = @warnings(effect).row(station.name) else return found is none
   warning = found else was
   (found is none or was.threat != was.latest.threat)
     and warning.due_ms == was.due_ms
@@ -640,13 +724,19 @@ spec fn State.is_correction(self, plant: Plant, station: Station, found: Warning
 }
 
 // The step that the station's warning blames, if that isn't its latest forecast's threat.
-spec fn State.older_cause(self, plant: Plant, station: Int) -> StepId? {
-  warning = try @warnings.row((try plant.stations.get(station)).name)
+spec fn State.older_cause(self, plant: Plant, effect: Effect, station: Int) -> StepId? {
+  warning = try @warnings(effect).row((try plant.stations.get(station)).name)
   if warning.threat == warning.latest.threat { none } else { plant.step_of(warning.threat.stop) }
 }
 
-spec fn State.has_older_threats(self, plant: Plant, cause: StepId, warned: [StationId]) -> Bool {
-  every id in warned { @older_cause(plant, id) == cause }
+spec fn State.has_older_threats(
+  self,
+  plant: Plant,
+  effect: Effect,
+  cause: StepId,
+  warned: [StationId],
+) -> Bool {
+  every id in warned { @older_cause(plant, effect, id) == cause }
 }
 
 // A step is stopped only when all of its members are.
@@ -657,15 +747,21 @@ spec fn State.is_stopped(self, plant: Plant, step: StepId) -> Bool {
 // Every warning blames a step that's stopped if it's of a halt, and one that isn't if it's of a
 // slowdown. So no WARN blames a bank that has a running member, and only a bank causes a SLOW.
 pub spec fn State.blames_rightly(self, plant: Plant) -> Bool {
+  @blames_rightly_in(plant, :halt) and @blames_rightly_in(plant, :slowdown)
+}
+
+pub spec fn State.blames_rightly_in(self, plant: Plant, effect: Effect) -> Bool {
   every station in plant.stations {
-    if @warnings.row(station.name) is some(warning) { @is_real(plant, warning.threat) }
+    if @warnings(effect).row(station.name) is some(warning) {
+      warning.threat.effect == effect and @is_real(plant, warning.threat)
+    }
   }
 }
 
 // The same, of the warnings that blame an older stop than their forecasts do.
-pub spec fn State.has_real_older_threats(self, plant: Plant) -> Bool {
+pub spec fn State.has_real_older_threats(self, plant: Plant, effect: Effect) -> Bool {
   every station in plant.stations {
-    if @warnings.row(station.name) is some(warning) {
+    if @warnings(effect).row(station.name) is some(warning) {
       warning.threat == warning.latest.threat or @is_real(plant, warning.threat)
     }
   }
@@ -677,35 +773,59 @@ spec fn State.is_real(self, plant: Plant, threat: Threat) -> Bool {
     and (threat.effect is :halt) == @is_stopped(plant, plant.stations[id].step)
 }
 
-// Each warning has the effect of its latest forecast, which is real.
-pub spec fn State.has_real_forecasts(self, plant: Plant) -> Bool {
+// Each warning and its latest forecast have this effect, and the forecast is real.
+pub spec fn State.has_real_forecasts(self, plant: Plant, effect: Effect) -> Bool {
   every station in plant.stations {
-    if @warnings.row(station.name) is some(warning) {
+    if @warnings(effect).row(station.name) is some(warning) {
       @is_real(plant, warning.latest.threat)
-        and warning.threat.effect == warning.latest.threat.effect
+        and warning.threat.effect == effect
+        and warning.latest.threat.effect == effect
     }
   }
 }
 
-pub spec fn State.has_one_effect_per_step(self, plant: Plant) -> Bool {
-  every station in plant.stations {
-    every other in plant.stations {
-      if station.step == other.step
-          and @warnings.row(station.name) is some(own)
-          and @warnings.row(other.name) is some(theirs) {
-        own.threat.effect == theirs.threat.effect
-      }
+spec fn State.are_real(self, plant: Plant, effect: Effect, forecasts: [Forecast?]) -> Bool {
+  forecasts.size == plant.stations.size and every id, found in forecasts {
+    if found is some(latest) {
+      latest.threat.effect == effect
+        and @is_real(plant, latest.threat)
+        and latest.work_ms <= latest.time_ms
+        and @stops.row(plant.stations[id].name) is none
     }
+  }
+}
+
+// Each station's warning of this effect has been revised by its forecast, or has none.
+spec fn State.has_followed(
+  self,
+  before: State,
+  plant: Plant,
+  effect: Effect,
+  forecasts: [Forecast?],
+  news: News,
+  now: Moment,
+) -> Bool {
+  forecasts.size == plant.stations.size and every id, station in plant.stations {
+    was = before.warnings(effect).row(station.name)
+    @warnings(effect).row(station.name)
+      == forecasts[id].map(latest => warnings.revise(was, latest, news, now))
+  }
+}
+
+pub spec fn State.has_changed_only(self, before: State, effect: Effect) -> Bool {
+  match effect {
+    :halt => identical(@slowdowns, before.slowdowns)
+    :slowdown => identical(@halts, before.halts)
   }
 }
 
 // No warning has begun, ended, changed its effect or been put off, and any that has changed is
 // real.
-pub spec fn State.has_kept_countdowns(self, before: State, plant: Plant) -> Bool {
-  every name: Name {
-    @warnings.row(name) == before.warnings.row(name)
-      or (@warnings.row(name) is some(warning)
-        and before.warnings.row(name) is some(was)
+pub spec fn State.has_kept_countdowns(self, before: State, plant: Plant, effect: Effect) -> Bool {
+  @has_changed_only(before, effect) and every name: Name {
+    @warnings(effect).row(name) == before.warnings(effect).row(name)
+      or (@warnings(effect).row(name) is some(warning)
+        and before.warnings(effect).row(name) is some(was)
         and warning.due_ms <= was.due_ms
         and warning.threat.effect == was.threat.effect
         and before.is_real(plant, warning.threat))
@@ -713,7 +833,7 @@ pub spec fn State.has_kept_countdowns(self, before: State, plant: Plant) -> Bool
 }
 
 spec fn State.is_halting(self, station: Station) -> Bool {
-  @warnings.row(station.name) is some(warning) and warning.threat.effect is :halt
+  @halts.row(station.name) is some(warning) and warning.threat.effect is :halt
 }
 
 spec fn follows_from(saved: Warning?, found: Forecast?, now: Moment) -> Bool {
@@ -776,7 +896,8 @@ proof fn foreseen_is_warned(
   require identical(before.stops, after.stops), identical(before.tallies, after.tallies)
   require before.foresees_halts(plant, forecasts)
   require every id, station in plant.stations {
-    follows_from(after.warnings.row(station.name), forecasts[id], now)
+    follows_from(after.halts.row(station.name), forecasts[id], now)
+      and (after.stops.row(station.name) is none or after.slowdowns.row(station.name) is none)
   }
 
   claim after.warns_in_time(plant, now)
@@ -798,7 +919,7 @@ spec fn State.is_warned(
   every station in plant.stations {
     if station.step == step and @stops.row(station.name) is none {
       if @is_stopped(plant, neighbor) {
-        @warnings.row(station.name) is some(warning)
+        @halts.row(station.name) is some(warning)
           and warning.threat.effect is :halt
           and warning.due_ms <= now.ms() + max(slack, 0) * slowest_cycle_ms(plant)
       } else {

@@ -3,7 +3,7 @@
 import ./paces { Effect }
 import ./plant { Name }
 import ./state { Reason, State }
-import ./warnings { Threat }
+import ./warnings { Threat, Warning }
 
 // A warning is sent as WARN or SLOW, by its threat's effect.
 pub type Notice = clear | warn(threat: Threat, minutes: Int, reason: Reason)
@@ -65,7 +65,13 @@ pub fn Subscription.has_news(self, state: State, now: Moment) -> Bool {
 
 // How long until the clock alone may make news. That includes the warnings that are held back.
 pub fn Subscription.until_next_minute(self, state: State, now: Moment) -> Duration {
-  waits = @told.filter_map((station, _) => state.warnings.get(station)?.until_next_minute(now))
+  waits = @told.map((station, _) => {
+    min(
+      state.halts.get(station)?.until_next_minute(now) else forever,
+      state.slowdowns.get(station)?.until_next_minute(now) else forever,
+    )
+  })
+
   waits.min() else forever
 }
 
@@ -74,14 +80,16 @@ pub proof fn no_warning_comes_close_unnoticed(
   subscription: Subscription,
   state: State,
   station: Name,
+  effect: Effect,
   now: Moment,
   later: Moment,
 ) {
   require subscription.told.has(station)
-  require now.ms() >= 0, state.warnings.row(station) is some(warning) and warning.due_ms >= 0
+  require now.ms() >= 0,
+    state.warnings(effect).row(station) is some(warning) and warning.due_ms >= 0
   require now.ms() <= later.ms() < now.ms() + subscription.until_next_minute(state, now).ms()
-  claim has_warning_within(state, station, subscription.limit, later)
-    == has_warning_within(state, station, subscription.limit, now)
+  claim is_close(state.warnings(effect).row(station), subscription.limit, later)
+    == is_close(state.warnings(effect).row(station), subscription.limit, now)
 }
 
 // Returns the notices to send, and takes them as sent.
@@ -117,8 +125,8 @@ pub fn Subscription.take_news(edit self, state: State, now: Moment) -> Map<Name,
     }
   }
 
-  // Nobody is left believing that a station is clear once its warning is within the limit, or while
-  // it has any warning and the stop in their last notice goes on.
+  // Nobody is left believing that a station is clear once a halt or a slowdown is within the limit,
+  // or while it has any warning and the stop in their last notice goes on.
   claim every station, told in old @told {
     if is_warranted(told, state, station, @limit, now) {
       (result.get(station) else told.notice) is :warn(..)
@@ -145,21 +153,53 @@ pub fn Subscription.take_news(edit self, state: State, now: Moment) -> Map<Name,
 // Returns what the subscriber will have been told once it has the station's current notice.
 fn Told.updated(self, state: State, station: Name, limit: Limit?, now: Moment) -> Told {
   claim not result.is_owed
-  claim match state.warnings.row(station) {
-    some(saved) if is_warranted(self, state, station, limit, now) => is_following(result, state)
+  claim match @next_warning(state, station, limit, now) {
+    none => result == Told {}
+    some(saved) => is_following(result, state)
       and result.notice is :warn(threat, minutes, reason)
       and threat == saved.threat
       and minutes == saved.minutes_left(now)
       and state.stops.row(threat.stop)?.reason == reason
-    else => result == Told {}
   }
 
-  warning = state.warnings.get(station) else return Told {}
-  minutes = warning.minutes_left(now)
-  if limit is some(most) and minutes > most and @followed(state) is none { return Told {} }
-
+  warning = @next_warning(state, station, limit, now) else return Told {}
   stop = state.stops.get(warning.threat.stop) else panic("a warning doesn't outlast its stop")
-  Told { notice: :warn(warning.threat, minutes, stop.reason), stop_number: stop.number }
+  notice = Notice.warn(warning.threat, warning.minutes_left(now), stop.reason)
+  Told { notice, stop_number: stop.number }
+}
+
+// Picks which of the station's warnings the subscriber should have, if any.
+fn Told.next_warning(self, state: State, station: Name, limit: Limit?, now: Moment) -> Warning? {
+  claim (result is not none) == is_warranted(self, state, station, limit, now)
+
+  // A halt within the limit comes first. Otherwise it's the kind that the subscriber is following,
+  // or the other if that's all there is, or else a slowdown within the limit.
+  claim if is_close(state.halts.row(station), limit, now) {
+    result == state.halts.row(station)
+  } else if is_following(self, state) and @notice is :warn(threat, ..) {
+    result
+      == (state.warnings(threat.effect).row(station)
+        else state.halts.row(station)
+        else state.slowdowns.row(station))
+  } else {
+    result is none or result == state.slowdowns.row(station)
+  }
+
+  halt = state.halts.get(station)
+  if is_within(halt, limit, now) { return halt }
+
+  slowdown = state.slowdowns.get(station)
+  match @followed(state) {
+    some(:halt) => halt else slowdown
+    some(:slowdown) => slowdown else halt
+    none => if is_within(slowdown, limit, now) { slowdown } else { none }
+  }
+}
+
+fn is_within(saved: Warning?, limit: Limit?, now: Moment) -> Bool {
+  warning = saved else return false
+  most = limit else return true
+  warning.minutes_left(now) <= most
 }
 
 // The kind of the last notice, if the subscriber is still following it.
@@ -183,7 +223,12 @@ spec fn is_warranted(told: Told, state: State, station: Name, limit: Limit?, now
 }
 
 spec fn has_warning_within(state: State, station: Name, limit: Limit?, now: Moment) -> Bool {
-  warning = state.warnings.row(station) else return false
+  is_close(state.halts.row(station), limit, now)
+    or is_close(state.slowdowns.row(station), limit, now)
+}
+
+spec fn is_close(saved: Warning?, limit: Limit?, now: Moment) -> Bool {
+  warning = saved else return false
   minutes = limit else return true
   min(warning.due_ms - now.ms(), warning.latest.time_ms) <= minutes * 60_000
 }

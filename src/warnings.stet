@@ -40,7 +40,7 @@ pub type News = stops | counts
 //
 // A forecast doesn't know of the pieces that were made since the last count, so starting the
 // countdown again would hand back time that's been used. Only counts that change the forecast can
-// put a standing warning off, unless it changes between a halt and a slowdown.
+// put a standing warning off. A forecast of one effect never takes over another's countdown.
 pub fn revise(standing: Warning?, forecast: Forecast, news: News, now: Moment) -> Warning {
   proved require forecast.work_ms <= forecast.time_ms
 
