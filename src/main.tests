@@ -908,6 +908,34 @@ test "a slowdown that begins after a far-off halt is heard, even through a crash
   })
 }
 
+// ## Unknown names
+
+test "a WATCH with unknown names watches the other stations, and says which it didn't know" {
+  with_plant(foam, () => {
+    expect send("pager", "WATCH shell pack join foam pack")
+      == "ERR no_station pack foam\nCLEAR shell\nCLEAR join"
+    expect paged_by("STOP doors jam") == """
+      WARN shell blocked 21 shells doors jam
+      WARN join starved 12 door-belt doors jam
+      """
+    expect send("pager", "WATCH pack") == "ERR no_station pack"
+    expect send("pager", "STATION pack") == "ERR no_station"
+  })
+}
+
+test "a pager whose station has left the plant's file hears of its others, and stays connected" {
+  with_server(() => {
+    expect send("pager", "STOP pack\nWATCH doors join").contains("WARN join blocked 15 ")
+    start_again_with(without_doors)
+    expect send("floor", "RESTART pack") == "OK"
+
+    close("pager")
+    expect send("pager", "WATCH doors join") == "ERR no_station doors\nCLEAR join"
+    wait(8h)
+    expect paged_by("STOP pack") == "WARN join blocked 15 fridge-belt pack"
+  })
+}
+
 // ## Whole shifts
 
 type SmallLimit = Int where 0 <= it <= 10
