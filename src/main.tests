@@ -1,4 +1,5 @@
 // These tests run the real main on a simulated network, disk and clock.
+import random
 import tasks
 import server/scenarios {
   checkpoint, close, kill, power_loss, send_sigterm, set_disk_fault, start, wait, write_bytes,
@@ -933,6 +934,45 @@ test "a pager whose station has left the plant's file hears of its others, and s
     expect send("pager", "WATCH doors join") == "ERR no_station doors\nCLEAR join"
     wait(8h)
     expect paged_by("STOP pack") == "WARN join blocked 15 fridge-belt pack"
+  })
+}
+
+// Words that name no station, each with how a reply should show it.
+const unknown_names: List<(List<u8>, Text)> = [
+  (copy "pack".bytes, "pack"),
+  (copy "foam".bytes, "foam"),
+  (copy "shells".bytes, "shells"),
+  (copy "JOIN".bytes, "JOIN"),
+  (copy "tür".bytes, "tür"),
+  (copy "join\u{0}".bytes, "join\u{fffd}"),
+  (copy "\u{1b}[2J\u{b}\u{202e}".bytes, "\u{fffd}[2J\u{fffd}\u{fffd}"),
+  ([0x74, 0xfc, 0x72], "t\u{fffd}r"),
+  ([0x74, 0xf6, 0x72], "t\u{fffd}r"),
+  (List.filled(300, u8('x')), "x".repeat(300)),
+]
+
+test "whatever else a WATCH names, its stations are heard as if it had named only them" (
+  seed: Int,
+) {
+  var rng = random.new(seed), line = copy "WATCH".bytes, known = "WATCH", unknown = List<Size>()
+  for _ in 0..1 + rng.below(12) {
+    if rng.below(2) == 0 {
+      station = foam_stations[rng.below(foam_stations.size)]
+      line.extend(" {station}")
+      known.add(" {station}")
+    } else {
+      at = rng.below(unknown_names.size)
+      line.extend(concat([" ", unknown_names[at].0]))
+      unknown.push_unique(at)
+    }
+  }
+
+  shown = unknown.map(at => unknown_names[at].1).join(" ")
+  with_plant(foam, () => {
+    heard = write_bytes("pager", concat([line, "\n"]), 1s).bytes().utf8_lossy().lines()
+    expect heard[0] == if unknown.is_empty() { "OK" } else { "ERR no_station {shown}" }
+    expect heard[1..] == send("ann", known).lines()[1..]
+    expect paged_by("STOP doors jam") == receive("ann")
   })
 }
 
