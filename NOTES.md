@@ -28,6 +28,7 @@
 11. My limit changes nothing that another connection hears.
 12. While the stop in my connection's last notice still threatens the station, only my own narrower
     limit brings `CLEAR`.
+13. An unknown name never keeps me from hearing about my other stations.
 
 ## Other rules
 - A station never takes two pieces from one conveyor for a piece that it makes, or puts two on one.
@@ -75,7 +76,10 @@
 - A station that restarts and stops again has a new stop, so my limit applies afresh even if I was
   reading too slowly to hear of the restart.
 - A subscriber that reads slowly skips to the latest notices, and may miss a warning that has ended.
-- A new connection has a minute to send a valid request, and after that may be quiet for ever.
+- A new connection has a minute to send a valid request, and after that may be quiet for ever. A
+  `WATCH` counts as one if any of its names is a station's.
+- A `WATCH`'s unknown names are never cut short. Two that differ only in unsafe characters are both
+  listed, though they look alike.
 - A client is dropped if it pauses for a minute in the middle of a line, or reads nothing for a
   minute while its lines are backed up.
 - Counts and stops are kept by name, even for what's been taken out of the plant's file. A warning is

@@ -90,7 +90,7 @@ short form of `RECOUNT`, which would cancel any pieces that moved in between.
 | `RESET station total` | Its counter was set to `total`, and no pieces moved. Send this first if a counter doesn't start at 0. |
 | `RECOUNT conveyor pieces station total station total…` | Someone counted the conveyor by hand, when the counters of the stations at its two ends read these totals. Name each once, in any order, with every member of a bank. See [Hand counts](#hand-counts). |
 | `RECOUNT conveyor pieces` | The same, with those stations' last reported totals as the readings. |
-| `WATCH station…` | Send me notices about these stations, until this connection ends. |
+| `WATCH station…` | Send me notices about these stations, until this connection ends. Those that the plant has are watched even if other names are unknown. |
 | `WITHIN minutes` | Send this connection a warning only once it has at most this many minutes left, from 0 to 1440. See [Hearing only what's close](#hearing-only-whats-close). |
 | `WITHIN all` | Remove that limit. |
 | `STATION station` | The reply is `OK running total` or `OK stopped total`. |
@@ -115,6 +115,7 @@ changes, as it does each minute until it reaches 0.
 |-|-|
 | `ERR args` | An argument is missing, left over, malformed or out of range, or a `RECOUNT`'s readings don't name each station at the conveyor's two ends once. |
 | `ERR no_station`, `ERR no_conveyor` | The plant has none of that name. |
+| `ERR no_station name…` | These names in a `WATCH` are unknown, and get no notice. Each is listed once, in the order sent, with U+FFFD as in a reason. Its other stations are watched. |
 | `ERR backwards` | The total is lower than the station's last one. If its counter was set back, send `RESET`. |
 | `ERR ahead` | A `RECOUNT`'s reading is above that station's last total. Nothing has changed, so send it again once the station has reported. |
 | `ERR range` | More than 10^18 pieces would have entered or left a conveyor. |

@@ -354,12 +354,6 @@ test "a later WATCH sends a notice for each station that it names, and keeps the
   })
 }
 
-test "a WATCH that names an unknown station watches none of them" {
-  with_server(() => {
-    expect send("ann", "WATCH join paint\nSTOP doors\nPING") == "ERR no_station\nOK\nOK"
-  })
-}
-
 test "a stop that can't be saved warns nobody" {
   with_server(() => {
     expect send("ann", "WATCH join") == "OK\nCLEAR join"
@@ -485,11 +479,12 @@ test "in a request, a bank's name is no station" {
       "COUNT foam 1",
       "RESET foam 1",
       "STATION foam",
-      "WATCH foam",
       "RECOUNT cabinets 4 foam 0 join 0",
     ] {
       expect send("a", request) == "ERR no_station"
     }
+
+    expect send("a", "WATCH foam") == "ERR no_station foam"
   })
 }
 
@@ -934,6 +929,14 @@ test "a pager whose station has left the plant's file hears of its others, and s
     expect send("pager", "WATCH doors join") == "ERR no_station doors\nCLEAR join"
     wait(8h)
     expect paged_by("STOP pack") == "WARN join blocked 15 fridge-belt pack"
+  })
+}
+
+test "the longest line of unknown names is answered in full" {
+  (name, shown) = each(("x", "x"), ("\u{0}", "\u{fffd}"))
+  with_server(() => {
+    expect send("pager", "WATCH join {name.repeat(4_085)}")
+      == "ERR no_station {shown.repeat(4_085)}\nCLEAR join"
   })
 }
 

@@ -14,13 +14,26 @@ pub type Report =
 
 pub type Query = ping | station(StationId) | conveyor(ConveyorId)
 
-pub type Request = report(Report) | query(Query) | watch(List<StationId>) | within(Limit?)
+pub type Request =
+  | report(Report)
+  | query(Query)
+  | watch(List<StationId>, unknown: List<Text>)  // The unknown names are safe to print.
+  | within(Limit?)
 
 pub fn parse(plant: Plant, line: [u8]) -> Request fails Rejection {
   // A stop that names a station is accepted, whatever follows the name.
   claim if line.utf8_lossy().words().list() is ["STOP", name, ..]
       and plant.find_station(name) is some(id) {
     succeeds and result is :report(:stop(stopped, _)) and stopped == id
+  }
+
+  // So is a WATCH, for every station that it names, whatever else it names.
+  claim if line.utf8_lossy().words().list() is ["WATCH", _, ..] {
+    succeeds
+      and result is :watch(stations, _)
+      and every name in line.utf8_lossy().words().list()[1..] {
+        if plant.find_station(name) is some(id) { stations.has(id) }
+      }
   }
 
   text = line.utf8_lossy()
@@ -54,7 +67,8 @@ pub fn parse(plant: Plant, line: [u8]) -> Request fails Rejection {
     "PING" => if words.size == 1 { :query(:ping) } else { fail Rejection.args }
     "WATCH" => {
       if words.size == 1 { fail Rejection.args }
-      :watch(words[1..].map(name => station(plant, name)))
+      stations = words[1..].filter_map(name => plant.find_station(name))
+      :watch(stations, unknown_names(plant, line.words().list()[1..]))
     }
     "WITHIN" => :within(read_limit(only_argument(words)))
     else => fail Rejection.unknown
@@ -62,13 +76,25 @@ pub fn parse(plant: Plant, line: [u8]) -> Request fails Rejection {
 }
 
 // A stop counts whatever its reason, so the reason is made safe to print, and then cut to fit.
-fn read_reason(sent: [u8]) -> Reason {
+fn read_reason(sent: [u8]) -> Reason { Reason(safe_to_print(sent).first_bytes(max_reason_size)) }
+
+// Returns each name that's no station's once. They're compared as sent, since two can look alike.
+fn unknown_names(plant: Plant, names: [[u8]]) -> List<Text> {
+  var unknown = Set<List<u8>>()
+  for name in names {
+    if plant.find_station(name.utf8_lossy()) is none { unknown.add(name) }
+  }
+
+  unknown.map(name => safe_to_print(name))
+}
+
+fn safe_to_print(sent: [u8]) -> Text {
   var shown = ""
   for c in sent.utf8_lossy().chars {
     shown.push_char(if c.is_unsafe_to_print() { '\u{fffd}' } else { c })
   }
 
-  Reason(shown.first_bytes(max_reason_size))
+  shown
 }
 
 // This is checked before the conveyor is known. Only one that serves a bank takes over two pairs.

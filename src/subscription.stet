@@ -211,6 +211,11 @@ fn Told.followed(self, state: State) -> Effect? {
 
 // ## For proofs
 
+// The station is watched, and the next news will include it.
+pub spec fn Subscription.is_owed(self, station: Name) -> Bool {
+  @told.get(station) is some(told) and told.is_owed
+}
+
 spec fn is_following(told: Told, state: State) -> Bool {
   told.notice is :warn(threat, ..)
     and state.stops.row(threat.stop) is some(stop)

@@ -42,7 +42,7 @@ pub fn handle_connection(edit connection: listener.Connection, plant: Plant) {
       tasks.limit_waits(time_left, () => wait_for_line(edit connection, subscription)) else continue
     reply = {
       request = protocol.parse(plant, line)
-      deadline = none
+      if request is not :watch([], _) { deadline = none }  // It has to name a station to be valid.
       respond(plant, edit subscription, request)
     } catch e {
       match e {
@@ -88,6 +88,11 @@ fn respond(plant: Plant, edit subscription: Subscription, request: Request) -> T
   // A report isn't confirmed until the store says that it's on disk.
   claim if succeeds and request is :report(_) { saved_state.Database.change returned _ }
 
+  // An unknown name in a WATCH keeps none of its stations from being watched.
+  claim if request is :watch(stations, _) {
+    succeeds and every id in stations { subscription.is_owed(plant.stations[id].name) }
+  }
+
   // Only WITHIN changes a limit. It leaves alone the saved state, which is all that connections
   // share.
   claim if request is :within(limit) {
@@ -97,9 +102,9 @@ fn respond(plant: Plant, edit subscription: Subscription, request: Request) -> T
   }
 
   match request {
-    :watch(stations) => {
+    :watch(stations, unknown) => {
       for station in stations { subscription.watch(plant.stations[station].name) }
-      "OK"
+      if unknown.is_empty() { "OK" } else { "ERR no_station {unknown.join(" ")}" }
     }
     :within(limit) => {
       subscription.set_limit(limit)
