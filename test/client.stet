@@ -24,6 +24,15 @@ pub fn Client.hears(edit self, expected: Str) {
   }
 }
 
+// The countdown may send a warning again on a slow machine, so this skips any others.
+pub fn Client.hears_after_warnings(edit self, expected: Str) {
+  loop {
+    line = @next_line()
+    if line == expected { return }
+    if not line.starts_with("WARN ") { panic("the broker sent the wrong line") }
+  }
+}
+
 // Starts the broker on plant.json, and returns once it's listening.
 pub fn start_broker(port: net.Port) -> exec.Child {
   program = Env.get("PROGRAM") else panic("PROGRAM isn't set")

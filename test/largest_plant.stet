@@ -26,15 +26,6 @@ fn plant_file() -> Text {
   "\{\"stations\": [{station_entries.join(",")}], \"conveyors\": [{conveyor_entries.join(",")}]}"
 }
 
-// The countdown may send a warning again on a slow machine, so this skips any others.
-fn hears_after_warnings(edit client: Client, expected: Str) {
-  loop {
-    line = client.next_line()
-    if line == expected { return }
-    if not line.starts_with("WARN ") { panic("the broker sent the wrong line") }
-  }
-}
-
 // Subscriber i watches station i + 1.
 fn subscribe_all(port: net.Port) -> List<Client> {
   var clients = List<Client>()
@@ -66,7 +57,7 @@ fn check_limits(port: net.Port) {
   }
 
   pager.send("WITHIN 1440")
-  hears_after_warnings(edit pager, "OK")
+  pager.hears_after_warnings("OK")
   for i in 1..stations { pager.hears("CLEAR s{i}") }
 }
 
@@ -105,7 +96,7 @@ fn main() {
 
   floor.send("RESTART s0")
   floor.hears("OK")
-  for i, edit client in clients { hears_after_warnings(edit client, "CLEAR s{i + 1}") }
+  for i, edit client in clients { client.hears_after_warnings("CLEAR s{i + 1}") }
 
   if exec.stop(second_run, :term, 10s) is not :exited(0) { panic("the broker didn't stop cleanly") }
 }
