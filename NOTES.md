@@ -64,6 +64,8 @@
 - Where a slower station sets the time, counts may change only how many pieces a station has left.
   Its warning is then put off just as far as it takes to make them at its own pace.
 - If two stops would halt a station after the same number of pieces, the older one is blamed.
+- If a stop would leave two of a station's conveyors empty or full at once, the order of the plant's
+  file decides which is named.
 - An older stop also keeps the blame while its countdown is the shorter one, even if the counts point
   to a newer stop. That ends as soon as a count or an edit to the plant's file changes how many
   pieces the older stop leaves the station, or its conveyor would no longer run out.

@@ -75,6 +75,7 @@ halting stop and its restart. That's sent to a connection whose limit holds back
 
 On the largest plant with ten slow banks, a report takes about 20 ms, including the write to disk.
 test/slow_banks.stet measures that, with reports that change the countdown of nearly every station.
+A line of 1,000 stations with bypasses takes 20 to 35 ms in any order of the file (test/bypasses.stet).
 
 ## The protocol
 

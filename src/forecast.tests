@@ -78,6 +78,16 @@ test "in a tie, the older stop is responsible" {
   expect line([10, 10, 10], [0, 3], [0, 1]) == ["none", "none", "starved at 1 by 0 in 30s"]
 }
 
+test "where two routes from a stop tie, the conveyor that the search reaches first is named" {
+  belts = [
+    Belt { from: 0, to: 1, load: 3 },
+    Belt { from: 0, to: 2, load: 1 },
+    Belt { from: 1, to: 3, load: 1 },
+    Belt { from: 2, to: 3, load: 3 },
+  ]
+  expect describe(forecast_for([10, 10, 10, 10], belts, [0])[3]) == "starved at 2 by 0 in 40s"
+}
+
 test "a stop doesn't reach a separate line" {
   belts = [Belt { from: 0, to: 1, load: 1 }, Belt { from: 2, to: 3, load: 1 }]
   expect forecast_for([10, 10, 10, 10], belts, [0]).map(describe)

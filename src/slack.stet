@@ -3,6 +3,7 @@
 // the room on that conveyor. Slack adds up along a chain, so the most that one step can get
 // ahead of another is the length of the shortest path between them.
 import ./plant { Conveyor, ConveyorId, Load, Plant, StepId }
+import ./turns { Turns }
 
 pub type Trouble =
   | starved  // The step has no parts.
@@ -78,17 +79,18 @@ pub fn hold_back(edit leads: List<Lead?>, links: [List<Link>], source: StepId) -
   if is_within(leads[source], 0) { return [] }
   leads[source] = Lead { pieces: 0, held_by: none }
 
-  // The steps from `next` on have yet to pass their change on to their neighbors.
-  var changed: List<StepId> = [source], next = 0
-  while next < changed.size {
-    // Only the links from those steps can still shorten a lead.
-    invariant if is_settled(old leads, links) { is_settled_except(leads, links, changed[next..]) }
+  var turns = Turns(leads.size)
+  turns.add(source)
+  loop {
+    // Only the links from the steps that are waiting can still shorten a lead.
+    invariant if is_settled(old leads, links) { is_settled_except(leads, links, turns, none) }
 
-    step = changed[next]
-    lead = leads[step]?.pieces else panic("a step that changed has a lead")
+    step = turns.take_next(each => lead_of(leads, each), each => links[each].size) else break
+    lead = lead_of(leads, step)
     for done, link in links[step] {
       invariant pieces_at(leads, step) == lead
-      invariant if is_settled(old leads, links) { is_settled_except(leads, links, changed[next..]) }
+      invariant if is_settled(old leads, links) { is_settled_except(leads, links, turns, step) }
+
       invariant every i in 0..done {
         is_at_most(leads, links[step][i].to, lead + links[step][i].slack)
       }
@@ -96,13 +98,15 @@ pub fn hold_back(edit leads: List<Lead?>, links: [List<Link>], source: StepId) -
       pieces = lead + link.slack
       if is_within(leads[link.to], pieces) { continue }
       leads[link.to] = Lead { pieces, held_by: link }
-      changed.push(link.to)
+      turns.add(link.to)
     }
-
-    next += 1
   }
 
-  changed
+  turns.added
+}
+
+fn lead_of(leads: [Lead?], step: StepId) -> Size {
+  leads[step]?.pieces else panic("a step that changed has a lead")
 }
 
 // Returns each step's lead when `source` is the only one.
@@ -140,15 +144,24 @@ pub spec fn has_only_shortened(leads: [Lead?], before: [Lead?]) -> Bool {
 
 // No lead is too long: no step gets further ahead of a neighbor than their link allows.
 pub spec fn is_settled(leads: [Lead?], links: [List<Link>]) -> Bool {
-  is_settled_except(leads, links, [])
+  every step in 0..links.size { is_settled_at(leads, links, step) }
 }
 
-spec fn is_settled_except(leads: [Lead?], links: [List<Link>], waiting: [StepId]) -> Bool {
-  every step, own in links {
-    if pieces_at(leads, step) is some(pieces) and not waiting.has(step) {
-      every link in own { is_at_most(leads, link.to, pieces + link.slack) }
-    }
+spec fn is_settled_except(
+  leads: [Lead?],
+  links: [List<Link>],
+  turns: Turns,
+  current: StepId?,
+) -> Bool {
+  every step in 0..links.size {
+    turns.is_waiting(step) or current == step or is_settled_at(leads, links, step)
   }
+}
+
+spec fn is_settled_at(leads: [Lead?], links: [List<Link>], step: Int) -> Bool {
+  pieces = pieces_at(leads, step) else return true
+  own = links.get(step) else return true
+  every link in own { is_at_most(leads, link.to, pieces + link.slack) }
 }
 
 // No lead is too short: a step that's held by a link has used up all of that link's slack.
