@@ -471,6 +471,14 @@ test "a hand count names every station at both ends, and sums what each end has 
   })
 }
 
+test "a hand count's malformed reading is reported before its unknown conveyor" {
+  with_plant(foam, () => {
+    expect send("worker", "RECOUNT nope 4 join x foam-a 1") == "ERR args"
+    expect send("worker", "RECOUNT nope 4 join -1 doors 0") == "ERR args"
+    expect send("worker", "RECOUNT nope 4 join 0 doors 0") == "ERR no_conveyor"
+  })
+}
+
 test "in a request, a bank's name is no station" {
   with_plant(foam, () => {
     for request in [
