@@ -1,3 +1,4 @@
+import json
 import random
 import ./plant { Layout, StationEntry }
 
@@ -69,3 +70,49 @@ test "any reason is accepted, and shown as the whole, safe characters that fit i
 
 expect reason_of("ü".repeat(100)) == "ü".repeat(100)
 expect reason_of(each(look_alikes)) == "\u{fffd}"
+
+const foam: Str = embed "../examples/foam.json"
+
+// A word of a request, with the error that it causes and that error's place in NOTES.md's order.
+data Word { text: Str, mistake: (Int, Str)? = none }
+
+fn any_name(right: Str, error: (Int, Str)) -> Word {
+  each(Word { text: right }, Word { text: "nope", mistake: error })
+}
+
+fn any_number() -> Word {
+  text = each("0", "x", "-1", "1000000000000000001")
+  Word { text, mistake: if text == "0" { none } else { (1, "args") } }
+}
+
+fn check_first_mistake(command: Str, words: [Word]) {
+  line = "{command} {words.map(word => word.text).join(" ")}"
+  error = {
+    _ = parse(Plant(json.decode<Layout>(foam)), line)
+    "none"
+  } catch Rejection(reason) {
+    copy reason.name
+  }
+
+  expect error == (words.filter_map(word => word.mistake).min()?.1 else "none")
+}
+
+test "whichever mistakes a request has, it gets the error for the first kind" {
+  command = each("COUNT", "RESET", "RECOUNT")
+  if command != "RECOUNT" {
+    return check_first_mistake(command, [any_name("join", (3, "no_station")), any_number()])
+  }
+
+  found = if each(false, true) { any_number() } else { Word { text: "21", mistake: (4, "args") } }
+  var words: List<Word> = [any_name("door-belt", (2, "no_conveyor")), found]
+  if each(false, true) {
+    words += [any_name("doors", (3, "no_station")), any_number()]
+    words += [
+      each(Word { text: "join" }, Word { text: "shell", mistake: (4, "args") }),
+      any_number(),
+    ]
+  }
+
+  if each(false, true) { words.push(Word { text: "join", mistake: (1, "args") }) }
+  check_first_mistake(command, words)
+}
