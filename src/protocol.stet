@@ -56,9 +56,9 @@ pub fn parse(plant: Plant, line: [u8]) -> Request fails Rejection {
     }
     "RECOUNT" => {
       (name, found) = name_and_number(words.first_items(3))
-      if not could_be_readings(plant, words[3..]) { fail Rejection.args }
+      pairs = read_pairs(plant, words[3..])
       id = conveyor(plant, name)
-      readings = read_readings(plant, plant.conveyors[id], words[3..])
+      readings = read_readings(plant, plant.conveyors[id], pairs)
       if found > plant.conveyors[id].capacity { fail Rejection.args }
       :report(:recount(id, found, readings))
     }
@@ -97,24 +97,24 @@ fn safe_to_print(sent: [u8]) -> Text {
   shown
 }
 
-// This is checked before the conveyor is known. Only one that serves a bank takes over two pairs.
-fn could_be_readings(plant: Plant, words: [Str]) -> Bool {
-  words.size is 0 | 4 or (plant.has_banks() and words.size > 4 and words.size % 2 == 0)
+// Reads each `station total`. It looks up no name, since a malformed argument is the first mistake
+// to report. Only a conveyor that serves a bank takes over two pairs.
+fn read_pairs(plant: Plant, words: [Str]) -> List<(Str, Total)> {
+  fits_a_bank = plant.has_banks() and words.size > 4 and words.size % 2 == 0
+  if not (words.size is 0 | 4 or fits_a_bank) { fail Rejection.args }
+  List.filled_by(words.size / 2, i => (words[2 * i], number(words[2 * i + 1])))
 }
 
-// Reads `station total` for each station at the conveyor's two ends, in any order.
-fn read_readings(plant: Plant, counted: Conveyor, pairs: [Str]) -> Readings? {
-  require pairs.size % 2 == 0
-
+// The pairs have to name each station at the conveyor's two ends, in any order.
+fn read_readings(plant: Plant, counted: Conveyor, pairs: [(Str, Total)]) -> Readings? {
   if pairs.is_empty() { return none }
   (from, to) = (plant.steps[counted.from].members, plant.steps[counted.to].members)
-  if pairs.size / 2 > from.size + to.size { fail Rejection.args }
+  if pairs.size > from.size + to.size { fail Rejection.args }
 
-  totals = List.filled_by(pairs.size / 2, i => number(pairs[2 * i + 1]))
-  named = List.filled_by(pairs.size / 2, i => station(plant, pairs[2 * i]))
+  named = pairs.map(((name, _)) => station(plant, name))
   Readings {
-    from: from.map(member => totals[named.find(member) else fail Rejection.args]),
-    to: to.map(member => totals[named.find(member) else fail Rejection.args]),
+    from: from.map(member => pairs[named.find(member) else fail Rejection.args].1),
+    to: to.map(member => pairs[named.find(member) else fail Rejection.args].1),
   }
 }
 
