@@ -18,19 +18,17 @@ pub fn start(edit state: State, plant: Plant, now: Moment) {
 
   state.add_new_conveyors(plant)
   state.move_old_slowdowns()
-  for effect in Effect.all {
-    state.forget_warnings_outside(plant, effect)
-    state.forget_outdated_warnings(plant, effect)
-  }
-
+  state.forget_warnings_outside(plant)
+  state.forget_outdated_warnings(plant)
   state.revise_warnings(plant, :counts, now)
-  for effect in Effect.all { state.share_countdowns(plant, effect) }
+  state.share_countdowns(plant)
 }
 
 // Edits a draft of the State, which is discarded if the report is rejected.
 pub fn apply(edit state: State, plant: Plant, report: Report, now: Moment) {
   claim if report is :stop(..) | :restart(_) | :reset(..) { succeeds }
   claim if succeeds { state.warns_in_time(plant, now) }
+  claim if succeeds and (old state).blames_only_stops() { state.blames_only_stops() }
   claim if succeeds and (old state).warns_only_within(plant) { state.warns_only_within(plant) }
   claim if succeeds and (old state).blames_rightly(plant) { state.blames_rightly(plant) }
   claim match report {
@@ -65,44 +63,8 @@ pub fn apply(edit state: State, plant: Plant, report: Report, now: Moment) {
     }
   }
 
-  // A stop or a restart doesn't put off a warning whose own stop goes on, unless another stop in
-  // the same bank ends, or an earlier build saved it and `start` has yet to move it. Any other
-  // report starts the countdown again if it changes the forecast's threat or time, and leaves time
-  // for the station's last pieces if it changes those.
-  claim every effect: Effect {
-    every station in plant.stations {
-      if (old state).warnings(effect).row(station.name) is some(was)
-          and state.warnings(effect).row(station.name) is some(warning) {
-        if report is :stop(..) | :restart(_) {
-          warning.due_ms <= was.due_ms
-            or not state.stops.has(was.threat.stop)
-            or was.threat.effect != effect
-            or (report is :restart(id)
-              and (old state).stops.has(plant.stations[id].name)
-              and plant.step_of(was.threat.stop) == plant.stations[id].step)
-        } else if warning.latest.threat != was.latest.threat
-            or warning.latest.time_ms != was.latest.time_ms {
-          warning.due_ms == now.ms() + warning.latest.time_ms
-        } else {
-          warning.due_ms >= now.ms() + warning.latest.work_ms or warning.latest == was.latest
-        }
-      }
-    }
-  }
-
-  // A count that leaves a station's forecast alone doesn't put off a warning of that same threat.
-  claim if report is :count(..) | :reset(..) | :recount(..) {
-    every effect: Effect {
-      every station in plant.stations {
-        if (old state).warnings(effect).row(station.name) is some(was)
-            and state.warnings(effect).row(station.name) is some(warning)
-            and warning.latest == was.latest
-            and was.threat == was.latest.threat {
-          warning.due_ms <= was.due_ms
-        }
-      }
-    }
-  }
+  claim has_timed_countdowns(old state, state, plant, :halt, report, now)
+  claim has_timed_countdowns(old state, state, plant, :slowdown, report, now)
 
   match report {
     :stop(station, reason) => state.stop(plant.stations[station].name, reason)
@@ -112,6 +74,8 @@ pub fn apply(edit state: State, plant: Plant, report: Report, now: Moment) {
     :recount(id, found, readings) => state.recount(plant, plant.conveyors[id], found, readings)
   }
 
+  prove if report is :count(station, _) { station < plant.stations.size }
+
   if report is :stop(station, _) | :restart(station) {
     // A station that works alone can't make another step's warnings wrong, so they need no mending.
     prove if not plant.is_in_bank(station) and (old state).blames_rightly(plant) {
@@ -120,13 +84,11 @@ pub fn apply(edit state: State, plant: Plant, report: Report, now: Moment) {
 
     state.revise_warnings(plant, :stops, now)
     if plant.is_in_bank(station) {
-      for effect in Effect.all {
-        state.correct_outdated_warnings(plant, effect)
-        state.share_countdowns(plant, effect)
-      }
+      state.correct_outdated_warnings(plant)
+      state.share_countdowns(plant)
     }
   } else {
-    for effect in Effect.all { state.forget_outdated_warnings(plant, effect) }
+    state.forget_outdated_warnings(plant)
     state.revise_warnings(plant, :counts, now)
   }
 }
@@ -143,6 +105,35 @@ pub fn answer(state: State, plant: Plant, query: Query) -> Text {
     :conveyor(conveyor) => {
       tally = state.tally(plant.conveyors[conveyor])
       "OK {tally.count()} {tally.entered} {tally.left}"
+    }
+  }
+}
+
+// ## For proofs
+
+// What a report does to the countdowns of one effect, whatever it does to the other's.
+spec fn has_timed_countdowns(
+  before: State,
+  after: State,
+  plant: Plant,
+  effect: Effect,
+  report: Report,
+  now: Moment,
+) -> Bool {
+  every station in plant.stations {
+    if before.warnings(effect).row(station.name) is some(was)
+        and after.warnings(effect).row(station.name) is some(warning) {
+      if report is :stop(..) | :restart(_) {
+        // A warning starts again if its own stop ends, or another in the same bank.
+        warning.carries_on(was, :stops, now)
+          or not after.stops.has(was.threat.stop)
+          or (report is :restart(id)
+            and plant.stations.get(id) is some(restarted)
+            and before.stops.has(restarted.name)
+            and plant.step_of(was.threat.stop) == restarted.step)
+      } else {
+        warning.carries_on(was, :counts, now)
+      }
     }
   }
 }

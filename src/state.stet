@@ -97,12 +97,16 @@ pub fn State.restart(edit self, plant: Plant, station: Station) {
   claim not @stops.has(station.name) and @stops.differs_only_at(old @stops, station.name)
   claim @newest_ended_stop >= old @newest_ended_stop
   claim if (old @stops).row(station.name) is some(stop) { @newest_ended_stop >= stop.number }
-  claim every effect: Effect {
-    every name: Name {
-      was = (old self).warnings(effect).row(name)
-      has_ended = (old @stops).has(station.name) and blames(plant, was, station.step)
-      @warnings(effect).row(name) == if has_ended { none } else { was }
-    }
+  claim every name: Name {
+    was = (old @halts).row(name)
+    has_ended = (old @stops).has(station.name) and blames(plant, was, station.step)
+    @halts.row(name) == if has_ended { none } else { was }
+  }
+
+  claim every name: Name {
+    was = (old @slowdowns).row(name)
+    has_ended = (old @stops).has(station.name) and blames(plant, was, station.step)
+    @slowdowns.row(name) == if has_ended { none } else { was }
   }
 
   ended = @stops.get(station.name) else return
@@ -344,14 +348,16 @@ pub fn State.revise_warnings(edit self, plant: Plant, news: News, now: Moment) {
   claim if (old self).blames_only_stops() { @blames_only_stops() }
   claim if (old self).warns_only_within(plant) { @warns_only_within(plant) }
   claim @warns_in_time(plant, now)
-  claim every effect: Effect { @has_real_forecasts(plant, effect) }
-  claim every effect: Effect {
-    if (old self).blames_rightly_in(plant, effect)
-        or (news is :counts and (old self).has_real_older_threats(plant, effect)) {
-      @blames_rightly_in(plant, effect)
-    }
+  claim @has_real_forecasts(plant, :halt) and @has_real_forecasts(plant, :slowdown)
+  claim if (old self).blames_rightly(plant)
+      or (news is :counts
+        and (old self).has_real_older_threats(plant, :halt)
+        and (old self).has_real_older_threats(plant, :slowdown)) {
+    @blames_rightly(plant)
   }
 
+  claim @has_carried_on(old self, plant, :halt, news, now)
+  claim @has_carried_on(old self, plant, :slowdown, news, now)
   claim @has_followed(old self, plant, :halt, (old self).forecasts(plant).halts, news, now)
   claim @has_followed(old self, plant, :slowdown, (old self).forecasts(plant).slowdowns, news, now)
 
@@ -381,6 +387,7 @@ fn State.follow(
     @blames_rightly_in(plant, effect)
   }
 
+  claim @has_carried_on(old self, plant, effect, news, now)
   claim @has_followed(old self, plant, effect, forecasts, news, now)
   claim every id, station in plant.stations {
     follows_from(@warnings(effect).row(station.name), forecasts[id], now)
@@ -538,17 +545,21 @@ pub fn State.move_old_slowdowns(edit self) {
 
 // Forgets each warning that's for, or blames, a station that's no longer in the plant's file. Stops
 // and counts are kept, so that starting with the wrong file doesn't lose them.
-pub fn State.forget_warnings_outside(edit self, plant: Plant, effect: Effect) {
-  claim @has_changed_only(old self, effect)
+pub fn State.forget_warnings_outside(edit self, plant: Plant) {
+  forget_outside(edit @halts, plant)
+  forget_outside(edit @slowdowns, plant)
+}
+
+fn forget_outside(edit saved: Warnings, plant: Plant) {
   claim every name: Name {
-    was = (old self).warnings(effect).row(name)
-    @warnings(effect).row(name) == if is_within(plant, name, was) { was } else { none }
+    was = (old saved).row(name)
+    saved.row(name) == if is_within(plant, name, was) { was } else { none }
   }
 
-  for name in @warnings(effect).all().keys() {
-    if @warnings(effect).get(name) is some(warning)
+  for name in saved.all().keys() {
+    if saved.get(name) is some(warning)
         and (plant.find_station(name) is none or plant.find_station(warning.threat.stop) is none) {
-      @warnings(effect).remove(name)
+      saved.remove(name)
     }
   }
 }
@@ -556,14 +567,18 @@ pub fn State.forget_warnings_outside(edit self, plant: Plant, effect: Effect) {
 // A warning can go on blaming an older stop than the latest forecast does, and then the forecast
 // doesn't show what the counts or the plant's file have done to it. This forgets each such warning
 // whose own stop no longer leaves the station the same pieces, at the same conveyor.
-pub fn State.forget_outdated_warnings(edit self, plant: Plant, effect: Effect) {
-  claim @has_changed_only(old self, effect)
-  claim every name: Name {
-    was = (old self).warnings(effect).row(name)
-    @warnings(effect).row(name) == was
-      or (@warnings(effect).row(name) is none and was?.threat != was?.latest.threat)
-  }
+pub fn State.forget_outdated_warnings(edit self, plant: Plant) {
+  claim @has_lost_only_older_threats(old self, :halt) and @has_real_older_threats(plant, :halt)
+  claim @has_lost_only_older_threats(old self, :slowdown)
+    and @has_real_older_threats(plant, :slowdown)
 
+  @forget_outdated(plant, :halt)
+  @forget_outdated(plant, :slowdown)
+}
+
+fn State.forget_outdated(edit self, plant: Plant, effect: Effect) {
+  claim @has_changed_only(old self, effect)
+  claim @has_lost_only_older_threats(old self, effect)
   claim @has_real_older_threats(plant, effect)
 
   corrections = @corrections(plant, effect)
@@ -578,13 +593,22 @@ pub fn State.forget_outdated_warnings(edit self, plant: Plant, effect: Effect) {
 
 // A member's stop or restart can outdate such a warning too, by changing its bank's cycle or newest
 // stop. That mustn't put the warning off, so its countdown goes on.
-pub fn State.correct_outdated_warnings(edit self, plant: Plant, effect: Effect) {
+pub fn State.correct_outdated_warnings(edit self, plant: Plant) {
+  proved require @has_real_forecasts(plant, :halt) and @has_real_forecasts(plant, :slowdown)
+  claim @blames_rightly(plant) and @has_kept_countdowns(old self, plant)
+
+  @correct_outdated(plant, :halt)
+  @correct_outdated(plant, :slowdown)
+}
+
+fn State.correct_outdated(edit self, plant: Plant, effect: Effect) {
   proved require @has_real_forecasts(plant, effect)
-  claim @blames_rightly_in(plant, effect) and @has_kept_countdowns(old self, plant, effect)
+  claim @has_changed_only(old self, effect)
+  claim @blames_rightly_in(plant, effect) and @has_kept_countdowns_in(old self, plant, effect)
 
   corrections = @corrections(plant, effect)
   for id, correction in corrections {
-    invariant @has_kept_countdowns(old self, plant, effect)
+    invariant @has_kept_countdowns_in(old self, plant, effect)
 
     if correction is some(warning) { @warnings(effect).put(plant.stations[id].name, warning) }
   }
@@ -651,12 +675,21 @@ fn State.corrections(self, plant: Plant, effect: Effect) -> List<Warning?> {
 
 // A member that restarts, or is moved into a bank, joins the countdown that's under way. That's the
 // shortest of the members', or in a tie one that still blames an older stop.
-pub fn State.share_countdowns(edit self, plant: Plant, effect: Effect) {
+pub fn State.share_countdowns(edit self, plant: Plant) {
+  proved require @blames_rightly(plant)
+  claim @blames_rightly(plant) and @has_kept_countdowns(old self, plant)
+
+  @share_within_banks(plant, :halt)
+  @share_within_banks(plant, :slowdown)
+}
+
+fn State.share_within_banks(edit self, plant: Plant, effect: Effect) {
   proved require @blames_rightly_in(plant, effect)
-  claim @blames_rightly_in(plant, effect) and @has_kept_countdowns(old self, plant, effect)
+  claim @has_changed_only(old self, effect)
+  claim @blames_rightly_in(plant, effect) and @has_kept_countdowns_in(old self, plant, effect)
 
   for step in plant.steps {
-    invariant @has_kept_countdowns(old self, plant, effect)
+    invariant @has_kept_countdowns_in(old self, plant, effect)
 
     if step.members.size == 1 { continue }
     names = step.members.map(member => plant.stations[member].name)
@@ -750,7 +783,7 @@ pub spec fn State.blames_rightly(self, plant: Plant) -> Bool {
   @blames_rightly_in(plant, :halt) and @blames_rightly_in(plant, :slowdown)
 }
 
-pub spec fn State.blames_rightly_in(self, plant: Plant, effect: Effect) -> Bool {
+spec fn State.blames_rightly_in(self, plant: Plant, effect: Effect) -> Bool {
   every station in plant.stations {
     if @warnings(effect).row(station.name) is some(warning) {
       warning.threat.effect == effect and @is_real(plant, warning.threat)
@@ -812,7 +845,35 @@ spec fn State.has_followed(
   }
 }
 
-pub spec fn State.has_changed_only(self, before: State, effect: Effect) -> Bool {
+// Each warning of this effect carries on the station's last one, or has its forecast's full time.
+pub spec fn State.has_carried_on(
+  self,
+  before: State,
+  plant: Plant,
+  effect: Effect,
+  news: News,
+  now: Moment,
+) -> Bool {
+  every station in plant.stations {
+    if @warnings(effect).row(station.name) is some(warning) {
+      match before.warnings(effect).row(station.name) {
+        some(was) => warning.carries_on(was, news, now)
+        none => warning.due_ms == now.ms() + warning.latest.time_ms
+          and warning.latest.work_ms <= warning.latest.time_ms
+      }
+    }
+  }
+}
+
+pub spec fn State.has_lost_only_older_threats(self, before: State, effect: Effect) -> Bool {
+  every name: Name {
+    was = before.warnings(effect).row(name)
+    @warnings(effect).row(name) == was
+      or (@warnings(effect).row(name) is none and was?.threat != was?.latest.threat)
+  }
+}
+
+spec fn State.has_changed_only(self, before: State, effect: Effect) -> Bool {
   match effect {
     :halt => identical(@slowdowns, before.slowdowns)
     :slowdown => identical(@halts, before.halts)
@@ -821,8 +882,13 @@ pub spec fn State.has_changed_only(self, before: State, effect: Effect) -> Bool 
 
 // No warning has begun, ended, changed its effect or been put off, and any that has changed is
 // real.
-pub spec fn State.has_kept_countdowns(self, before: State, plant: Plant, effect: Effect) -> Bool {
-  @has_changed_only(before, effect) and every name: Name {
+pub spec fn State.has_kept_countdowns(self, before: State, plant: Plant) -> Bool {
+  @has_kept_countdowns_in(before, plant, :halt)
+    and @has_kept_countdowns_in(before, plant, :slowdown)
+}
+
+spec fn State.has_kept_countdowns_in(self, before: State, plant: Plant, effect: Effect) -> Bool {
+  every name: Name {
     @warnings(effect).row(name) == before.warnings(effect).row(name)
       or (@warnings(effect).row(name) is some(warning)
         and before.warnings(effect).row(name) is some(was)

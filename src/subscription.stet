@@ -142,6 +142,17 @@ pub fn Subscription.take_news(edit self, state: State, now: Moment) -> Map<Name,
 
   var news = Map<Name, Notice>()
   for station, edit told in @told {
+    invariant every each, was in old @told {
+      if _rest.has(each) {
+        @told.get(each) == was and not news.has(each)
+      } else {
+        after = was.updated(state, each, @limit, now)
+        @told.get(each) == after
+          and news.get(each)
+            == if was.is_owed or was.notice != after.notice { after.notice } else { none }
+      }
+    }
+
     next = told.updated(state, station, @limit, now)
     if told.is_owed or told.notice != next.notice { news[station] = next.notice }
     told = next

@@ -119,3 +119,20 @@ pub proof fn no_minute_is_slept_through(warning: Warning, now: Moment, later: Mo
   require now.ms() <= later.ms() < now.ms() + warning.until_next_minute(now).ms()
   claim warning.minutes_left(later) == warning.minutes_left(now)
 }
+
+// What news may do to the countdown of a warning that was already standing.
+pub spec fn Warning.carries_on(self, was: Warning, news: News, now: Moment) -> Bool {
+  if news is :stops {
+    // A stop or a restart doesn't put it off.
+    @due_ms <= was.due_ms or @threat.effect != was.threat.effect
+  } else if @latest.threat != was.latest.threat or @latest.time_ms != was.latest.time_ms {
+    // A count that changes the forecast's threat or time starts it again.
+    @due_ms == now.ms() + @latest.time_ms
+  } else if @latest != was.latest {
+    // One that changes only the station's last pieces leaves time for them.
+    @due_ms >= now.ms() + @latest.work_ms
+  } else {
+    // One that leaves the forecast alone doesn't put off a warning of that same threat.
+    @due_ms <= was.due_ms or was.threat != was.latest.threat
+  }
+}
