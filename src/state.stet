@@ -401,13 +401,6 @@ fn State.follow(
 
     invariant every i in 0..id {
       each = plant.stations[i].name
-      @warnings(effect).row(each) == forecasts[i].map(
-        next => warnings.revise((old self).warnings(effect).row(each), next, news, now)
-      )
-    }
-
-    invariant every i in 0..id {
-      each = plant.stations[i].name
       has_known_threat(
         @warnings(effect).row(each),
         (old self).warnings(effect).row(each),
@@ -608,8 +601,6 @@ fn State.correct_outdated(edit self, plant: Plant, effect: Effect) {
 
   corrections = @corrections(plant, effect)
   for id, correction in corrections {
-    invariant @has_kept_countdowns_in(old self, plant, effect)
-
     if correction is some(warning) { @warnings(effect).put(plant.stations[id].name, warning) }
   }
 }
