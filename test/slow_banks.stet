@@ -1,4 +1,5 @@
-// Runs the built broker on the largest plant with ten slow banks, and prints a report's time.
+// Runs the built broker on the largest plant with ten slow banks, and prints a report's time, with
+// and without a halt as well.
 import exec
 import io
 import net
@@ -50,6 +51,13 @@ fn report(edit floor: Client, line: Str) {
   floor.hears("OK")
 }
 
+// This conveyor follows the last bank, so its count changes every slowdown.
+fn time_reports(edit floor: Client, when: Str) {
+  started = Clock.monotonic()
+  for i in 0..reports { report(edit floor, "RECOUNT c{members - 1} {i % 10}") }
+  Console.print("{when}, a report took {((Clock.monotonic() - started) / reports).ms()} ms")
+}
+
 fn main() {
   port = settings.port("PORT") else panic("PORT isn't set")
   io.save("plant.json", plant_file())
@@ -57,11 +65,12 @@ fn main() {
 
   var floor = Client(port)
   for i in 0..members by 2 { report(edit floor, "STOP s{i}") }
+  time_reports(edit floor, "with slow banks")
+  check_notices(port, "SLOW")
 
-  // This conveyor follows the last bank, so its count changes every notice.
-  started = Clock.monotonic()
-  for i in 0..reports { report(edit floor, "RECOUNT c{members - 1} {i % 10}") }
-  Console.print("a report took {((Clock.monotonic() - started) / reports).ms()} ms")
+  report(edit floor, "STOP s{stations - 1}")
+  time_reports(edit floor, "with a halt too")
+  report(edit floor, "RESTART s{stations - 1}")
   check_notices(port, "SLOW")
 
   for i in 0..members by 2 { report(edit floor, "RESTART s{i}") }
