@@ -73,9 +73,10 @@ station that will halt hears `WARN` instead, with minutes that allow for the ban
 by the counts it will be slowed first, it still has its `SLOW`, whose countdown goes on through the
 halting stop and its restart. That's sent to a connection whose limit holds back the `WARN`.
 
-On the largest plant with ten slow banks, a report takes about 20 ms, including the write to disk.
-test/slow_banks.stet measures that, with reports that change the countdown of nearly every station.
-A line of 1,000 stations with bypasses takes 20 to 35 ms in any order of the file (test/bypasses.stet).
+On the largest plant with ten slow banks, a report takes about 25 ms, including the write to disk, or
+45 ms if the line has a halt too. test/slow_banks.stet measures that, with reports that change the
+countdown of nearly every station. A line of 1,000 stations with bypasses takes 20 to 35 ms, in any
+order of the plant's file (test/bypasses.stet).
 
 ## The protocol
 
@@ -126,7 +127,7 @@ changes, as it does each minute until it reaches 0.
 ### Hearing only what's close
 
 `WITHIN` keeps a short jam far down the line from paging a worker. A `WARN` or `SLOW` of more minutes
-than the limit is held back. It's sent as soon as the clock, a report or a new limit brings it within
+than the limit is held back at first. It's sent as soon as the clock, a report or a new limit brings it within
 the limit, and then counts down as usual. One that begins and ends beyond the limit sends nothing.
 
     > WITHIN 5
@@ -178,8 +179,8 @@ moved since the count.
 ## What's proved
 
 After each report, the broker makes a *forecast* of how many pieces each station has left and how long
-they'll take. From that it saves at most one *warning* for the station, which counts down by the clock.
-A subscriber's notices are picked from those warnings.
+they'll take. From that it saves at most two *warnings* for the station, of a halt and of a slowdown,
+which count down by the clock. A subscriber's notices are picked from those warnings.
 
 The proofs cover that work, and not the reading of requests or the sending of lines, except where a
 point says so. They assume that the code finishes without failing a run-time check, and that the store
@@ -211,16 +212,20 @@ keeps what it's given.
 - **Countdowns.** A warning is never due later than its forecast says, and its minutes are rounded up.
   - A count that changes the forecast's time, stop or conveyor starts the countdown again. One that
     changes only the pieces left allows time to make them, though how much is only tested.
-  - A `STOP` or a `RESTART` puts a warning off only if the stop that it blames ends, another member of
-    the blamed bank restarts, or it changes between `SLOW` and `WARN`.
+  - A `STOP` or a `RESTART` puts a warning off only if the stop that it blames ends, or another member
+    of the blamed bank restarts. That holds for a station's `WARN` and its `SLOW` separately. That a
+    `SLOW` is kept at all through a halting stop and its restart is only tested.
 - **Notices.** A subscriber's notices cover each watched station whose notice has changed or that it
-  has just begun to watch, and no others. Each gives the saved warning's kind, minutes, conveyor, stop
-  and reason, or is `CLEAR` if there's none within the limit.
-- **Limits.** A warning that stays beyond a subscriber's limit brings it no news. The time set for
-  waking the subscriber is never after the clock brings a warning within the limit. Only `WITHIN`
-  changes the limit, and it changes nothing that's saved. All this is about the station's one saved
-  warning, so **it isn't proved that `CLEAR` means nothing is close:** a halt beyond the limit hides a
-  slowdown within it ([REVIEWS.md](REVIEWS.md)).
+  has just asked to watch, and no others. Each gives a saved warning's kind, minutes, conveyor, stop
+  and reason, picked in the order under [Hearing only what's close](#hearing-only-whats-close).
+- **No false all-clear.** A subscriber isn't left with `CLEAR` while either of the station's saved
+  warnings is within its limit. Nor is it while the station has any warning and the stop in its last
+  notice goes on, unless it has narrowed its limit since. Finding the slowdowns to save is only tested.
+- **Limits.** Otherwise a warning beyond a subscriber's limit isn't sent. The time set for waking the
+  subscriber is never after the clock brings a warning within the limit. Only `WITHIN` changes the
+  limit, and it changes nothing that's saved.
+- **Unknown names.** A `WATCH` that fits on a line is read as naming each of its stations, whatever else
+  it names, and carrying it out makes a notice due for each. The list in its reply is only tested.
 - **Confirming.** A report gets `OK` only after the store has accepted a change. That this change is
   the report that was sent is only tested.
 
@@ -231,6 +236,8 @@ keeps what it's given.
   a time (src/model.tests).
 - A bank's exact cycle, which banks are slow, and who hears `SLOW`, with what minutes, conveyor and
   blame. Slowdowns are compared with a model that runs the even flow (src/model.tests).
+- That a station that will be slowed before it halts has both warnings, so that no pager hears `CLEAR`
+  with either within its limit. This is compared with running the plant's stops and slow banks together.
 - That a bank's members share one countdown, and that a notice names a bank's newest stop and ends
   when it should, as stations stop, restart and move between banks.
 - That a forecast is given just the saved counts, and is saved with the right names, time and pieces
@@ -243,14 +250,18 @@ keeps what it's given.
 - That when a stopped station returns to the plant's file, its warnings start afresh.
 - Reading the plant's file and the requests, how a reason is cleaned and cut, the wording of replies
   and notices, waking and writing to subscribers, and a connection's time limits.
-- That `WATCH` subscribes a connection to just the stations that it names.
+- That `WATCH` subscribes a connection to no station that it doesn't name, and which error a request
+  with several mistakes gets.
+- That a limit applies afresh to a station's next stop, even if the subscriber missed the restart.
+- That a slowdown that an earlier build saved keeps its countdown.
+- That a forecast's work doesn't depend much on the order of the plant's file.
 - That each connection has a `WITHIN` limit of its own, which changes nothing that another hears, and
   that a new one has none. The random shifts also have subscribers with limits.
 - That confirmed reports survive crashes, power cuts and disk faults, that a countdown carries on
   when the broker starts again, and that clients can act at once.
 - That a broker that can't listen exits with 1, and that a full one says `ERR full`.
-- The largest plant, with 200 subscribers, a limit over all of its stations or ten slow banks, on the
-  built program.
+- The largest plant, with 200 subscribers, a limit over all of its stations, ten slow banks or bypasses,
+  on the built program.
 
 Indexes, overflow, that each conveyor has a tally, that a slowdown isn't forecast sooner than the
 station's own pace allows, and that a saved reason has no control code are checked at run time. If
