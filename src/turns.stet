@@ -21,8 +21,7 @@ pub type Turns {
   statuses: List<Status>,
   repeated_links: Int = 0,
 }
-  claim @next <= @added.size
-  claim every step, status in @statuses {
+  claim @next <= @added.size and every step, status in @statuses {
     if status is :waiting | :waiting_again {
       @added[@next..].has(step) or any entry in @by_lead.items() { entry.step == step }
     }
