@@ -1,34 +1,24 @@
 # Notes
 
-## Open questions
-- If I'm still getting a `WARN` that has moved beyond my limit, and the station's `SLOW` is within it,
-  which should I hear? For now it's the `WARN`, since that's the kind that I last heard, and it isn't
-  held back. So my pager can show a halt in 21 minutes, and not a slowdown in 2, as one with no limit
-  does. Should the `SLOW` come first, though the pager could then change kind with every piece?
-
 ## Rules that must always hold
 1. A conveyor's count is the pieces that entered it minus those that left, whichever members of a
    bank moved them. No piece is counted twice, even if its report is sent twice. A hand count with
    true readings leaves the right count, however late or often it's sent, until one of its counters
    is `RESET` or pieces are moved by hand.
-   A short `RECOUNT` takes the last reported totals as its readings, so it isn't safe to send late.
 2. A station that joins two supplies is starved as soon as either runs out.
-3. If a stop will halt my station, I'm warned once it's within my limit, with the minutes left and
-   the stop responsible. With no limit, every warning is within it.
-4. I hear only about my own stations.
+3. If a stop will halt or slow my station, I'm warned as soon as that's within my limit, with the
+   minutes left and the stop responsible. So I never hear `CLEAR` for a running station that has a
+   halt or a slowdown within my limit. Only the station's `WARN` can take the place of its `SLOW`, and
+   while I'm getting that I keep it, even beyond my limit.
+4. I hear only about my own stations. Neither an unknown name in my `WATCH` nor another connection's
+   limit changes what I hear about them.
 5. If I heard `WARN` or `SLOW`, I hear when it no longer applies, whether a report or an edit to the
-   plant's file ended it, and even if I was away then.
-6. A report that the broker confirmed isn't lost in a crash or a power cut.
+   plant's file ended it, and even if I was away then. While the stop in my connection's last notice
+   still threatens the station, only my own narrower limit brings `CLEAR`.
+6. A report that the broker confirmed isn't lost in a crash or a power cut, and only `RESTART` ends a
+   confirmed stop.
 7. A stop is never refused for its reason, and no subscriber is sent a control code.
-8. Only `RESTART` ends a confirmed stop.
-9. No `WARN` blames a bank that has a running member.
-10. Every warning about my stations reaches me as soon as it's within my limit, except a `SLOW` while
-    I'm getting that station's `WARN`. So I never hear `CLEAR` for a running station that has a halt or
-    a slowdown within my limit.
-11. My limit changes nothing that another connection hears.
-12. While the stop in my connection's last notice still threatens the station, only my own narrower
-    limit brings `CLEAR`.
-13. An unknown name never keeps me from hearing about my other stations.
+8. No `WARN` blames a bank that has a running member.
 
 ## Other rules
 - A station never takes two pieces from one conveyor for a piece that it makes, or puts two on one.
