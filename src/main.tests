@@ -243,6 +243,46 @@ test "a warning is sent again when its minutes, its reason or its stop changes, 
   })
 }
 
+test "a station whose RESTART was forgotten hears nothing until it's sent" {
+  with_server(() => {
+    expect send("pager", "WATCH join") == "OK\nCLEAR join"
+    for report in ["STOP join jam", "COUNT join 2", "STOP doors jam"] {
+      expect paged_by(report) == ""
+    }
+
+    expect send("office", "STATION join") == "OK stopped 2"
+    expect paged_by("RESTART join") == "WARN join starved 2 door-belt doors jam"
+  })
+}
+
+const pallet_loop = """
+  \{
+    "stations": [
+      \{"name": "load", "cycle_seconds": 60},
+      \{"name": "weld", "cycle_seconds": 60},
+      \{"name": "unload", "cycle_seconds": 60}
+    ],
+    "conveyors": [
+      \{"name": "loaded", "from": "load", "to": "weld", "capacity": 10, "starts_with": 2},
+      \{"name": "welded", "from": "weld", "to": "unload", "capacity": 10, "starts_with": 3},
+      \{"name": "empties", "from": "unload", "to": "load", "capacity": 10, "starts_with": 4}
+    ]
+  }
+  """
+
+test "on a loop of pallets, a stop starves even the station before it" {
+  with_plant(pallet_loop, () => {
+    expect send("pager", "WATCH load unload") == "OK\nCLEAR load\nCLEAR unload"
+    expect paged_by("STOP weld tip") == """
+      WARN load starved 7 empties weld tip
+      WARN unload starved 3 welded weld tip
+      """
+    expect paged_by("COUNT unload 3") == "WARN unload starved 0 welded weld tip"
+    expect paged_by("COUNT load 7") == "WARN load starved 0 empties weld tip"
+    expect paged_by("RESTART weld") == "CLEAR load\nCLEAR unload"
+  })
+}
+
 test "the minutes count down to 0 without any reports" {
   with_server(() => {
     expect send("ann", "WATCH join") == "OK\nCLEAR join"
@@ -317,6 +357,20 @@ test "a stop outlasts a start with the wrong plant file, and warns nobody meanwh
     expect send("bob", "STATION doors") == "OK stopped 0"
     expect send("bob", "WATCH join") == "OK\nWARN join starved 4 door-belt doors jam"
     expect send("bob", "RESTART doors") == "OK\nCLEAR join"
+  })
+}
+
+test "a renamed conveyor starts afresh, and its old name comes back with its old count" {
+  with_server(() => {
+    expect send("first", "COUNT join 3") == "OK"
+
+    start_again_with(fridges.replace("door-belt", "lid-belt"))
+    expect send("second", "CONVEYOR door-belt\nCONVEYOR lid-belt") == "ERR no_conveyor\nOK 4 4 0"
+    expect send("second", "COUNT join 4\nCONVEYOR lid-belt") == "OK\nOK 3 4 1"
+
+    start_again_with(fridges)
+    expect send("third", "CONVEYOR door-belt") == "OK 1 4 3"
+    expect send("third", "RECOUNT door-belt 0 doors 0 join 4\nCONVEYOR door-belt") == "OK\nOK 0 4 4"
   })
 }
 
@@ -708,6 +762,14 @@ test "a limit holds back slowdowns too, and a wider one brings what it now cover
   })
 }
 
+test "where one piece is worth six minutes, a limit of four gives no notice of a slowdown" {
+  with_limit(4, "join", () => {
+    expect paged_by("RECOUNT cabinets 1") == ""
+    expect paged_by("STOP foam-a gun") == ""
+    expect paged_by("COUNT join 1") == "SLOW join starved 0 cabinets foam-a gun"
+  })
+}
+
 test "a limit of 0 lets through only what has happened, and WITHIN all brings the rest" {
   with_pager(() => {
     expect send("pager", "WITHIN 0") == "OK"
@@ -909,6 +971,18 @@ test "a slowdown that begins after a far-off halt is heard, even through a crash
     kill()
     start([])
     expect send("ann", "WITHIN 7\nWATCH shell") == "OK\nOK\nSLOW shell blocked 0 shells foam-b mold"
+  })
+}
+
+test "a slowdown that ties with a halt gives way to it" {
+  (recount, notice) =
+    each((none, "WARN join starved 12 door-belt doors jam"), (some("RECOUNT door-belt 13"), ""))
+  with_limit(5, "join", () => {
+    expect paged_by("STOP foam-a gun") == ""
+    expect paged_by("RECOUNT cabinets 0") == "SLOW join starved 0 cabinets foam-a gun"
+    expect paged_by("RECOUNT cabinets 2") == "SLOW join starved 12 cabinets foam-a gun"
+    if recount is some(report) { expect paged_by(report) == "" }
+    expect paged_by("STOP doors jam") == notice
   })
 }
 
@@ -1118,6 +1192,13 @@ test "the longest line, reason and total are accepted" {
   })
 }
 
+test "a NUL is part of a station's name unless a space comes first" {
+  with_server(() => {
+    expect send("doors", "STOP doors\u{0}") == "ERR no_station"
+    expect send("doors", "STOP doors \u{0}") == "OK"
+  })
+}
+
 test "a stop is accepted even if its reason isn't UTF-8" {
   with_server(() => {
     expect write_bytes("doors", concat(["STOP doors T", [u8(0xfc)], "r\n"]), 1s).bytes() == "OK\n"
@@ -1174,7 +1255,7 @@ test "a web page can't have a browser send a command behind HTTP, TLS or STUN" {
 }
 
 test "a line that isn't a command closes the connection, and the lines after it aren't run" {
-  line = each("HELLO", "")
+  line = each("HELLO", "", "stop doors")
   with_server(() => {
     reply = write_bytes("stranger", "{line}\nSTOP doors\n", 1s)
     expect reply.bytes() == "ERR unknown\n" and reply.is_closed()
@@ -1251,5 +1332,31 @@ test "a second broker exits with 1 if the port is taken, and the first goes on" 
     second = scenarios.run_command("--listen 127.0.0.1:8090 --plant plant.json --data other")
     expect second.exit_code == 1 and second.stderr.contains("can't listen")
     expect send("a", "PING") == "OK"
+  })
+}
+
+test "a second broker exits with 3 if the data is in use, and the first goes on" {
+  with_server(() => {
+    expect send("doors", "STOP doors jam") == "OK"
+    second = scenarios.run_command("--listen 127.0.0.1:8091 --plant plant.json --data data")
+    expect second.exit_code == 3
+    expect send("office", "STATION doors") == "OK stopped 0"
+  })
+}
+
+test "the broker exits with 4, and never listens, if a saved report is damaged" {
+  with_server(() => {
+    expect send("floor", "STOP doors jam") == "OK"
+    for total in 1..=50 { expect send("floor", "COUNT pack {total}") == "OK" }
+    kill()
+
+    var journal = scenarios.read_file_bytes("data/state.1") else panic("it has a journal")
+    first_report = journal.find_bytes("jam") else panic("the stop was saved")
+    end = journal.find_last_where(byte => byte != 0) else panic("it isn't empty")
+    journal[(first_report + end) / 2] ^= 1
+    write_file("data/state.1", journal)
+
+    broker = scenarios.run_command(arguments.join(" "))
+    expect broker.exit_code == 4 and broker.stdout == ""
   })
 }
