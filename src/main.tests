@@ -1360,3 +1360,26 @@ test "the broker exits with 4, and never listens, if a saved report is damaged" 
     expect broker.exit_code == 4 and broker.stdout == ""
   })
 }
+
+// Each of these is the journal of an earlier build that ran on examples/foam.json. It's older than
+// a test's clock, so a countdown that's kept has reached 0.
+const one_table: [u8] = embed "earlier_data/one_table.journal"
+const two_tables: [u8] = embed "earlier_data/two_tables.journal"
+
+test "an earlier build's data opens, with its counts, its stops and both kinds of countdown" {
+  (journal, notice, after_restart) = each(
+    (one_table, "SLOW shell blocked 0 shells foam-a gun", ""),
+    (
+      two_tables,
+      "WARN shell blocked 0 shells doors jam",
+      "SLOW shell blocked 0 shells foam-b mold",
+    ),
+  )
+  files = [("plant.json", foam.bytes), ("data/state.0", ""), ("data/state.1", journal)]
+  scenarios.run(main, settings: arguments, files: files, () => {
+    if each(false, true) { start_again_with(foam) }
+    expect send("office", "STATION foam-a\nCONVEYOR cabinets") == "OK stopped 0\nOK 4 5 1"
+    expect send("pager", "WATCH shell") == "OK\n{notice}"
+    expect paged_by("RESTART doors") == after_restart
+  })
+}
