@@ -17,7 +17,7 @@ pub fn start(edit state: State, plant: Plant, now: Moment) {
   claim state.blames_rightly(plant)
 
   state.add_new_conveyors(plant)
-  state.move_old_slowdowns()
+  state.move_old_warnings()
   state.forget_warnings_outside(plant)
   state.forget_outdated_warnings(plant)
   state.revise_warnings(plant, :counts, now)

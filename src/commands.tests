@@ -31,11 +31,12 @@ fn Broker.report(edit self, line: Str) {
 }
 
 fn Broker.warning(self, station: Name) -> Text {
-  warning = @state.halts.get(station) else @state.slowdowns.get(station) else return "none"
+  warning =
+    @state.halt_warnings.get(station) else @state.slow_warnings.get(station) else return "none"
   "{warning.threat.trouble.name} by {warning.threat.stop} in {warning.minutes_left(@now)}"
 }
 
-fn Broker.warning_count(self) -> Int { @state.halts.size() + @state.slowdowns.size() }
+fn Broker.warning_count(self) -> Int { @state.halt_warnings.size() + @state.slow_warnings.size() }
 
 fn Broker.ask(self, line: Str) -> Text {
   :query(query) = protocol.parse(@plant, line) else panic("that's not a query")
@@ -233,7 +234,7 @@ test "the older stop's warning doesn't name a refilled conveyor, though the one 
   broker.report("STOP cabinets")
   broker.now += 8m
   broker.report("STOP doors")
-  expect broker.state.halts.get("join")?.threat.conveyor == "twin"
+  expect broker.state.halt_warnings.get("join")?.threat.conveyor == "twin"
 
   broker.report("RECOUNT twin 20")
   expect broker.warning("join") == "starved by doors in 4"
@@ -832,7 +833,7 @@ test "while the stop in a pager's last notice threatens its station, only narrow
     }
 
     for station, notice in pager.take_news(broker.state, broker.now) {
-      if notice is :warn(threat, ..) {
+      if notice is :warning(_, threat, ..) {
         named[station] = threat.stop
       } else if named.swap_remove(station) is some(stop) and limit >= before {
         expect broker.ask("STATION {stop}").starts_with("OK running")
@@ -853,7 +854,7 @@ test "no pager hears CLEAR if running the plant would halt or slow its station w
       var pager = Subscription()
       pager.set_limit(Limit(ms.ceil_div(60_000)))
       pager.watch(station)
-      expect pager.take_news(broker.state, broker.now).get(station) is some(:warn(..))
+      expect pager.take_news(broker.state, broker.now).get(station) is some(:warning(..))
     }
   }
 }
@@ -883,7 +884,7 @@ test "whenever the counts change how many pieces a station has left, it's given 
     for station, found in floor.halts(floor.stopped()) {
       halt = found else continue
       if before[station]?.pieces == halt.pieces { continue }
-      warning = broker.state.halts.get(station_name(station)) else panic("it wasn't warned")
+      warning = broker.state.halt_warnings.get(station_name(station)) else panic("it wasn't warned")
       expect broker.seconds_left(warning) >= floor.work_seconds(station, halt.pieces)
     }
   }
@@ -909,7 +910,7 @@ test "a warning's own stop would use up its conveyor, and no sooner than the las
     broker.follow(edit floor, event)
     before = replace(edit by_stop, List.filled_by(6, stop => floor.halts([stop])))
     for station in 0..6 {
-      warning = broker.state.halts.get(station_name(station)) else continue
+      warning = broker.state.halt_warnings.get(station_name(station)) else continue
       Threat { stop, trouble, conveyor, .. } = warning.threat
       cause = broker.plant.find_station(stop) else panic("it blames a station")
       halt = by_stop[cause][station] else panic("its stop can't reach the station")
@@ -944,14 +945,16 @@ test "whichever stations a start leaves out, their stops warn nobody, and come b
 
   missing = left_out.map(station => station_name(station))
   broker.start_again_without(floor.plant_file(), missing)
-  expect not broker.state.halts.all().values().any(warning => missing.has(warning.threat.stop))
+  expect not broker.state.halt_warnings.all()
+    .values()
+    .any(warning => missing.has(warning.threat.stop))
 
   broker.now += 1m
   broker.start_again_with(floor.plant_file())
   for (query, reply) in floor.queries() { expect broker.ask(query) == reply }
   for station, found in floor.halts(floor.stopped()) {
     halt = found else continue
-    warning = broker.state.halts.get(station_name(station)) else panic("it wasn't warned")
+    warning = broker.state.halt_warnings.get(station_name(station)) else panic("it wasn't warned")
     if missing.has(station_name(halt.cause)) or missing.has(warning.threat.stop) {
       expect warning.threat.stop == station_name(halt.cause)
       expect broker.seconds_left(warning) == halt.ticks * floor.tick_seconds
@@ -1013,12 +1016,11 @@ test "as stations stop, restart and move between banks, nobody is left with a no
       saved = broker.state.warnings(effect)
       for station in layout.stations {
         warning = saved.get(station.name)
-        expect warning?.threat.effect
-          == newcomer.state.warnings(effect).get(station.name)?.threat.effect
+        expect (warning is not none) == newcomer.state.warnings(effect).has(station.name)
         threat = warning?.threat else continue
         blamed = bank_of(layout, threat.stop)
         expect stops.last_where(stop => blamed.has(stop)) == threat.stop
-        expect blamed.all(member => stops.has(member)) == (threat.effect is :halt)
+        expect blamed.all(member => stops.has(member)) == (effect is :halt)
         for member in bank_of(layout, station.name) {
           expect stops.has(member) or saved.get(member) == warning
         }

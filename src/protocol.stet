@@ -149,8 +149,8 @@ fn conveyor(plant: Plant, name: Str) -> ConveyorId {
 pub fn notice_line(name: Name, notice: Notice) -> Text {
   match notice {
     :clear => "CLEAR {name}\n"
-    :warn(threat, minutes, reason) => {
-      word = match threat.effect {
+    :warning(effect, threat, minutes, reason) => {
+      word = match effect {
         :halt => "WARN"
         :slowdown => "SLOW"
       }

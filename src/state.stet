@@ -1,5 +1,5 @@
 // What the broker saves. Rows are kept by name, so that they outlast a change to the plant's file.
-part state/stops, state/counts
+part state/stops, state/counts, state/earlier_builds
 
 import server/saved_state
 import server/store
@@ -7,7 +7,7 @@ import ./forecast { Outlook, is_fair_cycle, slowest_cycle_ms }
 import ./paces { Effect, Paces }
 import ./plant { Conveyor, Load, Name, Plant, Station, StationId, StepId }
 import ./rejection { Rejection }
-import ./slack
+import ./slack { Trouble }
 import ./slowdown
 import ./warnings { Forecast, News, Threat, Warning }
 
@@ -19,18 +19,20 @@ pub type State {
   newest_ended_stop: Int = 0,  // The highest number of the stops that have ended.
   counters: store.Table<Name, Total> = store.Table(),  // The last total that each station reported.
   tallies: store.Table<Name, Tally> = store.Table(),
-  pub readonly halts: Warnings = store.Table(),
-  pub readonly slowdowns: Warnings = store.Table(),
+  pub readonly halt_warnings: Warnings = store.Table(),
+  pub readonly slow_warnings: Warnings = store.Table(),
+
+  // These are emptied at startup. See state/earlier_builds.stet.
+  old_warnings: store.Table<Name, OldWarning> = store.Table(),
+  old_slowdowns: store.Table<Name, OldWarning> = store.Table(),
 }
 
 pub fn State.new() -> State { State {} }
 
-pub State is store.Tables { halts as "warnings" }
-
 pub fn State.warnings(self, effect: Effect) -> edit Warnings {
   match effect {
-    :halt => @halts
-    :slowdown => @slowdowns
+    :halt => @halt_warnings
+    :slowdown => @slow_warnings
   }
 }
 
@@ -186,7 +188,7 @@ fn to_forecast(
   work_ms =
     paces.work_ms(step, cause, effect, pieces) else panic("an outlook's cause has its effect")
   if work_ms > time_ms { panic("waiting for another step never saves time") }
-  Forecast { threat: Threat { stop, trouble, conveyor, effect }, time_ms, work_ms }
+  Forecast { threat: Threat { stop, trouble, conveyor }, time_ms, work_ms }
 }
 
 // A count is out of range while the station at one end is behind with its reports.
@@ -238,23 +240,11 @@ fn State.stopped_oldest_first(self, plant: Plant) -> List<StationId> {
   oldest_first.filter_map(((name, _)) => plant.find_station(name))
 }
 
-// Earlier builds kept one warning for each station, and saved slowdowns where the halts are.
-pub fn State.move_old_slowdowns(edit self) {
-  claim if (old self).blames_only_stops() { @blames_only_stops() }
-
-  for name in @halts.all().keys() {
-    if @halts.get(name) is some(warning) and warning.threat.effect is :slowdown {
-      @slowdowns.put(name, warning)
-      @halts.remove(name)
-    }
-  }
-}
-
 // Forgets each warning that's for, or blames, a station that's no longer in the plant's file. Stops
 // and counts are kept, so that starting with the wrong file doesn't lose them.
 pub fn State.forget_warnings_outside(edit self, plant: Plant) {
-  forget_outside(edit @halts, plant)
-  forget_outside(edit @slowdowns, plant)
+  forget_outside(edit @halt_warnings, plant)
+  forget_outside(edit @slow_warnings, plant)
 }
 
 fn forget_outside(edit saved: Warnings, plant: Plant) {
@@ -363,7 +353,7 @@ fn State.corrections(self, plant: Plant, effect: Effect) -> List<Warning?> {
       Station { name, step, .. } = plant.stations[id]
       warning = @warnings(effect).get(name) else panic("it was listed for its warning")
       corrected = if warning.threat.pieces_left(plant, loads, leads, step) is some(pieces)
-          and paces.work_ms(step, cause, warning.threat.effect, pieces) is some(work_ms) {
+          and paces.work_ms(step, cause, effect, pieces) is some(work_ms) {
         threat = Threat { ..warning.threat, stop: plant.stations[paces.stop_of(cause)].name }
         Warning { ..warning, threat, work_ms }
       } else {
@@ -430,7 +420,7 @@ spec fn is_within(plant: Plant, station: Name, saved: Warning?) -> Bool {
 pub spec fn State.warns_in_time(self, plant: Plant, now: Moment) -> Bool {
   (every station in plant.stations {
     @stops.row(station.name) is none
-      or (@halts.row(station.name) is none and @slowdowns.row(station.name) is none)
+      or (@halt_warnings.row(station.name) is none and @slow_warnings.row(station.name) is none)
   })
     and every conveyor in plant.conveyors {
       @tallies.row(conveyor.name) is some(tally)
@@ -457,8 +447,7 @@ spec fn State.is_correction(
   warning = found else was
   (found is none or was.threat != was.latest.threat)
     and warning.due_ms == was.due_ms
-    and (warning.threat == was.latest.threat
-      or (@is_real(plant, warning.threat) and warning.threat.effect == was.threat.effect))
+    and (warning.threat == was.latest.threat or @is_real(plant, effect, warning.threat))
 }
 
 // The step that the station's warning blames, if that isn't its latest forecast's threat.
@@ -491,7 +480,7 @@ pub spec fn State.blames_rightly(self, plant: Plant) -> Bool {
 spec fn State.blames_rightly_in(self, plant: Plant, effect: Effect) -> Bool {
   every station in plant.stations {
     if @warnings(effect).row(station.name) is some(warning) {
-      warning.threat.effect == effect and @is_real(plant, warning.threat)
+      @is_real(plant, effect, warning.threat)
     }
   }
 }
@@ -500,24 +489,22 @@ spec fn State.blames_rightly_in(self, plant: Plant, effect: Effect) -> Bool {
 pub spec fn State.has_real_older_threats(self, plant: Plant, effect: Effect) -> Bool {
   every station in plant.stations {
     if @warnings(effect).row(station.name) is some(warning) {
-      warning.threat == warning.latest.threat or @is_real(plant, warning.threat)
+      warning.threat == warning.latest.threat or @is_real(plant, effect, warning.threat)
     }
   }
 }
 
-spec fn State.is_real(self, plant: Plant, threat: Threat) -> Bool {
+spec fn State.is_real(self, plant: Plant, effect: Effect, threat: Threat) -> Bool {
   @stops.row(threat.stop) is not none
     and plant.find_station(threat.stop) is some(id)
-    and (threat.effect is :halt) == @is_stopped(plant, plant.stations[id].step)
+    and (effect is :halt) == @is_stopped(plant, plant.stations[id].step)
 }
 
-// Each warning and its latest forecast have this effect, and the forecast is real.
+// Each warning's latest forecast is real.
 pub spec fn State.has_real_forecasts(self, plant: Plant, effect: Effect) -> Bool {
   every station in plant.stations {
     if @warnings(effect).row(station.name) is some(warning) {
-      @is_real(plant, warning.latest.threat)
-        and warning.threat.effect == effect
-        and warning.latest.threat.effect == effect
+      @is_real(plant, effect, warning.latest.threat)
     }
   }
 }
@@ -525,8 +512,7 @@ pub spec fn State.has_real_forecasts(self, plant: Plant, effect: Effect) -> Bool
 spec fn State.are_real(self, plant: Plant, effect: Effect, forecasts: [Forecast?]) -> Bool {
   forecasts.size == plant.stations.size and every id, found in forecasts {
     if found is some(latest) {
-      latest.threat.effect == effect
-        and @is_real(plant, latest.threat)
+      @is_real(plant, effect, latest.threat)
         and latest.work_ms <= latest.time_ms
         and @stops.row(plant.stations[id].name) is none
     }
@@ -580,12 +566,12 @@ pub spec fn State.has_lost_only_older_threats(self, before: State, effect: Effec
 
 spec fn State.has_changed_only(self, before: State, effect: Effect) -> Bool {
   match effect {
-    :halt => identical(@slowdowns, before.slowdowns)
-    :slowdown => identical(@halts, before.halts)
+    :halt => identical(@slow_warnings, before.slow_warnings)
+    :slowdown => identical(@halt_warnings, before.halt_warnings)
   }
 }
 
-// No warning has begun, ended, changed its effect or been put off, and any that has changed is
+// No warning has begun, ended or been put off, and any that has changed is
 // real.
 pub spec fn State.has_kept_countdowns(self, before: State, plant: Plant) -> Bool {
   @has_kept_countdowns_in(before, plant, :halt)
@@ -598,20 +584,13 @@ spec fn State.has_kept_countdowns_in(self, before: State, plant: Plant, effect: 
       or (@warnings(effect).row(name) is some(warning)
         and before.warnings(effect).row(name) is some(was)
         and warning.due_ms <= was.due_ms
-        and warning.threat.effect == was.threat.effect
-        and before.is_real(plant, warning.threat))
+        and before.is_real(plant, effect, warning.threat))
   }
-}
-
-spec fn State.is_halting(self, station: Station) -> Bool {
-  @halts.row(station.name) is some(warning) and warning.threat.effect is :halt
 }
 
 spec fn follows_from(saved: Warning?, found: Forecast?, now: Moment) -> Bool {
   latest = found else return saved is none
-  saved is some(warning)
-    and warning.threat.effect == latest.threat.effect
-    and warning.due_ms <= now.ms() + latest.time_ms
+  saved is some(warning) and warning.due_ms <= now.ms() + latest.time_ms
 }
 
 // A warning has its forecast's threat, or keeps its own. After a count, that's only an older one.
@@ -648,9 +627,9 @@ proof fn halts_are_foreseen(
     if state.stops.row(station.name) is not none {
       forecasts[id] is none
     } else if halts[station.step] is some(halt) {
-      is_halt(forecasts[id]) and forecasts[id]?.time_ms == halt.time_ms
+      forecasts[id]?.time_ms == halt.time_ms
     } else {
-      not is_halt(forecasts[id])
+      forecasts[id] is none
     }
   }
 
@@ -667,15 +646,11 @@ proof fn foreseen_is_warned(
   require identical(before.stops, after.stops), identical(before.tallies, after.tallies)
   require before.foresees_halts(plant, forecasts)
   require every id, station in plant.stations {
-    follows_from(after.halts.row(station.name), forecasts[id], now)
-      and (after.stops.row(station.name) is none or after.slowdowns.row(station.name) is none)
+    follows_from(after.halt_warnings.row(station.name), forecasts[id], now)
+      and (after.stops.row(station.name) is none or after.slow_warnings.row(station.name) is none)
   }
 
   claim after.warns_in_time(plant, now)
-}
-
-spec fn is_halt(found: Forecast?) -> Bool {
-  found is some(latest) and latest.threat.effect is :halt
 }
 
 // `step` can only get `slack` pieces ahead of its `neighbor`.
@@ -690,12 +665,12 @@ spec fn State.is_warned(
   every station in plant.stations {
     if station.step == step and @stops.row(station.name) is none {
       if @is_stopped(plant, neighbor) {
-        @halts.row(station.name) is some(warning)
-          and warning.threat.effect is :halt
+        @halt_warnings.row(station.name) is some(warning)
           and warning.due_ms <= now.ms() + max(slack, 0) * slowest_cycle_ms(plant)
       } else {
-        @is_halting(station)
-          or every other in plant.stations { other.step != neighbor or not @is_halting(other) }
+        @halt_warnings.row(station.name) is not none or every other in plant.stations {
+          other.step != neighbor or @halt_warnings.row(other.name) is none
+        }
       }
     }
   }
@@ -731,13 +706,10 @@ spec fn State.is_foreseen(
   forecasts.size == plant.stations.size and every id, station in plant.stations {
     if station.step == step and @stops.row(station.name) is none {
       if @is_stopped(plant, neighbor) {
-        forecasts[id] is some(latest)
-          and latest.threat.effect is :halt
-          and latest.time_ms <= max(slack, 0) * slowest_cycle_ms(plant)
+        forecasts[id] is some(latest) and latest.time_ms <= max(slack, 0) * slowest_cycle_ms(plant)
       } else {
-        is_halt(forecasts[id]) or every i, other in plant.stations {
-          other.step != neighbor or not is_halt(forecasts[i])
-        }
+        forecasts[id] is not none
+          or every i, other in plant.stations { other.step != neighbor or forecasts[i] is none }
       }
     }
   }

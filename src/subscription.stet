@@ -5,8 +5,8 @@ import ./plant { Name }
 import ./state { Reason, State }
 import ./warnings { Threat, Warning }
 
-// A warning is sent as WARN or SLOW, by its threat's effect.
-pub type Notice = clear | warn(threat: Threat, minutes: Int, reason: Reason)
+// A warning is sent as WARN or SLOW, by its effect.
+pub type Notice = clear | warning(effect: Effect, threat: Threat, minutes: Int, reason: Reason)
 
 // A warning of more minutes than this is held back, unless the subscriber is following it.
 pub type Limit = Int where 0 <= it <= 1_440
@@ -67,8 +67,8 @@ pub fn Subscription.has_news(self, state: State, now: Moment) -> Bool {
 pub fn Subscription.until_next_minute(self, state: State, now: Moment) -> Duration {
   waits = @told.map((station, _) => {
     min(
-      state.halts.get(station)?.until_next_minute(now) else forever,
-      state.slowdowns.get(station)?.until_next_minute(now) else forever,
+      state.halt_warnings.get(station)?.until_next_minute(now) else forever,
+      state.slow_warnings.get(station)?.until_next_minute(now) else forever,
     )
   })
 
@@ -113,7 +113,7 @@ pub fn Subscription.take_news(edit self, state: State, now: Moment) -> Map<Name,
   // Nobody is paged about something that's further off than they asked for, unless they were
   // already following the station's warnings.
   claim every station, told in old @told {
-    if result.get(station) is some(:warn(_, minutes, _)) and @limit is some(most) {
+    if result.get(station) is some(:warning(_, _, minutes, _)) and @limit is some(most) {
       minutes <= most or is_following(told, state)
     }
   }
@@ -129,7 +129,7 @@ pub fn Subscription.take_news(edit self, state: State, now: Moment) -> Map<Name,
   // or while it has any warning and the stop in their last notice goes on.
   claim every station, told in old @told {
     if is_warranted(told, state, station, @limit, now) {
-      (result.get(station) else told.notice) is :warn(..)
+      (result.get(station) else told.notice) is :warning(..)
     }
   }
 
@@ -166,45 +166,54 @@ fn Told.updated(self, state: State, station: Name, limit: Limit?, now: Moment) -
   claim not result.is_owed
   claim match @next_warning(state, station, limit, now) {
     none => result == Told {}
-    some(saved) => is_following(result, state)
-      and result.notice is :warn(threat, minutes, reason)
+    some((kind, saved)) => is_following(result, state)
+      and result.notice is :warning(effect, threat, minutes, reason)
+      and effect == kind
       and threat == saved.threat
       and minutes == saved.minutes_left(now)
       and state.stops.row(threat.stop)?.reason == reason
   }
 
-  warning = @next_warning(state, station, limit, now) else return Told {}
+  (effect, warning) = @next_warning(state, station, limit, now) else return Told {}
   stop = state.stops.get(warning.threat.stop) else panic("a warning doesn't outlast its stop")
-  notice = Notice.warn(warning.threat, warning.minutes_left(now), stop.reason)
+  notice = Notice.warning(effect, warning.threat, warning.minutes_left(now), stop.reason)
   Told { notice, stop_number: stop.number }
 }
 
 // Picks which of the station's warnings the subscriber should have, if any.
-fn Told.next_warning(self, state: State, station: Name, limit: Limit?, now: Moment) -> Warning? {
+fn Told.next_warning(
+  self,
+  state: State,
+  station: Name,
+  limit: Limit?,
+  now: Moment,
+) -> (Effect, Warning)? {
   claim (result is not none) == is_warranted(self, state, station, limit, now)
+  claim if result is some((effect, warning)) { state.warnings(effect).row(station) == warning }
 
   // A halt within the limit comes first. Otherwise it's the kind that the subscriber is following,
   // or the other if that's all there is, or else a slowdown within the limit.
-  claim if is_close(state.halts.row(station), limit, now) {
-    result == state.halts.row(station)
-  } else if is_following(self, state) and @notice is :warn(threat, ..) {
-    result
-      == (state.warnings(threat.effect).row(station)
-        else state.halts.row(station)
-        else state.slowdowns.row(station))
+  claim if is_close(state.halt_warnings.row(station), limit, now) {
+    result is some((:halt, _))
+  } else if is_following(self, state) and @notice is :warning(heard, ..) {
+    state.warnings(heard).row(station) is none or result?.0 == heard
   } else {
-    result is none or result == state.slowdowns.row(station)
+    result is none or result is some((:slowdown, _))
   }
 
-  halt = state.halts.get(station)
-  if is_within(halt, limit, now) { return halt }
+  halt = saved_warning(state, :halt, station)
+  if is_within(halt?.1, limit, now) { return halt }
 
-  slowdown = state.slowdowns.get(station)
+  slowdown = saved_warning(state, :slowdown, station)
   match @followed(state) {
     some(:halt) => halt else slowdown
     some(:slowdown) => slowdown else halt
-    none => if is_within(slowdown, limit, now) { slowdown } else { none }
+    none => if is_within(slowdown?.1, limit, now) { slowdown } else { none }
   }
+}
+
+fn saved_warning(state: State, effect: Effect, station: Name) -> (Effect, Warning)? {
+  (effect, try state.warnings(effect).get(station))
 }
 
 fn is_within(saved: Warning?, limit: Limit?, now: Moment) -> Bool {
@@ -215,9 +224,9 @@ fn is_within(saved: Warning?, limit: Limit?, now: Moment) -> Bool {
 
 // The kind of the last notice, if the subscriber is still following it.
 fn Told.followed(self, state: State) -> Effect? {
-  :warn(threat, ..) = @notice else return none
+  :warning(effect, threat, ..) = @notice else return none
   stop = try state.stops.get(threat.stop)
-  if @stop_number == stop.number { threat.effect } else { none }
+  if @stop_number == stop.number { effect } else { none }
 }
 
 // ## For proofs
@@ -228,7 +237,7 @@ pub spec fn Subscription.is_owed(self, station: Name) -> Bool {
 }
 
 spec fn is_following(told: Told, state: State) -> Bool {
-  told.notice is :warn(threat, ..)
+  told.notice is :warning(_, threat, ..)
     and state.stops.row(threat.stop) is some(stop)
     and told.stop_number == stop.number
 }
@@ -239,8 +248,8 @@ spec fn is_warranted(told: Told, state: State, station: Name, limit: Limit?, now
 }
 
 spec fn has_warning_within(state: State, station: Name, limit: Limit?, now: Moment) -> Bool {
-  is_close(state.halts.row(station), limit, now)
-    or is_close(state.slowdowns.row(station), limit, now)
+  is_close(state.halt_warnings.row(station), limit, now)
+    or is_close(state.slow_warnings.row(station), limit, now)
 }
 
 spec fn is_close(saved: Warning?, limit: Limit?, now: Moment) -> Bool {

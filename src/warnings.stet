@@ -1,13 +1,13 @@
 // A forecast says how long a station would last on the counts as they stand. A warning fixes that
 // to the clock, so that it goes on counting down while no counts arrive.
-import ./paces { Effect }
 import ./plant { Conveyor, Load, Name, Plant, StepId }
 import ./slack { Lead, Trouble }
 
 const minute_ms = 60_000
 
-// The stop at the station `stop` will leave another one starved or blocked at `conveyor`.
-pub data Threat { stop: Name, trouble: Trouble, conveyor: Name, effect: Effect = :halt }
+// The stop at the station `stop` will leave another one starved or blocked at `conveyor`. Whether
+// that halts it or only slows it goes by the table that holds the warning.
+pub data Threat { stop: Name, trouble: Trouble, conveyor: Name }
 
 // Returns how many more pieces the step can make, or none if the stop wouldn't leave it in this
 // trouble at this conveyor. `leads` are over the threat's stop alone.
@@ -25,12 +25,12 @@ pub fn Threat.pieces_left(self, plant: Plant, loads: [Load], leads: [Lead?], ste
 
 // `work_ms` is how long the station's last pieces would take if it never waited for a slower one.
 // In a slowdown, those are the pieces that it can gain on the bank.
-pub data Forecast { threat: Threat, time_ms: Int, work_ms: Int = 0 }
+pub data Forecast { threat: Threat, time_ms: Int, work_ms: Int }
 
 // `due_ms` is since 1970, and isn't a Moment because it may be further off than one can hold.
 // `latest` is the station's latest forecast, which this warning may be older than. So it can
 // be about another threat, and `work_ms` is the figure for the warning's own.
-pub data Warning { threat: Threat, due_ms: Int, latest: Forecast, work_ms: Int = 0 }
+pub data Warning { threat: Threat, due_ms: Int, latest: Forecast, work_ms: Int }
 
 // What a new forecast follows from.
 pub type News = stops | counts
@@ -40,29 +40,24 @@ pub type News = stops | counts
 //
 // A forecast doesn't know of the pieces that were made since the last count, so starting the
 // countdown again would hand back time that's been used. Only counts that change the forecast can
-// put a standing warning off. A forecast of one effect never takes over another's countdown.
+// put a standing warning off.
 pub fn revise(standing: Warning?, forecast: Forecast, news: News, now: Moment) -> Warning {
   proved require forecast.work_ms <= forecast.time_ms
 
   // A warning never allows more time than its forecast does, or more because of a stop or a
   // restart.
   claim result.due_ms <= now.ms() + forecast.time_ms
-  claim if standing is some(before)
-      and news is :stops
-      and before.threat.effect == forecast.threat.effect {
-    result.due_ms <= before.due_ms
-  }
+  claim if standing is some(before) and news is :stops { result.due_ms <= before.due_ms }
 
   // Counts that change a station's forecast leave it time to make its last pieces.
   claim if news is :counts and standing?.latest != forecast {
     result.due_ms >= now.ms() + forecast.work_ms
   }
 
-  // The countdown goes on if it's to the same effect, it was already as short as the forecast's,
-  // and no count has changed the forecast's threat or time. Otherwise it starts again.
+  // The countdown goes on if it was already as short as the forecast's, and no count has changed
+  // the forecast's threat or time. Otherwise it starts again.
   claim result.latest == forecast
   claim if standing is some(before)
-      and before.threat.effect == forecast.threat.effect
       and before.due_ms <= now.ms() + forecast.time_ms
       and (news is :stops
         or (before.latest.threat == forecast.threat
@@ -80,7 +75,7 @@ pub fn revise(standing: Warning?, forecast: Forecast, news: News, now: Moment) -
   Forecast { threat, time_ms, work_ms } = forecast
   fresh = Warning { threat, due_ms: now.ms() + time_ms, latest: forecast, work_ms }
   warning = standing else return fresh
-  if fresh.due_ms < warning.due_ms or threat.effect != warning.threat.effect { return fresh }
+  if fresh.due_ms < warning.due_ms { return fresh }
 
   var revised = Warning { ..warning, latest: forecast }
   if threat == warning.threat { revised.work_ms = work_ms }
@@ -124,7 +119,7 @@ pub proof fn no_minute_is_slept_through(warning: Warning, now: Moment, later: Mo
 pub spec fn Warning.carries_on(self, was: Warning, news: News, now: Moment) -> Bool {
   if news is :stops {
     // A stop or a restart doesn't put it off.
-    @due_ms <= was.due_ms or @threat.effect != was.threat.effect
+    @due_ms <= was.due_ms
   } else if @latest.threat != was.latest.threat or @latest.time_ms != was.latest.time_ms {
     // A count that changes the forecast's threat or time starts it again.
     @due_ms == now.ms() + @latest.time_ms

@@ -33,22 +33,22 @@ pub fn State.restart(edit self, plant: Plant, station: Station) {
   claim @newest_ended_stop >= old @newest_ended_stop
   claim if (old @stops).row(station.name) is some(stop) { @newest_ended_stop >= stop.number }
   claim every name: Name {
-    was = (old @halts).row(name)
+    was = (old @halt_warnings).row(name)
     has_ended = (old @stops).has(station.name) and blames(plant, was, station.step)
-    @halts.row(name) == if has_ended { none } else { was }
+    @halt_warnings.row(name) == if has_ended { none } else { was }
   }
 
   claim every name: Name {
-    was = (old @slowdowns).row(name)
+    was = (old @slow_warnings).row(name)
     has_ended = (old @stops).has(station.name) and blames(plant, was, station.step)
-    @slowdowns.row(name) == if has_ended { none } else { was }
+    @slow_warnings.row(name) == if has_ended { none } else { was }
   }
 
   ended = @stops.get(station.name) else return
   @newest_ended_stop = max(@newest_ended_stop, ended.number)
   @stops.remove(station.name)
-  forget_blaming(edit @halts, plant, station.step)
-  forget_blaming(edit @slowdowns, plant, station.step)
+  forget_blaming(edit @halt_warnings, plant, station.step)
+  forget_blaming(edit @slow_warnings, plant, station.step)
 }
 
 fn forget_blaming(edit saved: Warnings, plant: Plant, step: StepId) {
