@@ -1,7 +1,8 @@
 // Turns a line into a request, and a notice into a line. README.md describes the protocol.
 import ./plant { Conveyor, ConveyorId, Load, Name, Plant, StationId }
 import ./rejection { Rejection }
-import ./state { Readings, Reason, Total, max_reason_size }
+import ./state { Readings, Total }
+import ./stops { Reason, max_reason_size }
 import ./subscription { Limit, Notice }
 
 // News from the plant's floor, which changes the state.

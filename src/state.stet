@@ -3,19 +3,20 @@ part state/stops, state/counts, state/earlier_builds
 
 import server/saved_state
 import server/store
-import ./forecast { Outlook, is_fair_cycle, slowest_cycle_ms }
-import ./paces { Effect, Paces }
+import ./forecast { slowest_cycle_ms }
+import ./paces { Effect }
 import ./plant { Conveyor, Load, Name, Plant, Station, StationId, StepId }
 import ./rejection { Rejection }
+import ./situation { Situation, foresees_halts }
 import ./slack { Trouble }
-import ./slowdown
+import ./stops { Reason, Stop, Stops, has_effect, is_stopped }
 import ./warnings { Forecast, News, Threat, Warning }
 
 // By station. One that will be slowed before it halts has a warning of each effect.
 pub type Warnings = store.Table<Name, Warning>
 
 pub type State {
-  pub readonly stops: store.Table<Name, Stop> = store.Table(),
+  pub readonly stops: Stops = store.Table(),
   newest_ended_stop: Int = 0,  // The highest number of the stops that have ended.
   counters: store.Table<Name, Total> = store.Table(),  // The last total that each station reported.
   tallies: store.Table<Name, Tally> = store.Table(),
@@ -74,26 +75,19 @@ pub fn State.revise_warnings(edit self, plant: Plant, news: News, now: Moment) {
 
   claim @has_carried_on(old self, plant, :halt, news, now)
   claim @has_carried_on(old self, plant, :slowdown, news, now)
-  claim @has_followed(old self, plant, :halt, (old self).forecasts(plant).halts, news, now)
-  claim @has_followed(old self, plant, :slowdown, (old self).forecasts(plant).slowdowns, news, now)
 
-  Forecasts { halts, slowdowns } = @forecasts(plant)
-  @follow(plant, :halt, halts, news, now)
-  @follow(plant, :slowdown, slowdowns, news, now)
+  stops = copy @stops
+  situation = Situation(plant, stops, @loads(plant))
+  @follow(situation, :halt, news, now)
+  @follow(situation, :slowdown, news, now)
 
-  prove @warns_in_time(plant, now) by { foreseen_is_warned(old self, self, plant, halts, now) }
+  prove @warns_in_time(plant, now) by { foreseen_is_warned(situation, self, now) }
 }
 
 // It only writes the rows that change, since a write wakes the station's subscribers.
-fn State.follow(
-  edit self,
-  plant: Plant,
-  effect: Effect,
-  forecasts: [Forecast?],
-  news: News,
-  now: Moment,
-) {
-  proved require @are_real(plant, effect, forecasts)
+fn State.follow(edit self, situation: Situation, effect: Effect, news: News, now: Moment) {
+  spec plant = situation.plant
+  spec forecasts = situation.forecasts(effect)
   claim @has_changed_only(old self, effect)
   claim if (old self).blames_only_stops_in(effect) { @blames_only_stops_in(effect) }
   claim if (old self).is_within_in(plant, effect) { @is_within_in(plant, effect) }
@@ -109,7 +103,7 @@ fn State.follow(
     follows_from(@warnings(effect).row(station.name), forecasts[id], now)
   }
 
-  for id, found in forecasts {
+  for id, found in situation.forecasts(effect) {
     invariant every i in id..forecasts.size {
       @warnings(effect).row(plant.stations[i].name)
         == (old self).warnings(effect).row(plant.stations[i].name)
@@ -125,7 +119,7 @@ fn State.follow(
       )
     }
 
-    name = plant.stations[id].name
+    name = situation.plant.stations[id].name
     saved = @warnings(effect).get(name)
     latest = found else {
       if saved is not none { @warnings(effect).remove(name) }
@@ -135,109 +129,6 @@ fn State.follow(
     revised = warnings.revise(saved, latest, news, now)
     if saved != revised { @warnings(effect).put(name, revised) }
   }
-}
-
-// By station.
-data Forecasts { halts: List<Forecast?>, slowdowns: List<Forecast?> }
-
-// A station's forecasts are its step's, as long as it's running.
-fn State.forecasts(self, plant: Plant) -> Forecasts {
-  claim @are_real(plant, :halt, result.halts) and @are_real(plant, :slowdown, result.slowdowns)
-  claim @foresees_halts(plant, result.halts)
-
-  // A station that has both is slowed before it halts.
-  claim every id, found in result.slowdowns {
-    if found is some(slowed) and result.halts[id] is some(halt) { slowed.time_ms < halt.time_ms }
-  }
-
-  loads = @loads(plant)
-  paces = @paces(plant)
-  halts = forecast.forecast(plant, loads, paces.cycles_ms, paces.stopped)
-
-  // A stop doesn't hold a step back until it halts it, so up to then the slowdowns can ignore it.
-  slowdowns = slowdown.outlooks(plant, loads, paces.cycles_ms, paces.slow)
-  forecasts = Forecasts {
-    halts: plant.stations.map(station => {
-      outlook = try halts[station.step]
-      if @stops.has(station.name) { return none }
-      to_forecast(plant, paces, station.step, :halt, outlook)
-    }),
-    slowdowns: plant.stations.map(station => {
-      outlook = try slowdowns[station.step]
-      if @stops.has(station.name) { return none }
-      if halts[station.step] is some(halt) and halt.time_ms <= outlook.time_ms { return none }
-      to_forecast(plant, paces, station.step, :slowdown, outlook)
-    }),
-  }
-
-  // The search seldom finds this proof without the lemma.
-  proof halts_are_foreseen(self, plant, loads, paces.stopped, halts, forecasts.halts)
-  forecasts
-}
-
-fn to_forecast(
-  plant: Plant,
-  paces: Paces,
-  step: StepId,
-  effect: Effect,
-  outlook: Outlook,
-) -> Forecast {
-  Outlook { cause, trouble, pieces, time_ms, .. } = outlook
-  stop = plant.stations[paces.stop_of(cause)].name
-  conveyor = plant.conveyors[outlook.conveyor].name
-  work_ms =
-    paces.work_ms(step, cause, effect, pieces) else panic("an outlook's cause has its effect")
-  if work_ms > time_ms { panic("waiting for another step never saves time") }
-  Forecast { threat: Threat { stop, trouble, conveyor }, time_ms, work_ms }
-}
-
-// A count is out of range while the station at one end is behind with its reports.
-fn State.loads(self, plant: Plant) -> List<Load> {
-  claim result.size == plant.conveyors.size and @are_loads(plant, result)
-
-  plant.conveyors.map(conveyor => Load(@tally(conveyor).count().clamp(0, conveyor.capacity)))
-}
-
-fn State.paces(self, plant: Plant) -> Paces {
-  claim result.cycles_ms.size == plant.steps.size
-  claim every id, step in plant.steps { is_fair_cycle(result.cycles_ms[id], plant, step) }
-  claim @agrees_with(plant, result)
-
-  Paces(plant, @stopped_oldest_first(plant))
-}
-
-spec fn State.agrees_with(self, plant: Plant, paces: Paces) -> Bool {
-  (every step in 0..plant.steps.size { paces.stopped.has(step) == @is_stopped(plant, step) })
-    and (every step in paces.slow { not paces.stopped.has(step) })
-    and every step, found in paces.newest_stops {
-      if found is some(id) {
-        plant.stations.get(id) is some(station)
-          and station.step == step
-          and @stops.row(station.name) is not none
-      }
-    }
-}
-
-fn State.stopped_oldest_first(self, plant: Plant) -> List<StationId> {
-  claim every id in result { id < plant.stations.size }
-  claim every id, station in plant.stations { result.has(id) == @stops.has(station.name) }
-  claim every i, older in result {
-    every j in i..result.size {
-      @stops.row(plant.stations[older].name) is some(first)
-        and @stops.row(plant.stations[result[j]].name) is some(second)
-        and first.number <= second.number
-    }
-  }
-
-  oldest_first = @stops.all().to_list().sorted_by(((_, stop)) => stop.number)
-  prove every row in oldest_first { @stops.row(row.0) == row.1 }
-  prove every station in plant.stations {
-    if @stops.has(station.name) {
-      any row in oldest_first { row.0 == station.name }
-    }
-  }
-
-  oldest_first.filter_map(((name, _)) => plant.find_station(name))
 }
 
 // Forgets each warning that's for, or blames, a station that's no longer in the plant's file. Stops
@@ -333,8 +224,8 @@ fn State.corrections(self, plant: Plant, effect: Effect) -> List<Warning?> {
   }
 
   if by_cause.is_empty() { return corrections }
-  loads = @loads(plant)
-  paces = @paces(plant)
+  situation = Situation(plant, @stops, @loads(plant))
+  (loads, paces) = (situation.loads, situation.paces)
   links = slack.links_by_step(plant, loads)
   for cause, warned in by_cause {
     invariant every i, station in plant.stations {
@@ -447,7 +338,8 @@ spec fn State.is_correction(
   warning = found else was
   (found is none or was.threat != was.latest.threat)
     and warning.due_ms == was.due_ms
-    and (warning.threat == was.latest.threat or @is_real(plant, effect, warning.threat))
+    and (warning.threat == was.latest.threat
+      or has_effect(@stops, plant, warning.threat.stop, effect))
 }
 
 // The step that the station's warning blames, if that isn't its latest forecast's threat.
@@ -466,11 +358,6 @@ spec fn State.has_older_threats(
   every id in warned { @older_cause(plant, effect, id) == cause }
 }
 
-// A step is stopped only when all of its members are.
-spec fn State.is_stopped(self, plant: Plant, step: StepId) -> Bool {
-  every station in plant.stations { station.step != step or @stops.row(station.name) is not none }
-}
-
 // Every warning blames a step that's stopped if it's of a halt, and one that isn't if it's of a
 // slowdown. So no WARN blames a bank that has a running member, and only a bank causes a SLOW.
 pub spec fn State.blames_rightly(self, plant: Plant) -> Bool {
@@ -480,7 +367,7 @@ pub spec fn State.blames_rightly(self, plant: Plant) -> Bool {
 spec fn State.blames_rightly_in(self, plant: Plant, effect: Effect) -> Bool {
   every station in plant.stations {
     if @warnings(effect).row(station.name) is some(warning) {
-      @is_real(plant, effect, warning.threat)
+      has_effect(@stops, plant, warning.threat.stop, effect)
     }
   }
 }
@@ -489,32 +376,17 @@ spec fn State.blames_rightly_in(self, plant: Plant, effect: Effect) -> Bool {
 pub spec fn State.has_real_older_threats(self, plant: Plant, effect: Effect) -> Bool {
   every station in plant.stations {
     if @warnings(effect).row(station.name) is some(warning) {
-      warning.threat == warning.latest.threat or @is_real(plant, effect, warning.threat)
+      warning.threat == warning.latest.threat
+        or has_effect(@stops, plant, warning.threat.stop, effect)
     }
   }
-}
-
-spec fn State.is_real(self, plant: Plant, effect: Effect, threat: Threat) -> Bool {
-  @stops.row(threat.stop) is not none
-    and plant.find_station(threat.stop) is some(id)
-    and (effect is :halt) == @is_stopped(plant, plant.stations[id].step)
 }
 
 // Each warning's latest forecast is real.
 pub spec fn State.has_real_forecasts(self, plant: Plant, effect: Effect) -> Bool {
   every station in plant.stations {
     if @warnings(effect).row(station.name) is some(warning) {
-      @is_real(plant, effect, warning.latest.threat)
-    }
-  }
-}
-
-spec fn State.are_real(self, plant: Plant, effect: Effect, forecasts: [Forecast?]) -> Bool {
-  forecasts.size == plant.stations.size and every id, found in forecasts {
-    if found is some(latest) {
-      @is_real(plant, effect, latest.threat)
-        and latest.work_ms <= latest.time_ms
-        and @stops.row(plant.stations[id].name) is none
+      has_effect(@stops, plant, warning.latest.threat.stop, effect)
     }
   }
 }
@@ -584,7 +456,7 @@ spec fn State.has_kept_countdowns_in(self, before: State, plant: Plant, effect: 
       or (@warnings(effect).row(name) is some(warning)
         and before.warnings(effect).row(name) is some(was)
         and warning.due_ms <= was.due_ms
-        and before.is_real(plant, effect, warning.threat))
+        and has_effect(before.stops, plant, warning.threat.stop, effect))
   }
 }
 
@@ -602,49 +474,12 @@ spec fn has_known_threat(saved: Warning?, before: Warning?, found: Forecast?, ne
       and (news is :stops or was.threat != was.latest.threat))
 }
 
-spec fn State.are_loads(self, plant: Plant, loads: [Load]) -> Bool {
-  every id, conveyor in plant.conveyors {
-    @tallies.row(conveyor.name) is some(tally)
-      and id < loads.size
-      and loads[id] == min(max(tally.entered - tally.left, 0), conveyor.capacity)
-  }
-}
+proof fn foreseen_is_warned(situation: Situation, after: State, now: Moment) {
+  spec plant = situation.plant
+  spec forecasts = situation.halts
 
-proof fn halts_are_foreseen(
-  state: State,
-  plant: Plant,
-  loads: [Load],
-  stopped: [StepId],
-  halts: [Outlook?],
-  forecasts: [Forecast?],
-) {
-  require loads.size == plant.conveyors.size,
-    halts.size == plant.steps.size,
-    forecasts.size == plant.stations.size
-  require state.are_loads(plant, loads), forecast.reaches_neighbors(halts, stopped, plant, loads)
-  require every step in 0..plant.steps.size { stopped.has(step) == state.is_stopped(plant, step) }
-  require every id, station in plant.stations {
-    if state.stops.row(station.name) is not none {
-      forecasts[id] is none
-    } else if halts[station.step] is some(halt) {
-      forecasts[id]?.time_ms == halt.time_ms
-    } else {
-      forecasts[id] is none
-    }
-  }
-
-  claim state.foresees_halts(plant, forecasts)
-}
-
-proof fn foreseen_is_warned(
-  before: State,
-  after: State,
-  plant: Plant,
-  forecasts: [Forecast?],
-  now: Moment,
-) {
-  require identical(before.stops, after.stops), identical(before.tallies, after.tallies)
-  require before.foresees_halts(plant, forecasts)
+  require identical(situation.stops, after.stops), after.are_loads(plant, situation.loads)
+  require foresees_halts(forecasts, after.stops, plant, situation.loads)
   require every id, station in plant.stations {
     follows_from(after.halt_warnings.row(station.name), forecasts[id], now)
       and (after.stops.row(station.name) is none or after.slow_warnings.row(station.name) is none)
@@ -664,52 +499,13 @@ spec fn State.is_warned(
 ) -> Bool {
   every station in plant.stations {
     if station.step == step and @stops.row(station.name) is none {
-      if @is_stopped(plant, neighbor) {
+      if is_stopped(@stops, plant, neighbor) {
         @halt_warnings.row(station.name) is some(warning)
           and warning.due_ms <= now.ms() + max(slack, 0) * slowest_cycle_ms(plant)
       } else {
         @halt_warnings.row(station.name) is not none or every other in plant.stations {
           other.step != neighbor or @halt_warnings.row(other.name) is none
         }
-      }
-    }
-  }
-}
-
-// What `warns_in_time` says, of forecasts that have yet to be saved.
-spec fn State.foresees_halts(self, plant: Plant, forecasts: [Forecast?]) -> Bool {
-  forecasts.size == plant.stations.size
-    and (every id, station in plant.stations {
-      @stops.row(station.name) is none or forecasts[id] is none
-    })
-    and every conveyor in plant.conveyors {
-      @tallies.row(conveyor.name) is some(tally)
-        and @is_foreseen(forecasts, plant, conveyor.from, conveyor.to, tally.entered - tally.left)
-        and @is_foreseen(
-          forecasts,
-          plant,
-          conveyor.to,
-          conveyor.from,
-          conveyor.capacity - (tally.entered - tally.left),
-        )
-    }
-}
-
-spec fn State.is_foreseen(
-  self,
-  forecasts: [Forecast?],
-  plant: Plant,
-  neighbor: StepId,
-  step: StepId,
-  slack: Int,
-) -> Bool {
-  forecasts.size == plant.stations.size and every id, station in plant.stations {
-    if station.step == step and @stops.row(station.name) is none {
-      if @is_stopped(plant, neighbor) {
-        forecasts[id] is some(latest) and latest.time_ms <= max(slack, 0) * slowest_cycle_ms(plant)
-      } else {
-        forecasts[id] is not none
-          or every i, other in plant.stations { other.step != neighbor or forecasts[i] is none }
       }
     }
   }

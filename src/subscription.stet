@@ -2,7 +2,8 @@
 // saved state, so there's no queue to overflow, and one that reads slowly skips to the latest news.
 import ./paces { Effect }
 import ./plant { Name }
-import ./state { Reason, State }
+import ./state { State }
+import ./stops { Reason }
 import ./warnings { Threat, Warning }
 
 // A warning is sent as WARN or SLOW, by its effect.

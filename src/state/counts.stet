@@ -45,6 +45,22 @@ pub fn State.tally(self, conveyor: Conveyor) -> Tally {
   @tallies.get(conveyor.name) else panic("every conveyor gets a tally at startup")
 }
 
+// The pieces on each conveyor, as a forecast takes them. A count is out of range while the station
+// at one end is behind with its reports.
+fn State.loads(self, plant: Plant) -> List<Load> {
+  claim result.size == plant.conveyors.size and @are_loads(plant, result)
+
+  plant.conveyors.map(conveyor => Load(@tally(conveyor).count().clamp(0, conveyor.capacity)))
+}
+
+spec fn State.are_loads(self, plant: Plant, loads: [Load]) -> Bool {
+  every id, conveyor in plant.conveyors {
+    @tallies.row(conveyor.name) is some(tally)
+      and id < loads.size
+      and loads[id] == min(max(tally.entered - tally.left, 0), conveyor.capacity)
+  }
+}
+
 // A station's counter starts at 0.
 pub fn State.counter(self, station: Name) -> Total { @counters.get(station) else 0 }
 

@@ -1,15 +1,5 @@
-// The stations' stops, which only a restart ends.
+// Saves the stations' stops, which only a restart ends.
 part of state
-
-pub const max_reason_size = 200
-
-// Why a station stopped, in its own words. Subscribers see it, so it can't hold a line break or a
-// terminal's control code.
-pub type Reason = Text
-  where it.size <= max_reason_size and not it.chars.any(c => c.is_unsafe_to_print())
-
-// An older stop has a lower number, and no number is used twice.
-pub data Stop { number: Int, reason: Reason }
 
 // If the station is already stopped, this only changes the reason.
 pub fn State.stop(edit self, station: Name, reason: Reason) {
