@@ -4,22 +4,22 @@ part state/stops, state/counts, state/earlier_builds
 import server/saved_state
 import server/store
 import ./forecast { slowest_cycle_ms }
+import ./outdated
 import ./paces { Effect }
 import ./plant { Conveyor, Load, Name, Plant, Station, StationId, StepId }
 import ./rejection { Rejection }
 import ./situation { Situation, foresees_halts }
 import ./slack { Trouble }
 import ./stops { Reason, Stop, Stops, has_effect, is_stopped }
-import ./warnings { Forecast, News, Threat, Warning }
-
-// By station. One that will be slowed before it halts has a warning of each effect.
-pub type Warnings = store.Table<Name, Warning>
+import ./warnings { Forecast, News, Threat, Warning, Warnings }
 
 pub type State {
   pub readonly stops: Stops = store.Table(),
   newest_ended_stop: Int = 0,  // The highest number of the stops that have ended.
   counters: store.Table<Name, Total> = store.Table(),  // The last total that each station reported.
   tallies: store.Table<Name, Tally> = store.Table(),
+
+  // A station that will be slowed before it halts has a warning in each.
   pub readonly halt_warnings: Warnings = store.Table(),
   pub readonly slow_warnings: Warnings = store.Table(),
 
@@ -152,111 +152,14 @@ fn forget_outside(edit saved: Warnings, plant: Plant) {
   }
 }
 
-// A warning can go on blaming an older stop than the latest forecast does, and then the forecast
-// doesn't show what the counts or the plant's file have done to it. This forgets each such warning
-// whose own stop no longer leaves the station the same pieces, at the same conveyor.
 pub fn State.forget_outdated_warnings(edit self, plant: Plant) {
-  claim @has_lost_only_older_threats(old self, :halt) and @has_real_older_threats(plant, :halt)
-  claim @has_lost_only_older_threats(old self, :slowdown)
-    and @has_real_older_threats(plant, :slowdown)
-
-  @forget_outdated(plant, :halt)
-  @forget_outdated(plant, :slowdown)
-}
-
-fn State.forget_outdated(edit self, plant: Plant, effect: Effect) {
-  claim @has_changed_only(old self, effect)
-  claim @has_lost_only_older_threats(old self, effect)
-  claim @has_real_older_threats(plant, effect)
-
-  corrections = @corrections(plant, effect)
-  for id, correction in corrections {
-    invariant every i in 0..id {
-      corrections[i] is none or @warnings(effect).row(plant.stations[i].name) is none
-    }
-
-    if correction is not none { @warnings(effect).remove(plant.stations[id].name) }
-  }
-}
-
-// A member's stop or restart can outdate such a warning too, by changing its bank's cycle or newest
-// stop. That mustn't put the warning off, so its countdown goes on.
-pub fn State.correct_outdated_warnings(edit self, plant: Plant) {
-  proved require @has_real_forecasts(plant, :halt) and @has_real_forecasts(plant, :slowdown)
-  claim @blames_rightly(plant) and @has_kept_countdowns(old self, plant)
-
-  @correct_outdated(plant, :halt)
-  @correct_outdated(plant, :slowdown)
-}
-
-fn State.correct_outdated(edit self, plant: Plant, effect: Effect) {
-  proved require @has_real_forecasts(plant, effect)
-  claim @has_changed_only(old self, effect)
-  claim @blames_rightly_in(plant, effect) and @has_kept_countdowns_in(old self, plant, effect)
-
-  corrections = @corrections(plant, effect)
-  for id, correction in corrections {
-    if correction is some(warning) { @warnings(effect).put(plant.stations[id].name, warning) }
-  }
-}
-
-// Returns what each station's warning should now say, or none if it isn't outdated.
-fn State.corrections(self, plant: Plant, effect: Effect) -> List<Warning?> {
-  claim result.size == plant.stations.size
-  claim every id, station in plant.stations { @is_correction(plant, effect, station, result[id]) }
-
-  var corrections = List<Warning?>.filled(plant.stations.size, none)
-  var by_cause = Map<StepId, List<StationId>>()
-  for id, station in plant.stations {
-    invariant every cause, warned in by_cause { @has_older_threats(plant, effect, cause, warned) }
-    invariant every i in 0..id {
-      match @older_cause(plant, effect, i) {
-        some(cause) => by_cause.get(cause) is some(warned) and warned.has(i)
-        none => @is_correction(plant, effect, plant.stations[i], none)
-      }
-    }
-
-    if @warnings(effect).get(station.name) is some(warning)
-        and warning.threat != warning.latest.threat {
-      cause = plant.step_of(warning.threat.stop) else panic("a removed station's stop warns nobody")
-      by_cause.get_or_insert(cause, []).push(id)
-    }
-  }
-
-  if by_cause.is_empty() { return corrections }
   situation = Situation(plant, @stops, @loads(plant))
-  (loads, paces) = (situation.loads, situation.paces)
-  links = slack.links_by_step(plant, loads)
-  for cause, warned in by_cause {
-    invariant every i, station in plant.stations {
-      @is_correction(plant, effect, station, corrections[i])
-        or (@older_cause(plant, effect, i) is some(own) and _rest.has(own))
-    }
+  for effect in Effect.all { outdated.forget(edit @warnings(effect), effect, situation) }
+}
 
-    leads = slack.leads_over(links, cause)
-    spec earlier = corrections
-    for done, id in warned {
-      invariant every i, station in plant.stations {
-        @is_correction(plant, effect, station, corrections[i])
-          or (corrections[i] == earlier[i] and not warned[..done].has(i))
-      }
-
-      Station { name, step, .. } = plant.stations[id]
-      warning = @warnings(effect).get(name) else panic("it was listed for its warning")
-      corrected = if warning.threat.pieces_left(plant, loads, leads, step) is some(pieces)
-          and paces.work_ms(step, cause, effect, pieces) is some(work_ms) {
-        threat = Threat { ..warning.threat, stop: plant.stations[paces.stop_of(cause)].name }
-        Warning { ..warning, threat, work_ms }
-      } else {
-        Warning { ..warning, threat: warning.latest.threat, work_ms: warning.latest.work_ms }
-      }
-
-      prove @is_correction(plant, effect, plant.stations[id], corrected)
-      corrections[id] = if corrected == warning { none } else { corrected }
-    }
-  }
-
-  corrections
+pub fn State.correct_outdated_warnings(edit self, plant: Plant) {
+  situation = Situation(plant, @stops, @loads(plant))
+  for effect in Effect.all { outdated.correct(edit @warnings(effect), effect, situation) }
 }
 
 // A member that restarts, or is moved into a bank, joins the countdown that's under way. That's the
@@ -326,38 +229,6 @@ pub spec fn State.warns_in_time(self, plant: Plant, now: Moment) -> Bool {
     }
 }
 
-// Only an older threat is corrected. The countdown stays, and the threat is real or the latest.
-spec fn State.is_correction(
-  self,
-  plant: Plant,
-  effect: Effect,
-  station: Station,
-  found: Warning?,
-) -> Bool {
-  was = @warnings(effect).row(station.name) else return found is none
-  warning = found else was
-  (found is none or was.threat != was.latest.threat)
-    and warning.due_ms == was.due_ms
-    and (warning.threat == was.latest.threat
-      or has_effect(@stops, plant, warning.threat.stop, effect))
-}
-
-// The step that the station's warning blames, if that isn't its latest forecast's threat.
-spec fn State.older_cause(self, plant: Plant, effect: Effect, station: Int) -> StepId? {
-  warning = try @warnings(effect).row((try plant.stations.get(station)).name)
-  if warning.threat == warning.latest.threat { none } else { plant.step_of(warning.threat.stop) }
-}
-
-spec fn State.has_older_threats(
-  self,
-  plant: Plant,
-  effect: Effect,
-  cause: StepId,
-  warned: [StationId],
-) -> Bool {
-  every id in warned { @older_cause(plant, effect, id) == cause }
-}
-
 // Every warning blames a step that's stopped if it's of a halt, and one that isn't if it's of a
 // slowdown. So no WARN blames a bank that has a running member, and only a bank causes a SLOW.
 pub spec fn State.blames_rightly(self, plant: Plant) -> Bool {
@@ -425,14 +296,6 @@ pub spec fn State.has_carried_on(
           and warning.latest.work_ms <= warning.latest.time_ms
       }
     }
-  }
-}
-
-pub spec fn State.has_lost_only_older_threats(self, before: State, effect: Effect) -> Bool {
-  every name: Name {
-    was = before.warnings(effect).row(name)
-    @warnings(effect).row(name) == was
-      or (@warnings(effect).row(name) is none and was?.threat != was?.latest.threat)
   }
 }
 

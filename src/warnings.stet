@@ -1,7 +1,10 @@
 // A forecast says how long a station would last on the counts as they stand. A warning fixes that
 // to the clock, so that it goes on counting down while no counts arrive.
+import server/store
+import ./paces { Effect }
 import ./plant { Conveyor, Load, Name, Plant, StepId }
 import ./slack { Lead, Trouble }
+import ./stops { Stops, has_effect }
 
 const minute_ms = 60_000
 
@@ -32,10 +35,13 @@ pub data Forecast { threat: Threat, time_ms: Int, work_ms: Int }
 // be about another threat, and `work_ms` is the figure for the warning's own.
 pub data Warning { threat: Threat, due_ms: Int, latest: Forecast, work_ms: Int }
 
-// What a new forecast follows from.
+// The warnings of one effect, by station.
+pub type Warnings = store.Table<Name, Warning>
+
+// What brought about a new forecast.
 pub type News = stops | counts
 
-// Returns the warning that follows from a new forecast. `standing` is the station's warning so far,
+// Returns the station's warning after a new forecast. `standing` is the station's warning so far,
 // unless the stop that it blames has ended.
 //
 // A forecast doesn't know of the pieces that were made since the last count, so starting the
@@ -108,6 +114,8 @@ pub fn Warning.until_next_minute(self, now: Moment) -> Duration {
   if left == 0 { forever } else { Duration.from_ms((left - 1) % minute_ms + 1) }
 }
 
+// ## For proofs
+
 // A subscriber that sleeps for `until_next_minute` misses no change of the minutes.
 pub proof fn no_minute_is_slept_through(warning: Warning, now: Moment, later: Moment) {
   require now.ms() >= 0, warning.due_ms >= 0
@@ -129,5 +137,46 @@ pub spec fn Warning.carries_on(self, was: Warning, news: News, now: Moment) -> B
   } else {
     // One that leaves the forecast alone doesn't put off a warning of that same threat.
     @due_ms <= was.due_ms or was.threat != was.latest.threat
+  }
+}
+
+// Every warning blames a step that's stopped if it's of a halt, and one that isn't if it's of a
+// slowdown. So no WARN blames a bank that has a running member, and only a bank causes a SLOW.
+pub spec fn blames_rightly(saved: Warnings, effect: Effect, stops: Stops, plant: Plant) -> Bool {
+  every station in plant.stations {
+    if saved.row(station.name) is some(warning) {
+      has_effect(stops, plant, warning.threat.stop, effect)
+    }
+  }
+}
+
+// The same, of each warning's latest forecast.
+pub spec fn has_real_forecasts(
+  saved: Warnings,
+  effect: Effect,
+  stops: Stops,
+  plant: Plant,
+) -> Bool {
+  every station in plant.stations {
+    if saved.row(station.name) is some(warning) {
+      has_effect(stops, plant, warning.latest.threat.stop, effect)
+    }
+  }
+}
+
+// No warning has begun, ended or been put off, and any that has changed blames rightly.
+pub spec fn has_kept_countdowns(
+  saved: Warnings,
+  before: Warnings,
+  effect: Effect,
+  stops: Stops,
+  plant: Plant,
+) -> Bool {
+  every name: Name {
+    saved.row(name) == before.row(name)
+      or (saved.row(name) is some(warning)
+        and before.row(name) is some(was)
+        and warning.due_ms <= was.due_ms
+        and has_effect(stops, plant, warning.threat.stop, effect))
   }
 }
