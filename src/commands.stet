@@ -1,5 +1,6 @@
 // Carries out requests. Nothing here waits or uses a port.
 import ./paces { Effect }
+import ./passes { Change }
 import ./plant { Name, Plant }
 import ./protocol { Query, Report }
 import ./state { State }
@@ -12,16 +13,13 @@ pub fn start(edit state: State, plant: Plant, now: Moment) {
 
   // Nor is any stop, though one whose station is out of the file warns nobody.
   claim identical(state.stops, (old state).stops)
-  claim state.warns_only_within(plant)
+  claim state.stays_in_plant(plant)
   claim state.warns_in_time(plant, now)
-  claim state.blames_rightly(plant)
+  claim state.blames_rightly(plant) and state.blames_only_stops()
 
   state.add_new_conveyors(plant)
   state.move_old_warnings()
-  state.forget_warnings_outside(plant)
-  state.forget_outdated_warnings(plant)
-  state.revise_warnings(plant, :counts, now)
-  state.share_countdowns(plant)
+  state.update_warnings(plant, :plant_file, now)
 }
 
 // Edits a draft of the State, which is discarded if the report is rejected.
@@ -29,7 +27,7 @@ pub fn apply(edit state: State, plant: Plant, report: Report, now: Moment) {
   claim if report is :stop(..) | :restart(_) | :reset(..) { succeeds }
   claim if succeeds { state.warns_in_time(plant, now) }
   claim if succeeds and (old state).blames_only_stops() { state.blames_only_stops() }
-  claim if succeeds and (old state).warns_only_within(plant) { state.warns_only_within(plant) }
+  claim if succeeds and (old state).stays_in_plant(plant) { state.stays_in_plant(plant) }
   claim if succeeds and (old state).blames_rightly(plant) { state.blames_rightly(plant) }
   claim match report {
     :stop(station, reason) => state.stops.row(plant.stations[station].name)?.reason == reason
@@ -63,8 +61,9 @@ pub fn apply(edit state: State, plant: Plant, report: Report, now: Moment) {
     }
   }
 
-  claim has_timed_countdowns(old state, state, plant, :halt, report, now)
-  claim has_timed_countdowns(old state, state, plant, :slowdown, report, now)
+  claim every effect: Effect {
+    has_timed_countdowns(old state, state, plant, effect, report, now)
+  }
 
   match report {
     :stop(station, reason) => state.stop(plant.stations[station].name, reason)
@@ -76,21 +75,17 @@ pub fn apply(edit state: State, plant: Plant, report: Report, now: Moment) {
 
   prove if report is :count(station, _) { station < plant.stations.size }
 
-  if report is :stop(station, _) | :restart(station) {
-    // A station that works alone can't make another step's warnings wrong, so they need no mending.
-    prove if not plant.is_in_bank(station) and (old state).blames_rightly(plant) {
-      state.blames_rightly(plant)
-    }
-
-    state.revise_warnings(plant, :stops, now)
-    if plant.is_in_bank(station) {
-      state.correct_outdated_warnings(plant)
-      state.share_countdowns(plant)
-    }
-  } else {
-    state.forget_outdated_warnings(plant)
-    state.revise_warnings(plant, :counts, now)
+  change: Change = match report {
+    :stop(id, _) | :restart(id) => if plant.is_in_bank(id) { :bank_member } else { :lone_station }
+    :count(..) | :reset(..) | :recount(..) => :counts
   }
+
+  // A station that works alone can't make another step's warnings wrong.
+  prove if change is :lone_station and (old state).blames_rightly(plant) {
+    state.blames_rightly(plant)
+  }
+
+  state.update_warnings(plant, change, now)
 }
 
 // Returns the reply.

@@ -22,36 +22,16 @@ pub fn State.restart(edit self, plant: Plant, station: Station) {
   claim not @stops.has(station.name) and @stops.differs_only_at(old @stops, station.name)
   claim @newest_ended_stop >= old @newest_ended_stop
   claim if (old @stops).row(station.name) is some(stop) { @newest_ended_stop >= stop.number }
-  claim every name: Name {
-    was = (old @halt_warnings).row(name)
-    has_ended = (old @stops).has(station.name) and blames(plant, was, station.step)
-    @halt_warnings.row(name) == if has_ended { none } else { was }
-  }
-
-  claim every name: Name {
-    was = (old @slow_warnings).row(name)
-    has_ended = (old @stops).has(station.name) and blames(plant, was, station.step)
-    @slow_warnings.row(name) == if has_ended { none } else { was }
+  claim every effect: Effect, name: Name {
+    was = (old self).warnings(effect).row(name)
+    has_ended = (old @stops).has(station.name) and passes.blames(plant, was, station.step)
+    @warnings(effect).row(name) == if has_ended { none } else { was }
   }
 
   ended = @stops.get(station.name) else return
   @newest_ended_stop = max(@newest_ended_stop, ended.number)
   @stops.remove(station.name)
-  forget_blaming(edit @halt_warnings, plant, station.step)
-  forget_blaming(edit @slow_warnings, plant, station.step)
-}
-
-fn forget_blaming(edit saved: Warnings, plant: Plant, step: StepId) {
-  claim every name: Name {
-    was = (old saved).row(name)
-    saved.row(name) == if blames(plant, was, step) { none } else { was }
+  for effect in Effect.all {
+    passes.forget_blaming(edit @warnings(effect), plant, station.step)
   }
-
-  for name in saved.all().keys() {
-    if blames(plant, saved.get(name), step) { saved.remove(name) }
-  }
-}
-
-fn blames(plant: Plant, saved: Warning?, step: StepId) -> Bool {
-  saved is some(warning) and plant.step_of(warning.threat.stop) == step
 }
