@@ -632,7 +632,7 @@ test "a hand count between the largest banks is exact, though their totals add u
 
 // ## Whole shifts
 
-fn Broker.follow(edit self, edit floor: Floor, event: Event) {
+fn Broker.undergo(edit self, edit floor: Floor, event: Event) {
   if floor.undergo(event) is some(line) {
     for _ in 0..2 { @report(line) }  // as if the first reply were lost
   }
@@ -654,7 +654,7 @@ fn check_floor(take floor: Floor, events: [Event], reads_every: Int) {
   var attentive = Screen(List.filled_by(broker.plant.stations.size, i => i)), slow = Screen([0, 2])
   var pager = Screen(attentive.own)
   for step, event in events {
-    broker.follow(edit floor, event)
+    broker.undergo(edit floor, event)
     floor.look_ahead(event, (station, word) => {
       effect: Effect = if word == "WARN" { :halt } else { :slowdown }
       broker.state.warnings(effect).get(station_name(station))?.latest.threat.conveyor
@@ -823,7 +823,7 @@ test "while the stop in a pager's last notice threatens its station, only narrow
   pager.set_limit(limit)
   for station in broker.plant.stations { pager.watch(station.name) }
   for event in events {
-    broker.follow(edit floor, event)
+    broker.undergo(edit floor, event)
     if rng.below(8) == 0 { pager.watch(station_name(rng.below(6))) }
 
     before = limit
@@ -849,7 +849,7 @@ test "no pager hears CLEAR if running the plant would halt or slow its station w
   (first_floor, events) = shift_with_far_halts(seed)
   var floor = copy first_floor, broker = new_broker(floor.plant_file())
   for event in events {
-    broker.follow(edit floor, event)
+    broker.undergo(edit floor, event)
     for station, ms in floor.ms_until_trouble() {
       var pager = Subscription()
       pager.set_limit(Limit(ms.ceil_div(60_000)))
@@ -878,7 +878,7 @@ test "whenever the counts change how many pieces a station has left, it's given 
   for event in shifts.random_events(seed, 80) {
     broker.now += 1m  // so that countdowns run down between the reports
     before = floor.halts(floor.stopped())
-    broker.follow(edit floor, event)
+    broker.undergo(edit floor, event)
     if event is :stop(..) | :restart(_) { continue }
 
     for station, found in floor.halts(floor.stopped()) {
@@ -900,14 +900,14 @@ test "a warning's own stop would use up its conveyor, and no sooner than the las
   // Each stop has counted down for a while before the next, so the older ones keep some blame.
   var rng = random.new(seed)
   for _ in 0..3 {
-    broker.follow(edit floor, :stop(shifts.Id(rng.below(6)), :jammed))
+    broker.undergo(edit floor, :stop(shifts.Id(rng.below(6)), :jammed))
     broker.now += 10m
   }
 
   var by_stop = List.filled_by(6, stop => floor.halts([stop]))
   for event in shifts.random_events(seed, 20) {
     broker.now += 1m
-    broker.follow(edit floor, event)
+    broker.undergo(edit floor, event)
     before = replace(edit by_stop, List.filled_by(6, stop => floor.halts([stop])))
     for station in 0..6 {
       warning = broker.state.halt_warnings.get(station_name(station)) else continue
@@ -941,7 +941,7 @@ test "whichever stations a start leaves out, their stops warn nobody, and come b
   left_out: [SmallId; 3],
 ) {
   var floor = small_floor(cycles, belts), broker = new_broker(floor.plant_file())
-  for event in shifts.random_events(seed, 40) { broker.follow(edit floor, event) }
+  for event in shifts.random_events(seed, 40) { broker.undergo(edit floor, event) }
 
   missing = left_out.map(station => station_name(station))
   broker.start_again_without(floor.plant_file(), missing)

@@ -3,7 +3,7 @@
 // Pieces are taken to flow evenly, with every step working as fast as its cycle time and its
 // conveyors allow. The time that a piece spends riding a conveyor is left out.
 import ./plant { ConveyorId, Load, Plant, Step, StepId }
-import ./slack { Lead, Link, Trouble }
+import ./slack { Lead, Link, Trouble, pieces_of }
 
 // What lies ahead for one step if nothing restarts. After `pieces` more, which take `time_ms`,
 // the stop at `cause` leaves it starved or blocked at `conveyor`.
@@ -154,10 +154,6 @@ pub fn slowest_first(cycles_ms: [Size]) -> List<StepId> {
 
   ids = List<StepId>.filled_by(cycles_ms.size, id => id)
   ids.sorted_by(id => -cycles_ms[id])
-}
-
-pub fn pieces_of(lead: Lead?) -> Int {
-  lead?.pieces else panic("a stop reaches every step that's tied to one that it reaches")
 }
 
 // ## For proofs

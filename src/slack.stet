@@ -76,7 +76,7 @@ pub fn hold_back(edit leads: List<Lead?>, links: [List<Link>], source: StepId) -
   claim if is_settled(old leads, links) { is_settled(leads, links) }
   claim if is_explained(old leads, links) { is_explained(leads, links) }
 
-  if is_within(leads[source], 0) { return [] }
+  if is_no_longer_than(leads[source], 0) { return [] }
   leads[source] = Lead { pieces: 0, held_by: none }
 
   var turns = Turns(leads.size)
@@ -85,8 +85,8 @@ pub fn hold_back(edit leads: List<Lead?>, links: [List<Link>], source: StepId) -
     // Only the links from the steps that are waiting can still shorten a lead.
     invariant if is_settled(old leads, links) { is_settled_except(leads, links, turns, none) }
 
-    step = turns.take_next(each => lead_of(leads, each), each => links[each].size) else break
-    lead = lead_of(leads, step)
+    step = turns.take_next(each => pieces_of(leads[each]), each => links[each].size) else break
+    lead = pieces_of(leads[step])
     for done, link in links[step] {
       invariant pieces_at(leads, step) == lead
       invariant if is_settled(old leads, links) { is_settled_except(leads, links, turns, step) }
@@ -96,7 +96,7 @@ pub fn hold_back(edit leads: List<Lead?>, links: [List<Link>], source: StepId) -
       }
 
       pieces = lead + link.slack
-      if is_within(leads[link.to], pieces) { continue }
+      if is_no_longer_than(leads[link.to], pieces) { continue }
       leads[link.to] = Lead { pieces, held_by: link }
       turns.add(link.to)
     }
@@ -105,8 +105,9 @@ pub fn hold_back(edit leads: List<Lead?>, links: [List<Link>], source: StepId) -
   turns.added
 }
 
-fn lead_of(leads: [Lead?], step: StepId) -> Size {
-  leads[step]?.pieces else panic("a step that changed has a lead")
+// The lead of a step that a search has reached.
+pub fn pieces_of(lead: Lead?) -> Size {
+  lead?.pieces else panic("a search reaches every step that's tied to its source")
 }
 
 // Returns each step's lead when `source` is the only one.
@@ -118,7 +119,9 @@ pub fn leads_over(links: [List<Link>], source: StepId) -> List<Lead?> {
   leads
 }
 
-fn is_within(lead: Lead?, pieces: Int) -> Bool { lead is some(known) and known.pieces <= pieces }
+fn is_no_longer_than(lead: Lead?, pieces: Int) -> Bool {
+  lead is some(known) and known.pieces <= pieces
+}
 
 // ## For proofs
 

@@ -1,8 +1,8 @@
 // Works out which slow bank will hold each step to its pace, and when. Pieces flow evenly, as they
 // do in a forecast of halts.
-import ./forecast { Outlook, pieces_of, slowest_first }
+import ./forecast { Outlook, slowest_first }
 import ./plant { Load, Plant, StepId }
-import ./slack { Lead, Link }
+import ./slack { Lead, Link, pieces_of }
 
 const horizon_ms = 24 * 60 * 60 * 1_000
 
@@ -22,14 +22,14 @@ pub fn outlooks(plant: Plant, loads: [Load], cycles_ms: [Size], slow: [StepId]) 
   if slow.is_empty() { return List<Outlook?>.filled(plant.steps.size, none) }
   links = slack.links_by_step(plant, loads)
   var leads = List<Lead?>.filled(plant.steps.size, none)
-  limits = limits_by_step(edit leads, links, cycles_ms, slow)
-  var holds = List.filled_by(limits.size, step => first_hold(limits[step], 0, cycles_ms[step]))
+  leeways = leeways_by_step(edit leads, links, cycles_ms, slow)
+  var holds = List.filled_by(leeways.size, step => first_hold(leeways[step], 0, cycles_ms[step]))
 
   // A step that can gain 10 pieces on a bank, but only 4 on some other step, isn't held by the bank
   // until that one has gained 6. As for a halt, its time is the longest of all such waits.
   for pacer in slowest_first(cycles_ms) {
     invariant every step, found in holds {
-      if found is some(hold) { limits[step].has(hold.limit) }
+      if found is some(hold) { leeways[step].has(hold.leeway) }
     }
 
     if leads[pacer] is none { continue }
@@ -37,9 +37,9 @@ pub fn outlooks(plant: Plant, loads: [Load], cycles_ms: [Size], slow: [StepId]) 
       so_far = holds[step] else continue
       (lead, pacer_ms) = (pieces_of(leads[step]), cycles_ms[pacer])
 
-      // Most pacers don't put off the limit that's first so far, and then the others can't matter.
-      if so_far.time.is_less_than(so_far.limit.time_to_reach(lead, pacer_ms))
-          and first_hold(limits[step], lead, pacer_ms) is some(hold)
+      // Most pacers don't put off the hold that's first so far, and then the others can't matter.
+      if so_far.time.is_less_than(so_far.leeway.time_to_use_up(lead, pacer_ms))
+          and first_hold(leeways[step], lead, pacer_ms) is some(hold)
           and so_far.time.is_less_than(hold.time) {
         holds[step] = hold
       }
@@ -47,8 +47,8 @@ pub fn outlooks(plant: Plant, loads: [Load], cycles_ms: [Size], slow: [StepId]) 
   }
 
   holds.map(found => {
-    Hold { limit, time } = try found
-    Limit { bank, pieces, link, .. } = limit
+    Hold { leeway, time } = try found
+    Leeway { bank, pieces, link, .. } = leeway
     time_ms = time.rounded_up()
     if time_ms > horizon_ms { return none }
     Outlook {
@@ -70,51 +70,52 @@ pub fn gain_ms(pieces: Int, cycle_ms: Size, bank_ms: Size) -> Int? {
 }
 
 // A step can gain only `pieces` on a slow bank, and then `link` runs out.
-data Limit { bank: StepId, bank_ms: Size, pieces: Size, link: Link }
+data Leeway { bank: StepId, bank_ms: Size, pieces: Size, link: Link }
 
 // How long that takes a step that keeps `lead` pieces ahead of one with this cycle.
-fn Limit.time_to_reach(self, lead: Int, cycle_ms: Size) -> ExactMs {
+fn Leeway.time_to_use_up(self, lead: Int, cycle_ms: Size) -> ExactMs {
   time_to_gain(@pieces - lead, cycle_ms, @bank_ms)
 }
 
-// Returns each step's limits, from the slowest bank to the fastest, and then by age. It leaves out
+// Returns each step's leeways, from the slowest bank to the fastest, and then by age. It leaves out
 // a bank that's no nearer than an earlier one, which would always hold the step first.
-fn limits_by_step(
+fn leeways_by_step(
   edit leads: List<Lead?>,
   links: [List<Link>],
   cycles_ms: [Size],
   slow: [StepId],
-) -> List<List<Limit>> {
+) -> List<List<Leeway>> {
   proved require slack.is_by_step(links)
   claim result.size == cycles_ms.size
   claim every step, own in result {
-    every limit in own { is_slowed_by(step, limit.bank, cycles_ms, slow) }
+    every leeway in own { is_slowed_by(step, leeway.bank, cycles_ms, slow) }
   }
 
-  var limits = List.filled(cycles_ms.size, List<Limit>())
+  var leeways = List.filled(cycles_ms.size, List<Leeway>())
   for bank in slow.sorted_by(id => -cycles_ms[id]) {
     bank_ms = cycles_ms[bank]
     for step in slack.hold_back(edit leads, links, bank) {
-      if cycles_ms[step] >= bank_ms or limits[step].last()?.bank == bank { continue }
+      if cycles_ms[step] >= bank_ms or leeways[step].last()?.bank == bank { continue }
       link = leads[step]?.held_by else panic("only the bank itself isn't held by a link")
-      limits[step].push(Limit { bank, bank_ms, pieces: pieces_of(leads[step]), link })
+      leeways[step].push(Leeway { bank, bank_ms, pieces: pieces_of(leads[step]), link })
     }
   }
 
-  limits
+  leeways
 }
 
-data Hold { limit: Limit, time: ExactMs }
+// Once its leeway is used up, at `time`, a step is held to that bank's pace.
+data Hold { leeway: Leeway, time: ExactMs }
 
-// Returns the limit that's reached first, or in a tie the earlier in the list.
-fn first_hold(limits: [Limit], lead: Int, cycle_ms: Size) -> Hold? {
-  claim if result is some(hold) { limits.has(hold.limit) }
+// Returns the hold whose leeway is used up first, or in a tie the earlier in the list.
+fn first_hold(leeways: [Leeway], lead: Int, cycle_ms: Size) -> Hold? {
+  claim if result is some(hold) { leeways.has(hold.leeway) }
 
   var first: Hold? = none
-  for limit in limits {
-    time = limit.time_to_reach(lead, cycle_ms)
+  for leeway in leeways {
+    time = leeway.time_to_use_up(lead, cycle_ms)
     if first is some(so_far) and not time.is_less_than(so_far.time) { continue }
-    first = Hold { limit, time }
+    first = Hold { leeway, time }
   }
 
   first

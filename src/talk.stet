@@ -20,7 +20,10 @@ pub const options: listener.Options = listener.Options {
   read_timeout: 60s,
   shutdown_timeout: 4s,
   files_per_connection: 0,
-  memory_per_connection: 512 << 10,  // One that watches all of the largest plant takes 300 KB.
+
+  // The listener uses this to work out how many connections fit. Most take far less, but one that
+  // watches all 1,000 stations takes about 720 KB with the longest names and reasons.
+  memory_per_connection: 512 << 10,
 
   // The listener would take "STOP doors HTTP/1.1" for a browser's request, and hang up. A real one
   // is closed by its first header at the latest, since that isn't a command.
