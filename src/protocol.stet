@@ -1,5 +1,6 @@
-// Turns a line into a request, and a notice into a line. README.md describes the protocol.
-import ./plant { Conveyor, ConveyorId, Load, Name, Plant, StationId }
+// Turns a line into a request, and a rejection or a notice into a line. README.md describes the
+// protocol.
+import ./plant { ConveyorId, Load, Name, Plant, StationId }
 import ./rejection { Rejection }
 import ./state { Readings, Total }
 import ./stops { Reason, max_reason_size }
@@ -21,66 +22,61 @@ pub type Request =
   | watch(List<StationId>, unknown: List<Text>)  // The unknown names are safe to print.
   | within(Limit?)
 
+// A word of a request, as it was sent. It needn't be UTF-8.
+type Word = [u8]
+
 pub fn parse(plant: Plant, line: [u8]) -> Request fails Rejection {
   // A stop that names a station is accepted, whatever follows the name.
-  claim if line.utf8_lossy().words().list() is ["STOP", name, ..]
-      and plant.find_station(name) is some(id) {
+  claim if line.words().list() is ["STOP", name, ..]
+      and plant.find_station(name.utf8_lossy()) is some(id) {
     succeeds and result is :report(:stop(stopped, _)) and stopped == id
   }
 
   // So is a WATCH, for every station that it names, whatever else it names.
-  claim if line.utf8_lossy().words().list() is ["WATCH", _, ..] {
-    succeeds
-      and result is :watch(stations, _)
-      and every name in line.utf8_lossy().words().list()[1..] {
-        if plant.find_station(name) is some(id) { stations.has(id) }
-      }
+  claim if line.words().list() is ["WATCH", _, ..] {
+    succeeds and result is :watch(stations, _) and every name in line.words().list()[1..] {
+      if plant.find_station(name.utf8_lossy()) is some(id) { stations.has(id) }
+    }
   }
 
-  text = line.utf8_lossy()
-  words = text.words().list()
+  words = line.words().list()
   command = words.first() else fail Rejection.unknown
+  arguments = words[1..]
   match command {
     "STOP" => {
-      [_, name, ..] = words else fail Rejection.args
-      reason = read_reason(line.words().list()[2..].join(" "))
-      :report(:stop(station(plant, name), reason))
+      name = arguments.first() else fail Rejection.args
+      :report(:stop(station(plant, name), read_reason(arguments[1..])))
     }
-    "RESTART" => :report(:restart(station(plant, only_argument(words))))
+    "RESTART" => :report(:restart(station(plant, only_argument(arguments))))
     "COUNT" => {
-      (name, total) = name_and_number(words)
+      (name, total) = name_and_number(arguments)
       :report(:count(station(plant, name), total))
     }
     "RESET" => {
-      (name, total) = name_and_number(words)
+      (name, total) = name_and_number(arguments)
       :report(:reset(station(plant, name), total))
     }
-    "RECOUNT" => {
-      (name, found) = name_and_number(words.first_items(3))
-      pairs = read_pairs(plant, words[3..])
-      id = conveyor(plant, name)
-      readings = read_readings(plant, plant.conveyors[id], pairs)
-      if found > plant.conveyors[id].capacity { fail Rejection.args }
-      :report(:recount(id, found, readings))
-    }
-    "CONVEYOR" => :query(:conveyor(conveyor(plant, only_argument(words))))
-    "STATION" => :query(:station(station(plant, only_argument(words))))
-    "PING" => if words.size == 1 { :query(:ping) } else { fail Rejection.args }
+    "RECOUNT" => :report(read_recount(plant, arguments))
+    "CONVEYOR" => :query(:conveyor(conveyor(plant, only_argument(arguments))))
+    "STATION" => :query(:station(station(plant, only_argument(arguments))))
+    "PING" => if arguments.is_empty() { :query(:ping) } else { fail Rejection.args }
     "WATCH" => {
-      if words.size == 1 { fail Rejection.args }
-      stations = words[1..].filter_map(name => plant.find_station(name))
-      :watch(stations, unknown_names(plant, line.words().list()[1..]))
+      if arguments.is_empty() { fail Rejection.args }
+      stations = arguments.filter_map(name => plant.find_station(name.utf8_lossy()))
+      :watch(stations, unknown_names(plant, arguments))
     }
-    "WITHIN" => :within(read_limit(only_argument(words)))
+    "WITHIN" => :within(read_limit(only_argument(arguments)))
     else => fail Rejection.unknown
   }
 }
 
 // A stop counts whatever its reason, so the reason is made safe to print, and then cut to fit.
-fn read_reason(sent: [u8]) -> Reason { Reason(safe_to_print(sent).first_bytes(max_reason_size)) }
+fn read_reason(words: [Word]) -> Reason {
+  Reason(safe_to_print(words.join(" ")).first_bytes(max_reason_size))
+}
 
 // Returns each name that's no station's once. They're compared as sent, since two can look alike.
-fn unknown_names(plant: Plant, names: [[u8]]) -> List<Text> {
+fn unknown_names(plant: Plant, names: [Word]) -> List<Text> {
   var unknown = Set<List<u8>>()
   for name in names {
     if plant.find_station(name.utf8_lossy()) is none { unknown.add(name) }
@@ -98,53 +94,73 @@ fn safe_to_print(sent: [u8]) -> Text {
   shown
 }
 
-// Reads each `station total`. It looks up no name, since a malformed argument is the first mistake
-// to report. Only a conveyor that serves a bank takes over two pairs.
-fn read_pairs(plant: Plant, words: [Str]) -> List<(Str, Total)> {
-  fits_a_bank = plant.has_banks() and words.size > 4 and words.size % 2 == 0
-  if not (words.size is 0 | 4 or fits_a_bank) { fail Rejection.args }
-  List.filled_by(words.size / 2, i => (words[2 * i], number(words[2 * i + 1])))
-}
-
-// The pairs have to name each station at the conveyor's two ends, in any order.
-fn read_readings(plant: Plant, counted: Conveyor, pairs: [(Str, Total)]) -> Readings? {
-  if pairs.is_empty() { return none }
-  (from, to) = (plant.steps[counted.from].members, plant.steps[counted.to].members)
-  if pairs.size > from.size + to.size { fail Rejection.args }
-
-  named = pairs.map(((name, _)) => station(plant, name))
-  Readings {
-    from: from.map(member => pairs[named.find(member) else fail Rejection.args].1),
-    to: to.map(member => pairs[named.find(member) else fail Rejection.args].1),
+// The checks are in the order that NOTES.md gives for a RECOUNT's mistakes. The last, for a reading
+// that's ahead, needs the saved counters, so it's in `State.recount`.
+fn read_recount(plant: Plant, arguments: [Word]) -> Report {
+  // An argument is missing, extra or malformed.
+  (name, found) = name_and_number(arguments.first_items(2))
+  pairs = arguments[2..].chunks(2).map(pair => name_and_number(pair))
+  known = plant.find_conveyor(name.utf8_lossy())
+  if pairs.size == 1 or (readings_needed(plant, known) is some(needed) and pairs.size > needed) {
+    fail Rejection.args
   }
+
+  // The conveyor is unknown, or else a station is.
+  id = known else fail Rejection.no_conveyor
+  totals = Map.of(pairs, ((member, total)) => (station(plant, member), total))
+
+  // There are too many pieces, or the stations aren't those at the conveyor's two ends.
+  counted = plant.conveyors[id]
+  if found > counted.capacity { fail Rejection.args }
+  if pairs.is_empty() { return :recount(id, found, none) }
+  (from, to) = (plant.steps[counted.from].members, plant.steps[counted.to].members)
+  readings = Readings {
+    from: from.map(member => totals.get(member) else fail Rejection.args),
+    to: to.map(member => totals.get(member) else fail Rejection.args),
+  }
+
+  :recount(id, found, readings)
 }
 
-fn read_limit(word: Str) -> Limit? {
+// A long RECOUNT has a reading for each station at the conveyor's ends. For an unknown conveyor,
+// that number is only certain in a plant without banks.
+fn readings_needed(plant: Plant, known: ConveyorId?) -> Int? {
+  id = known else return if plant.has_banks() { none } else { 2 }
+  counted = plant.conveyors[id]
+  plant.steps[counted.from].members.size + plant.steps[counted.to].members.size
+}
+
+fn read_limit(word: Word) -> Limit? {
   if word == "all" { return none }
   some(Limit.of(number(word)) else fail Rejection.args)
 }
 
-fn only_argument(words: [Str]) -> Str {
-  [_, argument] = words else fail Rejection.args
+fn only_argument(arguments: [Word]) -> Word {
+  [argument] = arguments else fail Rejection.args
   argument
 }
 
-fn name_and_number(words: [Str]) -> (Str, Total) {
-  [_, name, digits] = words else fail Rejection.args
+fn name_and_number(words: [Word]) -> (Word, Total) {
+  [name, digits] = words else fail Rejection.args
   (name, number(digits))
 }
 
-fn number(digits: Str) -> Total {
+fn number(digits: Word) -> Total {
   value = digits.parse_digits(10) else fail Rejection.args
   Total.of(value) else fail Rejection.args
 }
 
-fn station(plant: Plant, name: Str) -> StationId {
-  plant.find_station(name) else fail Rejection.no_station
+fn station(plant: Plant, name: Word) -> StationId {
+  plant.find_station(name.utf8_lossy()) else fail Rejection.no_station
 }
 
-fn conveyor(plant: Plant, name: Str) -> ConveyorId {
-  plant.find_conveyor(name) else fail Rejection.no_conveyor
+fn conveyor(plant: Plant, name: Word) -> ConveyorId {
+  plant.find_conveyor(name.utf8_lossy()) else fail Rejection.no_conveyor
+}
+
+// Only a WATCH lists `names`, which are those that it didn't know.
+pub fn rejection_reply(reason: Rejection, names: [Text] = []) -> Text {
+  if names.is_empty() { "ERR {reason.name}" } else { "ERR {reason.name} {names.join(" ")}" }
 }
 
 pub fn notice_line(name: Name, notice: Notice) -> Text {

@@ -74,18 +74,18 @@ expect reason_of(each(look_alikes)) == "\u{fffd}"
 const foam: Str = embed "../examples/foam.json"
 
 // A word of a request, with the error that it causes and that error's place in NOTES.md's order.
-data Word { text: Str, mistake: (Int, Str)? = none }
+data Argument { text: Str, mistake: (Int, Str)? = none }
 
-fn any_name(right: Str, error: (Int, Str)) -> Word {
-  each(Word { text: right }, Word { text: "nope", mistake: error })
+fn any_name(right: Str, error: (Int, Str)) -> Argument {
+  each(Argument { text: right }, Argument { text: "nope", mistake: error })
 }
 
-fn any_number() -> Word {
+fn any_number() -> Argument {
   text = each("0", "x", "-1", "1000000000000000001")
-  Word { text, mistake: if text == "0" { none } else { (1, "args") } }
+  Argument { text, mistake: if text == "0" { none } else { (1, "args") } }
 }
 
-fn check_first_mistake(command: Str, words: [Word]) {
+fn check_first_mistake(command: Str, words: [Argument]) {
   line = "{command} {words.map(word => word.text).join(" ")}"
   error = {
     _ = parse(Plant(json.decode<Layout>(foam)), line)
@@ -103,16 +103,21 @@ test "whichever mistakes a request has, it gets the error for the first kind" {
     return check_first_mistake(command, [any_name("join", (3, "no_station")), any_number()])
   }
 
-  found = if each(false, true) { any_number() } else { Word { text: "21", mistake: (4, "args") } }
-  var words: List<Word> = [any_name("door-belt", (2, "no_conveyor")), found]
+  found = if each(false, true) {
+    any_number()
+  } else {
+    Argument { text: "21", mistake: (4, "args") }
+  }
+
+  var words: List<Argument> = [any_name("door-belt", (2, "no_conveyor")), found]
   if each(false, true) {
     words += [any_name("doors", (3, "no_station")), any_number()]
     words += [
-      each(Word { text: "join" }, Word { text: "shell", mistake: (4, "args") }),
+      each(Argument { text: "join" }, Argument { text: "shell", mistake: (4, "args") }),
       any_number(),
     ]
   }
 
-  if each(false, true) { words.push(Word { text: "join", mistake: (1, "args") }) }
+  if each(false, true) { words.push(Argument { text: "join", mistake: (1, "args") }) }
   check_first_mistake(command, words)
 }

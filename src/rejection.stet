@@ -1,4 +1,5 @@
-// Why a request was rejected. The client gets "ERR" and the case's name, and nothing has changed.
+// Why a request was rejected. The client gets "ERR" and the case's name, and nothing has changed,
+// except that a WATCH still watches the stations that it knows.
 pub type Rejection =
   | unknown      // There's no such command.
   | args         // An argument is missing, left over, malformed or out of range.

@@ -50,8 +50,8 @@ pub fn handle_connection(edit connection: listener.Connection, plant: Plant) {
     } catch e {
       match e {
         // The client may be speaking another protocol, so its later lines mustn't run as commands.
-        Rejection(:unknown) => return connection.send("ERR unknown\n")
-        Rejection(reason) => "ERR {reason.name}"
+        Rejection(:unknown) => return connection.send("{protocol.rejection_reply(:unknown)}\n")
+        Rejection(reason) => protocol.rejection_reply(reason)
         // Closing keeps the client's later reports from overtaking this one.
         error.Error(failure) => {
           Log.line("can't save a report: {failure}")
@@ -107,7 +107,7 @@ fn respond(plant: Plant, edit subscription: Subscription, request: Request) -> T
   match request {
     :watch(stations, unknown) => {
       for station in stations { subscription.watch(plant.stations[station].name) }
-      if unknown.is_empty() { "OK" } else { "ERR no_station {unknown.join(" ")}" }
+      if unknown.is_empty() { "OK" } else { protocol.rejection_reply(:no_station, unknown) }
     }
     :within(limit) => {
       subscription.set_limit(limit)
