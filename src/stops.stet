@@ -35,7 +35,23 @@ pub fn stopped_oldest_first(stops: Stops, plant: Plant) -> List<StationId> {
     }
   }
 
-  oldest_first.filter_map(((name, _)) => plant.find_station(name))
+  var ids = List<StationId>()
+  for done, row in oldest_first {
+    invariant every i in 0..done {
+      if plant.find_station(oldest_first[i].0) is some(id) { ids.has(id) }
+    }
+
+    // Each stop that's listed is as old as all that are still to come.
+    invariant every id in ids {
+      id < plant.stations.size
+        and stops.row(plant.stations[id].name) is some(listed)
+        and every i in done..oldest_first.size { listed.number <= oldest_first[i].1.number }
+    }
+
+    if plant.find_station(row.0) is some(id) { ids.push(id) }
+  }
+
+  ids
 }
 
 // ## For proofs
