@@ -10,17 +10,65 @@ import ./shifts { Floor, Pager }
 
 with scenarios
 
+// ## Plants
+
 // Every station takes a minute for each piece, and every conveyor has room for 20.
 //
 //     cabinets --10--> join --5--> pack
 //     doors ------4-----^
 const fridges: Str = embed "../examples/fridges.json"
 
+// The bank foam has fixtures of 120, 120 and 180 seconds, and the other stations take a minute.
+//
+//     shell --6 of 10--> foam --5 of 10--> join
+//     doors ------------12 of 20------------^
+const foam: Str = embed "../examples/foam.json"
+
+const foam_stations: List<Str> = ["shell", "foam-a", "foam-b", "foam-c", "doors", "join"]
+
+fn foam_with_stations(names: [Text], cycle_seconds: Str) -> Text {
+  entries = names.map(name => "\{\"name\": \"{name}\", \"cycle_seconds\": {cycle_seconds}},")
+  foam.replace(`{"name": "doors"`, entries.join("") + `{"name": "doors"`)
+}
+
+const without_doors = """
+  \{
+    "stations": [\{"name": "join", "cycle_seconds": 60}, \{"name": "pack", "cycle_seconds": 60}],
+    "conveyors": [\{"name": "fridge-belt", "from": "join", "to": "pack", "capacity": 20}]
+  }
+  """
+
+// ## Helpers
+
 const arguments: List<Str> = [
   "--listen", "127.0.0.1:8090", "--plant", "plant.json", "--data", "data",
 ]
 
+fn with_plant(plant: Str, scenario: fn()) {
+  scenarios.run(main, settings: arguments, files: [("plant.json", plant.bytes)], scenario)
+}
+
 fn with_server(scenario: fn()) { with_plant(fridges, scenario) }
+
+fn with_pager(scenario: fn()) {
+  with_plant(foam, () => {
+    expect send("pager", "WATCH shell doors join") == "OK\nCLEAR shell\nCLEAR doors\nCLEAR join"
+    scenario()
+  })
+}
+
+fn with_limit(minutes: Int, station: Str, scenario: fn()) {
+  with_plant(foam, () => {
+    expect send("pager", "WITHIN {minutes}\nWATCH {station}") == "OK\nOK\nCLEAR {station}"
+    scenario()
+  })
+}
+
+fn start_again_with(plant: Str) {
+  send_sigterm()
+  write_file("plant.json", plant)
+  start([])
+}
 
 // Sends a request on the named connection, which stays open, and returns the lines that arrive.
 fn send(connection: Str, request: Str) -> Text {
@@ -32,7 +80,13 @@ fn receive(connection: Str) -> Text {
   write_bytes(connection, "", 1s).bytes().utf8_lossy().trim_end()
 }
 
-// ## Reports
+// Sends a report, and returns the notices that it brings the pager.
+fn paged_by(report: Str) -> Text {
+  expect send("floor", report) == "OK"
+  receive("pager")
+}
+
+// ## Stops and counts
 
 test "a station stops and restarts, and saying either twice does no harm" {
   with_server(() => {
@@ -82,6 +136,46 @@ test "a station's counter can be reset, which moves no pieces" {
     expect send("office", "STATION doors\nCONVEYOR door-belt") == "OK running 1\nOK 7 7 0"
   })
 }
+
+test "a count that one conveyor can't record changes nothing" {
+  with_server(() => {
+    expect send("join", "COUNT join 1000000000000000000") == "ERR range"
+    expect send("office", "STATION join\nCONVEYOR door-belt") == "OK running 0\nOK 4 4 0"
+  })
+}
+
+test "a report that can't be saved closes the connection, so that no later one overtakes it" {
+  with_server(() => {
+    set_disk_fault(:full)
+    reply = write_bytes("doors", "RESET doors 9000\nPING\n", 10s)
+    expect reply.bytes() == "ERR down\n" and reply.is_closed()
+  })
+}
+
+test "when stations report at once, and one of them twice, each piece is counted once" {
+  with_server(() => {
+    requests = ["COUNT doors 5", "COUNT join 2", "COUNT doors 5"]
+    replies = simulate(only: [], () => tasks.map_index(3, i => send("client-{i}", requests[i])))
+    expect replies == ["OK", "OK", "OK"]
+    expect send("office", "CONVEYOR door-belt") == "OK 7 9 2"
+  })
+}
+
+test "whatever fails, a count is saved whole or not at all, and it's safe to send again" {
+  with_server(() => {
+    reply = simulate(() => send("join", "COUNT join 3"))
+
+    questions = "STATION join\nCONVEYOR door-belt\nCONVEYOR fridge-belt"
+    counted = "OK running 3\nOK 1 4 3\nOK 8 8 0"
+    answers = send("office", questions)
+    expect answers == counted or (answers == "OK running 0\nOK 4 4 0\nOK 5 5 0" and reply != "OK")
+
+    expect send("join-again", "COUNT join 3") == "OK"
+    expect send("office", questions) == counted
+  })
+}
+
+// ## Hand counts
 
 test "a recount records the pieces that were put on or taken off by hand" {
   with_server(() => {
@@ -155,27 +249,36 @@ test "a hand count's readings name each of the conveyor's two stations once" {
   })
 }
 
-test "a count that one conveyor can't record changes nothing" {
-  with_server(() => {
-    expect send("join", "COUNT join 1000000000000000000") == "ERR range"
-    expect send("office", "STATION join\nCONVEYOR door-belt") == "OK running 0\nOK 4 4 0"
+test "a hand count names every station at both ends, and sums what each end has reported since" {
+  with_plant(foam, () => {
+    expect send("floor", "COUNT foam-a 2\nCOUNT foam-b 1\nCOUNT foam-b 1") == "OK\nOK\nOK"
+    for (rest, replies) in [
+      ("", "ERR args\nOK 8 8 0"),
+      ("foam-c", "ERR args\nOK 8 8 0"),
+      ("foam-b 0", "ERR args\nOK 8 8 0"),
+      ("shell 0", "ERR args\nOK 8 8 0"),
+      ("foam-c 0 foam-c 0", "ERR args\nOK 8 8 0"),
+      ("paint 0", "ERR no_station\nOK 8 8 0"),
+      ("foam-c 1", "ERR ahead\nOK 8 8 0"),
+      ("foam-c 0", "OK\nOK 6 8 2"),
+      ("foam-c 0", "OK\nOK 6 8 2"),
+    ] {
+      recount = "RECOUNT cabinets 4 join 0 foam-a 1 foam-b 0 {rest}"
+      expect send("worker", "{recount}\nCONVEYOR cabinets") == replies
+    }
+
+    readings = "foam-c 0 foam-a 0 shell 0 foam-b 1"
+    expect send("worker", "RECOUNT shells 9 {readings}\nCONVEYOR shells") == "OK\nOK 7 10 3"
+    expect send("worker", "RECOUNT shells 2\nCONVEYOR shells") == "OK\nOK 2 10 8"
+    expect send("worker", "RECOUNT lids 9 {readings}") == "ERR no_conveyor"
   })
 }
 
-test "a report that can't be saved closes the connection, so that no later one overtakes it" {
-  with_server(() => {
-    set_disk_fault(:full)
-    reply = write_bytes("doors", "RESET doors 9000\nPING\n", 10s)
-    expect reply.bytes() == "ERR down\n" and reply.is_closed()
-  })
-}
-
-test "when stations report at once, and one of them twice, each piece is counted once" {
-  with_server(() => {
-    requests = ["COUNT doors 5", "COUNT join 2", "COUNT doors 5"]
-    replies = simulate(only: [], () => tasks.map_index(3, i => send("client-{i}", requests[i])))
-    expect replies == ["OK", "OK", "OK"]
-    expect send("office", "CONVEYOR door-belt") == "OK 7 9 2"
+test "a hand count's malformed reading is reported before its unknown conveyor" {
+  with_plant(foam, () => {
+    expect send("worker", "RECOUNT nope 4 join x foam-a 1") == "ERR args"
+    expect send("worker", "RECOUNT nope 4 join -1 doors 0") == "ERR args"
+    expect send("worker", "RECOUNT nope 4 join 0 doors 0") == "ERR no_conveyor"
   })
 }
 
@@ -185,20 +288,6 @@ test "a hand count that races with its stations' counts leaves the same count in
     replies = simulate(only: [], () => tasks.map_index(3, i => send("client-{i}", requests[i])))
     expect replies == ["OK", "OK", "OK"]
     expect send("office", "CONVEYOR door-belt") == "OK 12 14 2"
-  })
-}
-
-test "whatever fails, a count is saved whole or not at all, and it's safe to send again" {
-  with_server(() => {
-    reply = simulate(() => send("join", "COUNT join 3"))
-
-    questions = "STATION join\nCONVEYOR door-belt\nCONVEYOR fridge-belt"
-    counted = "OK running 3\nOK 1 4 3\nOK 8 8 0"
-    answers = send("office", questions)
-    expect answers == counted or (answers == "OK running 0\nOK 4 4 0\nOK 5 5 0" and reply != "OK")
-
-    expect send("join-again", "COUNT join 3") == "OK"
-    expect send("office", questions) == counted
   })
 }
 
@@ -332,82 +421,6 @@ test "a countdown carries on through a power cut" {
   })
 }
 
-const without_doors = """
-  \{
-    "stations": [\{"name": "join", "cycle_seconds": 60}, \{"name": "pack", "cycle_seconds": 60}],
-    "conveyors": [\{"name": "fridge-belt", "from": "join", "to": "pack", "capacity": 20}]
-  }
-  """
-
-fn start_again_with(plant: Str) {
-  send_sigterm()
-  write_file("plant.json", plant)
-  start([])
-}
-
-test "a stop outlasts a start with the wrong plant file, and warns nobody meanwhile" {
-  with_server(() => {
-    expect send("doors", "STOP doors jam") == "OK"
-
-    start_again_with(without_doors)
-    expect send("ann", "WATCH join pack") == "OK\nCLEAR join\nCLEAR pack"
-    expect send("ann", "STATION doors\nRESTART doors") == "ERR no_station\nERR no_station"
-
-    start_again_with(fridges)
-    expect send("bob", "STATION doors") == "OK stopped 0"
-    expect send("bob", "WATCH join") == "OK\nWARN join starved 4 door-belt doors jam"
-    expect send("bob", "RESTART doors") == "OK\nCLEAR join"
-  })
-}
-
-test "a renamed conveyor starts afresh, and its old name comes back with its old count" {
-  with_server(() => {
-    expect send("first", "COUNT join 3") == "OK"
-
-    start_again_with(fridges.replace("door-belt", "lid-belt"))
-    expect send("second", "CONVEYOR door-belt\nCONVEYOR lid-belt") == "ERR no_conveyor\nOK 4 4 0"
-    expect send("second", "COUNT join 4\nCONVEYOR lid-belt") == "OK\nOK 3 4 1"
-
-    start_again_with(fridges)
-    expect send("third", "CONVEYOR door-belt") == "OK 1 4 3"
-    expect send("third", "RECOUNT door-belt 0 doors 0 join 4\nCONVEYOR door-belt") == "OK\nOK 0 4 4"
-  })
-}
-
-test "half of a request doesn't hold up a subscriber's notices" {
-  with_server(() => {
-    expect send("doors", "STOP doors") == "OK"
-    expect send("ann", "WATCH join") == "OK\nWARN join starved 4 door-belt doors"
-    wait(30s)
-    _ = write_bytes("ann", "PI", 1s)
-    wait(30s)
-    expect receive("ann") == "WARN join starved 3 door-belt doors"
-    expect send("doors", "RESTART doors") == "OK"
-    expect receive("ann") == "CLEAR join"
-    expect send("ann", "NG\nPING") == "OK\nOK"
-    expect write_bytes("ann", "x".repeat(5_000), 1s).bytes() == "ERR too_long\n"
-  })
-}
-
-test "a subscriber that was away when its warning ended hears so when it's back" {
-  with_server(() => {
-    expect send("doors", "STOP doors") == "OK"
-    expect send("ann", "WATCH join") == "OK\nWARN join starved 4 door-belt doors"
-    close("ann")
-    expect send("doors", "RESTART doors") == "OK"
-    expect send("ann", "WATCH join") == "OK\nCLEAR join"
-  })
-}
-
-test "a later WATCH sends a notice for each station that it names, and keeps the others" {
-  with_server(() => {
-    expect send("ann", "WATCH join pack") == "OK\nCLEAR join\nCLEAR pack"
-    expect send("ann", "WATCH join") == "OK\nCLEAR join"
-    expect send("ann", "STOP join") == "OK\nWARN pack starved 5 fridge-belt join"
-    expect send("ann", "WATCH pack") == "OK\nWARN pack starved 5 fridge-belt join"
-  })
-}
-
 test "a stop that can't be saved warns nobody" {
   with_server(() => {
     expect send("ann", "WATCH join") == "OK\nCLEAR join"
@@ -418,35 +431,6 @@ test "a stop that can't be saved warns nobody" {
     set_disk_fault(:ok)
     expect send("doors-again", "STOP doors") == "OK"
     expect receive("ann") == "WARN join starved 4 door-belt doors"
-  })
-}
-
-test "a subscriber that stops reading holds up nobody, and catches up later" {
-  with_server(() => {
-    expect send("slow", "WATCH cabinets join pack").starts_with("OK")
-    expect send("ann", "WATCH join") == "OK\nCLEAR join"
-
-    // This is twice as much news as the slow one's connection can hold.
-    for i in 0..200 {
-      reason = "{i} {"x".repeat(190)}"
-      expect send("doors", "STOP doors {reason}") == "OK"
-      expect receive("ann").ends_with(reason)
-    }
-
-    expect send("doors", "RESTART doors") == "OK"
-    expect receive("slow").ends_with("CLEAR cabinets\nCLEAR join\nCLEAR pack")
-  })
-}
-
-test "a subscriber that reads nothing for a minute while its news is backed up is dropped" {
-  with_server(() => {
-    expect send("slow", "WATCH cabinets join pack").starts_with("OK")
-    for i in 0..200 {
-      expect send("doors", "STOP doors {i} {"x".repeat(190)}") == "OK"
-    }
-
-    wait(1m)
-    expect write_bytes("slow", "", 1s).is_closed()
   })
 }
 
@@ -473,22 +457,88 @@ test "whatever fails, a warning ends exactly when its stop does" {
   })
 }
 
-// ## Banks
+// ## Watching
 
-// The bank foam has fixtures of 120, 120 and 180 seconds, and the other stations take a minute.
-//
-//     shell --6 of 10--> foam --5 of 10--> join
-//     doors ------------12 of 20------------^
-const foam: Str = embed "../examples/foam.json"
-
-fn with_plant(plant: Str, scenario: fn()) {
-  scenarios.run(main, settings: arguments, files: [("plant.json", plant.bytes)], scenario)
+test "a subscriber that was away when its warning ended hears so when it's back" {
+  with_server(() => {
+    expect send("doors", "STOP doors") == "OK"
+    expect send("ann", "WATCH join") == "OK\nWARN join starved 4 door-belt doors"
+    close("ann")
+    expect send("doors", "RESTART doors") == "OK"
+    expect send("ann", "WATCH join") == "OK\nCLEAR join"
+  })
 }
 
-fn foam_with_stations(names: [Text], cycle_seconds: Str) -> Text {
-  entries = names.map(name => "\{\"name\": \"{name}\", \"cycle_seconds\": {cycle_seconds}},")
-  foam.replace(`{"name": "doors"`, entries.join("") + `{"name": "doors"`)
+test "a later WATCH sends a notice for each station that it names, and keeps the others" {
+  with_server(() => {
+    expect send("ann", "WATCH join pack") == "OK\nCLEAR join\nCLEAR pack"
+    expect send("ann", "WATCH join") == "OK\nCLEAR join"
+    expect send("ann", "STOP join") == "OK\nWARN pack starved 5 fridge-belt join"
+    expect send("ann", "WATCH pack") == "OK\nWARN pack starved 5 fridge-belt join"
+  })
 }
+
+test "a WATCH with unknown names watches the other stations, and says which it didn't know" {
+  with_plant(foam, () => {
+    expect send("pager", "WATCH shell pack join foam pack")
+      == "ERR no_station pack foam\nCLEAR shell\nCLEAR join"
+    expect paged_by("STOP doors jam") == """
+      WARN shell blocked 21 shells doors jam
+      WARN join starved 12 door-belt doors jam
+      """
+    expect send("pager", "WATCH pack") == "ERR no_station pack"
+    expect send("pager", "STATION pack") == "ERR no_station"
+  })
+}
+
+test "the longest line of unknown names is answered in full" {
+  (name, shown) = each(("x", "x"), ("\u{0}", "\u{fffd}"))
+  with_server(() => {
+    expect send("pager", "WATCH join {name.repeat(4_085)}")
+      == "ERR no_station {shown.repeat(4_085)}\nCLEAR join"
+  })
+}
+
+// Words that name no station, each with how a reply should show it.
+const unknown_names: List<(List<u8>, Text)> = [
+  (copy "pack".bytes, "pack"),
+  (copy "foam".bytes, "foam"),
+  (copy "shells".bytes, "shells"),
+  (copy "JOIN".bytes, "JOIN"),
+  (copy "tür".bytes, "tür"),
+  (copy "join\u{0}".bytes, "join\u{fffd}"),
+  (copy "\u{1b}[2J\u{b}\u{202e}".bytes, "\u{fffd}[2J\u{fffd}\u{fffd}"),
+  ([0x74, 0xfc, 0x72], "t\u{fffd}r"),
+  ([0x74, 0xf6, 0x72], "t\u{fffd}r"),
+  (List.filled(300, u8('x')), "x".repeat(300)),
+]
+
+test "whatever else a WATCH names, its stations are heard as if it had named only them" (
+  seed: Int,
+) {
+  var rng = random.new(seed), line = copy "WATCH".bytes, known = "WATCH", unknown = List<Size>()
+  for _ in 0..1 + rng.below(12) {
+    if rng.below(2) == 0 {
+      station = foam_stations[rng.below(foam_stations.size)]
+      line.extend(" {station}")
+      known.add(" {station}")
+    } else {
+      at = rng.below(unknown_names.size)
+      line.extend(concat([" ", unknown_names[at].0]))
+      unknown.push_unique(at)
+    }
+  }
+
+  shown = unknown.map(at => unknown_names[at].1).join(" ")
+  with_plant(foam, () => {
+    heard = write_bytes("pager", concat([line, "\n"]), 1s).bytes().utf8_lossy().lines()
+    expect heard[0] == if unknown.is_empty() { "OK" } else { "ERR no_station {shown}" }
+    expect heard[1..] == send("ann", known).lines()[1..]
+    expect paged_by("STOP doors jam") == receive("ann")
+  })
+}
+
+// ## Banks and slowdowns
 
 test "each member's pieces come off the conveyor into its bank, and go onto the one out" {
   with_plant(foam, () => {
@@ -497,39 +547,6 @@ test "each member's pieces come off the conveyor into its bank, and go onto the 
     expect replies == ["OK", "OK", "OK"]
     expect send("office", "CONVEYOR shells\nCONVEYOR cabinets") == "OK 3 6 3\nOK 8 8 0"
     expect send("office", "STATION foam-a\nSTATION foam-c") == "OK running 2\nOK running 0"
-  })
-}
-
-test "a hand count names every station at both ends, and sums what each end has reported since" {
-  with_plant(foam, () => {
-    expect send("floor", "COUNT foam-a 2\nCOUNT foam-b 1\nCOUNT foam-b 1") == "OK\nOK\nOK"
-    for (rest, replies) in [
-      ("", "ERR args\nOK 8 8 0"),
-      ("foam-c", "ERR args\nOK 8 8 0"),
-      ("foam-b 0", "ERR args\nOK 8 8 0"),
-      ("shell 0", "ERR args\nOK 8 8 0"),
-      ("foam-c 0 foam-c 0", "ERR args\nOK 8 8 0"),
-      ("paint 0", "ERR no_station\nOK 8 8 0"),
-      ("foam-c 1", "ERR ahead\nOK 8 8 0"),
-      ("foam-c 0", "OK\nOK 6 8 2"),
-      ("foam-c 0", "OK\nOK 6 8 2"),
-    ] {
-      recount = "RECOUNT cabinets 4 join 0 foam-a 1 foam-b 0 {rest}"
-      expect send("worker", "{recount}\nCONVEYOR cabinets") == replies
-    }
-
-    readings = "foam-c 0 foam-a 0 shell 0 foam-b 1"
-    expect send("worker", "RECOUNT shells 9 {readings}\nCONVEYOR shells") == "OK\nOK 7 10 3"
-    expect send("worker", "RECOUNT shells 2\nCONVEYOR shells") == "OK\nOK 2 10 8"
-    expect send("worker", "RECOUNT lids 9 {readings}") == "ERR no_conveyor"
-  })
-}
-
-test "a hand count's malformed reading is reported before its unknown conveyor" {
-  with_plant(foam, () => {
-    expect send("worker", "RECOUNT nope 4 join x foam-a 1") == "ERR args"
-    expect send("worker", "RECOUNT nope 4 join -1 doors 0") == "ERR args"
-    expect send("worker", "RECOUNT nope 4 join 0 doors 0") == "ERR no_conveyor"
   })
 }
 
@@ -549,34 +566,6 @@ test "in a request, a bank's name is no station" {
     expect send("a", "WATCH foam") == "ERR no_station foam"
   })
 }
-
-test "the broker doesn't start with a bad bank, and says what's wrong" {
-  more = List.filled_by(14, i => "foam-{i}")
-  of_17 =
-    foam_with_stations(more, "60").replace(`"foam-c"]`, `"foam-c", "` + more.join(`", "`) + `"]`)
-  spares = foam_with_stations(["foam-d", "foam-e"], "60")
-  (plant, problem) = each(
-    (foam.replace(`, "foam-b", "foam-c"]`, "]"), "must have 2 to 16 stations"),
-    (of_17, "must have 2 to 16 stations"),
-    (foam.replace(`"foam-c"]`, `"foam-a"]`), "is listed twice"),
-    (foam.replace(`"foam-c"]`, `"paint"]`), "a bank names the station"),
-    (spares.replace("]}]", `]}, {"name": "spare", "stations": ["foam-a", "foam-d"]}]`), "twice"),
-    (
-      spares.replace("]}]", `]}, {"name": "foam", "stations": ["foam-d", "foam-e"]}]`),
-      "the name of",
-    ),
-    (foam_with_stations(["foam"], "60"), "has the name of a station"),
-    (foam.replace(`"to": "foam"`, `"to": "foam-a"`), "must name its bank instead"),
-    (foam.replace(`"from": "foam"`, `"from": "foam-c"`), "must name its bank instead"),
-    (foam.replace(`"from": "shell"`, `"from": "foam"`), "a bank to itself"),
-  )
-  scenarios.run(main, autostart: false, files: [("plant.json", plant.bytes)], () => {
-    broker = scenarios.run_command(arguments.join(" "))
-    expect broker.exit_code == 2 and broker.stderr.contains(problem)
-  })
-}
-
-const foam_stations: List<Str> = ["shell", "foam-a", "foam-b", "foam-c", "doors", "join"]
 
 // Watches all six stations, and expects each report to bring just its notices, in any order.
 fn check_notices(reports: [(Str, List<Text>)]) {
@@ -680,34 +669,7 @@ test "with two slow banks, each station counts down to the first, even through a
   })
 }
 
-test "an edit that gives a stopped bank a running member ends the halt" {
-  with_plant(foam, () => {
-    expect send("floor", "STOP foam-a gun\nSTOP foam-b mold\nSTOP foam-c heater") == "OK\nOK\nOK"
-    for (cycle, notice) in [
-      ("60.2", "SLOW shell blocked 1204 shells foam-c heater"),
-      ("60", "CLEAR shell"),
-    ] {
-      plant = foam_with_stations(["foam-d"], cycle)
-      start_again_with(plant.replace(`"foam-c"]`, `"foam-c", "foam-d"]`))
-      expect send("at-{cycle}", "WATCH shell join") == "OK\n{notice}\nCLEAR join"
-    }
-  })
-}
-
 // ## Limits
-
-fn with_pager(scenario: fn()) {
-  with_plant(foam, () => {
-    expect send("pager", "WATCH shell doors join") == "OK\nCLEAR shell\nCLEAR doors\nCLEAR join"
-    scenario()
-  })
-}
-
-// Sends a report, and returns the notices that it brings the pager.
-fn paged_by(report: Str) -> Text {
-  expect send("floor", report) == "OK"
-  receive("pager")
-}
 
 test "a short jam beyond a pager's limit brings it nothing, while another connection hears it all" {
   with_pager(() => {
@@ -805,49 +767,6 @@ test "a bad limit is rejected, and changes nothing" {
   })
 }
 
-test "a narrower limit clears a warning that's beyond it, which comes back when it's close again" {
-  with_pager(() => {
-    expect send("pager", "WITHIN 12") == "OK"
-    expect send("pager", "STOP doors jam") == "OK\nWARN join starved 12 door-belt doors jam"
-    expect send("pager", "WITHIN 10") == "OK\nCLEAR join"
-
-    wait(117s)
-    expect receive("pager") == ""
-    wait(2s)
-    expect receive("pager") == "WARN join starved 10 door-belt doors jam"
-  })
-}
-
-test "a warning that has moved beyond the limit counts down, even after a narrower one let it by" {
-  with_pager(() => {
-    expect send("pager", "WITHIN 13") == "OK"
-    expect send("pager", "STOP doors jam") == "OK\nWARN join starved 12 door-belt doors jam"
-    expect send("pager", "WITHIN 12") == "OK"
-    expect send("pager", "RECOUNT door-belt 15") == "OK\nWARN join starved 15 door-belt doors jam"
-    expect send("pager", "WITHIN 13") == "OK"
-
-    wait(57s)
-    expect receive("pager") == ""
-    wait(2s)
-    expect receive("pager") == "WARN join starved 14 door-belt doors jam"
-  })
-}
-
-test "a halt gives way to a slowdown beyond the limit only while the stop that it named goes on" {
-  (restart, notice, next) = each(
-    ("RESTART foam-c", "CLEAR shell", ""),
-    ("RESTART foam-a", "SLOW shell blocked 8 shells foam-c heater", "CLEAR shell"),
-  )
-  with_pager(() => {
-    expect send("pager", "WITHIN 4") == "OK"
-    expect paged_by("STOP foam-a gun") == ""
-    expect paged_by("STOP foam-b mold") == ""
-    expect paged_by("STOP foam-c heater") == "WARN shell blocked 4 shells foam-c heater"
-    expect paged_by(restart) == notice
-    expect paged_by("RESTART foam-b") == next
-  })
-}
-
 test "WATCH sends CLEAR for a warning that's held back, and a new connection has no limit" {
   has_crashed = each(false, true)
   with_plant(foam, () => {
@@ -881,15 +800,6 @@ test "when limits race with a stop, each connection hears just what's within its
     for i in 0..3 {
       expect "{heard[i]}\n{receive("client-{i}")}".lines().sorted() == lines[..i + 1]
     }
-  })
-}
-
-// ## Warnings that were heard
-
-fn with_limit(minutes: Int, station: Str, scenario: fn()) {
-  with_plant(foam, () => {
-    expect send("pager", "WITHIN {minutes}\nWATCH {station}") == "OK\nOK\nCLEAR {station}"
-    scenario()
   })
 }
 
@@ -936,7 +846,48 @@ test "a warning that was heard follows the blame, until the stop that it last na
   })
 }
 
-// ## A slowdown before a halt
+test "a narrower limit clears a warning that's beyond it, which comes back when it's close again" {
+  with_pager(() => {
+    expect send("pager", "WITHIN 12") == "OK"
+    expect send("pager", "STOP doors jam") == "OK\nWARN join starved 12 door-belt doors jam"
+    expect send("pager", "WITHIN 10") == "OK\nCLEAR join"
+
+    wait(117s)
+    expect receive("pager") == ""
+    wait(2s)
+    expect receive("pager") == "WARN join starved 10 door-belt doors jam"
+  })
+}
+
+test "a warning that has moved beyond the limit counts down, even after a narrower one let it by" {
+  with_pager(() => {
+    expect send("pager", "WITHIN 13") == "OK"
+    expect send("pager", "STOP doors jam") == "OK\nWARN join starved 12 door-belt doors jam"
+    expect send("pager", "WITHIN 12") == "OK"
+    expect send("pager", "RECOUNT door-belt 15") == "OK\nWARN join starved 15 door-belt doors jam"
+    expect send("pager", "WITHIN 13") == "OK"
+
+    wait(57s)
+    expect receive("pager") == ""
+    wait(2s)
+    expect receive("pager") == "WARN join starved 14 door-belt doors jam"
+  })
+}
+
+test "a halt gives way to a slowdown beyond the limit only while the stop that it named goes on" {
+  (restart, notice, next) = each(
+    ("RESTART foam-c", "CLEAR shell", ""),
+    ("RESTART foam-a", "SLOW shell blocked 8 shells foam-c heater", "CLEAR shell"),
+  )
+  with_pager(() => {
+    expect send("pager", "WITHIN 4") == "OK"
+    expect paged_by("STOP foam-a gun") == ""
+    expect paged_by("STOP foam-b mold") == ""
+    expect paged_by("STOP foam-c heater") == "WARN shell blocked 4 shells foam-c heater"
+    expect paged_by(restart) == notice
+    expect paged_by("RESTART foam-b") == next
+  })
+}
 
 test "a far-off halt doesn't hide a close slowdown, whose countdown goes on for everyone" {
   slow = "SLOW shell blocked 6 shells foam-b mold"
@@ -986,18 +937,48 @@ test "a slowdown that ties with a halt gives way to it" {
   })
 }
 
-// ## Unknown names
+// ## Edits to the plant's file
 
-test "a WATCH with unknown names watches the other stations, and says which it didn't know" {
+test "a stop outlasts a start with the wrong plant file, and warns nobody meanwhile" {
+  with_server(() => {
+    expect send("doors", "STOP doors jam") == "OK"
+
+    start_again_with(without_doors)
+    expect send("ann", "WATCH join pack") == "OK\nCLEAR join\nCLEAR pack"
+    expect send("ann", "STATION doors\nRESTART doors") == "ERR no_station\nERR no_station"
+
+    start_again_with(fridges)
+    expect send("bob", "STATION doors") == "OK stopped 0"
+    expect send("bob", "WATCH join") == "OK\nWARN join starved 4 door-belt doors jam"
+    expect send("bob", "RESTART doors") == "OK\nCLEAR join"
+  })
+}
+
+test "a renamed conveyor starts afresh, and its old name comes back with its old count" {
+  with_server(() => {
+    expect send("first", "COUNT join 3") == "OK"
+
+    start_again_with(fridges.replace("door-belt", "lid-belt"))
+    expect send("second", "CONVEYOR door-belt\nCONVEYOR lid-belt") == "ERR no_conveyor\nOK 4 4 0"
+    expect send("second", "COUNT join 4\nCONVEYOR lid-belt") == "OK\nOK 3 4 1"
+
+    start_again_with(fridges)
+    expect send("third", "CONVEYOR door-belt") == "OK 1 4 3"
+    expect send("third", "RECOUNT door-belt 0 doors 0 join 4\nCONVEYOR door-belt") == "OK\nOK 0 4 4"
+  })
+}
+
+test "an edit that gives a stopped bank a running member ends the halt" {
   with_plant(foam, () => {
-    expect send("pager", "WATCH shell pack join foam pack")
-      == "ERR no_station pack foam\nCLEAR shell\nCLEAR join"
-    expect paged_by("STOP doors jam") == """
-      WARN shell blocked 21 shells doors jam
-      WARN join starved 12 door-belt doors jam
-      """
-    expect send("pager", "WATCH pack") == "ERR no_station pack"
-    expect send("pager", "STATION pack") == "ERR no_station"
+    expect send("floor", "STOP foam-a gun\nSTOP foam-b mold\nSTOP foam-c heater") == "OK\nOK\nOK"
+    for (cycle, notice) in [
+      ("60.2", "SLOW shell blocked 1204 shells foam-c heater"),
+      ("60", "CLEAR shell"),
+    ] {
+      plant = foam_with_stations(["foam-d"], cycle)
+      start_again_with(plant.replace(`"foam-c"]`, `"foam-c", "foam-d"]`))
+      expect send("at-{cycle}", "WATCH shell join") == "OK\n{notice}\nCLEAR join"
+    }
   })
 }
 
@@ -1014,148 +995,7 @@ test "a pager whose station has left the plant's file hears of its others, and s
   })
 }
 
-test "the longest line of unknown names is answered in full" {
-  (name, shown) = each(("x", "x"), ("\u{0}", "\u{fffd}"))
-  with_server(() => {
-    expect send("pager", "WATCH join {name.repeat(4_085)}")
-      == "ERR no_station {shown.repeat(4_085)}\nCLEAR join"
-  })
-}
-
-// Words that name no station, each with how a reply should show it.
-const unknown_names: List<(List<u8>, Text)> = [
-  (copy "pack".bytes, "pack"),
-  (copy "foam".bytes, "foam"),
-  (copy "shells".bytes, "shells"),
-  (copy "JOIN".bytes, "JOIN"),
-  (copy "tür".bytes, "tür"),
-  (copy "join\u{0}".bytes, "join\u{fffd}"),
-  (copy "\u{1b}[2J\u{b}\u{202e}".bytes, "\u{fffd}[2J\u{fffd}\u{fffd}"),
-  ([0x74, 0xfc, 0x72], "t\u{fffd}r"),
-  ([0x74, 0xf6, 0x72], "t\u{fffd}r"),
-  (List.filled(300, u8('x')), "x".repeat(300)),
-]
-
-test "whatever else a WATCH names, its stations are heard as if it had named only them" (
-  seed: Int,
-) {
-  var rng = random.new(seed), line = copy "WATCH".bytes, known = "WATCH", unknown = List<Size>()
-  for _ in 0..1 + rng.below(12) {
-    if rng.below(2) == 0 {
-      station = foam_stations[rng.below(foam_stations.size)]
-      line.extend(" {station}")
-      known.add(" {station}")
-    } else {
-      at = rng.below(unknown_names.size)
-      line.extend(concat([" ", unknown_names[at].0]))
-      unknown.push_unique(at)
-    }
-  }
-
-  shown = unknown.map(at => unknown_names[at].1).join(" ")
-  with_plant(foam, () => {
-    heard = write_bytes("pager", concat([line, "\n"]), 1s).bytes().utf8_lossy().lines()
-    expect heard[0] == if unknown.is_empty() { "OK" } else { "ERR no_station {shown}" }
-    expect heard[1..] == send("ann", known).lines()[1..]
-    expect paged_by("STOP doors jam") == receive("ann")
-  })
-}
-
-// ## Whole shifts
-
-type SmallLimit = Int where 0 <= it <= 10
-
-// The requests take a few seconds in all. A tick is a minute, so those never change a notice.
-test "through a shift with crashes and power cuts, each subscriber hears just what the model says" (
-  cycles: [SmallCycle; 4],
-  seed: Int,
-  limit: SmallLimit,
-) {
-  belts = [
-    Belt { from: 0, to: 2, load: 3, capacity: 4 },
-    Belt { from: 1, to: 2, load: 2, capacity: 4 },
-    Belt { from: 2, to: 3, load: 1, capacity: 4 },
-  ]
-  var floor = Floor(60, cycles.map(cycle => Int(cycle)), belts)
-  plant = floor.plant_file()
-  scenarios.run(main, settings: arguments, files: [("plant.json", plant.bytes)], () => {
-    subscribe_all(floor)
-    var pager = subscribe_pager(floor, limit)
-    check_counts(floor)
-    for event in shifts.random_events(seed, 30) {
-      if event is :conveyor_is_removed(_) { continue }
-      var screen = List.filled_by(4, station => floor.notice(station))
-      var paged = notices_for(edit pager, floor)
-      if floor.undergo(event) is some(report) { expect send("floor", report) == "OK" }
-      floor.look_ahead(event, (_, _) => none)
-      if event is :pass_time(ticks) { wait(1m * ticks) }
-      if event is :broker_restarts {
-        if seed % 2 == 0 { power_loss() } else { kill() }
-        for name in ["floor", "ann", "bob", "pager"] { close(name) }
-        start([])
-        subscribe_all(floor)
-        pager = subscribe_pager(floor, limit)
-        paged = notices_for(edit pager, floor)
-      }
-
-      for (name, own) in subscribers {
-        for line in write_bytes(name, "", 200ms).bytes().utf8_lossy().lines() {
-          station = own.first_where(each => line.words().get(1) == "s{each}")
-          screen[station else panic("a notice is about someone else's station")] = "{line}\n"
-        }
-      }
-
-      expect screen == List.filled_by(4, station => floor.notice(station))
-      check_counts(floor)
-
-      read_pager(edit paged, limit)
-      expect paged == notices_for(edit pager, floor)
-    }
-  })
-}
-
-fn notices_for(edit pager: Pager, floor: Floor) -> List<Text> {
-  List.filled_by(4, station => pager.catch_up(floor, station))
-}
-
-fn subscribe_pager(floor: Floor, limit: Int) -> Pager {
-  var pager = Pager()
-  pager.set_limit(limit)
-  expect send("pager", "WITHIN {limit}\nWATCH s0 s1 s2 s3")
-    == "OK\nOK\n{notices_for(edit pager, floor).join("").trim_end()}"
-  pager
-}
-
-// Every line has to be news, and within the limit unless it follows a warning.
-fn read_pager(edit screen: List<Text>, limit: Int) {
-  for line in write_bytes("pager", "", 200ms).bytes().utf8_lossy().lines() {
-    words = line.words().list()
-    station = words[1].trim_prefix("s").to_int() else panic("a notice names a station")
-    if words[0] != "CLEAR" and screen[station].starts_with("CLEAR") {
-      expect words[3].to_int() is some(minutes) and minutes <= limit
-    }
-
-    expect screen[station] != "{line}\n"
-    screen[station] = "{line}\n"
-  }
-}
-
-fn check_counts(floor: Floor) {
-  queries = floor.queries()
-  expect send("floor", queries.map(((query, _)) => query).join("\n"))
-    == queries.map(((_, reply)) => reply).join("\n")
-}
-
-const subscribers: List<(Text, List<Size>)> = [("ann", [0, 2]), ("bob", [1, 3])]
-
-fn subscribe_all(floor: Floor) {
-  for (name, own) in subscribers {
-    notices = own.map(station => floor.notice(station)).join("")
-    expect send(name, "WATCH s{own[0]} s{own[1]}") == "OK\n{notices.trim_end()}"
-  }
-}
-
-// ## Connections
+// ## Reading requests
 
 test "a bad request is rejected, and the connection goes on" {
   with_server(() => {
@@ -1264,6 +1104,8 @@ test "a line that isn't a command closes the connection, and the lines after it 
   })
 }
 
+// ## Connections
+
 test "a new connection that says nothing is closed after a minute" {
   with_server(() => {
     expect not write_bytes("silent", "", 59s).is_closed()
@@ -1302,6 +1144,50 @@ test "a client that pauses for a minute in the middle of a line is closed" {
   })
 }
 
+test "half of a request doesn't hold up a subscriber's notices" {
+  with_server(() => {
+    expect send("doors", "STOP doors") == "OK"
+    expect send("ann", "WATCH join") == "OK\nWARN join starved 4 door-belt doors"
+    wait(30s)
+    _ = write_bytes("ann", "PI", 1s)
+    wait(30s)
+    expect receive("ann") == "WARN join starved 3 door-belt doors"
+    expect send("doors", "RESTART doors") == "OK"
+    expect receive("ann") == "CLEAR join"
+    expect send("ann", "NG\nPING") == "OK\nOK"
+    expect write_bytes("ann", "x".repeat(5_000), 1s).bytes() == "ERR too_long\n"
+  })
+}
+
+test "a subscriber that stops reading holds up nobody, and catches up later" {
+  with_server(() => {
+    expect send("slow", "WATCH cabinets join pack").starts_with("OK")
+    expect send("ann", "WATCH join") == "OK\nCLEAR join"
+
+    // This is twice as much news as the slow one's connection can hold.
+    for i in 0..200 {
+      reason = "{i} {"x".repeat(190)}"
+      expect send("doors", "STOP doors {reason}") == "OK"
+      expect receive("ann").ends_with(reason)
+    }
+
+    expect send("doors", "RESTART doors") == "OK"
+    expect receive("slow").ends_with("CLEAR cabinets\nCLEAR join\nCLEAR pack")
+  })
+}
+
+test "a subscriber that reads nothing for a minute while its news is backed up is dropped" {
+  with_server(() => {
+    expect send("slow", "WATCH cabinets join pack").starts_with("OK")
+    for i in 0..200 {
+      expect send("doors", "STOP doors {i} {"x".repeat(190)}") == "OK"
+    }
+
+    wait(1m)
+    expect write_bytes("slow", "", 1s).is_closed()
+  })
+}
+
 test "a quiet client stays connected, and a shutdown doesn't wait for it" {
   with_server(() => {
     expect send("doors", "STOP doors") == "OK"
@@ -1317,6 +1203,8 @@ test "a quiet client stays connected, and a shutdown doesn't wait for it" {
   })
 }
 
+// ## Starting up
+
 test "the broker doesn't start with a bad plant file" {
   plant = each("nonsense", fridges.replace("pack", "join"))
   files = [("plant.json", plant.bytes)]
@@ -1324,6 +1212,32 @@ test "the broker doesn't start with a bad plant file" {
     since = checkpoint()
     start([])
     expect since.exit_codes() == [2]
+  })
+}
+
+test "the broker doesn't start with a bad bank, and says what's wrong" {
+  more = List.filled_by(14, i => "foam-{i}")
+  of_17 =
+    foam_with_stations(more, "60").replace(`"foam-c"]`, `"foam-c", "` + more.join(`", "`) + `"]`)
+  spares = foam_with_stations(["foam-d", "foam-e"], "60")
+  (plant, problem) = each(
+    (foam.replace(`, "foam-b", "foam-c"]`, "]"), "must have 2 to 16 stations"),
+    (of_17, "must have 2 to 16 stations"),
+    (foam.replace(`"foam-c"]`, `"foam-a"]`), "is listed twice"),
+    (foam.replace(`"foam-c"]`, `"paint"]`), "a bank names the station"),
+    (spares.replace("]}]", `]}, {"name": "spare", "stations": ["foam-a", "foam-d"]}]`), "twice"),
+    (
+      spares.replace("]}]", `]}, {"name": "foam", "stations": ["foam-d", "foam-e"]}]`),
+      "the name of",
+    ),
+    (foam_with_stations(["foam"], "60"), "has the name of a station"),
+    (foam.replace(`"to": "foam"`, `"to": "foam-a"`), "must name its bank instead"),
+    (foam.replace(`"from": "foam"`, `"from": "foam-c"`), "must name its bank instead"),
+    (foam.replace(`"from": "shell"`, `"from": "foam"`), "a bank to itself"),
+  )
+  scenarios.run(main, autostart: false, files: [("plant.json", plant.bytes)], () => {
+    broker = scenarios.run_command(arguments.join(" "))
+    expect broker.exit_code == 2 and broker.stderr.contains(problem)
   })
 }
 
@@ -1382,4 +1296,98 @@ test "an earlier build's data opens, with its counts, its stops and both kinds o
     expect send("pager", "WATCH shell") == "OK\n{notice}"
     expect paged_by("RESTART doors") == after_restart
   })
+}
+
+// ## Whole shifts
+
+type SmallLimit = Int where 0 <= it <= 10
+
+// The requests take a few seconds in all. A tick is a minute, so those never change a notice.
+test "through a shift with crashes and power cuts, each subscriber hears just what the model says" (
+  cycles: [SmallCycle; 4],
+  seed: Int,
+  limit: SmallLimit,
+) {
+  belts = [
+    Belt { from: 0, to: 2, load: 3, capacity: 4 },
+    Belt { from: 1, to: 2, load: 2, capacity: 4 },
+    Belt { from: 2, to: 3, load: 1, capacity: 4 },
+  ]
+  var floor = Floor(60, cycles.map(cycle => Int(cycle)), belts)
+  plant = floor.plant_file()
+  scenarios.run(main, settings: arguments, files: [("plant.json", plant.bytes)], () => {
+    subscribe_all(floor)
+    var pager = subscribe_pager(floor, limit)
+    check_counts(floor)
+    for event in shifts.random_events(seed, 30) {
+      if event is :conveyor_is_removed(_) { continue }
+      var screen = List.filled_by(4, station => floor.notice(station))
+      var paged = notices_for(edit pager, floor)
+      if floor.undergo(event) is some(report) { expect send("floor", report) == "OK" }
+      floor.look_ahead(event, (_, _) => none)
+      if event is :pass_time(ticks) { wait(1m * ticks) }
+      if event is :broker_restarts {
+        if seed % 2 == 0 { power_loss() } else { kill() }
+        for name in ["floor", "ann", "bob", "pager"] { close(name) }
+        start([])
+        subscribe_all(floor)
+        pager = subscribe_pager(floor, limit)
+        paged = notices_for(edit pager, floor)
+      }
+
+      for (name, own) in subscribers {
+        for line in write_bytes(name, "", 200ms).bytes().utf8_lossy().lines() {
+          station = own.first_where(each => line.words().get(1) == "s{each}")
+          screen[station else panic("a notice is about someone else's station")] = "{line}\n"
+        }
+      }
+
+      expect screen == List.filled_by(4, station => floor.notice(station))
+      check_counts(floor)
+
+      read_pager(edit paged, limit)
+      expect paged == notices_for(edit pager, floor)
+    }
+  })
+}
+
+fn notices_for(edit pager: Pager, floor: Floor) -> List<Text> {
+  List.filled_by(4, station => pager.catch_up(floor, station))
+}
+
+fn subscribe_pager(floor: Floor, limit: Int) -> Pager {
+  var pager = Pager()
+  pager.set_limit(limit)
+  expect send("pager", "WITHIN {limit}\nWATCH s0 s1 s2 s3")
+    == "OK\nOK\n{notices_for(edit pager, floor).join("").trim_end()}"
+  pager
+}
+
+// Every line has to be news, and within the limit unless it follows a warning.
+fn read_pager(edit screen: List<Text>, limit: Int) {
+  for line in write_bytes("pager", "", 200ms).bytes().utf8_lossy().lines() {
+    words = line.words().list()
+    station = words[1].trim_prefix("s").to_int() else panic("a notice names a station")
+    if words[0] != "CLEAR" and screen[station].starts_with("CLEAR") {
+      expect words[3].to_int() is some(minutes) and minutes <= limit
+    }
+
+    expect screen[station] != "{line}\n"
+    screen[station] = "{line}\n"
+  }
+}
+
+fn check_counts(floor: Floor) {
+  queries = floor.queries()
+  expect send("floor", queries.map(((query, _)) => query).join("\n"))
+    == queries.map(((_, reply)) => reply).join("\n")
+}
+
+const subscribers: List<(Text, List<Size>)> = [("ann", [0, 2]), ("bob", [1, 3])]
+
+fn subscribe_all(floor: Floor) {
+  for (name, own) in subscribers {
+    notices = own.map(station => floor.notice(station)).join("")
+    expect send(name, "WATCH s{own[0]} s{own[1]}") == "OK\n{notices.trim_end()}"
+  }
 }
