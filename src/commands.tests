@@ -3,16 +3,12 @@ import json
 import random
 import ./model { Belt, SmallBelt, SmallCycle, SmallId }
 import ./plant { BankEntry, ConveyorEntry, Layout, Name, StationEntry, StationId }
+import ./plants { foam, fridges, plant_from }
 import ./shifts { Event, Floor, Pager, station_name }
 import ./subscription { Limit, Subscription }
 import ./warnings { Threat, Warning }
 
-const fridges: Str = embed "../examples/fridges.json"
-const foam: Str = embed "../examples/foam.json"
-
 data Broker { plant: Plant, state: State, now: Moment }
-
-fn plant_from(text: Str) -> Plant { Plant(json.decode<Layout>(text)) }
 
 fn new_broker(layout: Str = fridges) -> Broker {
   var broker = Broker { plant: plant_from(layout), state: State(), now: Moment.epoch() + 24h }

@@ -1,21 +1,9 @@
 import ./model { Belt, SmallBelt, SmallCycle, SmallId }
-import ./plant { ConveyorEntry, Layout, StationEntry }
+import ./plants { plant_of }
 
 fn forecast_for(cycle_seconds: [Int], belts: [Belt], stopped: [StepId]) -> List<Outlook?> {
-  stations = List.filled_by(cycle_seconds.size, i => StationEntry {
-    name: "s{i}",
-    cycle_seconds: plant.CycleSeconds.units(1_000 * cycle_seconds[i]),
-  })
-
-  conveyors = List.filled_by(belts.size, i => ConveyorEntry {
-    name: "c{i}",
-    from: "s{belts[i].from}",
-    to: "s{belts[i].to}",
-    capacity: belts[i].capacity,
-  })
-
   cycles_ms = cycle_seconds.map(seconds => Size(1_000 * seconds))
-  forecast(Plant(Layout { stations, conveyors }), belts.map(belt => belt.load), cycles_ms, stopped)
+  forecast(plant_of(cycles_ms, belts), belts.map(belt => belt.load), cycles_ms, stopped)
 }
 
 fn describe(outlook: Outlook?) -> Text {

@@ -6,23 +6,12 @@ import server/scenarios {
   write_file,
 }
 import ./model { Belt, SmallCycle }
+import ./plants { foam, fridges }
 import ./shifts { Floor, Pager }
 
 with scenarios
 
 // ## Plants
-
-// Every station takes a minute for each piece, and every conveyor has room for 20.
-//
-//     cabinets --10--> join --5--> pack
-//     doors ------4-----^
-const fridges: Str = embed "../examples/fridges.json"
-
-// The bank foam has fixtures of 120, 120 and 180 seconds, and the other stations take a minute.
-//
-//     shell --6 of 10--> foam --5 of 10--> join
-//     doors ------------12 of 20------------^
-const foam: Str = embed "../examples/foam.json"
 
 const foam_stations: List<Str> = ["shell", "foam-a", "foam-b", "foam-c", "doors", "join"]
 
@@ -44,22 +33,16 @@ const arguments: List<Str> = [
   "--listen", "127.0.0.1:8090", "--plant", "plant.json", "--data", "data",
 ]
 
+// Runs the broker on this plant's file, with new data.
 fn with_plant(plant: Str, scenario: fn()) {
   scenarios.run(main, settings: arguments, files: [("plant.json", plant.bytes)], scenario)
 }
 
-fn with_server(scenario: fn()) { with_plant(fridges, scenario) }
-
-fn with_pager(scenario: fn()) {
+// Runs the broker on foam, with the connection "pager" watching these stations.
+fn with_pager(stations: Str, within: Int? = none, scenario: fn()) {
   with_plant(foam, () => {
-    expect send("pager", "WATCH shell doors join") == "OK\nCLEAR shell\nCLEAR doors\nCLEAR join"
-    scenario()
-  })
-}
-
-fn with_limit(minutes: Int, station: Str, scenario: fn()) {
-  with_plant(foam, () => {
-    expect send("pager", "WITHIN {minutes}\nWATCH {station}") == "OK\nOK\nCLEAR {station}"
+    if within is some(minutes) { expect send("pager", "WITHIN {minutes}") == "OK" }
+    expect send("pager", "WATCH {stations}") == "OK\nCLEAR {stations.replace(" ", "\nCLEAR ")}"
     scenario()
   })
 }
@@ -89,7 +72,7 @@ fn paged_by(report: Str) -> Text {
 // ## Stops and counts
 
 test "a station stops and restarts, and saying either twice does no harm" {
-  with_server(() => {
+  with_plant(fridges, () => {
     expect send("doors", "STOP doors\nSTOP doors foam gun jammed") == "OK\nOK"
     expect send("office", "STATION doors\nSTATION join") == "OK stopped 0\nOK running 0"
     expect send("doors", "RESTART doors\nRESTART doors") == "OK\nOK"
@@ -98,7 +81,7 @@ test "a station stops and restarts, and saying either twice does no harm" {
 }
 
 test "confirmed reports survive a power cut" {
-  with_server(() => {
+  with_plant(fridges, () => {
     expect send("before", "COUNT doors 3\nSTOP doors") == "OK\nOK"
     power_loss()
     start([])
@@ -107,7 +90,7 @@ test "confirmed reports survive a power cut" {
 }
 
 test "a piece comes off each conveyor before its station, and goes onto each one after it" {
-  with_server(() => {
+  with_plant(fridges, () => {
     expect send("join", "COUNT join 1\nCOUNT join 3") == "OK\nOK"
     expect send("office", "CONVEYOR cabinet-belt") == "OK 7 10 3"
     expect send("office", "CONVEYOR door-belt") == "OK 1 4 3"
@@ -116,21 +99,21 @@ test "a piece comes off each conveyor before its station, and goes onto each one
 }
 
 test "a count that's repeated or out of date moves nothing" {
-  with_server(() => {
+  with_plant(fridges, () => {
     expect send("doors", "COUNT doors 2\nCOUNT doors 2\nCOUNT doors 1") == "OK\nOK\nERR backwards"
     expect send("office", "STATION doors\nCONVEYOR door-belt") == "OK running 2\nOK 6 6 0"
   })
 }
 
 test "pieces can be reported leaving a conveyor before they're reported entering it" {
-  with_server(() => {
+  with_plant(fridges, () => {
     expect send("join", "COUNT join 6\nCONVEYOR door-belt") == "OK\nOK -2 4 6"
     expect send("doors", "COUNT doors 6\nCONVEYOR door-belt") == "OK\nOK 4 10 6"
   })
 }
 
 test "a station's counter can be reset, which moves no pieces" {
-  with_server(() => {
+  with_plant(fridges, () => {
     expect send("doors", "RESET doors 9000\nCOUNT doors 9002") == "OK\nOK"
     expect send("doors", "RESET doors 0\nCOUNT doors 1") == "OK\nOK"
     expect send("office", "STATION doors\nCONVEYOR door-belt") == "OK running 1\nOK 7 7 0"
@@ -138,14 +121,14 @@ test "a station's counter can be reset, which moves no pieces" {
 }
 
 test "a count that one conveyor can't record changes nothing" {
-  with_server(() => {
+  with_plant(fridges, () => {
     expect send("join", "COUNT join 1000000000000000000") == "ERR range"
     expect send("office", "STATION join\nCONVEYOR door-belt") == "OK running 0\nOK 4 4 0"
   })
 }
 
 test "a report that can't be saved closes the connection, so that no later one overtakes it" {
-  with_server(() => {
+  with_plant(fridges, () => {
     set_disk_fault(:full)
     reply = write_bytes("doors", "RESET doors 9000\nPING\n", 10s)
     expect reply.bytes() == "ERR down\n" and reply.is_closed()
@@ -153,7 +136,7 @@ test "a report that can't be saved closes the connection, so that no later one o
 }
 
 test "when stations report at once, and one of them twice, each piece is counted once" {
-  with_server(() => {
+  with_plant(fridges, () => {
     requests = ["COUNT doors 5", "COUNT join 2", "COUNT doors 5"]
     replies = simulate(only: [], () => tasks.map_index(3, i => send("client-{i}", requests[i])))
     expect replies == ["OK", "OK", "OK"]
@@ -162,7 +145,7 @@ test "when stations report at once, and one of them twice, each piece is counted
 }
 
 test "whatever fails, a count is saved whole or not at all, and it's safe to send again" {
-  with_server(() => {
+  with_plant(fridges, () => {
     reply = simulate(() => send("join", "COUNT join 3"))
 
     questions = "STATION join\nCONVEYOR door-belt\nCONVEYOR fridge-belt"
@@ -178,7 +161,7 @@ test "whatever fails, a count is saved whole or not at all, and it's safe to sen
 // ## Hand counts
 
 test "a recount records the pieces that were put on or taken off by hand" {
-  with_server(() => {
+  with_plant(fridges, () => {
     expect send("worker", "RECOUNT door-belt 1\nCONVEYOR door-belt") == "OK\nOK 1 4 3"
     expect send("worker", "RECOUNT door-belt 20\nCONVEYOR door-belt") == "OK\nOK 20 23 3"
     expect send("worker", "RECOUNT door-belt 21\nCONVEYOR door-belt") == "ERR args\nOK 20 23 3"
@@ -186,7 +169,7 @@ test "a recount records the pieces that were put on or taken off by hand" {
 }
 
 test "a hand count with readings waits for the pieces that a station has yet to report" {
-  with_server(() => {
+  with_plant(fridges, () => {
     recount = "RECOUNT door-belt 9 doors 5 join 0\nCONVEYOR door-belt"
     expect send("worker", recount) == "ERR ahead\nOK 4 4 0"
     expect send("doors", "COUNT doors 5") == "OK"
@@ -195,7 +178,7 @@ test "a hand count with readings waits for the pieces that a station has yet to 
 }
 
 test "a hand count with readings cancels no pieces when it's sent again, even after a crash" {
-  with_server(() => {
+  with_plant(fridges, () => {
     recount = "RECOUNT door-belt 9 doors 0 join 0"
     expect send("before", "{recount}\nCOUNT join 3") == "OK\nOK"
     kill()
@@ -205,7 +188,7 @@ test "a hand count with readings cancels no pieces when it's sent again, even af
 }
 
 test "a late hand count corrects the warning, and changes no counter or other conveyor" {
-  with_server(() => {
+  with_plant(fridges, () => {
     expect send("ann", "WATCH join") == "OK\nCLEAR join"
     expect send("floor", "COUNT doors 6\nCOUNT join 2\nSTOP doors") == "OK\nOK\nOK"
     expect receive("ann") == "WARN join starved 8 door-belt doors"
@@ -218,7 +201,7 @@ test "a late hand count corrects the warning, and changes no counter or other co
 }
 
 test "a hand count's readings name each of the conveyor's two stations once" {
-  with_server(() => {
+  with_plant(fridges, () => {
     for mistake in [
       "9 doors",
       "9 doors 0",
@@ -283,7 +266,7 @@ test "a hand count's malformed reading is reported before its unknown conveyor" 
 }
 
 test "a hand count that races with its stations' counts leaves the same count in any order" {
-  with_server(() => {
+  with_plant(fridges, () => {
     requests = ["COUNT doors 5", "RECOUNT door-belt 9 doors 0 join 0", "COUNT join 2"]
     replies = simulate(only: [], () => tasks.map_index(3, i => send("client-{i}", requests[i])))
     expect replies == ["OK", "OK", "OK"]
@@ -294,7 +277,7 @@ test "a hand count that races with its stations' counts leaves the same count in
 // ## Notices
 
 test "subscribers hear about their own stations, and no others" {
-  with_server(() => {
+  with_plant(fridges, () => {
     expect send("ann", "WATCH join pack") == "OK\nCLEAR join\nCLEAR pack"
     expect send("bob", "WATCH cabinets") == "OK\nCLEAR cabinets"
     expect send("cy", "WATCH doors") == "OK\nCLEAR doors"
@@ -315,7 +298,7 @@ test "subscribers hear about their own stations, and no others" {
 }
 
 test "a warning is sent again when its minutes, its reason or its stop changes, and only then" {
-  with_server(() => {
+  with_plant(fridges, () => {
     expect send("floor", "STOP doors") == "OK"
     expect send("ann", "WATCH join") == "OK\nWARN join starved 4 door-belt doors"
     for (report, notice) in [
@@ -333,7 +316,7 @@ test "a warning is sent again when its minutes, its reason or its stop changes, 
 }
 
 test "a station whose RESTART was forgotten hears nothing until it's sent" {
-  with_server(() => {
+  with_plant(fridges, () => {
     expect send("pager", "WATCH join") == "OK\nCLEAR join"
     for report in ["STOP join jam", "COUNT join 2", "STOP doors jam"] {
       expect paged_by(report) == ""
@@ -373,7 +356,7 @@ test "on a loop of pallets, a stop starves even the station before it" {
 }
 
 test "the minutes count down to 0 without any reports" {
-  with_server(() => {
+  with_plant(fridges, () => {
     expect send("ann", "WATCH join") == "OK\nCLEAR join"
     expect send("doors", "STOP doors") == "OK"
     wait(58s)
@@ -393,7 +376,7 @@ test "the minutes count down to 0 without any reports" {
 }
 
 test "two countdowns that are out of step are each sent on time" {
-  with_server(() => {
+  with_plant(fridges, () => {
     expect send("floor", "STOP doors") == "OK"
     wait(20s)
     expect send("floor", "COUNT pack 1") == "OK"
@@ -411,7 +394,7 @@ test "two countdowns that are out of step are each sent on time" {
 }
 
 test "a countdown carries on through a power cut" {
-  with_server(() => {
+  with_plant(fridges, () => {
     expect send("doors", "STOP doors") == "OK"
     wait(1m)
     power_loss()
@@ -422,7 +405,7 @@ test "a countdown carries on through a power cut" {
 }
 
 test "a stop that can't be saved warns nobody" {
-  with_server(() => {
+  with_plant(fridges, () => {
     expect send("ann", "WATCH join") == "OK\nCLEAR join"
     set_disk_fault(:full)
     expect send("doors", "STOP doors") == "ERR down"
@@ -435,7 +418,7 @@ test "a stop that can't be saved warns nobody" {
 }
 
 test "when stops, restarts and subscribers race, everyone ends up with the latest news" {
-  with_server(() => {
+  with_plant(fridges, () => {
     expect send("floor", "STOP doors") == "OK"
     requests = ["RESTART doors", "WATCH join", "STOP cabinets", "WATCH join"]
     heard = simulate(only: [], () => tasks.map_index(4, i => send("client-{i}", requests[i])))
@@ -447,7 +430,7 @@ test "when stops, restarts and subscribers race, everyone ends up with the lates
 }
 
 test "whatever fails, a warning ends exactly when its stop does" {
-  with_server(() => {
+  with_plant(fridges, () => {
     expect send("doors", "STOP doors") == "OK"
     reply = simulate(() => send("doors", "RESTART doors"))
 
@@ -460,7 +443,7 @@ test "whatever fails, a warning ends exactly when its stop does" {
 // ## Watching
 
 test "a subscriber that was away when its warning ended hears so when it's back" {
-  with_server(() => {
+  with_plant(fridges, () => {
     expect send("doors", "STOP doors") == "OK"
     expect send("ann", "WATCH join") == "OK\nWARN join starved 4 door-belt doors"
     close("ann")
@@ -470,7 +453,7 @@ test "a subscriber that was away when its warning ended hears so when it's back"
 }
 
 test "a later WATCH sends a notice for each station that it names, and keeps the others" {
-  with_server(() => {
+  with_plant(fridges, () => {
     expect send("ann", "WATCH join pack") == "OK\nCLEAR join\nCLEAR pack"
     expect send("ann", "WATCH join") == "OK\nCLEAR join"
     expect send("ann", "STOP join") == "OK\nWARN pack starved 5 fridge-belt join"
@@ -493,7 +476,7 @@ test "a WATCH with unknown names watches the other stations, and says which it d
 
 test "the longest line of unknown names is answered in full" {
   (name, shown) = each(("x", "x"), ("\u{0}", "\u{fffd}"))
-  with_server(() => {
+  with_plant(fridges, () => {
     expect send("pager", "WATCH join {name.repeat(4_085)}")
       == "ERR no_station {shown.repeat(4_085)}\nCLEAR join"
   })
@@ -569,12 +552,9 @@ test "in a request, a bank's name is no station" {
 
 // Watches all six stations, and expects each report to bring just its notices, in any order.
 fn check_notices(reports: [(Str, List<Text>)]) {
-  with_plant(foam, () => {
-    expect send("ann", "WATCH {foam_stations.join(" ")}")
-      == "OK\nCLEAR {foam_stations.join("\nCLEAR ")}"
+  with_pager(foam_stations.join(" "), () => {
     for (report, notices) in reports {
-      expect send("floor", report) == "OK"
-      expect receive("ann").lines().sorted().join("\n") == notices.sorted().join("\n")
+      expect paged_by(report).lines().sorted().join("\n") == notices.sorted().join("\n")
     }
   })
 }
@@ -672,7 +652,7 @@ test "with two slow banks, each station counts down to the first, even through a
 // ## Limits
 
 test "a short jam beyond a pager's limit brings it nothing, while another connection hears it all" {
-  with_pager(() => {
+  with_pager("shell doors join", () => {
     expect send("pager", "WITHIN 5") == "OK"
     expect send("ann", "WATCH shell doors join") == "OK\nCLEAR shell\nCLEAR doors\nCLEAR join"
     expect paged_by("STOP doors jam") == ""
@@ -686,7 +666,7 @@ test "a short jam beyond a pager's limit brings it nothing, while another connec
 }
 
 test "the clock brings a warning within the limit, and then it counts down" {
-  with_pager(() => {
+  with_pager("shell doors join", () => {
     expect send("pager", "WITHIN 10") == "OK"
     expect paged_by("STOP doors jam") == ""
     for (quiet, minutes) in [(117s, 10), (57s, 9)] {
@@ -701,7 +681,7 @@ test "the clock brings a warning within the limit, and then it counts down" {
 }
 
 test "a count brings a warning within the limit" {
-  with_pager(() => {
+  with_pager("shell doors join", () => {
     expect send("pager", "WITHIN 5") == "OK"
     expect paged_by("STOP doors jam") == ""
     expect paged_by("RECOUNT door-belt 6") == ""
@@ -710,7 +690,7 @@ test "a count brings a warning within the limit" {
 }
 
 test "a limit holds back slowdowns too, and a wider one brings what it now covers" {
-  with_pager(() => {
+  with_pager("shell doors join", () => {
     expect send("pager", "WITHIN 7") == "OK"
     expect paged_by("STOP foam-a gun") == ""
     expect paged_by("STOP foam-b mold") == "SLOW shell blocked 6 shells foam-b mold"
@@ -725,7 +705,7 @@ test "a limit holds back slowdowns too, and a wider one brings what it now cover
 }
 
 test "where one piece is worth six minutes, a limit of four gives no notice of a slowdown" {
-  with_limit(4, "join", () => {
+  with_pager("join", within: 4, () => {
     expect paged_by("RECOUNT cabinets 1") == ""
     expect paged_by("STOP foam-a gun") == ""
     expect paged_by("COUNT join 1") == "SLOW join starved 0 cabinets foam-a gun"
@@ -733,7 +713,7 @@ test "where one piece is worth six minutes, a limit of four gives no notice of a
 }
 
 test "a limit of 0 lets through only what has happened, and WITHIN all brings the rest" {
-  with_pager(() => {
+  with_pager("shell doors join", () => {
     expect send("pager", "WITHIN 0") == "OK"
     expect paged_by("STOP doors jam") == ""
     expect paged_by("RECOUNT door-belt 0") == "WARN join starved 0 door-belt doors jam"
@@ -742,7 +722,7 @@ test "a limit of 0 lets through only what has happened, and WITHIN all brings th
 }
 
 test "a limit covers the stations that are watched after it's set" {
-  with_pager(() => {
+  with_pager("shell doors join", () => {
     expect send("ann", "WITHIN 12") == "OK"
     expect send("ann", "WATCH shell join") == "OK\nCLEAR shell\nCLEAR join"
     expect paged_by("STOP doors jam") == """
@@ -754,7 +734,7 @@ test "a limit covers the stations that are watched after it's set" {
 }
 
 test "a bad limit is rejected, and changes nothing" {
-  with_pager(() => {
+  with_pager("shell doors join", () => {
     expect send("pager", "WITHIN 1440\nWITHIN 5") == "OK\nOK"
     expect send("pager", "WITHIN") == "ERR args"
     for mistake in ["-1", "1441", "2.5", "soon", "30 join", "+30", "ALL", "all 30"] {
@@ -804,7 +784,7 @@ test "when limits race with a stop, each connection hears just what's within its
 }
 
 test "a warning that was heard keeps coming, but not on a new connection or a narrower limit" {
-  with_limit(5, "join", () => {
+  with_pager("join", within: 5, () => {
     expect paged_by("STOP doors jam") == ""
     expect paged_by("RECOUNT door-belt 5") == "WARN join starved 5 door-belt doors jam"
     expect paged_by("RECOUNT door-belt 6") == "WARN join starved 6 door-belt doors jam"
@@ -816,7 +796,7 @@ test "a warning that was heard keeps coming, but not on a new connection or a na
 }
 
 test "a slowed station's pager doesn't flip with every piece" {
-  with_limit(5, "join", () => {
+  with_pager("join", within: 5, () => {
     for (report, notice) in [
       ("STOP foam-a gun", ""),
       ("RECOUNT cabinets 0", "SLOW join starved 0 cabinets foam-a gun"),
@@ -833,7 +813,7 @@ test "a slowed station's pager doesn't flip with every piece" {
 }
 
 test "a warning that was heard follows the blame, until the stop that it last named is restarted" {
-  with_limit(5, "join", () => {
+  with_pager("join", within: 5, () => {
     for (report, notice) in [
       ("STOP doors jam", ""),
       ("STOP shell dies", ""),
@@ -847,7 +827,7 @@ test "a warning that was heard follows the blame, until the stop that it last na
 }
 
 test "a narrower limit clears a warning that's beyond it, which comes back when it's close again" {
-  with_pager(() => {
+  with_pager("shell doors join", () => {
     expect send("pager", "WITHIN 12") == "OK"
     expect send("pager", "STOP doors jam") == "OK\nWARN join starved 12 door-belt doors jam"
     expect send("pager", "WITHIN 10") == "OK\nCLEAR join"
@@ -860,7 +840,7 @@ test "a narrower limit clears a warning that's beyond it, which comes back when 
 }
 
 test "a warning that has moved beyond the limit counts down, even after a narrower one let it by" {
-  with_pager(() => {
+  with_pager("shell doors join", () => {
     expect send("pager", "WITHIN 13") == "OK"
     expect send("pager", "STOP doors jam") == "OK\nWARN join starved 12 door-belt doors jam"
     expect send("pager", "WITHIN 12") == "OK"
@@ -879,7 +859,7 @@ test "a halt gives way to a slowdown beyond the limit only while the stop that i
     ("RESTART foam-c", "CLEAR shell", ""),
     ("RESTART foam-a", "SLOW shell blocked 8 shells foam-c heater", "CLEAR shell"),
   )
-  with_pager(() => {
+  with_pager("shell doors join", () => {
     expect send("pager", "WITHIN 4") == "OK"
     expect paged_by("STOP foam-a gun") == ""
     expect paged_by("STOP foam-b mold") == ""
@@ -892,7 +872,7 @@ test "a halt gives way to a slowdown beyond the limit only while the stop that i
 test "a far-off halt doesn't hide a close slowdown, whose countdown goes on for everyone" {
   slow = "SLOW shell blocked 6 shells foam-b mold"
   (slow_later, warn_later) = (slow.replace("6", "5"), "WARN shell blocked 50 shells doors jam")
-  with_limit(7, "shell", () => {
+  with_pager("shell", within: 7, () => {
     expect send("ann", "WATCH shell") == "OK\nCLEAR shell"
     expect paged_by("STOP foam-a gun") == ""
     expect receive("ann") == "SLOW shell blocked 24 shells foam-a gun"
@@ -913,7 +893,7 @@ test "a far-off halt doesn't hide a close slowdown, whose countdown goes on for 
 }
 
 test "a slowdown that begins after a far-off halt is heard, even through a crash" {
-  with_limit(7, "shell", () => {
+  with_pager("shell", within: 7, () => {
     expect paged_by("STOP doors jam") == ""
     expect paged_by("STOP foam-a gun") == ""
     expect paged_by("STOP foam-b mold") == "SLOW shell blocked 6 shells foam-b mold"
@@ -928,7 +908,7 @@ test "a slowdown that begins after a far-off halt is heard, even through a crash
 test "a slowdown that ties with a halt gives way to it" {
   (recount, notice) =
     each((none, "WARN join starved 12 door-belt doors jam"), (some("RECOUNT door-belt 13"), ""))
-  with_limit(5, "join", () => {
+  with_pager("join", within: 5, () => {
     expect paged_by("STOP foam-a gun") == ""
     expect paged_by("RECOUNT cabinets 0") == "SLOW join starved 0 cabinets foam-a gun"
     expect paged_by("RECOUNT cabinets 2") == "SLOW join starved 12 cabinets foam-a gun"
@@ -940,7 +920,7 @@ test "a slowdown that ties with a halt gives way to it" {
 // ## Edits to the plant's file
 
 test "a stop outlasts a start with the wrong plant file, and warns nobody meanwhile" {
-  with_server(() => {
+  with_plant(fridges, () => {
     expect send("doors", "STOP doors jam") == "OK"
 
     start_again_with(without_doors)
@@ -955,7 +935,7 @@ test "a stop outlasts a start with the wrong plant file, and warns nobody meanwh
 }
 
 test "a renamed conveyor starts afresh, and its old name comes back with its old count" {
-  with_server(() => {
+  with_plant(fridges, () => {
     expect send("first", "COUNT join 3") == "OK"
 
     start_again_with(fridges.replace("door-belt", "lid-belt"))
@@ -983,7 +963,7 @@ test "an edit that gives a stopped bank a running member ends the halt" {
 }
 
 test "a pager whose station has left the plant's file hears of its others, and stays connected" {
-  with_server(() => {
+  with_plant(fridges, () => {
     expect send("pager", "STOP pack\nWATCH doors join").contains("WARN join blocked 15 ")
     start_again_with(without_doors)
     expect send("floor", "RESTART pack") == "OK"
@@ -998,7 +978,7 @@ test "a pager whose station has left the plant's file hears of its others, and s
 // ## Reading requests
 
 test "a bad request is rejected, and the connection goes on" {
-  with_server(() => {
+  with_plant(fridges, () => {
     expect send("a", "STOP paint") == "ERR no_station"
     for request in [
       "STOP",
@@ -1022,7 +1002,7 @@ test "a bad request is rejected, and the connection goes on" {
 
 test "the longest line, reason and total are accepted" {
   is_subscriber = each(false, true)
-  with_server(() => {
+  with_plant(fridges, () => {
     if is_subscriber { expect send("a", "WATCH doors") == "OK\nCLEAR doors" }
     expect send("a", "STOP doors {"x".repeat(200)}") == "OK"
     expect send("a", "RESET doors 1000000000000000000") == "OK"
@@ -1033,14 +1013,14 @@ test "the longest line, reason and total are accepted" {
 }
 
 test "a NUL is part of a station's name unless a space comes first" {
-  with_server(() => {
+  with_plant(fridges, () => {
     expect send("doors", "STOP doors\u{0}") == "ERR no_station"
     expect send("doors", "STOP doors \u{0}") == "OK"
   })
 }
 
 test "a stop is accepted even if its reason isn't UTF-8" {
-  with_server(() => {
+  with_plant(fridges, () => {
     expect write_bytes("doors", concat(["STOP doors T", [u8(0xfc)], "r\n"]), 1s).bytes() == "OK\n"
     expect send("ann", "WATCH join") == "OK\nWARN join starved 4 door-belt doors T\u{fffd}r"
   })
@@ -1052,14 +1032,14 @@ test "a stop is accepted however its reason of up to 200 bytes decodes" {
     List.filled(67, u8(0xe0)),  // a sentence's worth of Cyrillic letters in Windows-1251
     concat([[u8(0x82), 0xc2, 0x82, 0xdc, 0x82, 0xe8]]),  // "jam" in Shift JIS
   )
-  with_server(() => {
+  with_plant(fridges, () => {
     expect write_bytes("doors", concat(["STOP doors ", reason, "\n"]), 1s).bytes() == "OK\n"
     expect send("ann", "WATCH join").starts_with("OK\nWARN join starved 4 door-belt doors ")
   })
 }
 
 test "a reason that's unsafe to print or too long is accepted, and shown cleaned and cut" {
-  with_server(() => {
+  with_plant(fridges, () => {
     expect send("ann", "WATCH join") == "OK\nCLEAR join"
     for (reason, shown) in [
       ("jam\u{0}\u{0}", "jam\u{fffd}\u{fffd}"),
@@ -1075,7 +1055,7 @@ test "a reason that's unsafe to print or too long is accepted, and shown cleaned
 }
 
 test "a stop is accepted even if its reason makes a connection's first line look like HTTP" {
-  with_server(() => {
+  with_plant(fridges, () => {
     expect send("doors", "STOP doors HTTP/1.1\r") == "OK"
     expect send("ann", "WATCH join") == "OK\nWARN join starved 4 door-belt doors HTTP/1.1"
   })
@@ -1088,7 +1068,7 @@ test "a web page can't have a browser send a command behind HTTP, TLS or STUN" {
     "\u{16}\u{3}\u{1}\u{0}\u{10}\u{1}\u{0}\u{0}\u{c}\u{3}\u{3}",
     "\u{0}\u{3}\u{0}\u{c}!\u{12}",
   )
-  with_server(() => {
+  with_plant(fridges, () => {
     expect write_bytes("browser", "{opening}\nSTOP doors\n", 1s).is_closed()
     expect send("office", "STATION doors") == "OK running 0"
   })
@@ -1096,7 +1076,7 @@ test "a web page can't have a browser send a command behind HTTP, TLS or STUN" {
 
 test "a line that isn't a command closes the connection, and the lines after it aren't run" {
   line = each("HELLO", "", "stop doors")
-  with_server(() => {
+  with_plant(fridges, () => {
     reply = write_bytes("stranger", "{line}\nSTOP doors\n", 1s)
     expect reply.bytes() == "ERR unknown\n" and reply.is_closed()
     expect send("a", "x".repeat(5_000)) == "ERR too_long"
@@ -1107,7 +1087,7 @@ test "a line that isn't a command closes the connection, and the lines after it 
 // ## Connections
 
 test "a new connection that says nothing is closed after a minute" {
-  with_server(() => {
+  with_plant(fridges, () => {
     expect not write_bytes("silent", "", 59s).is_closed()
     expect write_bytes("silent", "", 2s).is_closed()
   })
@@ -1115,7 +1095,7 @@ test "a new connection that says nothing is closed after a minute" {
 
 test "neither bad requests nor a trickle of bytes give a new connection more than its minute" {
   input = each("STOP\n", "WATCH paint\n", "x")
-  with_server(() => {
+  with_plant(fridges, () => {
     for _ in 0..2 {
       expect not write_bytes("stranger", input, 100ms).is_closed()
       wait(29s)
@@ -1127,7 +1107,7 @@ test "neither bad requests nor a trickle of bytes give a new connection more tha
 }
 
 test "one valid request keeps a connection open, even if it's a count that's refused" {
-  with_server(() => {
+  with_plant(fridges, () => {
     expect send("before", "COUNT doors 2") == "OK"
     expect send("doors", "STOP\nCOUNT doors 1\nSTOP") == "ERR args\nERR backwards\nERR args"
     wait(8h)
@@ -1137,7 +1117,7 @@ test "one valid request keeps a connection open, even if it's a count that's ref
 
 test "a client that pauses for a minute in the middle of a line is closed" {
   first_request = each("PING", "WATCH doors")
-  with_server(() => {
+  with_plant(fridges, () => {
     expect send("a", first_request).starts_with("OK")
     expect not write_bytes("a", "PI", 59s).is_closed()
     expect write_bytes("a", "", 2s).is_closed()
@@ -1145,7 +1125,7 @@ test "a client that pauses for a minute in the middle of a line is closed" {
 }
 
 test "half of a request doesn't hold up a subscriber's notices" {
-  with_server(() => {
+  with_plant(fridges, () => {
     expect send("doors", "STOP doors") == "OK"
     expect send("ann", "WATCH join") == "OK\nWARN join starved 4 door-belt doors"
     wait(30s)
@@ -1160,7 +1140,7 @@ test "half of a request doesn't hold up a subscriber's notices" {
 }
 
 test "a subscriber that stops reading holds up nobody, and catches up later" {
-  with_server(() => {
+  with_plant(fridges, () => {
     expect send("slow", "WATCH cabinets join pack").starts_with("OK")
     expect send("ann", "WATCH join") == "OK\nCLEAR join"
 
@@ -1177,7 +1157,7 @@ test "a subscriber that stops reading holds up nobody, and catches up later" {
 }
 
 test "a subscriber that reads nothing for a minute while its news is backed up is dropped" {
-  with_server(() => {
+  with_plant(fridges, () => {
     expect send("slow", "WATCH cabinets join pack").starts_with("OK")
     for i in 0..200 {
       expect send("doors", "STOP doors {i} {"x".repeat(190)}") == "OK"
@@ -1189,7 +1169,7 @@ test "a subscriber that reads nothing for a minute while its news is backed up i
 }
 
 test "a quiet client stays connected, and a shutdown doesn't wait for it" {
-  with_server(() => {
+  with_plant(fridges, () => {
     expect send("doors", "STOP doors") == "OK"
     expect send("ann", "WATCH doors") == "OK\nCLEAR doors"
     wait(8h)
@@ -1242,7 +1222,7 @@ test "the broker doesn't start with a bad bank, and says what's wrong" {
 }
 
 test "a second broker exits with 1 if the port is taken, and the first goes on" {
-  with_server(() => {
+  with_plant(fridges, () => {
     second = scenarios.run_command("--listen 127.0.0.1:8090 --plant plant.json --data other")
     expect second.exit_code == 1 and second.stderr.contains("can't listen")
     expect send("a", "PING") == "OK"
@@ -1250,7 +1230,7 @@ test "a second broker exits with 1 if the port is taken, and the first goes on" 
 }
 
 test "a second broker exits with 3 if the data is in use, and the first goes on" {
-  with_server(() => {
+  with_plant(fridges, () => {
     expect send("doors", "STOP doors jam") == "OK"
     second = scenarios.run_command("--listen 127.0.0.1:8091 --plant plant.json --data data")
     expect second.exit_code == 3
@@ -1259,7 +1239,7 @@ test "a second broker exits with 3 if the data is in use, and the first goes on"
 }
 
 test "the broker exits with 4, and never listens, if a saved report is damaged" {
-  with_server(() => {
+  with_plant(fridges, () => {
     expect send("floor", "STOP doors jam") == "OK"
     for total in 1..=50 { expect send("floor", "COUNT pack {total}") == "OK" }
     kill()
@@ -1314,8 +1294,7 @@ test "through a shift with crashes and power cuts, each subscriber hears just wh
     Belt { from: 2, to: 3, load: 1, capacity: 4 },
   ]
   var floor = Floor(60, cycles.map(cycle => Int(cycle)), belts)
-  plant = floor.plant_file()
-  scenarios.run(main, settings: arguments, files: [("plant.json", plant.bytes)], () => {
+  with_plant(floor.plant_file(), () => {
     subscribe_all(floor)
     var pager = subscribe_pager(floor, limit)
     check_counts(floor)

@@ -1,6 +1,6 @@
-import json
 import random
 import ./plant { Layout, StationEntry }
+import ./plants { foam, plant_from }
 
 fn reason_of(bytes: [u8]) -> Reason {
   plant = Plant(Layout { stations: [StationEntry { name: "doors", cycle_seconds: 60 }] })
@@ -71,8 +71,6 @@ test "any reason is accepted, and shown as the whole, safe characters that fit i
 expect reason_of("ü".repeat(100)) == "ü".repeat(100)
 expect reason_of(each(look_alikes)) == "\u{fffd}"
 
-const foam: Str = embed "../examples/foam.json"
-
 // A word of a request, with the error that it causes and that error's place in NOTES.md's order.
 data Argument { text: Str, mistake: (Int, Str)? = none }
 
@@ -88,7 +86,7 @@ fn any_number() -> Argument {
 fn check_first_mistake(command: Str, words: [Argument]) {
   line = "{command} {words.map(word => word.text).join(" ")}"
   error = {
-    _ = parse(Plant(json.decode<Layout>(foam)), line)
+    _ = parse(plant_from(foam), line)
     "none"
   } catch Rejection(reason) {
     copy reason.name

@@ -1,16 +1,8 @@
 import ./model { Belt, SmallBelt, SmallCycle, SmallId }
-import ./plant { ConveyorEntry, Layout, StationEntry }
+import ./plants { plant_of }
 
 fn outlooks_for(cycles_ms: [Size], belts: [Belt], slow: [StepId]) -> List<Outlook?> {
-  stations = List.filled_by(cycles_ms.size, i => StationEntry { name: "s{i}", cycle_seconds: 1 })
-  conveyors = List.filled_by(belts.size, i => ConveyorEntry {
-    name: "c{i}",
-    from: "s{belts[i].from}",
-    to: "s{belts[i].to}",
-    capacity: belts[i].capacity,
-  })
-
-  outlooks(Plant(Layout { stations, conveyors }), belts.map(belt => belt.load), cycles_ms, slow)
+  outlooks(plant_of(cycles_ms, belts), belts.map(belt => belt.load), cycles_ms, slow)
 }
 
 // Steps in one line, each of which feeds the next.

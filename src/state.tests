@@ -1,11 +1,8 @@
-import json
 import ./commands
-import ./plant { Layout }
-
-const foam: Str = embed "../examples/foam.json"
+import ./plants { foam, plant_from }
 
 test "a slowdown that an earlier build saved among the halts keeps its countdown" {
-  (plant, now) = (Plant(json.decode<Layout>(foam)), Moment.epoch() + 24h)
+  (plant, now) = (plant_from(foam), Moment.epoch() + 24h)
   var state = State()
   commands.start(edit state, plant, now)
   commands.apply(edit state, plant, :stop(1, "gun"), now)
