@@ -40,22 +40,18 @@ pub fn Broker.ask(self, line: Str) -> Text {
   commands.answer(@state, @plant, query)
 }
 
+// The lines that the pager would be sent now.
 pub fn Broker.news_for(self, edit pager: Subscription) -> Text {
   if not pager.has_news(@state, @now) { return "" }
   news = pager.take_news(@state, @now)
   news.map((station, notice) => protocol.notice_line(station, notice)).join("").trim_end()
 }
 
+// What a new pager with no limit hears of the station.
 pub fn Broker.notice(self, station: Name) -> Text {
-  var subscription = Subscription()
-  subscription.watch(station)
-  protocol.notice_line(station, subscription.take_news(@state, @now).values()[0]).trim_end()
-}
-
-pub fn Broker.warning(self, station: Name) -> Text {
-  warning =
-    @state.halt_warnings.get(station) else @state.slow_warnings.get(station) else return "none"
-  "{warning.threat.trouble.name} by {warning.threat.stop} in {warning.minutes_left(@now)}"
+  var pager = Subscription()
+  pager.watch(station)
+  @news_for(edit pager)
 }
 
 pub fn Broker.warning_count(self) -> Int {

@@ -12,10 +12,10 @@ import ./subscription { Subscription }
 test "a stop warns the other stations until it ends" {
   var broker = new_broker()
   broker.report("STOP doors")
-  expect broker.warning("doors") == "none"
-  expect broker.warning("join") == "starved by doors in 4"
-  expect broker.warning("pack") == "starved by doors in 9"
-  expect broker.warning("cabinets") == "blocked by doors in 14"
+  expect broker.notice("doors") == "CLEAR doors"
+  expect broker.notice("join") == "WARN join starved 4 door-belt doors"
+  expect broker.notice("pack") == "WARN pack starved 9 fridge-belt doors"
+  expect broker.notice("cabinets") == "WARN cabinets blocked 14 cabinet-belt doors"
 
   broker.report("RESTART doors")
   expect broker.warning_count() == 0
@@ -26,7 +26,7 @@ test "a warning counts down by the clock, and stays at 0" {
   var broker = new_broker()
   broker.report("STOP doors")
   broker.now += elapsed
-  expect broker.warning("join") == "starved by doors in {minutes}"
+  expect broker.notice("join") == "WARN join starved {minutes} door-belt doors"
 }
 
 test "a count corrects the countdown, whether the station is ahead of it or behind" {
@@ -35,7 +35,7 @@ test "a count corrects the countdown, whether the station is ahead of it or behi
   broker.report("STOP doors")
   broker.now += 2m
   broker.report("COUNT join {total}")
-  expect broker.warning("join") == "starved by doors in {minutes}"
+  expect broker.notice("join") == "WARN join starved {minutes} door-belt doors"
 }
 
 test "a recount corrects the countdown, whether it finds more pieces or fewer" {
@@ -44,7 +44,7 @@ test "a recount corrects the countdown, whether it finds more pieces or fewer" {
   broker.report("STOP doors")
   broker.now += 2m
   broker.report("RECOUNT door-belt {found}")
-  expect broker.warning("join") == "starved by doors in {found}"
+  expect broker.notice("join") == "WARN join starved {found} door-belt doors"
 }
 
 test "a recount that agrees with the count doesn't restart a countdown" {
@@ -52,7 +52,7 @@ test "a recount that agrees with the count doesn't restart a countdown" {
   for line in ["COUNT join 1", "STOP doors"] { broker.report(line) }
   broker.now += 2m
   broker.report(each("RECOUNT door-belt 3", "RECOUNT door-belt 4 doors 0 join 0"))
-  expect broker.warning("join") == "starved by doors in 1"
+  expect broker.notice("join") == "WARN join starved 1 door-belt doors"
 }
 
 test "a report that leaves a station's forecast alone doesn't restart its countdown" {
@@ -60,7 +60,7 @@ test "a report that leaves a station's forecast alone doesn't restart its countd
   broker.report("STOP doors")
   broker.now += 3m
   broker.report(each("STOP doors", "COUNT join 0", "COUNT pack 3", "RESET join 7", "STOP pack"))
-  expect broker.warning("join") == "starved by doors in 1"
+  expect broker.notice("join") == "WARN join starved 1 door-belt doors"
 }
 
 // The join takes 10 minutes a piece. If the doors stop, pack is starved when the join has used the
@@ -69,7 +69,7 @@ fn behind_a_slow_join() -> Broker {
   slow_join = `"join", "cycle_seconds": 600`
   var broker = new_broker(fridges.replace(`"join", "cycle_seconds": 60`, slow_join))
   broker.report("STOP doors")
-  expect broker.warning("pack") == "starved by doors in 40"
+  expect broker.notice("pack") == "WARN pack starved 40 fridge-belt doors"
   broker
 }
 
@@ -78,20 +78,20 @@ test "a count leaves a fast station time for its own pieces, though a slow one s
   var broker = behind_a_slow_join()
   broker.now += each(39m, 1h)
   broker.report(report)
-  expect broker.warning("pack") == "starved by doors in {minutes}"
+  expect broker.notice("pack") == "WARN pack starved {minutes} fridge-belt doors"
 }
 
 test "a fast station's count doesn't hand back the time that a slow one has used" {
   var broker = behind_a_slow_join()
   broker.now += 9m
   broker.report(each("RECOUNT fridge-belt 20", "COUNT pack 1"))
-  expect broker.warning("pack") == "starved by doors in 31"
+  expect broker.notice("pack") == "WARN pack starved 31 fridge-belt doors"
 }
 
 test "a conveyor that's over its capacity is taken as full" {
   var broker = new_broker()
   for line in ["COUNT cabinets 50", "STOP join"] { broker.report(line) }
-  expect broker.warning("cabinets") == "blocked by join in 0"
+  expect broker.notice("cabinets") == "WARN cabinets blocked 0 cabinet-belt join"
 }
 
 // ## Several stops
@@ -104,7 +104,7 @@ test "a second stop never gives a station more time" {
   // By the counts there are fewer doors than cabinets, but the cabinets have been going down.
   for line in ["STOP doors", "COUNT pack 1", "RESTART doors"] {
     broker.report(line)
-    expect broker.warning("join") == "starved by cabinets in 2"
+    expect broker.notice("join") == "WARN join starved 2 cabinet-belt cabinets"
   }
 }
 
@@ -112,16 +112,20 @@ test "when the nearer of two stops ends, the other takes its place" {
   var broker = new_broker()
   for line in ["STOP cabinets", "STOP doors", "COUNT join 4"] { broker.report(line) }
   broker.now += 1h
-  expect broker.warning("join") == "starved by doors in 0"
+  expect broker.notice("join") == "WARN join starved 0 door-belt doors"
 
   broker.report("RESTART doors")
-  expect broker.warning("join") == "starved by cabinets in 6"
+  expect broker.notice("join") == "WARN join starved 6 cabinet-belt cabinets"
 }
 
 test "a starved station that reports a stop doesn't take the blame from the stop that starved it" {
   var broker = new_broker()
   for line in ["STOP doors", "COUNT join 4", "STOP join", "COUNT pack 1"] { broker.report(line) }
-  expect broker.warning("pack") == "starved by doors in 8"
+  expect broker.notice("pack") == "WARN pack starved 8 fridge-belt doors"
+}
+
+fn belt_from(supplier: Str) -> Text {
+  if supplier == "doors" { "door-belt" } else { "cabinet-belt" }
 }
 
 test "in a tie, a stop keeps its age through a new reason, but not through a restart" {
@@ -132,19 +136,19 @@ test "in a tie, a stop keeps its age through a new reason, but not through a res
     broker.report(line)
   }
 
-  expect broker.warning("join") == "starved by {first} in 3"
+  expect broker.notice("join") == "WARN join starved 3 {belt_from(first)} {first} no steel"
 
   for line in ["RESTART {first}", "STOP {first}", "COUNT join 2"] { broker.report(line) }
-  expect broker.warning("join") == "starved by {second} in 2"
+  expect broker.notice("join") == "WARN join starved 2 {belt_from(second)} {second}"
 }
 
 test "a stopped station has no warning, and gets one again when it restarts" {
   var broker = new_broker()
   for line in ["STOP doors", "STOP join"] { broker.report(line) }
-  expect broker.warning("join") == "none"
+  expect broker.notice("join") == "CLEAR join"
 
   broker.report("RESTART join")
-  expect broker.warning("join") == "starved by doors in 4"
+  expect broker.notice("join") == "WARN join starved 4 door-belt doors"
 }
 
 // The cabinets have been stopped for so long that they keep the blame, though by the counts the
@@ -160,18 +164,18 @@ fn blaming_the_older_stop() -> Broker {
 test "refilling the older stop's conveyor ends its warning" {
   var broker = blaming_the_older_stop()
   broker.report(each("RECOUNT cabinet-belt 20", "COUNT cabinets 10"))
-  expect broker.warning("join") == "starved by doors in 4"
-  expect broker.warning("pack") == "starved by doors in 9"
+  expect broker.notice("join") == "WARN join starved 4 door-belt doors"
+  expect broker.notice("pack") == "WARN pack starved 9 fridge-belt doors"
 
   broker.report("COUNT join 1")
-  expect broker.warning("join") == "starved by doors in 3"
+  expect broker.notice("join") == "WARN join starved 3 door-belt doors"
 }
 
 test "the older stop's warning doesn't outlast a refill once it's the only stop again" {
   var broker = blaming_the_older_stop()
   for line in ["RECOUNT cabinet-belt 20", "RESTART doors"] { broker.report(line) }
   broker.now += 2m
-  expect broker.warning("join") == "starved by cabinets in 18"
+  expect broker.notice("join") == "WARN join starved 18 cabinet-belt cabinets"
 }
 
 test "the older stop's warning doesn't name a refilled conveyor, though the one beside it is low" {
@@ -183,7 +187,7 @@ test "the older stop's warning doesn't name a refilled conveyor, though the one 
   expect broker.state.halt_warnings.get("join")?.threat.conveyor == "twin"
 
   broker.report("RECOUNT twin 20")
-  expect broker.warning("join") == "starved by doors in 4"
+  expect broker.notice("join") == "WARN join starved 4 door-belt doors"
 }
 
 // ## Edits to the plant's file
@@ -192,7 +196,7 @@ test "the warnings follow a change to the plant's file, and the counts outlast i
   var broker = new_broker()
   for line in ["COUNT join 1", "STOP doors"] { broker.report(line) }
   broker.start_again_with(fridges.replace("60", "120"))
-  expect broker.warning("join") == "starved by doors in 6"
+  expect broker.notice("join") == "WARN join starved 6 door-belt doors"
 
   broker.start_again_with(fridges.replace(`"doors"`, `"new-doors"`))
   expect broker.warning_count() == 0 and broker.state.stops.all().keys() == ["doors"]
@@ -204,27 +208,27 @@ test "the older stop's warning ends if the plant's file gives its conveyor more 
   broker.now += 13m
   broker.report("STOP doors")
   broker.start_again_with(fridges)
-  expect broker.warning("join") == "blocked by pack in 2"
+  expect broker.notice("join") == "WARN join blocked 2 fridge-belt pack"
 
   broker.start_again_with(fridges.replace(`"pack", "capacity": 20`, `"pack", "capacity": 90`))
-  expect broker.warning("join") == "starved by doors in 4"
+  expect broker.notice("join") == "WARN join starved 4 door-belt doors"
 }
 
 test "a warning ends if the plant's file no longer has its conveyor, or ties it to its stop" {
   var renamed = blaming_the_older_stop()
   renamed.start_again_with(fridges.replace("cabinet-belt", "new-belt"))
-  expect renamed.warning("join") == "starved by doors in 4"
-  expect renamed.warning("pack") == "starved by cabinets in 7"
+  expect renamed.notice("join") == "WARN join starved 4 door-belt doors"
+  expect renamed.notice("pack") == "WARN pack starved 7 fridge-belt cabinets"
 
   var cut_off = blaming_the_older_stop()
   lines = fridges.lines().filter(line => not line.contains("cabinet-belt"))
   cut_off.start_again_with(lines.join("\n"))
-  expect cut_off.warning("join") == "starved by doors in 4"
-  expect cut_off.warning("pack") == "starved by doors in 9"
+  expect cut_off.notice("join") == "WARN join starved 4 door-belt doors"
+  expect cut_off.notice("pack") == "WARN pack starved 9 fridge-belt doors"
 
   var reversed = blaming_the_older_stop()
   reversed.start_again_with(fridges.replace(`"cabinets", "to": "join"`, `"join", "to": "cabinets"`))
-  expect reversed.warning("join") == "starved by doors in 4"
+  expect reversed.notice("join") == "WARN join starved 4 door-belt doors"
 }
 
 test "a warning of being blocked ends if its conveyor now runs the other way" {
@@ -232,23 +236,23 @@ test "a warning of being blocked ends if its conveyor now runs the other way" {
   broker.report("STOP pack")
   broker.now += 13m
   broker.report("STOP doors")
-  expect broker.warning("join") == "blocked by pack in 2"
+  expect broker.notice("join") == "WARN join blocked 2 fridge-belt pack"
 
   broker.start_again_with(fridges.replace(`"join", "to": "pack"`, `"pack", "to": "join"`))
-  expect broker.warning("join") == "starved by doors in 4"
+  expect broker.notice("join") == "WARN join starved 4 door-belt doors"
 }
 
 test "a warning ends if its conveyor now serves another station" {
   var starved = blaming_the_older_stop()
   starved.start_again_with(fridges.replace(`"cabinets", "to": "join"`, `"cabinets", "to": "pack"`))
-  expect starved.warning("join") == "starved by doors in 4"
+  expect starved.notice("join") == "WARN join starved 4 door-belt doors"
 
   var blocked = new_broker()
   blocked.report("STOP pack")
   blocked.now += 13m
   blocked.report("STOP doors")
   blocked.start_again_with(fridges.replace(`"from": "join"`, `"from": "cabinets"`))
-  expect blocked.warning("join") == "starved by doors in 4"
+  expect blocked.notice("join") == "WARN join starved 4 door-belt doors"
 }
 
 test "a station that comes back into the plant's file gets a new countdown" {
@@ -257,7 +261,7 @@ test "a station that comes back into the plant's file gets a new countdown" {
   broker.start_again_with(fridges.replace("pack", "wrap"))
   broker.now += 1h
   broker.start_again_with(fridges)
-  expect broker.warning("pack") == "starved by doors in 9"
+  expect broker.notice("pack") == "WARN pack starved 9 fridge-belt doors"
 }
 
 test "a station and a conveyor that come back into the plant's file still have their counts" {
@@ -282,8 +286,8 @@ test "a stop that comes back into the plant's file has its warnings worked out f
 
   broker.now += 1h
   broker.start_again_with(fridges)
-  expect broker.warning("join") == "starved by doors in 4"
-  expect broker.warning("pack") == "starved by doors in 7"
+  expect broker.notice("join") == "WARN join starved 4 door-belt doors"
+  expect broker.notice("pack") == "WARN pack starved 7 fridge-belt doors"
 }
 
 test "in a tie, a stop keeps its age through a time out of the plant's file" {
@@ -299,7 +303,7 @@ test "in a tie, a stop keeps its age through a time out of the plant's file" {
   for line in [meanwhile, "STOP cabinets"] { broker.report(line) }
   broker.now += 1s
   broker.start_again_with(fridges)
-  expect broker.warning("join") == "starved by {oldest} in 4"
+  expect broker.notice("join") == "WARN join starved 4 {belt_from(oldest)} {oldest}"
 }
 
 // ## Banks
@@ -315,10 +319,11 @@ test "a stopped bank is named by its newest stop, and halts nobody once any memb
 }
 
 test "in a tie, a bank is as old as its newest stop" {
-  (second, third, blamed) = each(("doors", "foam-c", "doors"), ("foam-c", "doors", "foam-c"))
+  (second, third, conveyor, blamed) =
+    each(("doors", "foam-c", "door-belt", "doors"), ("foam-c", "doors", "cabinets", "foam-c"))
   var broker = broker_after(["RECOUNT door-belt 5", "STOP foam-a", "STOP foam-b"])
   for line in ["STOP {second}", "STOP {third}", "COUNT join 1"] { broker.report(line) }
-  expect broker.warning("join") == "starved by {blamed} in 4"
+  expect broker.notice("join") == "WARN join starved 4 {conveyor} {blamed}"
 }
 
 test "a member's stop doesn't put off its bank's countdown, and it rejoins that when it restarts" {
@@ -326,20 +331,21 @@ test "a member's stop doesn't put off its bank's countdown, and it rejoins that 
   broker.now += 3m
   for line in ["STOP foam-a", "COUNT foam-b 0", "RESTART foam-a"] {
     broker.report(line)
-    expect broker.warning("foam-b") == "starved by shell in 2"
+    expect broker.notice("foam-b") == "WARN foam-b starved 2 shells shell"
   }
 
-  expect broker.warning("foam-a") == "starved by shell in 2"
+  expect broker.notice("foam-a") == "WARN foam-a starved 2 shells shell"
 }
 
 test "a station that's moved into a bank joins its countdown, whatever the bank is now called" {
   slow_join = foam.replace(`"join", "cycle_seconds": 60`, `"join", "cycle_seconds": 600`)
   var broker = broker_after(["STOP shell"], slow_join.replace(`, "foam-c"]`, "]"))
-  expect broker.warning("foam-c") == "none"
+  expect broker.notice("foam-c") == "CLEAR foam-c"
 
   broker.now += 3m
   broker.start_again_with(slow_join.replace(`"foam"`, `"fixtures"`))
-  expect broker.warning(each("foam-a", "foam-c")) == "starved by shell in 7"
+  member: Name = each("foam-a", "foam-c")
+  expect broker.notice(member) == "WARN {member} starved 7 shells shell"
 }
 
 test "an older stop keeps the blame though the warned bank's cycle has changed" {
@@ -347,28 +353,31 @@ test "an older stop keeps the blame though the warned bank's cycle has changed" 
   broker.now += 3m
   for line in ["STOP join", "STOP foam-a", "COUNT doors 1", "RESTART foam-a", "COUNT doors 2"] {
     broker.report(line)
-    expect broker.warning("foam-b") == "starved by shell in 2"
+    expect broker.notice("foam-b") == "WARN foam-b starved 2 shells shell"
   }
 
-  expect broker.warning("foam-a") == "starved by shell in 2"
+  expect broker.notice("foam-a") == "WARN foam-a starved 2 shells shell"
 }
 
 test "an older stop's warning ends when an edit gives its bank a running member" {
   var broker = broker_after(["STOP foam-a", "STOP foam-b"], foam.replace(`, "foam-c"]`, "]"))
   broker.now += 4m
   for line in ["RECOUNT door-belt 3", "STOP doors"] { broker.report(line) }
-  expect broker.warning("join") == "starved by foam-b in 1"
+  expect broker.notice("join") == "WARN join starved 1 cabinets foam-b"
 
   broker.start_again_with(foam)
-  expect broker.warning("join") == "starved by doors in 3"
+  expect broker.notice("join") == "WARN join starved 3 door-belt doors"
 }
 
 test "a station keeps its counter and its stop as it's moved out of a bank and back" {
   var broker = broker_after(["COUNT foam-c 1"] + whole_bank_stops)
-  for (layout, stop) in [(foam.replace(`, "foam-c"]`, "]"), "foam-b"), (foam, "foam-c")] {
+  for (layout, stop) in [
+    (foam.replace(`, "foam-c"]`, "]"), "foam-b mold"),
+    (foam, "foam-c heater"),
+  ] {
     broker.start_again_with(layout)
     expect broker.ask("STATION foam-c") == "OK stopped 1"
-    expect broker.warning("join") == "starved by {stop} in 6"
+    expect broker.notice("join") == "WARN join starved 6 cabinets {stop}"
   }
 }
 

@@ -1,11 +1,9 @@
-import ./commands
-import ./plants { foam, plant_from }
+import ./broker { broker_after }
+import ./plants { foam }
 
 test "a slowdown that an earlier build saved among the halts keeps its countdown" {
-  (plant, now) = (plant_from(foam), Moment.epoch() + 24h)
-  var state = State()
-  commands.start(edit state, plant, now)
-  commands.apply(edit state, plant, :stop(1, "gun"), now)
+  var broker = broker_after(["STOP foam-a gun"])
+  edit state = broker.state
   for (name, warning) in state.slow_warnings.all().to_list() {
     Warning { due_ms, work_ms, .. } = warning
     Threat { stop, trouble, conveyor } = warning.threat
@@ -15,7 +13,8 @@ test "a slowdown that an earlier build saved among the halts keeps its countdown
     state.slow_warnings.remove(name)
   }
 
-  commands.start(edit state, plant, now + 10m)
-  expect state.old_warnings.size() == 0 and state.halt_warnings.size() == 0
-  expect state.slow_warnings.get("shell")?.minutes_left(now + 10m) == 14
+  broker.now += 10m
+  broker.start_again_with(foam)
+  expect broker.state.old_warnings.size() == 0 and broker.state.halt_warnings.size() == 0
+  expect broker.notice("shell") == "SLOW shell blocked 14 shells foam-a gun"
 }
