@@ -203,13 +203,13 @@ fn Told.next_warning(
   }
 
   halt = saved_warning(state, :halt, station)
-  if is_within_limit(halt?.1, limit, now) { return halt }
+  if is_within_limit(halt, limit, now) { return halt }
 
   slowdown = saved_warning(state, :slowdown, station)
   match @followed(state) {
     some(:halt) => halt else slowdown
     some(:slowdown) => slowdown else halt
-    none => if is_within_limit(slowdown?.1, limit, now) { slowdown } else { none }
+    none => if is_within_limit(slowdown, limit, now) { slowdown } else { none }
   }
 }
 
@@ -217,8 +217,8 @@ fn saved_warning(state: State, effect: Effect, station: Name) -> (Effect, Warnin
   (effect, try state.warnings(effect).get(station))
 }
 
-fn is_within_limit(saved: Warning?, limit: Limit?, now: Moment) -> Bool {
-  warning = saved else return false
+fn is_within_limit(saved: (Effect, Warning)?, limit: Limit?, now: Moment) -> Bool {
+  (_, warning) = saved else return false
   most = limit else return true
   warning.minutes_left(now) <= most
 }
