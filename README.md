@@ -1,18 +1,29 @@
 # Assembly line stop notices
 
-A broker that tells each assembly station how soon a stop elsewhere will leave it without parts
-(*starved*) or without room for finished ones (*blocked*). Stations report stops, restarts and piece
-counts over TCP. Subscribers hear about their own stations, with the minutes left and the stop
-responsible. Where several stations share one step, they hear whether a stop will halt them or only
-slow them. Reports are saved on disk before they're confirmed.
+This is a broker for an assembly line where a few workers cover many stations. It tells each station
+how soon a stop elsewhere will leave it without parts (*starved*) or without room for finished ones
+(*blocked*).
+
+Stations report their stops, restarts and piece counts over TCP, and each report is saved on disk
+before it's confirmed. The broker knows the stations' cycle times and the conveyors that join them,
+and from those it makes a *forecast* of how long each station can go on. A subscriber, such as a
+worker's pager, hears a warning for each of its own stations, with the minutes left and the stop
+responsible. Where several stations share one step of the line, it hears whether a stop will halt its
+station or only slow it.
 
 ## Running it
+
+Build the broker, and start it on the example plant. It creates the folder `data` for what it saves,
+and runs until you press Ctrl-C or send it SIGTERM.
 
     stet build
     tmp/main --listen 127.0.0.1:7000 --plant examples/fridges.json --data data
 
-Connect with any program that sends lines, such as `nc 127.0.0.1 7000`. Here one connection is both
-the subscriber and the stations, and `>` marks what it sends.
+In that plant, the station `join` puts doors on cabinets at one a minute, and has 4 doors and 10
+cabinets waiting. From another terminal, connect with any program that sends lines, such as
+`nc 127.0.0.1 7000`, and type the lines that are marked with `>`, without the mark. Here one connection
+is both the subscriber and the stations. If you take over a minute, you'll also see the warnings count
+down.
 
     > WATCH join cabinets
     OK
@@ -32,7 +43,20 @@ the subscriber and the stations, and `>` marks what it sends.
     CLEAR join
     CLEAR cabinets
 
-There's no sign-in, so listen only on a network whose machines may all report for any station.
+There's no sign-in, so listen only on a network whose machines may all report for any station. Read
+[Limits to know about](#limits-to-know-about) before workers rely on the warnings.
+
+The broker opens the data of its earlier builds, but they can't open it again afterward. Copy the
+folder before you upgrade, while the broker is stopped, if you may want to go back.
+
+| Exit code | Meaning |
+|-|-|
+| 0 | It was asked to stop, and did. |
+| 1 | It couldn't listen on the address, or failed in some other way. |
+| 2 | An option or the plant's file is wrong, or a later build wrote the data. |
+| 3 | Another broker is using the data. |
+| 4 | The data is damaged. |
+| 101, 102, 143 | It met a bug outside a request, ran out of memory, or was stopped in the middle of a write. |
 
 ## The plant's file
 
@@ -73,10 +97,8 @@ station that will halt hears `WARN` instead, with minutes that allow for the ban
 by the counts it will be slowed first, it still has its `SLOW`, whose countdown goes on through the
 halting stop and its restart. That's sent to a connection whose limit holds back the `WARN`.
 
-On the largest plant with ten slow banks, a report takes about 25 ms, including the write to disk, or
-45 ms if the line has a halt too. test/slow_banks.stet measures that, with reports that change the
-countdown of nearly every station. A line of 1,000 stations with bypasses takes 20 to 35 ms, in any
-order of the plant's file (test/bypasses.stet).
+On a plant of 1,000 stations, a report takes about 20 to 45 ms, including the write to disk.
+test/slow_banks.stet measures that with ten slow banks, and test/bypasses.stet on a line with bypasses.
 
 ## The protocol
 
@@ -129,6 +151,7 @@ changes, as it does each minute until it reaches 0.
 `WITHIN` keeps a short jam far down the line from paging a worker. A `WARN` or `SLOW` of more minutes
 than the limit is held back at first. It's sent as soon as the clock, a report or a new limit brings it within
 the limit, and then counts down as usual. One that begins and ends beyond the limit sends nothing.
+This example starts from new data too.
 
     > WITHIN 5
     OK
@@ -176,94 +199,80 @@ conveyor by hand.** The broker doesn't check for that, so count again instead of
 The short form is right only if the stations at both ends have reported every piece, and none has
 moved since the count.
 
+## Limits to know about
+
+- **A `SLOW` can come with no notice.** Its minutes assume that pieces flow evenly, but they really come
+  one at a time, and one piece can be worth many minutes. On examples/foam.json with `foam-a` stopped,
+  one cabinet is worth 6 minutes to `join`. So with `WITHIN 4`, the first that its pager hears can be
+  `SLOW join starved 0`. On that line, a `SLOW` of 24 minutes has come true in under 15.
+- **A `WARN` can be late by as long as a station goes between reports.** An oven that takes 30 minutes
+  for a tray, and began its last one 29 minutes ago, is given 30 minutes where it has 1. Have stations
+  report every piece, and set a limit that's well above the longest cycle.
+- **A forgotten `RESTART` silences that station's pager.** The broker takes the station as stopped even
+  while its counts come in, and a stopped station is always `CLEAR`. `STATION` shows whether it's taken
+  as stopped.
+- **A count that's out of range makes warnings late, and nobody is told.** A conveyor's count goes below
+  zero or over its capacity while the station at one end is behind with its reports, or if a counter
+  was never `RESET`. Forecasts take the conveyor as empty or full until reports or a `RECOUNT` mend it.
+- **A renamed conveyor starts again from `starts_with`,** and nothing is logged. If the old name comes
+  back, it has its old count, without the pieces that moved meanwhile. Send a `RECOUNT` after either.
+- **An old hand count is still accepted after a `RESET`,** and can leave the count far out. See
+  [Hand counts](#hand-counts).
+- **One wild total can end a station's counting.** Once 10^18 pieces have entered or left a conveyor,
+  each further piece gets `ERR range`, and no request lowers that figure. Only a new name for the
+  conveyor starts it again.
+- **Setting the machine's clock back holds up the countdowns.** A warning's minutes go up, at most to
+  its forecast's full time, and wait there for the clock to catch up. A pager with a limit may then
+  hear of it late.
+- **Data that's cut short, as by a bad copy, is taken for a crash.** The broker starts without the
+  missing reports, and only logs that it dropped an incomplete one. Damage in the middle exits with 4.
+- **A hard limit of 1,024 open files allows only 704 connections,** and the next gets `ERR full`. Raise
+  the limit that `ulimit -Hn` shows if the plant's stations and pagers need more.
+
 ## What's proved
 
-After each report, the broker makes a *forecast* of how many pieces each station has left and how long
-they'll take. From that it saves at most two *warnings* for the station, of a halt and of a slowdown,
-which count down by the clock. A subscriber's notices are picked from those warnings.
+`stet prove` shows that these hold for every plant and every series of reports. The proofs assume that
+the store keeps what it's given, and that no run-time check fails, such as one for overflow. If one
+does fail during a report, nothing is saved.
 
-The proofs cover that work, and not the reading of requests or the sending of lines, except where a
-point says so. They assume that the code finishes without failing a run-time check, and that the store
-keeps what it's given.
-
-- **Counts.** A conveyor's count is the pieces that entered minus those that left. A `COUNT` adds
-  exactly its new pieces to the conveyors before and after its station or bank, and to no others. A
-  repeated one adds none. `STOP`, `RESTART` and `RESET` move no pieces.
-- **Hand counts.** A `RECOUNT` leaves the count that [Hand counts](#hand-counts) describes, and changes
-  no counter or other conveyor. Looking up the last totals of the stations at its ends is only tested.
-- **Refusals.** A `STOP` that names a station and fits on a line is never refused for its reason. Once
-  a `COUNT` or a `RECOUNT` has been read, it's refused only for a lower total, a reading that's ahead,
-  or more than 10^18 pieces. Any report can still get `ERR down`.
-- **Only `RESTART` ends a stop.** Until then the stop keeps its age, and only its station's next `STOP`
-  changes its reason.
-- **Starting up.** Whatever the plant's file says, no saved counter, count or stop is lost or changed.
-- **Pieces left before a halt.** A forecast never has a station use more parts than any one of its
-  supplies can give, or make more than there's room for. So a station that joins doors to cabinets
-  lasts no longer than either. The conveyor that it names ends up exactly empty or full. This takes a
-  count below zero as empty, one over capacity as full, and a bank as one station.
-- **Time left before a halt.** A forecast allows each of those pieces at least the station's own cycle,
-  and at most the slowest cycle in the plant. Where those differ, or for a bank, the exact time is only
-  tested.
-- **Who is warned of a halt.** When a station outside a bank stops, or a whole bank does, every running
-  station on its line has a `WARN`. Next to the stop, it's due no later than the parts or the room
-  between them would last at the plant's slowest cycle. A stopped station has no warning.
-- **Blame.** A warning blames only a station that's still stopped and is in the plant's file. No `WARN`
-  blames a bank that has a running member, and every `SLOW` blames one that has.
-- **Countdowns.** A warning is never due later than its forecast says, and its minutes are rounded up.
-  - A count that changes the forecast's time, stop or conveyor starts the countdown again. One that
-    changes only the pieces left allows time to make them, though how much is only tested.
-  - A `STOP` or a `RESTART` puts a warning off only if the stop that it blames ends, or another member
-    of the blamed bank restarts. That holds for a station's `WARN` and its `SLOW` separately. That a
-    `SLOW` is kept at all through a halting stop and its restart is only tested.
-- **Notices.** A subscriber's notices cover each watched station whose notice has changed or that it
-  has just asked to watch, and no others. Each gives a saved warning's kind, minutes, conveyor, stop
-  and reason, picked in the order under [Hearing only what's close](#hearing-only-whats-close).
-- **No false all-clear.** A subscriber isn't left with `CLEAR` while either of the station's saved
-  warnings is within its limit. Nor is it while the station has any warning and the stop in its last
-  notice goes on, unless it has narrowed its limit since. Finding the slowdowns to save is only tested.
-- **Limits.** Otherwise a warning beyond a subscriber's limit isn't sent. The time set for waking the
-  subscriber is never after the clock brings a warning within the limit. Only `WITHIN` changes the
-  limit, and it changes nothing that's saved.
-- **Unknown names.** A `WATCH` that fits on a line is read as naming each of its stations, whatever else
-  it names, and carrying it out makes a notice due for each. The list in its reply is only tested.
-- **Confirming.** A report gets `OK` only after the store has accepted a change. That this change is
-  the report that was sent is only tested.
+- **Counts add up.** A `COUNT` moves exactly its new pieces, so sending it twice does no harm. A
+  `RECOUNT` corrects just its own conveyor, as [Hand counts](#hand-counts) describes, and no other report
+  moves pieces. Once it's been read, a count is refused only for a lower total, a reading that's
+  ahead or more than 10^18 pieces, or because it can't be saved.
+- **Stops and counts are kept.** A `STOP` is never refused for its reason, and only `RESTART` ends it.
+  Starting with another plant's file loses no stop or count. A report gets `OK` only after the store
+  has accepted a change.
+- **A halt warns the whole line.** When a station that works alone stops, or a whole bank does, the
+  broker has a `WARN` for every running station on its line. A stopped station has no warning.
+- **The blame is real.** A warning blames only a station that's still stopped, and no `WARN` blames a
+  bank that has a running member.
+- **A forecast of a halt counts on no parts or room that aren't there,** by the reported counts. So a
+  station that joins doors to cabinets lasts no longer than either supply. Each piece that it has left
+  is given at least its own cycle, and at most the plant's slowest.
+- **Countdowns don't slip.** A warning is never due later than its forecast says. A `STOP` never puts
+  it off, and a `RESTART` does only if it ends the blamed stop, or another in the same bank.
+- **A pager gets no false all-clear.** It's due a notice whenever one of its stations' notices changes,
+  and gets none about a station that it doesn't watch. It isn't left with `CLEAR` while the broker has a
+  warning within its limit, and one beyond the limit is passed on only as
+  [Hearing only what's close](#hearing-only-whats-close) describes. An unknown name in a `WATCH` keeps
+  no other station from being watched.
 
 ## What's only tested
 
-- The exact time where cycles differ, which of several stops gets the blame, and that a stop warns
-  nobody on a separate line. These are compared with a model that runs small random plants a tick at
-  a time (src/model.tests).
-- A bank's exact cycle, which banks are slow, and who hears `SLOW`, with what minutes, conveyor and
-  blame. Slowdowns are compared with a model that runs the even flow (src/model.tests).
-- That a station that will be slowed before it halts has both warnings, so that no pager hears `CLEAR`
-  with either within its limit. This is compared with running the plant's stops and slow banks together.
-- That a bank's members share one countdown, and that a notice names a bank's newest stop and ends
-  when it should, as stations stop, restart and move between banks.
-- That a forecast is given just the saved counts, and is saved with the right names, time and pieces
-  left, beyond the limits above. Random shifts on random plants compare every notice and count with a
-  model of the broker (src/shifts.tests). One plant's shifts also run through the server, with crashes.
-- That a hand count with true readings agrees with the pieces that are really on the conveyor, however
-  late or often it's sent.
-- That with several stops, a warning ends when a refill or an edit to the plant's file rules it out.
-  On random plants, each warning is checked against what its own stop would do.
-- That when a stopped station returns to the plant's file, its warnings start afresh.
-- Reading the plant's file and the requests, how a reason is cleaned and cut, the wording of replies
-  and notices, waking and writing to subscribers, and a connection's time limits.
-- That `WATCH` subscribes a connection to no station that it doesn't name, and which error a request
-  with several mistakes gets.
-- That a limit applies afresh to a station's next stop, even if the subscriber missed the restart.
-- That a slowdown that an earlier build saved keeps its countdown.
-- That a forecast's work doesn't depend much on the order of the plant's file.
-- That each connection has a `WITHIN` limit of its own, which changes nothing that another hears, and
-  that a new one has none. The random shifts also have subscribers with limits.
-- That confirmed reports survive crashes, power cuts and disk faults, that a countdown carries on
-  when the broker starts again, and that clients can act at once.
-- That a broker that can't listen exits with 1, and that a full one says `ERR full`.
-- The largest plant, with 200 subscribers, a limit over all of its stations, ten slow banks or bypasses,
-  on the built program.
+`stet test --scripts` checks the rest on examples, and on random plants and shifts. It compares the
+broker with two slow, simple models, one of a running plant and one of a whole shift.
 
-Indexes, overflow, that each conveyor has a tally, that a slowdown isn't forecast sooner than the
-station's own pace allows, and that a saved reason has no control code are checked at run time. If
-such a check fails in a report, nothing is saved. Nothing tests the data's file modes, or exit codes
-3 and 4.
+- **The exact minutes and blame are only tested.** That covers lines whose cycles differ, a bank's cycle
+  and its shared countdown, which of several stops is blamed, and that separate lines aren't warned.
+- **Finding slowdowns is only tested.** That covers who has a `SLOW`, with what minutes, and that a
+  later halt doesn't hide it.
+- **Ending a warning early is only tested,** as when a refill or an edit to the plant's file rules it out.
+- **The steps around the proved code are only tested.** They read the plant's file and most of each
+  request, look up the counters for a hand count, hand the counts to the forecast, and save the report
+  that was sent. They also clean reasons, word the replies and notices, deliver those on time, and keep
+  each connection's stations and limit apart from the others'.
+- **Failures and races are simulated.** Tests cut the power, fail the disk, damage the data, and have
+  several clients act at once. They also open data from earlier builds, and check exit codes 0 to 4.
+- **The built program is run** on the largest plant with 200 subscribers, and until it's full.
+
+Nothing tests the saved files' permissions, or the exit codes above 4.
