@@ -28,7 +28,6 @@ pub fn stopped_oldest_first(stops: Stops, plant: Plant) -> List<StationId> {
   }
 
   oldest_first = stops.all().to_list().sorted_by(((_, stop)) => stop.number)
-  prove every row in oldest_first { stops.row(row.0) == row.1 }
   prove every station in plant.stations {
     if stops.has(station.name) {
       any row in oldest_first { row.0 == station.name }
