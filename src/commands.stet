@@ -1,4 +1,4 @@
-// Carries out requests. Nothing here waits or uses a port.
+// Carries out reports and queries. Nothing here waits or uses a port.
 import ./paces { Effect }
 import ./passes { Change }
 import ./plant { Name, Plant }

@@ -40,7 +40,8 @@ pub fn run(
     obeys_countdown_rules(saved, old saved, plant, change.news, now)
   }
 
-  // Only an edit to the file takes a station away. This is first, since the others look them up.
+  // Only an edit to the file takes a station away. This comes first, since the other passes
+  // expect every blamed station to be in the plant.
   if change is :plant_file { forget_outside(edit saved, situation.plant) }
 
   // Counts and edits may put a warning off, so one that they've outdated is dropped, to start
@@ -76,7 +77,8 @@ pub spec fn adds_only_real_threats(
 
 // ## Forgetting
 
-// Forgets each warning that blames this step. It runs before the others, as a stop ends.
+// Forgets each warning that blames this step. This pass isn't in `run`, since `State.restart` needs
+// it so that no warning outlasts its stop.
 pub fn forget_blaming(edit saved: Warnings, plant: Plant, step: StepId) {
   claim every name: Name {
     was = (old saved).row(name)
